@@ -1,1 +1,53 @@
 // Labels and measures the connected regions of a black-and-white image, for a program in C.
+
+import ./image { BadImage, Bitmap, Image }
+import ./labeling { assign_labels, no_label, paint, region_areas }
+import ./regions { Connectivity, find_regions }
+import ./runs { find_runs }
+
+pub data Options {
+  connectivity: Connectivity,
+  // A region with fewer pixels than this is a speck, and is discarded.
+  min_area: Int,
+}
+
+// A region that was kept.
+pub data Blob {
+  // The number of its pixels.
+  area: Int,
+}
+
+// Why a call was refused.
+pub type Problem =
+  | bad_image(BadImage)
+  // `labels` has fewer than width * height entries.
+  | labels_too_short
+  // There are more blobs than `table` has entries. This is how many there are.
+  | out_of_labels(Int)
+
+// Finds the blobs in an image, and returns how many there are.
+//
+// The label of pixel (x, y) goes in `labels[y * width + x]`. Blobs have labels from 1, in the order
+// in which their first pixels are read, and blob n is described in `table[n - 1]`. Spare entries at
+// the end of either are left alone, and a call that fails changes nothing.
+export fn find(image: Image, options: Options, edit labels: [u32], edit table: [Blob]) -> Size
+    fails Problem {
+  claim if fails { labels == old labels and identical(table, old table) }
+
+  bitmap = Bitmap.of(image) catch reason { fail :bad_image(reason) }
+  pixel_count = bitmap.width * bitmap.height
+  if labels.size < pixel_count { fail :labels_too_short }
+
+  runs = find_runs(bitmap)
+  regions = find_regions(runs, options.connectivity)
+  areas = region_areas(runs, regions)
+  labeling = assign_labels(areas, options.min_area)
+  if labeling.count > table.size { fail :out_of_labels(labeling.count) }
+
+  paint(edit labels[..pixel_count], bitmap.width, runs, regions, labeling)
+  for region, label in labeling.of_region {
+    if label != no_label { table[label - 1] = Blob { area: areas[region] } }
+  }
+
+  labeling.count
+}

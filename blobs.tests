@@ -1,0 +1,109 @@
+import ./drawing { Drawing, drawn, from_bits, noise }
+import ./model
+
+// What the buffers hold before a call.
+const stale_label: u32 = 999_999
+const stale_blob = Blob { area: -1 }
+
+const keep_all = Options { connectivity: :eight, min_area: 0 }
+
+data Found { labels: List<u32>, blobs: List<Blob> }
+
+fn found_in(image: Image, options: Options) -> Found {
+  var labels = List.filled(image.width * image.height, stale_label)
+  var blobs = List.filled(labels.size, stale_blob)
+  count = find(image, options, edit labels, edit blobs)
+  blobs.truncate(count)
+  Found { labels, blobs }
+}
+
+fn found_in_text(text: Str, options: Options = keep_all) -> Found {
+  drawing = drawn(text)
+  found_in(drawing.image(), options)
+}
+
+test "specks are erased, and leave no gap in the labels" {
+  picture = """
+    #..##
+    ....#
+    ##...
+    """
+  found = found_in_text(picture, Options { ..keep_all, min_area: 2 })
+  expect found.labels == [0, 0, 0, 1, 1, 0, 0, 0, 0, 1, 2, 2, 0, 0, 0]
+  expect found.blobs.map(blob => blob.area) == [3, 2]
+}
+
+test "a row's padding isn't part of the image" {
+  image = Image { pixels: [1, 0, 9, 0, 0, 9, 0, 1], width: 2, height: 3, stride: 3 }
+  expect found_in(image, keep_all).labels == [1, 0, 0, 0, 0, 2]
+}
+
+test "running out of labels changes nothing, and says how many are needed" {
+  drawing = drawn("#.#.#")
+  var labels = [stale_label; 5], table = [stale_blob; 2]
+  expect find(drawing.image(), keep_all, edit labels, edit table) fails :out_of_labels(3)
+  expect labels == [stale_label; 5] and table == [stale_blob; 2]
+}
+
+test "specks, and arms that meet later, use up no labels" {
+  drawing = drawn("""
+    #.#.#.#.#
+    #####....
+    """)
+  var labels = [stale_label; 18], table = [stale_blob; 1]
+  expect find(drawing.image(), Options { ..keep_all, min_area: 2 }, edit labels, edit table) == 1
+}
+
+test "spare entries are left alone" {
+  drawing = drawn("#.")
+  var labels = [stale_label; 3], table = [stale_blob; 2]
+  expect find(drawing.image(), keep_all, edit labels, edit table) == 1
+  expect labels == [1, 0, stale_label] and table[1] == stale_blob
+}
+
+test "a buffer that's too short is refused" {
+  image = Image { pixels: [1, 1, 1, 1], width: 2, height: 2, stride: 2 }
+  var labels = [stale_label; 3], table = [stale_blob; 1]
+  expect find(image, keep_all, edit labels, edit table) fails :labels_too_short
+  expect find(Image { ..image, height: 3 }, keep_all, edit labels, edit table) fails :bad_image(
+    :pixels_too_short
+  )
+}
+
+test "an image with no pixels has no blobs" {
+  expect found_in(Image { pixels: [], width: 0, height: 7, stride: 0 }, keep_all).blobs == []
+}
+
+fn expect_like_model(drawing: Drawing, options: Options) {
+  found = found_in(drawing.image(), options)
+  regions = model.kept_regions(drawing, options.connectivity is :eight, options.min_area)
+  expect found.labels == model.labels(drawing, regions)
+  expect found.blobs.map(blob => blob.area) == regions.map(region => region.size)
+}
+
+test "every image of 12 pixels agrees with the model" {
+  (width, height) = each((3, 4), (4, 3))
+  options = Options { connectivity: each(Connectivity.all), min_area: 0 }
+  for bits in 0..1 << 12 { expect_like_model(from_bits(bits, width, height), options) }
+}
+
+type Percent = Int where 0 <= it <= 100
+type Width = Int where 1 <= it <= 140
+type Height = Int where 1 <= it <= 12
+
+test "noise agrees with the model" (
+  seed: u64,
+  width: Width,
+  height: Height,
+  percent: Percent,
+  options: Options,
+) {
+  expect_like_model(noise(seed, width, height, percent), options)
+}
+
+// Regions are most tangled at about these densities, which generated numbers seldom have.
+test "tangled noise agrees with the model" (seed: u64) {
+  for (connectivity, percent) in [(Connectivity.eight, 42), (:four, 60)] {
+    expect_like_model(noise(seed, 24, 20, percent), Options { connectivity, min_area: 3 })
+  }
+}

@@ -1,0 +1,51 @@
+// A slow version of the library, which works a pixel at a time from the spec's words. It mustn't
+// call any of the library's code.
+
+import ./drawing { Drawing }
+
+pub data Point { x: Int, y: Int }
+
+const sides: List<(Int, Int)> = [(1, 0), (-1, 0), (0, 1), (0, -1)]
+const corners: List<(Int, Int)> = [(1, 1), (-1, 1), (1, -1), (-1, -1)]
+
+// Returns the pixels of each region that isn't a speck, in the reading order of their first ones.
+pub fn kept_regions(drawing: Drawing, do_corners_touch: Bool, min_area: Int) -> List<Set<Point>> {
+  var foreground = Set<Point>()
+  for at, pixel in drawing.pixels {
+    if pixel != 0 {
+      foreground.add(Point { x: at % drawing.width, y: at / drawing.width })
+    }
+  }
+
+  pieces(foreground, do_corners_touch).filter(region => region.size >= min_area)
+}
+
+pub fn labels(drawing: Drawing, regions: [Set<Point>]) -> List<u32> {
+  var painted = List.filled(drawing.pixels.size, u32(0))
+  for index, region in regions {
+    for point in region { painted[point.y * drawing.width + point.x] = u32(index + 1) }
+  }
+
+  painted
+}
+
+// Splits a set into the pieces that paths join, by flooding from each point in turn.
+fn pieces(points: Set<Point>, do_corners_touch: Bool) -> List<Set<Point>> {
+  steps = if do_corners_touch { sides + corners } else { sides }
+  var found = List<Set<Point>>(), seen = Set<Point>()
+  for first in points {
+    if seen.has(first) { continue }
+
+    var piece = Set<Point>(), waiting: List<Point> = [first]
+    while waiting.pop() is some(point) {
+      if not points.has(point) or piece.has(point) { continue }
+      piece.add(point)
+      for (dx, dy) in steps { waiting.push(Point { x: point.x + dx, y: point.y + dy }) }
+    }
+
+    seen.add_all(piece)
+    found.push(piece)
+  }
+
+  found
+}
