@@ -1,0 +1,140 @@
+// Tests the built library from C: its buffers, its refusals, and frames of a camera's size.
+#include <pthread.h>
+#include <stdio.h>
+#include <stdlib.h>
+#include <string.h>
+#include "blobs.h"
+
+#define EXPECT(condition) \
+  do { \
+    if (!(condition)) { \
+      printf("FAILED at line %d: %s\n", __LINE__, #condition); \
+      exit(1); \
+    } \
+  } while (0)
+
+// Buffers start out full of this byte, which makes no valid label, flag or number.
+enum { STALE = 0xAB };
+
+static const blobs_Options FOUR = {.connectivity = blobs_Connectivity_four, .min_area = 0};
+static const blobs_Options EIGHT = {.connectivity = blobs_Connectivity_eight, .min_area = 0};
+
+typedef struct {
+  uint8_t *pixels;
+  blobs_Image image;
+  blobs_MutableU32Slice labels;
+  blobs_MutableBlobSlice table;
+} Frame;
+
+static void *filled(size_t size, int byte) {
+  void *memory = malloc(size);
+  EXPECT(memory);
+  return memset(memory, byte, size);
+}
+
+static Frame blank_frame(int64_t width, int64_t height, size_t table_size) {
+  size_t size = width * height;
+  uint8_t *pixels = filled(size, 0);
+  return (Frame){
+    .pixels = pixels,
+    .image = {.pixels = {pixels, size}, .width = width, .height = height, .stride = width},
+    .labels = {filled(size * sizeof(uint32_t), STALE), size},
+    .table = {filled(table_size * sizeof(blobs_Blob), STALE), table_size},
+  };
+}
+
+static void free_frame(Frame frame) {
+  free(frame.pixels);
+  free(frame.labels.data);
+  free(frame.table.data);
+}
+
+static bool is_stale(const void *memory, size_t size) {
+  for (size_t at = 0; at < size; at++) {
+    if (((const uint8_t *)memory)[at] != STALE) return false;
+  }
+  return true;
+}
+
+static int64_t count_blobs(Frame frame, blobs_Options options) {
+  blobs_IntOrProblem found = blobs_find(&frame.image, &options, frame.labels, frame.table);
+  EXPECT(found.kind == blobs_IntOrProblem_ok);
+  return found.ok;
+}
+
+// Expects a refusal that leaves both buffers as they were.
+static blobs_Problem refusal(Frame frame, blobs_Options options) {
+  blobs_IntOrProblem found = blobs_find(&frame.image, &options, frame.labels, frame.table);
+  EXPECT(found.kind == blobs_IntOrProblem_failed);
+  EXPECT(is_stale(frame.labels.data, frame.labels.size * sizeof(uint32_t)));
+  EXPECT(is_stale(frame.table.data, frame.table.size * sizeof(blobs_Blob)));
+  return found.failed;
+}
+
+static void test_bad_arguments_are_refused(void) {
+  Frame frame = blank_frame(4, 3, 1), bad = frame;
+  bad.image.height = -3;
+  blobs_Problem problem = refusal(bad, EIGHT);
+  EXPECT(problem.kind == blobs_Problem_bad_image && problem.bad_image == blobs_BadImage_bad_shape);
+
+  bad = frame;
+  bad.labels.size--;
+  EXPECT(refusal(bad, EIGHT).kind == blobs_Problem_labels_too_short);
+  free_frame(frame);
+}
+
+static void test_null_buffers_count_without_labeling(void) {
+  Frame frame = blank_frame(5, 1, 1), no_table = frame;
+  frame.pixels[0] = frame.pixels[4] = 255;
+  no_table.table = (blobs_MutableBlobSlice){NULL, 0};
+  blobs_Problem problem = refusal(no_table, EIGHT);
+  EXPECT(problem.kind == blobs_Problem_out_of_labels && problem.out_of_labels == 2);
+  EXPECT(count_blobs((Frame){0}, EIGHT) == 0);
+  free_frame(frame);
+}
+
+// A checkerboard has the most runs, and the most regions, that an image can have.
+static void test_checkerboard(void) {
+  enum { WIDTH = 1920, HEIGHT = 1080, SQUARES = WIDTH * HEIGHT / 2 };
+  Frame frame = blank_frame(WIDTH, HEIGHT, SQUARES), one_short = frame;
+  for (int at = 0; at < WIDTH * HEIGHT; at++) frame.pixels[at] = (at % WIDTH + at / WIDTH) % 2;
+
+  one_short.table.size--;
+  blobs_Problem problem = refusal(one_short, FOUR);
+  EXPECT(problem.kind == blobs_Problem_out_of_labels && problem.out_of_labels == SQUARES);
+
+  EXPECT(count_blobs(frame, FOUR) == SQUARES);
+  uint32_t next = 1;
+  for (int at = 0; at < WIDTH * HEIGHT; at++) {
+    EXPECT(frame.labels.data[at] == (frame.pixels[at] ? next++ : blobs_no_label));
+  }
+
+  EXPECT(count_blobs(frame, EIGHT) == 1);
+  EXPECT(frame.table.data[0].area == SQUARES);
+  free_frame(frame);
+}
+
+static void *count_stripes(void *spacing) {
+  enum { WIDTH = 600, HEIGHT = 200 };
+  int step = *(int *)spacing;
+  Frame frame = blank_frame(WIDTH, HEIGHT, WIDTH);
+  for (int at = 0; at < WIDTH * HEIGHT; at += step) frame.pixels[at] = 1;
+  for (int round = 0; round < 20; round++) EXPECT(count_blobs(frame, EIGHT) == WIDTH / step);
+  free_frame(frame);
+  return NULL;
+}
+
+static void test_several_cameras_at_once(void) {
+  int spacings[] = {2, 3, 4, 5};
+  pthread_t threads[4];
+  for (int i = 0; i < 4; i++) EXPECT(!pthread_create(&threads[i], NULL, count_stripes, &spacings[i]));
+  for (int i = 0; i < 4; i++) EXPECT(!pthread_join(threads[i], NULL));
+}
+
+int main(void) {
+  test_bad_arguments_are_refused();
+  test_null_buffers_count_without_labeling();
+  test_checkerboard();
+  test_several_cameras_at_once();
+  puts("The C tests passed.");
+}
