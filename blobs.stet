@@ -1,7 +1,8 @@
 // Labels and measures the connected regions of a black-and-white image, for a program in C.
 
 import ./image { BadImage, Bitmap, Image }
-import ./labeling { assign_labels, no_label, paint, region_areas }
+import ./labeling { assign_labels, paint, region_areas }
+import ./measure { Tally, tally_blobs }
 import ./regions { Connectivity, find_regions }
 import ./runs { find_runs }
 
@@ -15,6 +16,12 @@ pub data Options {
 pub data Blob {
   // The number of its pixels.
   area: Int,
+  // The mean of its pixels' positions. The middle of the top left pixel is (0, 0), and y runs down.
+  center_x: F64,
+  center_y: F64,
+  // The angle of its long axis, in degrees from -90 to 90. Level is 0, upright is 90, and a part
+  // whose right end is lower has a positive tilt. One with no long axis, such as a square, has 0.
+  tilt: F64,
 }
 
 // Why a call was refused.
@@ -40,14 +47,21 @@ export fn find(image: Image, options: Options, edit labels: [u32], edit table: [
 
   runs = find_runs(bitmap)
   regions = find_regions(runs, options.connectivity)
-  areas = region_areas(runs, regions)
-  labeling = assign_labels(areas, options.min_area)
+  labeling = assign_labels(region_areas(runs, regions), options.min_area)
   if labeling.count > table.size { fail :out_of_labels(labeling.count) }
 
-  paint(edit labels[..pixel_count], bitmap.width, runs, regions, labeling)
-  for region, label in labeling.of_region {
-    if label != no_label { table[label - 1] = Blob { area: areas[region] } }
-  }
+  tallies = tally_blobs(runs, regions, labeling)
 
+  paint(edit labels[..pixel_count], bitmap.width, runs, regions, labeling)
+  for at, tally in tallies { table[at] = describe(tally) }
   labeling.count
+}
+
+fn describe(tally: Tally) -> Blob {
+  Blob {
+    area: tally.area,
+    center_x: tally.center_x(),
+    center_y: tally.center_y(),
+    tilt: tally.tilt(),
+  }
 }

@@ -3,7 +3,7 @@ import ./model
 
 // What the buffers hold before a call.
 const stale_label: u32 = 999_999
-const stale_blob = Blob { area: -1 }
+const stale_blob = Blob { area: -1, center_x: -1.0, center_y: -1.0, tilt: -1.0 }
 
 const keep_all = Options { connectivity: :eight, min_area: 0 }
 
@@ -74,11 +74,42 @@ test "an image with no pixels has no blobs" {
   expect found_in(Image { pixels: [], width: 0, height: 7, stride: 0 }, keep_all).blobs == []
 }
 
+fn only_blob(text: Str) -> Blob {
+  [blob] = found_in_text(text).blobs else panic("the picture should have one blob")
+  blob
+}
+
+test "the center is the mean of the pixels' positions" {
+  blob = only_blob("""
+    ....
+    .###
+    .#..
+    """)
+  expect (blob.center_x, blob.center_y) == (1.75, 1.25)
+}
+
+test "tilt runs clockwise from level" {
+  expect only_blob("###").tilt == 0.0
+  expect only_blob("#.\n.#").tilt == 45.0
+  expect only_blob("#\n#").tilt == 90.0
+  expect only_blob(".#\n#.").tilt == -45.0
+}
+
+test "a part with no long axis has no tilt" {
+  expect only_blob(each("#", "##\n##", ".#.\n###\n.#.")).tilt == 0.0
+}
+
 fn expect_like_model(drawing: Drawing, options: Options) {
   found = found_in(drawing.image(), options)
   regions = model.kept_regions(drawing, options.connectivity is :eight, options.min_area)
   expect found.labels == model.labels(drawing, regions)
-  expect found.blobs.map(blob => blob.area) == regions.map(region => region.size)
+  expect found.blobs.size == regions.size
+  for at, region in regions {
+    blob = found.blobs[at]
+    expect blob.area == region.size
+    expect (blob.center_x, blob.center_y) == model.center(region)
+    expect -90.0 <= blob.tilt <= 90.0 and model.is_long_axis(region, blob.tilt)
+  }
 }
 
 test "every image of 12 pixels agrees with the model" {

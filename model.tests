@@ -29,6 +29,29 @@ pub fn labels(drawing: Drawing, regions: [Set<Point>]) -> List<u32> {
   painted
 }
 
+pub fn center(region: Set<Point>) -> (F64, F64) {
+  points = region.keys()
+  size = F64(points.size)
+  (F64(points.sum(point => point.x)) / size, F64(points.sum(point => point.y)) / size)
+}
+
+// Whether the pixels are more spread out along this angle than along others, both near and far.
+pub fn is_long_axis(region: Set<Point>, degrees: F64) -> Bool {
+  most = spread_along(region, degrees) * (1.0 + 1e-12)
+  [-0.01, 0.01, 45.0, 90.0].all(turn => spread_along(region, degrees + turn) <= most)
+}
+
+fn spread_along(region: Set<Point>, degrees: F64) -> F64 {
+  (center_x, center_y) = center(region)
+  (cos, sin) = (degrees.to_radians().cos(), degrees.to_radians().sin())
+  var total = 0.0
+  for point in region {
+    total += ((F64(point.x) - center_x) * cos + (F64(point.y) - center_y) * sin).powi(2)
+  }
+
+  total
+}
+
 // Splits a set into the pieces that paths join, by flooding from each point in turn.
 fn pieces(points: Set<Point>, do_corners_touch: Bool) -> List<Set<Point>> {
   steps = if do_corners_touch { sides + corners } else { sides }

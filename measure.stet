@@ -1,0 +1,57 @@
+// Measures the regions that are kept.
+
+import ./labeling { Labeling, no_label }
+import ./regions { Regions }
+import ./runs { Run }
+
+// Sums over one blob's pixels. They're whole numbers, so a measurement is only rounded at its last
+// step, and a small part far from the origin is measured as well as one that's near it.
+pub type Tally {
+  pub readonly area: Int = 0,
+  sum_x: Int = 0,
+  sum_y: Int = 0,
+  sum_xy: Int = 0,
+  sum_xx: i128 = 0,
+  sum_yy: i128 = 0,
+}
+
+// Returns a tally for each label, in order.
+pub fn tally_blobs(runs: [Run], regions: Regions, labeling: Labeling) -> List<Tally> {
+  var tallies = List.filled(labeling.count, Tally {})
+  for at, run in runs {
+    label = labeling.of_region[regions.of_run[at]]
+    if label != no_label { tallies[label - 1].add(run) }
+  }
+
+  tallies
+}
+
+fn Tally.add(edit self, run: Run) {
+  (size, start, y) = (run.size(), Int(run.start), Int(run.y))
+
+  // These are the sums of k and of k * k for k in 0..size, where x is start + k.
+  sum_k = size * (size - 1) / 2
+  sum_kk = i128(sum_k) * (2 * size - 1) / 3
+  sum_x = size * start + sum_k
+
+  @area += size
+  @sum_x += sum_x
+  @sum_y += size * y
+  @sum_xy += sum_x * y
+  @sum_xx += i128(start) * (sum_x + sum_k) + sum_kk
+  @sum_yy += i128(size * y) * y
+}
+
+pub fn Tally.center_x(self) -> F64 { F64(@sum_x) / F64(@area) }
+
+pub fn Tally.center_y(self) -> F64 { F64(@sum_y) / F64(@area) }
+
+// The direction in which the pixels are most spread out, in degrees.
+pub fn Tally.tilt(self) -> F64 {
+  // These are the variances and the covariance, each times the area squared.
+  spread_x = @sum_xx * @area - i128(@sum_x) * @sum_x
+  spread_y = @sum_yy * @area - i128(@sum_y) * @sum_y
+  lean = i128(@sum_xy) * @area - i128(@sum_x) * @sum_y
+
+  F64(2 * lean).atan2(F64(spread_x - spread_y)).to_degrees() / 2.0
+}
