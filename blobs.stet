@@ -22,6 +22,12 @@ pub data Blob {
   // The angle of its long axis, in degrees from -90 to 90. Level is 0, upright is 90, and a part
   // whose right end is lower has a positive tilt. One with no long axis, such as a square, has 0.
   tilt: F64,
+  // The number of pixel sides on its outline, including those around holes and at the image's edge.
+  perimeter: Int,
+  // The number of separate spaces that it shuts in, whatever lies in them.
+  holes: Int,
+  // Whether it has a pixel in the first or last row or column, and so may be cut off.
+  touches_edge: Bool,
 }
 
 // Why a call was refused.
@@ -50,7 +56,7 @@ export fn find(image: Image, options: Options, edit labels: [u32], edit table: [
   labeling = assign_labels(region_areas(runs, regions), options.min_area)
   if labeling.count > table.size { fail :out_of_labels(labeling.count) }
 
-  tallies = tally_blobs(runs, regions, labeling)
+  tallies = tally_blobs(bitmap, runs, regions, labeling)
 
   paint(edit labels[..pixel_count], bitmap.width, runs, regions, labeling)
   for at, tally in tallies { table[at] = describe(tally) }
@@ -63,5 +69,8 @@ fn describe(tally: Tally) -> Blob {
     center_x: tally.center_x(),
     center_y: tally.center_y(),
     tilt: tally.tilt(),
+    perimeter: tally.perimeter,
+    holes: tally.holes(),
+    touches_edge: tally.touches_edge,
   }
 }

@@ -3,7 +3,16 @@ import ./model
 
 // What the buffers hold before a call.
 const stale_label: u32 = 999_999
-const stale_blob = Blob { area: -1, center_x: -1.0, center_y: -1.0, tilt: -1.0 }
+
+const stale_blob = Blob {
+  area: -1,
+  center_x: -1.0,
+  center_y: -1.0,
+  tilt: -1.0,
+  perimeter: -1,
+  holes: -1,
+  touches_edge: true,
+}
 
 const keep_all = Options { connectivity: :eight, min_area: 0 }
 
@@ -99,9 +108,45 @@ test "a part with no long axis has no tilt" {
   expect only_blob(each("#", "##\n##", ".#.\n###\n.#.")).tilt == 0.0
 }
 
+test "the perimeter goes around holes too" {
+  blob = only_blob("""
+    #####
+    #.#.#
+    #####
+    """)
+  expect (blob.perimeter, blob.holes) == (16 + 4 + 4, 2)
+}
+
+test "a wall holds at a corner only if corners touch" {
+  ring = """
+    ##.
+    #.#
+    ###
+    """
+  expect found_in_text(ring).blobs[0].holes == 1
+  expect found_in_text(ring, Options { ..keep_all, connectivity: :four }).blobs[0].holes == 0
+}
+
+test "a bay that opens onto the image's edge isn't a hole" {
+  expect only_blob("#.#\n###").holes == 0
+}
+
+test "each of the four edges is noticed" {
+  picture = """
+    ..#..
+    .....
+    #.#.#
+    .....
+    ..#..
+    """
+  expect found_in_text(picture).blobs.map(blob => blob.touches_edge)
+    == [true, true, false, true, true]
+}
+
 fn expect_like_model(drawing: Drawing, options: Options) {
   found = found_in(drawing.image(), options)
-  regions = model.kept_regions(drawing, options.connectivity is :eight, options.min_area)
+  do_corners_touch = options.connectivity is :eight
+  regions = model.kept_regions(drawing, do_corners_touch, options.min_area)
   expect found.labels == model.labels(drawing, regions)
   expect found.blobs.size == regions.size
   for at, region in regions {
@@ -109,6 +154,9 @@ fn expect_like_model(drawing: Drawing, options: Options) {
     expect blob.area == region.size
     expect (blob.center_x, blob.center_y) == model.center(region)
     expect -90.0 <= blob.tilt <= 90.0 and model.is_long_axis(region, blob.tilt)
+    expect blob.perimeter == model.perimeter(region)
+    expect blob.holes == model.holes(region, do_corners_touch).size
+    expect blob.touches_edge == model.touches_edge(region, drawing)
   }
 }
 

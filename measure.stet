@@ -1,13 +1,18 @@
 // Measures the regions that are kept.
 
+import ./image { Bitmap }
 import ./labeling { Labeling, no_label }
-import ./regions { Regions }
+import ./regions { Contact, Regions }
 import ./runs { Run }
 
 // Sums over one blob's pixels. They're whole numbers, so a measurement is only rounded at its last
 // step, and a small part far from the origin is measured as well as one that's near it.
 pub type Tally {
   pub readonly area: Int = 0,
+  pub readonly perimeter: Int = 0,
+  pub readonly touches_edge: Bool = false,
+  run_count: Int = 0,
+  contact_count: Int = 0,
   sum_x: Int = 0,
   sum_y: Int = 0,
   sum_xy: Int = 0,
@@ -16,17 +21,38 @@ pub type Tally {
 }
 
 // Returns a tally for each label, in order.
-pub fn tally_blobs(runs: [Run], regions: Regions, labeling: Labeling) -> List<Tally> {
+pub fn tally_blobs(
+  bitmap: Bitmap,
+  runs: [Run],
+  regions: Regions,
+  labeling: Labeling,
+) -> List<Tally> {
   var tallies = List.filled(labeling.count, Tally {})
   for at, run in runs {
     label = labeling.of_region[regions.of_run[at]]
-    if label != no_label { tallies[label - 1].add(run) }
+    if label == no_label { continue }
+
+    edit tally = tallies[label - 1]
+    tally.add_pixels(run)
+    tally.add_outline(run, regions.contacts[at])
+    tally.touches_edge |= is_at_edge(run, bitmap)
   }
 
   tallies
 }
 
-fn Tally.add(edit self, run: Run) {
+fn is_at_edge(run: Run, bitmap: Bitmap) -> Bool {
+  run.start == 0 or run.end == bitmap.width or run.y == 0 or run.y == bitmap.height - 1
+}
+
+fn Tally.add_outline(edit self, run: Run, contact: Contact) {
+  // Each pixel that has another above it hides a side of both.
+  @perimeter += 2 * (run.size() + 1 - contact.pixels)
+  @run_count += 1
+  @contact_count += contact.runs
+}
+
+fn Tally.add_pixels(edit self, run: Run) {
   (size, start, y) = (run.size(), Int(run.start), Int(run.y))
 
   // These are the sums of k and of k * k for k in 0..size, where x is start + k.
@@ -41,6 +67,10 @@ fn Tally.add(edit self, run: Run) {
   @sum_xx += i128(start) * (sum_x + sum_k) + sum_kk
   @sum_yy += i128(size * y) * y
 }
+
+// It takes one contact fewer than there are runs to join them all. Each further one closes a loop,
+// and so a hole.
+pub fn Tally.holes(self) -> Int { @contact_count - (@run_count - 1) }
 
 pub fn Tally.center_x(self) -> F64 { F64(@sum_x) / F64(@area) }
 

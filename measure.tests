@@ -2,7 +2,7 @@ import ./image { max_pixels }
 
 fn tally_of(runs: [Run]) -> Tally {
   var tally = Tally {}
-  for run in runs { tally.add(run) }
+  for run in runs { tally.add_pixels(run) }
   tally
 }
 

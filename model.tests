@@ -52,6 +52,33 @@ fn spread_along(region: Set<Point>, degrees: F64) -> F64 {
   total
 }
 
+pub fn perimeter(region: Set<Point>) -> Int {
+  region.keys().sum(point => sides.count(((dx, dy)) => not region.has(Point {
+    x: point.x + dx,
+    y: point.y + dy,
+  })))
+}
+
+pub fn touches_edge(region: Set<Point>, drawing: Drawing) -> Bool {
+  region.any(point => not (0 < point.x < drawing.width - 1 and 0 < point.y < drawing.height - 1))
+}
+
+// Returns the spaces that the region would shut in if it were alone on the tray. Where its pixels
+// touch at a corner, a space can't pass between them, and where they don't, it can.
+pub fn holes(region: Set<Point>, do_corners_touch: Bool) -> List<Set<Point>> {
+  (xs, ys) =
+    (region.keys().map(point => point.x).sorted(), region.keys().map(point => point.y).sorted())
+  var around = Set<Point>()
+  for y in ys[0] - 1..=ys[ys.size - 1] + 1 {
+    for x in xs[0] - 1..=xs[xs.size - 1] + 1 {
+      if not region.has(Point { x, y }) { around.add(Point { x, y }) }
+    }
+  }
+
+  // The first piece has the margin, so it's the outside.
+  copy pieces(around, not do_corners_touch)[1..]
+}
+
 // Splits a set into the pieces that paths join, by flooding from each point in turn.
 fn pieces(points: Set<Point>, do_corners_touch: Bool) -> List<Set<Point>> {
   steps = if do_corners_touch { sides + corners } else { sides }

@@ -9,12 +9,19 @@ pub type Connectivity =
   // Those that share a side or a corner.
   | eight
 
-// Regions are numbered from 0, in the order of their first runs.
-pub data Regions { count: Size, of_run: List<u32> }
+// How a run meets the row above: the number of runs that it touches there, and the number of its
+// pixels that have one of theirs directly above.
+pub data Contact { runs: u32, pixels: u32 }
+
+// Regions are numbered from 0, in the order of their first runs. Each list has an item for each
+// run.
+pub data Regions { count: Size, of_run: List<u32>, contacts: List<Contact> }
 
 // The runs have to be in reading order, with a gap between any two in the same row.
 pub fn find_regions(runs: [Run], connectivity: Connectivity) -> Regions {
-  number_trees(link_runs(runs, connectivity.reach()))
+  var (links, contacts) = link_runs(runs, connectivity.reach())
+  count = number_trees(edit links)
+  Regions { count, of_run: links, contacts }
 }
 
 // How far past its ends a run touches the next row.
@@ -27,21 +34,25 @@ fn Connectivity.reach(self) -> Int {
 
 // Returns a forest with one tree for each region. Each run links to an earlier one, apart from the
 // region's first, which is the root and links to itself.
-fn link_runs(runs: [Run], reach: Int) -> List<u32> {
-  var links = List<u32>(), first_above = 0
+fn link_runs(runs: [Run], reach: Int) -> (List<u32>, List<Contact>) {
+  var links = List<u32>(), contacts = List<Contact>(), first_above = 0
   links.reserve(runs.size)
+  contacts.reserve(runs.size)
   for at, run in runs {
     while is_passed(runs[first_above], run, reach) { first_above += 1 }
 
-    var root = u32(at), above = first_above
+    var root = u32(at), above = first_above, pixels: u32 = 0
     links.push(root)
     while is_reached(runs[above], run, reach) {
       root = merge(edit links, root, find_root(edit links, u32(above)))
+      pixels += min(runs[above].end, run.end) - max(runs[above].start, run.start)
       above += 1
     }
+
+    contacts.push(Contact { runs: u32(above - first_above), pixels })
   }
 
-  links
+  (links, contacts)
 }
 
 // Whether `upper` is too far up or to the left to touch `run`, or any run after it.
@@ -72,8 +83,9 @@ inline fn merge(edit links: [u32], a: u32, b: u32) -> u32 {
   min(a, b)
 }
 
-// Replaces each link with its tree's number. A link points back, to a run that already has one.
-fn number_trees(take links: List<u32>) -> Regions {
+// Replaces each link with its tree's number, and returns how many trees there are. A link points
+// back, to a run that already has its number.
+fn number_trees(edit links: [u32]) -> Size {
   var count: Size = 0
   for at in 0..links.size {
     is_root = links[at] == at
@@ -81,5 +93,5 @@ fn number_trees(take links: List<u32>) -> Regions {
     count += Int(is_root)
   }
 
-  Regions { count, of_run: links }
+  count
 }

@@ -12,8 +12,8 @@ test "a corner joins runs only with eight neighbors" {
     #.#
     .#.
     """
-  expect regions_of(zigzag, :four) == Regions { count: 3, of_run: [0, 1, 2] }
-  expect regions_of(zigzag, :eight) == Regions { count: 1, of_run: [0, 0, 0] }
+  expect regions_of(zigzag, :four) is Regions { count: 3, of_run: [0, 1, 2], .. }
+  expect regions_of(zigzag, :eight) is Regions { count: 1, of_run: [0, 0, 0], .. }
 }
 
 test "arms that meet lower down are one region, and leave no gap in the numbers" {
@@ -23,7 +23,7 @@ test "arms that meet lower down are one region, and leave no gap in the numbers"
     ###....
     """
   expect regions_of(fork, each(Connectivity.all))
-    == Regions { count: 2, of_run: [0, 0, 0, 1, 0, 0, 0] }
+    is Regions { count: 2, of_run: [0, 0, 0, 1, 0, 0, 0], .. }
 }
 
 test "nothing joins across an empty row, or around the image's edge" {
@@ -37,5 +37,14 @@ test "nothing joins across an empty row, or around the image's edge" {
 }
 
 test "an empty image has no regions" {
-  expect regions_of("...", :eight) == Regions { count: 0, of_run: [] }
+  expect regions_of("...", :eight) == Regions { count: 0, of_run: [], contacts: [] }
+}
+
+test "a contact at a corner counts the run, and none of its pixels" {
+  bridge = """
+    #.##.
+    .####
+    """
+  expect regions_of(bridge, :four).contacts[2] == Contact { runs: 1, pixels: 2 }
+  expect regions_of(bridge, :eight).contacts[2] == Contact { runs: 2, pixels: 2 }
 }

@@ -110,7 +110,10 @@ static void test_checkerboard(void) {
   }
 
   EXPECT(count_blobs(frame, EIGHT) == 1);
-  EXPECT(frame.table.data[0].area == SQUARES);
+  blobs_Blob board = frame.table.data[0];
+  EXPECT(board.area == SQUARES && board.perimeter == 4 * SQUARES && board.touches_edge);
+  EXPECT(board.holes == (WIDTH - 2) * (HEIGHT - 2) / 2);
+  EXPECT(board.center_x == (WIDTH - 1) / 2.0 && board.center_y == (HEIGHT - 1) / 2.0);
   free_frame(frame);
 }
 
