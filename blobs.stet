@@ -1,8 +1,9 @@
 // Labels and measures the connected regions of a black-and-white image, for a program in C.
 
 import ./image { BadImage, Bitmap, Image }
-import ./labeling { assign_labels, paint, region_areas }
+import ./labeling { assign_labels, no_label, paint, region_areas }
 import ./measure { Tally, tally_blobs }
+import ./nesting { find_parents }
 import ./regions { Connectivity, find_regions }
 import ./runs { find_runs }
 
@@ -26,6 +27,8 @@ pub data Blob {
   perimeter: Int,
   // The number of separate spaces that it shuts in, whatever lies in them.
   holes: Int,
+  // The label of the innermost blob that has this one in a hole, or `no_label` if none does.
+  parent: u32,
   // Whether it has a pixel in the first or last row or column, and so may be cut off.
   touches_edge: Bool,
 }
@@ -58,12 +61,20 @@ export fn find(image: Image, options: Options, edit labels: [u32], edit table: [
 
   tallies = tally_blobs(bitmap, runs, regions, labeling)
 
+  // Joining up the background takes as long as the foreground did, and without a hole it's
+  // needless.
+  parents = if tallies.any(tally => tally.holes() > 0) {
+    find_parents(bitmap, runs, regions, labeling, options.connectivity)
+  } else {
+    List.filled(labeling.count, no_label)
+  }
+
   paint(edit labels[..pixel_count], bitmap.width, runs, regions, labeling)
-  for at, tally in tallies { table[at] = describe(tally) }
+  for at, tally in tallies { table[at] = describe(tally, parents[at]) }
   labeling.count
 }
 
-fn describe(tally: Tally) -> Blob {
+fn describe(tally: Tally, parent: u32) -> Blob {
   Blob {
     area: tally.area,
     center_x: tally.center_x(),
@@ -71,6 +82,7 @@ fn describe(tally: Tally) -> Blob {
     tilt: tally.tilt(),
     perimeter: tally.perimeter,
     holes: tally.holes(),
+    parent,
     touches_edge: tally.touches_edge,
   }
 }

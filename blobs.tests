@@ -1,4 +1,4 @@
-import ./drawing { Drawing, drawn, from_bits, noise }
+import ./drawing { Drawing, drawn, from_bits, noise, rings }
 import ./model
 
 // What the buffers hold before a call.
@@ -11,6 +11,7 @@ const stale_blob = Blob {
   tilt: -1.0,
   perimeter: -1,
   holes: -1,
+  parent: stale_label,
   touches_edge: true,
 }
 
@@ -143,12 +144,52 @@ test "each of the four edges is noticed" {
     == [true, true, false, true, true]
 }
 
+fn parents_in(text: Str, options: Options = keep_all) -> List<u32> {
+  found_in_text(text, options).blobs.map(blob => blob.parent)
+}
+
+test "a part's parent is the innermost one around it" {
+  picture = """
+    ###########..
+    #.........#..
+    #.#####.#.#.#
+    #.#...#...#..
+    #.#.#.#.#.#..
+    #.#...#...#..
+    #.#####...#..
+    #.........#..
+    ###########..
+    """
+  expect parents_in(picture) == [0, 1, 1, 0, 2, 1]
+}
+
+test "a part in another's bay isn't inside it, whichever way the bay opens" {
+  picture = """
+    #...#.#####.###
+    #.#.#.#...#.#.#
+    #...#.#.#.#.###
+    #####.#...#....
+    """
+  expect parents_in(picture) == [0, 0, 0, 0, 0]
+}
+
+test "a ring that's a speck isn't a parent, and what's in it belongs to the part further out" {
+  // These are squares within squares: a wall of 56 pixels, a wall of 40, and a block of 49.
+  pixels =
+    List.filled_by(15 * 15, at => u8(max((at % 15 - 7).abs(), (at / 15 - 7).abs()) is not 4 | 6))
+  image = Image { pixels, width: 15, height: 15, stride: 15 }
+  expect found_in(image, keep_all).blobs.map(blob => blob.parent) == [0, 1, 2]
+
+  blobs = found_in(image, Options { ..keep_all, min_area: 41 }).blobs
+  expect blobs.map(blob => (blob.area, blob.parent)) == [(56, 0), (49, 1)]
+}
+
 fn expect_like_model(drawing: Drawing, options: Options) {
   found = found_in(drawing.image(), options)
   do_corners_touch = options.connectivity is :eight
   regions = model.kept_regions(drawing, do_corners_touch, options.min_area)
   expect found.labels == model.labels(drawing, regions)
-  expect found.blobs.size == regions.size
+  expect found.blobs.map(blob => blob.parent) == model.parents(regions, do_corners_touch)
   for at, region in regions {
     blob = found.blobs[at]
     expect blob.area == region.size
@@ -185,4 +226,21 @@ test "tangled noise agrees with the model" (seed: u64) {
   for (connectivity, percent) in [(Connectivity.eight, 42), (:four, 60)] {
     expect_like_model(noise(seed, 24, 20, percent), Options { connectivity, min_area: 3 })
   }
+}
+
+// Noise hardly ever nests one part in another.
+test "nested rings agree with the model" (seed: u64, connectivity: Connectivity) {
+  drawing = rings(seed, 26, 22)
+  for min_area in [0, 2, 60] {
+    expect_like_model(drawing, Options { connectivity, min_area })
+  }
+}
+
+test "the rings that are generated do nest, several deep" {
+  deep = List.filled_by(20, seed => rings(u64(seed), 26, 22)).count(drawing => {
+    blobs = found_in(drawing.image(), keep_all).blobs
+    blobs.any(blob => blob.parent != no_label and blobs[blob.parent - 1].parent != no_label)
+  })
+
+  expect deep >= 4
 }

@@ -27,6 +27,24 @@ pub fn noise(seed: u64, width: Int, height: Int, percent: Int) -> Drawing {
   Drawing { pixels, width, height }
 }
 
+// Boxes within boxes, some of them side by side, with a few pixels flipped to break or join them.
+pub fn rings(seed: u64, width: Int, height: Int) -> Drawing {
+  var rng = random.new(seed), pixels = List.filled(width * height, u8(0))
+  var boxes: List<(Int, Int, Int, Int, u8)> = [(0, 0, width, height, u8(rng.below(2)))]
+  while boxes.pop() is some((left, top, right, bottom, color)) {
+    if left >= right or top >= bottom { continue }
+    for y in top..bottom { pixels[y * width + left..y * width + right].fill(color) }
+
+    split = if rng.below(4) == 0 { left + 1 + rng.below(right - left) } else { right - 1 }
+    if rng.below(8) == 0 { continue }
+    boxes.push((left + 1, top + 1, min(split, right - 1), bottom - 1, 1 - color))
+    boxes.push((split + 1, top + 1 + rng.below(2), right - 1, bottom - 1, 1 - color))
+  }
+
+  for _ in 0..rng.below(12) { pixels[rng.below(pixels.size)] ^= 1 }
+  Drawing { pixels, width, height }
+}
+
 pub fn Drawing.image(self) -> Image {
   Image { pixels: @pixels, width: @width, height: @height, stride: @width }
 }

@@ -79,6 +79,17 @@ pub fn holes(region: Set<Point>, do_corners_touch: Bool) -> List<Set<Point>> {
   copy pieces(around, not do_corners_touch)[1..]
 }
 
+// Returns, for each region, the label of the one that has it in the smallest hole, or else 0.
+pub fn parents(regions: [Set<Point>], do_corners_touch: Bool) -> List<u32> {
+  var walled = List<(u32, Set<Point>)>()
+  for index, region in regions {
+    for hole in holes(region, do_corners_touch) { walled.push((u32(index + 1), hole)) }
+  }
+
+  walled.sort_by(((_, hole)) => hole.size)
+  regions.map(region => walled.first_where(((_, hole)) => hole.has_all(region))?.0 else 0)
+}
+
 // Splits a set into the pieces that paths join, by flooding from each point in turn.
 fn pieces(points: Set<Point>, do_corners_touch: Bool) -> List<Set<Point>> {
   steps = if do_corners_touch { sides + corners } else { sides }

@@ -117,6 +117,24 @@ static void test_checkerboard(void) {
   free_frame(frame);
 }
 
+// Squares within squares nest as deeply as parts can.
+static void test_deep_nesting(void) {
+  enum { RINGS = 500, MIDDLE = 2 * (RINGS - 1), SIDE = 2 * MIDDLE + 1 };
+  Frame frame = blank_frame(SIDE, SIDE, RINGS);
+  for (int at = 0; at < SIDE * SIDE; at++) {
+    int across = abs(at % SIDE - MIDDLE), down = abs(at / SIDE - MIDDLE);
+    frame.pixels[at] = (across > down ? across : down) % 2 == 0;
+  }
+
+  EXPECT(count_blobs(frame, FOUR) == RINGS);
+  for (uint32_t at = 0; at < RINGS; at++) {
+    blobs_Blob ring = frame.table.data[at];
+    EXPECT(ring.parent == at && ring.holes == (at < RINGS - 1) && ring.touches_edge == (at == 0));
+    EXPECT(ring.center_x == MIDDLE && ring.center_y == MIDDLE && ring.tilt == 0);
+  }
+  free_frame(frame);
+}
+
 static void *count_stripes(void *spacing) {
   enum { WIDTH = 600, HEIGHT = 200 };
   int step = *(int *)spacing;
@@ -138,6 +156,7 @@ int main(void) {
   test_bad_arguments_are_refused();
   test_null_buffers_count_without_labeling();
   test_checkerboard();
+  test_deep_nesting();
   test_several_cameras_at_once();
   puts("The C tests passed.");
 }
