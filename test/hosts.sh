@@ -10,3 +10,7 @@ compile() {
 
 compile tests
 dist/tests
+
+compile inspect
+dist/inspect > dist/inspect.out
+diff hosts/c/inspect.expected dist/inspect.out

@@ -1,0 +1,33 @@
+..............................*.........................................
+..........1111111.......................................................
+........11111111111...........22........................................
+......111111111111111.........2222......................................
+.....111111.....111111.......22222222...................................
+....11111..1......11111......2222222222.................................
+....111.............111........2222222222...............................
+...1111.............1111.........2222222222.............................
+...111...............111............222222222...........................
+..1111......33333....1111.............222222222.................*.......
+..111......3333333....111...............222222222.......................
+..111.....333333333...111.................2222222222...................4
+..111.....333...333...111...................2222222222................44
+..111.....333...333...111.....................2222222222............4444
+..111.....333...333...111....................2..22222222...........44444
+..1111....333333333..1111..........................2222...........444444
+...111.....3333333...111.............................22..........444444.
+...1111.....33333...1111........................................444444..
+....111.............111.......................................4444444...
+....11111.........11111...*..................................444444.....
+.....111111.....111111......................................444444......
+......111111111111111......................................444444.......
+........11111111111.......................................444444........
+..........1111111.......................................4444444.........
+.......*................................................44444...........
+.........................................................444............
+
+4 parts
+label  area      x      y  perimeter   tilt  holes
+    1   197   13.0   12.0        164   74.1      1
+    2   116   42.0    9.0         88   24.9      0
+    3    60   14.0   13.0         48    0.0      1  inside 1
+    4    76   64.1   18.7         62  -40.1      0  at the edge
