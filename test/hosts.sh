@@ -14,3 +14,6 @@ dist/tests
 compile inspect
 dist/inspect > dist/inspect.out
 diff hosts/c/inspect.expected dist/inspect.out
+
+compile bench
+dist/bench 64 48

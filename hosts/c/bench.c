@@ -1,0 +1,58 @@
+// Times the library on a tray of washers, and on the images that are hardest for it.
+// Its arguments are a width and a height, which are 1920 and 1080 if they're left out.
+#include <inttypes.h>
+#include <stdio.h>
+#include <stdlib.h>
+#include <time.h>
+#include "blobs.h"
+
+static bool blank(int64_t x, int64_t y) { return x < 0 && y < 0; }
+
+static bool washers(int64_t x, int64_t y) {
+  int64_t across = x % 120 - 60, down = y % 120 - 60, square = across * across + down * down;
+  return 20 * 20 <= square && square < 45 * 45;
+}
+
+static bool dusty_washers(int64_t x, int64_t y) { return washers(x, y) != (rand() % 500 == 0); }
+static bool noise(int64_t x, int64_t y) { return (x + y + rand()) % 2; }
+static bool checkerboard(int64_t x, int64_t y) { return (x + y) % 2; }
+
+static const struct {
+  const char *name;
+  bool (*is_foreground)(int64_t x, int64_t y);
+} SCENES[] = {
+  {"blank", blank}, {"washers", washers}, {"dusty washers", dusty_washers},
+  {"noise", noise}, {"checkerboard", checkerboard},
+};
+
+static double now_in_ms(void) {
+  struct timespec now;
+  clock_gettime(CLOCK_MONOTONIC, &now);
+  return now.tv_sec * 1e3 + now.tv_nsec / 1e6;
+}
+
+int main(int argc, char **argv) {
+  int64_t width = argc == 3 ? atoll(argv[1]) : 1920, height = argc == 3 ? atoll(argv[2]) : 1080;
+  size_t size = width * height, table_size = size / 2 + 1;
+  uint8_t *pixels = malloc(size);
+  blobs_MutableU32Slice labels = {malloc(size * sizeof(uint32_t)), size};
+  blobs_MutableBlobSlice table = {malloc(table_size * sizeof(blobs_Blob)), table_size};
+  if (!pixels || !labels.data || !table.data) return 1;
+
+  blobs_Image image = {.pixels = {pixels, size}, .width = width, .height = height, .stride = width};
+  blobs_Options options = {.connectivity = blobs_Connectivity_eight, .min_area = 10};
+  for (size_t scene = 0; scene < sizeof SCENES / sizeof *SCENES; scene++) {
+    for (size_t at = 0; at < size; at++) pixels[at] = SCENES[scene].is_foreground(at % width, at / width);
+
+    int calls = 0;
+    blobs_IntOrProblem found;
+    double start = now_in_ms();
+    do {
+      found = blobs_find(&image, &options, labels, table);
+      if (found.kind != blobs_IntOrProblem_ok) return 1;
+      calls++;
+    } while (now_in_ms() - start < 300);
+
+    printf("%-14s %8" PRId64 " blobs %9.2f ms\n", SCENES[scene].name, found.ok, (now_in_ms() - start) / calls);
+  }
+}
