@@ -33,8 +33,14 @@ pub fn Bitmap.of(image: Image) -> Bitmap fails BadImage {
   Bitmap { pixels, width, height, stride: if height == 1 { width } else { stride } }
 }
 
+pub spec fn Bitmap.is_foreground(self, x: Int, y: Int) -> Bool {
+  @pixels.get(y * @stride + x) is some(pixel) and pixel != 0
+}
+
 pub fn Bitmap.row(self, y: Size) -> [u8] {
   require y < @height
+  claim result.size == @width
+  claim every x in 0..@width { (result[x] != 0) == @is_foreground(x, y) }
 
   @pixels[y * @stride..][..@width]
 }
