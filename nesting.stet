@@ -6,7 +6,7 @@
 import ./image { Bitmap }
 import ./labeling { Labeling, no_label }
 import ./regions { Connectivity, Regions, find_regions }
-import ./runs { Run }
+import ./runs { Run, are_in_order }
 
 // Returns, for each blob in order, the label of the innermost blob that shuts it in, or `no_label`.
 pub fn find_parents(
@@ -16,6 +16,8 @@ pub fn find_parents(
   labeling: Labeling,
   connectivity: Connectivity,
 ) -> List<u32> {
+  proved require are_in_order(runs), every run in runs { run.end <= bitmap.width }
+
   spaces = find_regions(find_gaps(bitmap, runs), background_connectivity(connectivity))
 
   // These have the innermost blob around each space and each region that's been met so far. Both
@@ -54,11 +56,20 @@ fn background_connectivity(foreground: Connectivity) -> Connectivity {
 // Returns the background's runs, in the image with a frame of one pixel around it. So their
 // positions are one more than the image's own.
 fn find_gaps(bitmap: Bitmap, runs: [Run]) -> List<Run> {
+  proved require are_in_order(runs), every run in runs { run.end <= bitmap.width }
+  claim are_in_order(result)
+
   var gaps = List<Run>(), next = 0
   gaps.reserve(runs.size + bitmap.height + 2)
   for y in 0..u32(bitmap.height + 2) {
+    invariant are_in_order(gaps) and every gap in gaps { gap.y < y }
+
     var start: u32 = 0
     while runs.get(next) is some(run) and run.y + 1 == y {
+      invariant are_in_order(gaps) and start <= bitmap.width + 1
+      invariant every gap in gaps { gap.y < y or (gap.y == y and gap.end < start) }
+      invariant if runs.get(next) is some(coming) and coming.y + 1 == y { start <= coming.start }
+
       gaps.push(Run { y, start, end: run.start + 1 })
       start = run.end + 1
       next += 1

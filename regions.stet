@@ -1,6 +1,8 @@
 // Joins runs that touch into regions, by union-find.
 
-import ./runs { Run }
+part proofs/regions
+
+import ./runs { Run, are_in_order }
 
 // Which pixels touch.
 pub type Connectivity =
@@ -17,15 +19,66 @@ pub data Contact { runs: u32, pixels: u32 }
 // run.
 pub data Regions { count: Size, of_run: List<u32>, contacts: List<Contact> }
 
-// The runs have to be in reading order, with a gap between any two in the same row.
+// Whether `upper` touches `lower` from the row above.
+pub spec fn rests_on(upper: Run, lower: Run, reach: Int) -> Bool {
+  upper.y + 1 == lower.y and upper.start < lower.end + reach and lower.start < upper.end + reach
+}
+
+// A way to put each run on one of two sides.
+pub spec data Split { is_left: List<Bool> }
+
+pub spec fn Split.parts_no_touching(self, runs: [Run], reach: Int) -> Bool {
+  @is_left.size == runs.size and every lower in 0..runs.size {
+    every upper in 0..lower {
+      if rests_on(runs[upper], runs[lower], reach) { @is_left[upper] == @is_left[lower] }
+    }
+  }
+}
+
+// Runs that touch are in one region. Runs that can be split apart without parting any that touch
+// are in different ones.
+pub spec fn Regions.follow_touches(self, runs: [Run], reach: Int) -> Bool {
+  @of_run.size == runs.size
+    and (every lower in 0..runs.size {
+      every upper in 0..lower {
+        if rests_on(runs[upper], runs[lower], reach) { @of_run[upper] == @of_run[lower] }
+      }
+    })
+    and every split: Split {
+      if split.parts_no_touching(runs, reach) {
+        every a in 0..runs.size {
+          every b in 0..runs.size {
+            if @of_run[a] == @of_run[b] { split.is_left[a] == split.is_left[b] }
+          }
+        }
+      }
+    }
+}
+
+pub spec fn appears_before(numbers: [u32], number: Int, limit: Int) -> Bool {
+  any at in 0..limit { numbers[at] == number }
+}
+
+// The numbers below `count` all appear, each only after those below it, and no others do.
+pub spec fn are_numbered_in_order(numbers: [u32], count: Int) -> Bool {
+  (every number in 0..count { appears_before(numbers, number, numbers.size) })
+    and every at in 0..numbers.size {
+      numbers[at] < count and every lower in 0..numbers[at] { appears_before(numbers, lower, at) }
+    }
+}
+
 pub fn find_regions(runs: [Run], connectivity: Connectivity) -> Regions {
+  proved require are_in_order(runs)
+  claim result.follow_touches(runs, connectivity.reach())
+  claim are_numbered_in_order(result.of_run, result.count)
+
   var (links, contacts) = link_runs(runs, connectivity.reach())
   count = number_trees(edit links)
   Regions { count, of_run: links, contacts }
 }
 
 // How far past its ends a run touches the next row.
-fn Connectivity.reach(self) -> Int {
+pub fn Connectivity.reach(self) -> Int {
   match self {
     :four => 0
     :eight => 1
@@ -35,18 +88,45 @@ fn Connectivity.reach(self) -> Int {
 // Returns a forest with one tree for each region. Each run links to an earlier one, apart from the
 // region's first, which is the root and links to itself.
 fn link_runs(runs: [Run], reach: Int) -> (List<u32>, List<Contact>) {
+  proved require are_in_order(runs), 0 <= reach <= 1
+  claim result.0.size == runs.size and is_forest(result.0)
+  claim has_linked(runs, reach, result.0, runs.size) and has_no_needless_link(runs, reach, result.0)
+
   var links = List<u32>(), contacts = List<Contact>(), first_above = 0
   links.reserve(runs.size)
   contacts.reserve(runs.size)
   for at, run in runs {
-    while is_passed(runs[first_above], run, reach) { first_above += 1 }
+    invariant links.size == at and is_forest(links)
+    invariant has_linked(runs, reach, links, at) and has_no_needless_link(runs, reach, links)
+    invariant 0 <= first_above <= at
+    invariant at == runs.size
+      or every upper in 0..first_above { is_passed(runs[upper], runs[at], reach) }
+
+    while is_passed(runs[first_above], run, reach) {
+      invariant 0 <= first_above <= at
+        and every upper in 0..first_above { is_passed(runs[upper], run, reach) }
+
+      first_above += 1
+    }
 
     var root = u32(at), above = first_above, pixels: u32 = 0
+    spec before = links
     links.push(root)
+    proof push_keeps_roots(before, links)
     while is_reached(runs[above], run, reach) {
+      invariant links.size == at + 1 and is_forest(links) and root == root_of(links, at)
+      invariant has_linked(runs, reach, links, at) and has_no_needless_link(runs, reach, links)
+      invariant first_above <= above <= at
+      invariant every upper in first_above..above { root_of(links, upper) == root }
+
+      prove above < at and rests_on(runs[above], run, reach)
       root = merge(edit links, root, find_root(edit links, u32(above)))
       pixels += min(runs[above].end, run.end) - max(runs[above].start, run.start)
       above += 1
+    }
+
+    prove every upper in 0..at {
+      if rests_on(runs[upper], run, reach) { first_above <= upper < above }
     }
 
     contacts.push(Contact { runs: u32(above - first_above), pixels })
@@ -68,9 +148,19 @@ fn is_reached(upper: Run, run: Run, reach: Int) -> Bool {
 
 // Halves the path as it goes, which keeps the trees shallow.
 inline fn find_root(edit links: [u32], run: u32) -> u32 {
+  proved require is_forest(links), run < links.size
+  claim is_forest(links) and result == root_of(old links, run)
+  claim every other in 0..links.size { root_of(links, other) == root_of(old links, other) }
+
   var at = run
   while links[at] != at {
+    invariant is_forest(links) and at < links.size and root_of(links, at) == root_of(links, run)
+    invariant every other in 0..links.size { root_of(links, other) == root_of(old links, other) }
+    decreases at
+
+    spec before = links
     links[at] = links[links[at]]
+    proof halving_keeps_roots(before, links, at)
     at = links[at]
   }
 
@@ -79,15 +169,39 @@ inline fn find_root(edit links: [u32], run: u32) -> u32 {
 
 // Joins the trees of two roots, which may be the same, and returns the one that's still a root.
 inline fn merge(edit links: [u32], a: u32, b: u32) -> u32 {
+  proved require is_forest(links), max(a, b) < links.size, links[a] == a, links[b] == b
+  claim is_forest(links) and result == min(a, b)
+  claim every run in 0..links.size {
+    root_of(links, run)
+      == if root_of(old links, run) == max(a, b) { result } else { root_of(old links, run) }
+  }
+
   links[max(a, b)] = min(a, b)
+  proof linking_moves_one_tree(old links, links, min(a, b), max(a, b))
   min(a, b)
 }
 
 // Replaces each link with its tree's number, and returns how many trees there are. A link points
 // back, to a run that already has its number.
 fn number_trees(edit links: [u32]) -> Size {
+  proved require is_forest(links)
+  claim are_numbered_in_order(links, result)
+  claim every a in 0..links.size {
+    every b in 0..links.size {
+      (links[a] == links[b]) == (root_of(old links, a) == root_of(old links, b))
+    }
+  }
+
   var count: Size = 0
   for at in 0..links.size {
+    invariant every later in at..links.size { links[later] == (old links)[later] }
+    invariant are_numbered_in_order(links[..at], count)
+    invariant every a in 0..at {
+      every b in 0..at {
+        (links[a] == links[b]) == (root_of(old links, a) == root_of(old links, b))
+      }
+    }
+
     is_root = links[at] == at
     links[at] = if is_root { u32(count) } else { links[links[at]] }
     count += Int(is_root)
