@@ -4,7 +4,9 @@ import ./image { BadImage, Bitmap, Image }
 import ./labeling { assign_labels, no_label, paint, region_areas }
 import ./measure { Tally, tally_blobs }
 import ./nesting { find_parents }
+import ./proofs/whole
 import ./regions { Connectivity, find_regions }
+import ./rules
 import ./runs { find_runs }
 
 pub data Options {
@@ -50,11 +52,17 @@ export fn find(image: Image, options: Options, edit labels: [u32], edit table: [
     fails Problem {
   claim if fails { labels == old labels and identical(table, old table) }
 
+  spec size = rules.pixel_count(image)
+  claim if succeeds {
+    rules.labels_follow_paths(image, options.connectivity, labels[..size])
+  }
+
   bitmap = Bitmap.of(image) catch reason { fail :bad_image(reason) }
   pixel_count = bitmap.width * bitmap.height
   if labels.size < pixel_count { fail :labels_too_short }
 
   runs = find_runs(bitmap)
+  proof whole.runs_are_the_foreground(image, bitmap, runs)
   regions = find_regions(runs, options.connectivity)
   labeling = assign_labels(region_areas(runs, regions), options.min_area)
   if labeling.count > table.size { fail :out_of_labels(labeling.count) }
@@ -70,6 +78,14 @@ export fn find(image: Image, options: Options, edit labels: [u32], edit table: [
   }
 
   paint(edit labels[..pixel_count], bitmap.width, runs, regions, labeling)
+  proof whole.painted_labels_follow_paths(
+    image,
+    options.connectivity,
+    runs,
+    regions,
+    labeling,
+    labels[..pixel_count],
+  )
   for at, tally in tallies { table[at] = describe(tally, parents[at]) }
   labeling.count
 }

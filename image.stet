@@ -22,7 +22,17 @@ pub type BadImage =
 pub type Bitmap { pixels: [u8], pub readonly width: Side, pub readonly height: Side, stride: Size }
   where width * height <= max_pixels
 
+pub spec fn Bitmap.is_of(self, image: Image) -> Bool {
+  if image.width == 0 or image.height == 0 { return @width == 0 and @height == 0 }
+  @width == image.width
+    and @height == image.height
+    and @pixels == image.pixels
+    and (@height == 1 or @stride == image.stride)
+}
+
 pub fn Bitmap.of(image: Image) -> Bitmap fails BadImage {
+  claim if succeeds { result.is_of(image) }
+
   Image { pixels, width, height, stride } = image
   if width < 0 or height < 0 or stride < width { fail :bad_shape }
   if width == 0 or height == 0 { return Bitmap { pixels, width: 0, height: 0, stride: 0 } }

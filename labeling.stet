@@ -1,5 +1,6 @@
 // Discards specks, gives labels to the regions that are left, and paints them.
 
+import ./proofs/layout { are_laid_out, end_pixel, first_pixel, run_at, run_at_is_unique, value_at }
 import ./regions { Regions }
 import ./runs { Run }
 
@@ -9,6 +10,32 @@ export const no_label: u32 = 0
 // The regions that are kept have the labels from 1 to `count`.
 pub data Labeling { count: Size, of_region: List<u32> }
 
+// The labels from 1 to `count` go to regions in order, one each.
+pub spec fn Labeling.is_in_order(self) -> Bool {
+  (every label in 1..@count + 1 {
+    any given in @of_region { given == label }
+  })
+    and every later, label in @of_region {
+      label <= @count
+        and every earlier in 0..later { label == no_label or @of_region[earlier] < label }
+    }
+}
+
+// The label of a region, or of the background if `region` is -1.
+pub spec fn Labeling.label_of(self, region: Int) -> u32 { @of_region.get(region) else no_label }
+
+pub spec fn is_painted(
+  labels: [u32],
+  width: Int,
+  runs: [Run],
+  regions: Regions,
+  labeling: Labeling,
+) -> Bool {
+  every pixel, label in labels {
+    label == labeling.label_of(value_at(runs, width, regions.of_run, pixel))
+  }
+}
+
 pub fn region_areas(runs: [Run], regions: Regions) -> List<Int> {
   var areas = List.filled(regions.count, 0)
   for at, run in runs { areas[regions.of_run[at]] += run.size() }
@@ -16,6 +43,8 @@ pub fn region_areas(runs: [Run], regions: Regions) -> List<Int> {
 }
 
 pub fn assign_labels(areas: [Int], min_area: Int) -> Labeling {
+  claim result.is_in_order()
+
   var count: Size = 0, of_region = List.filled(areas.size, no_label)
   for region, area in areas {
     if area < min_area { continue }
@@ -34,14 +63,26 @@ pub simd fn paint(
   regions: Regions,
   labeling: Labeling,
 ) {
+  proved require are_laid_out(runs, width, labels.size)
+  claim is_painted(labels, width, runs, regions, labeling)
+
   var painted: Size = 0
   for at, run in runs {
+    invariant painted == if at == 0 { 0 } else { end_pixel(runs[at - 1], width) }
+    invariant is_painted(labels[..painted], width, runs, regions, labeling)
+
     start = run.y * width + run.start
     end = run.y * width + run.end
+    prove every pixel in painted..start { run_at(runs, width, pixel) == -1 }
+    prove every pixel in start..end { run_at(runs, width, pixel) == at } by {
+      run_at_is_unique(runs, width, labels.size, at, pixel)
+    }
+
     labels[painted..start].fill(no_label)
     labels[start..end].fill(labeling.of_region[regions.of_run[at]])
     painted = end
   }
 
+  prove every pixel in painted..labels.size { run_at(runs, width, pixel) == -1 }
   labels[painted..].fill(no_label)
 }

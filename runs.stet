@@ -24,13 +24,17 @@ pub spec fn are_in_order(runs: [Run]) -> Bool {
   }
 }
 
+// The runs cover all of the foreground, and nothing else.
+pub spec fn cover_foreground(runs: [Run], bitmap: Bitmap) -> Bool {
+  (every run in runs { run.y < bitmap.height and run.end <= bitmap.width })
+    and every y in 0..bitmap.height {
+      every x in 0..bitmap.width { is_covered(runs, x, y) == bitmap.is_foreground(x, y) }
+    }
+}
+
 // Returns each unbroken stretch of foreground, in reading order.
 pub simd fn find_runs(bitmap: Bitmap) -> List<Run> {
-  claim are_in_order(result)
-  claim every run in result { run.y < bitmap.height and run.end <= bitmap.width }
-  claim every y in 0..bitmap.height {
-    every x in 0..bitmap.width { is_covered(result, x, y) == bitmap.is_foreground(x, y) }
-  }
+  claim are_in_order(result) and cover_foreground(result, bitmap)
 
   var runs = List<Run>()
   for y in 0..bitmap.height {

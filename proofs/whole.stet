@@ -1,0 +1,51 @@
+// Gets the spec's rules from what each stage claims.
+
+import ../image { Bitmap, Image }
+import ../labeling { Labeling, is_painted }
+import ../regions { Connectivity, Regions }
+import ../rules { are_joined, is_foreground, labels_follow_paths, pixel_count }
+import ../runs { Run, are_in_order, cover_foreground, is_covered }
+import ./layout { has_pixel, ordered_runs_are_laid_out, pixel_has_position, run_at }
+import ./paths { are_runs_of, regions_follow_paths }
+
+pub proof fn runs_are_the_foreground(image: Image, bitmap: Bitmap, runs: [Run]) {
+  require bitmap.is_of(image), are_in_order(runs), cover_foreground(runs, bitmap)
+  claim are_runs_of(image, runs)
+
+  ordered_runs_are_laid_out(runs, bitmap.width, bitmap.height)
+  prove every pixel in 0..pixel_count(image) {
+    is_foreground(image, pixel) == (run_at(runs, image.width, pixel) >= 0)
+  } by {
+    (x, y) = (pixel % image.width, pixel / image.width)
+    prove 0 <= y < bitmap.height
+    prove every run in runs { has_pixel(run, image.width, pixel) == run.covers(x, y) } by {
+      pixel_has_position(run, image.width, pixel)
+    }
+
+    prove is_covered(runs, x, y) == bitmap.is_foreground(x, y)
+  }
+}
+
+pub proof fn painted_labels_follow_paths(
+  image: Image,
+  connectivity: Connectivity,
+  runs: [Run],
+  regions: Regions,
+  labeling: Labeling,
+  labels: [u32],
+) {
+  require are_runs_of(image, runs), regions.follow_touches(runs, connectivity.reach())
+  require labeling.is_in_order(), labels.size == pixel_count(image)
+  require is_painted(labels, image.width, runs, regions, labeling)
+  claim labels_follow_paths(image, connectivity, labels)
+
+  prove every a in 0..labels.size {
+    every b in 0..labels.size {
+      if labels[a] != 0 {
+        (labels[a] == labels[b]) == are_joined(image, connectivity, a, b)
+      }
+    }
+  } by {
+    regions_follow_paths(image, connectivity, runs, regions, a, b)
+  }
+}

@@ -1,0 +1,61 @@
+// The spec's rules, in terms of the caller's own pixels, for the claims on `find`. None of this is
+// compiled. A pixel is named by its place in reading order, which is also its index in `labels`.
+
+import ./image { Image }
+import ./regions { Connectivity }
+
+pub spec fn pixel_count(image: Image) -> Int { image.width * image.height }
+
+pub spec fn column_of(image: Image, pixel: Int) -> Int {
+  if image.width > 0 { pixel % image.width } else { 0 }
+}
+
+pub spec fn row_of(image: Image, pixel: Int) -> Int {
+  if image.width > 0 { pixel / image.width } else { 0 }
+}
+
+pub spec fn is_foreground(image: Image, pixel: Int) -> Bool {
+  at = row_of(image, pixel) * image.stride + column_of(image, pixel)
+  0 <= pixel < pixel_count(image) and image.pixels.get(at) is some(value) and value != 0
+}
+
+pub spec fn are_touching(image: Image, connectivity: Connectivity, a: Int, b: Int) -> Bool {
+  across = column_of(image, a) - column_of(image, b)
+  down = row_of(image, a) - row_of(image, b)
+  -1 <= across <= 1 and -1 <= down <= 1 and (connectivity is :eight or across == 0 or down == 0)
+}
+
+pub spec data PixelPath { pixels: List<Int> }
+
+pub spec fn is_path(
+  image: Image,
+  connectivity: Connectivity,
+  pixels: [Int],
+  from: Int,
+  to: Int,
+) -> Bool {
+  pixels.size > 0
+    and pixels[0] == from
+    and pixels[pixels.size - 1] == to
+    and (every pixel in pixels { is_foreground(image, pixel) })
+    and every at in 1..pixels.size {
+      are_touching(image, connectivity, pixels[at - 1], pixels[at])
+    }
+}
+
+// Whether a path of touching foreground pixels leads from one pixel to another.
+pub spec fn are_joined(image: Image, connectivity: Connectivity, from: Int, to: Int) -> Bool {
+  opaque
+  any path: PixelPath { is_path(image, connectivity, path.pixels, from, to) }
+}
+
+// A kept pixel shares its label with the pixels that a path joins it to, and with no others.
+pub spec fn labels_follow_paths(image: Image, connectivity: Connectivity, labels: [u32]) -> Bool {
+  every a in 0..labels.size {
+    every b in 0..labels.size {
+      if labels[a] != 0 {
+        (labels[a] == labels[b]) == are_joined(image, connectivity, a, b)
+      }
+    }
+  }
+}
