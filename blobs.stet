@@ -57,6 +57,8 @@ export fn find(image: Image, options: Options, edit labels: [u32], edit table: [
     rules.labels_follow_paths(image, options.connectivity, labels[..size])
   }
 
+  claim if succeeds { rules.labels_run_in_order(labels[..size], result) }
+
   bitmap = Bitmap.of(image) catch reason { fail :bad_image(reason) }
   pixel_count = bitmap.width * bitmap.height
   if labels.size < pixel_count { fail :labels_too_short }
@@ -81,6 +83,13 @@ export fn find(image: Image, options: Options, edit labels: [u32], edit table: [
   proof whole.painted_labels_follow_paths(
     image,
     options.connectivity,
+    runs,
+    regions,
+    labeling,
+    labels[..pixel_count],
+  )
+  proof whole.painted_labels_run_in_order(
+    image.width,
     runs,
     regions,
     labeling,

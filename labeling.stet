@@ -37,13 +37,15 @@ pub spec fn is_painted(
 }
 
 pub fn region_areas(runs: [Run], regions: Regions) -> List<Int> {
+  claim result.size == regions.count
+
   var areas = List.filled(regions.count, 0)
   for at, run in runs { areas[regions.of_run[at]] += run.size() }
   areas
 }
 
 pub fn assign_labels(areas: [Int], min_area: Int) -> Labeling {
-  claim result.is_in_order()
+  claim result.is_in_order() and result.of_region.size == areas.size
 
   var count: Size = 0, of_region = List.filled(areas.size, no_label)
   for region, area in areas {

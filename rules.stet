@@ -59,3 +59,16 @@ pub spec fn labels_follow_paths(image: Image, connectivity: Connectivity, labels
     }
   }
 }
+
+// Each label from 1 to `count` is used, and no others are. None comes before all those below it
+// have.
+pub spec fn labels_run_in_order(labels: [u32], count: Int) -> Bool {
+  (every label in 1..count + 1 { is_used_before(labels, label, labels.size) })
+    and every pixel, label in labels {
+      label <= count and every lower in 1..label { is_used_before(labels, lower, pixel) }
+    }
+}
+
+pub spec fn is_used_before(labels: [u32], label: Int, limit: Int) -> Bool {
+  any pixel in 0..limit { labels[pixel] == label }
+}

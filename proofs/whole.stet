@@ -2,10 +2,15 @@
 
 import ../image { Bitmap, Image }
 import ../labeling { Labeling, is_painted }
-import ../regions { Connectivity, Regions }
-import ../rules { are_joined, is_foreground, labels_follow_paths, pixel_count }
+import ../regions { Connectivity, Regions, appears_before, are_numbered_in_order }
+import ../rules {
+  are_joined, is_foreground, is_used_before, labels_follow_paths, labels_run_in_order, pixel_count,
+}
 import ../runs { Run, are_in_order, cover_foreground, is_covered }
-import ./layout { has_pixel, ordered_runs_are_laid_out, pixel_has_position, run_at }
+import ./layout {
+  are_laid_out, first_pixel, has_pixel, ordered_runs_are_laid_out, pixel_has_position, run_at,
+  run_at_is_unique,
+}
 import ./paths { are_runs_of, regions_follow_paths }
 
 pub proof fn runs_are_the_foreground(image: Image, bitmap: Bitmap, runs: [Run]) {
@@ -47,5 +52,36 @@ pub proof fn painted_labels_follow_paths(
     }
   } by {
     regions_follow_paths(image, connectivity, runs, regions, a, b)
+  }
+}
+
+pub proof fn painted_labels_run_in_order(
+  width: Int,
+  runs: [Run],
+  regions: Regions,
+  labeling: Labeling,
+  labels: [u32],
+) {
+  require are_laid_out(runs, width, labels.size), regions.of_run.size == runs.size
+  require are_numbered_in_order(regions.of_run, regions.count)
+  require labeling.is_in_order(), labeling.of_region.size == regions.count
+  require is_painted(labels, width, runs, regions, labeling)
+  claim labels_run_in_order(labels, labeling.count)
+
+  // A run's first pixel shows its region's label.
+  prove every at, run in runs {
+    labels[first_pixel(run, width)] == labeling.of_region[regions.of_run[at]]
+  } by {
+    run_at_is_unique(runs, width, labels.size, at, first_pixel(run, width))
+  }
+
+  prove every label in 1..labeling.count + 1 { is_used_before(labels, label, labels.size) }
+  prove every pixel, label in labels {
+    every lower in 1..label { is_used_before(labels, lower, pixel) }
+  } by {
+    at = run_at(runs, width, pixel)
+    region = labeling.of_region.find_where(given => given == lower) else -1
+    prove 0 <= region < regions.of_run[at]
+    prove appears_before(regions.of_run, region, at)
   }
 }
