@@ -58,6 +58,13 @@ export fn find(image: Image, options: Options, edit labels: [u32], edit table: [
   }
 
   claim if succeeds { rules.labels_run_in_order(labels[..size], result) }
+  claim if succeeds {
+    rules.only_specks_are_discarded(image, options.connectivity, options.min_area, labels[..size])
+  }
+
+  claim if succeeds {
+    rules.areas_count_pixels(labels[..size], table[..result].map(blob => blob.area))
+  }
 
   bitmap = Bitmap.of(image) catch reason { fail :bad_image(reason) }
   pixel_count = bitmap.width * bitmap.height
@@ -95,7 +102,29 @@ export fn find(image: Image, options: Options, edit labels: [u32], edit table: [
     labeling,
     labels[..pixel_count],
   )
-  for at, tally in tallies { table[at] = describe(tally, parents[at]) }
+  proof whole.painted_labels_leave_out_specks(
+    image,
+    options.connectivity,
+    options.min_area,
+    runs,
+    regions,
+    labeling,
+    labels[..pixel_count],
+  )
+  for at, tally in tallies {
+    invariant every done in 0..at { table[done].area == tallies[done].area }
+
+    table[at] = describe(tally, parents[at])
+  }
+
+  proof whole.areas_count_painted_labels(
+    image.width,
+    runs,
+    regions,
+    labeling,
+    labels[..pixel_count],
+    table[..labeling.count].map(blob => blob.area),
+  )
   labeling.count
 }
 

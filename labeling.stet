@@ -1,5 +1,6 @@
 // Discards specks, gives labels to the regions that are left, and paints them.
 
+import ./proofs/areas { area_of }
 import ./proofs/layout { are_laid_out, end_pixel, first_pixel, run_at, run_at_is_unique, value_at }
 import ./regions { Regions }
 import ./runs { Run }
@@ -38,14 +39,23 @@ pub spec fn is_painted(
 
 pub fn region_areas(runs: [Run], regions: Regions) -> List<Int> {
   claim result.size == regions.count
+  claim every region, area in result { area == area_of(runs, regions.of_run, region, runs.size) }
 
   var areas = List.filled(regions.count, 0)
-  for at, run in runs { areas[regions.of_run[at]] += run.size() }
+  for at, run in runs {
+    invariant every region, area in areas { area == area_of(runs, regions.of_run, region, at) }
+
+    areas[regions.of_run[at]] += run.size()
+  }
+
   areas
 }
 
 pub fn assign_labels(areas: [Int], min_area: Int) -> Labeling {
   claim result.is_in_order() and result.of_region.size == areas.size
+  claim every region, label in result.of_region {
+    (label != no_label) == (areas[region] >= min_area)
+  }
 
   var count: Size = 0, of_region = List.filled(areas.size, no_label)
   for region, area in areas {

@@ -2,6 +2,7 @@
 
 import ./image { Bitmap }
 import ./labeling { Labeling, no_label }
+import ./proofs/areas { area_of }
 import ./regions { Contact, Regions }
 import ./runs { Run }
 
@@ -27,8 +28,18 @@ pub fn tally_blobs(
   regions: Regions,
   labeling: Labeling,
 ) -> List<Tally> {
+  proved require labeling.is_in_order()
+  claim result.size == labeling.count
+  claim every region, label in labeling.of_region {
+    label == no_label or result[label - 1].area == area_of(runs, regions.of_run, region, runs.size)
+  }
+
   var tallies = List.filled(labeling.count, Tally {})
   for at, run in runs {
+    invariant every region, label in labeling.of_region {
+      label == no_label or tallies[label - 1].area == area_of(runs, regions.of_run, region, at)
+    }
+
     label = labeling.of_region[regions.of_run[at]]
     if label == no_label { continue }
 

@@ -72,3 +72,27 @@ pub spec fn labels_run_in_order(labels: [u32], count: Int) -> Bool {
 pub spec fn is_used_before(labels: [u32], label: Int, limit: Int) -> Bool {
   any pixel in 0..limit { labels[pixel] == label }
 }
+
+// The number of pixels that paths join a pixel to, counting itself.
+pub spec fn region_size(image: Image, connectivity: Connectivity, pixel: Int) -> Int {
+  range_list(0, pixel_count(image)).count(other => are_joined(image, connectivity, pixel, other))
+}
+
+// A pixel has a label exactly when it's foreground, and its region isn't a speck.
+pub spec fn only_specks_are_discarded(
+  image: Image,
+  connectivity: Connectivity,
+  min_area: Int,
+  labels: [u32],
+) -> Bool {
+  every pixel, label in labels {
+    (label != 0)
+      == (is_foreground(image, pixel) and region_size(image, connectivity, pixel) >= min_area)
+  }
+}
+
+// Each area is the number of pixels with its label, and they add up to the number that have any.
+pub spec fn areas_count_pixels(labels: [u32], areas: [Int]) -> Bool {
+  (every at, area in areas { area == labels.count(label => label == at + 1) })
+    and areas.sum() == labels.count(label => label != 0)
+}

@@ -4,12 +4,14 @@ import ../image { Bitmap, Image }
 import ../labeling { Labeling, is_painted }
 import ../regions { Connectivity, Regions, appears_before, are_numbered_in_order }
 import ../rules {
-  are_joined, is_foreground, is_used_before, labels_follow_paths, labels_run_in_order, pixel_count,
+  are_joined, is_foreground, areas_count_pixels, only_specks_are_discarded, region_size,
+  is_used_before, labels_follow_paths, labels_run_in_order, pixel_count,
 }
 import ../runs { Run, are_in_order, cover_foreground, is_covered }
+import ./areas { area_counts_pixels, area_of, areas_add_up, pixels_in }
 import ./layout {
-  are_laid_out, first_pixel, has_pixel, ordered_runs_are_laid_out, pixel_has_position, run_at,
-  run_at_is_unique,
+  value_at, are_laid_out, first_pixel, has_pixel, ordered_runs_are_laid_out, pixel_has_position,
+  run_at, run_at_is_unique,
 }
 import ./paths { are_runs_of, regions_follow_paths }
 
@@ -84,4 +86,82 @@ pub proof fn painted_labels_run_in_order(
     prove 0 <= region < regions.of_run[at]
     prove appears_before(regions.of_run, region, at)
   }
+}
+
+pub proof fn painted_labels_leave_out_specks(
+  image: Image,
+  connectivity: Connectivity,
+  min_area: Int,
+  runs: [Run],
+  regions: Regions,
+  labeling: Labeling,
+  labels: [u32],
+) {
+  require are_runs_of(image, runs), regions.follow_touches(runs, connectivity.reach())
+  require every region in regions.of_run { region < labeling.of_region.size }
+  require every region, label in labeling.of_region {
+    (label != 0) == (area_of(runs, regions.of_run, region, runs.size) >= min_area)
+  }
+
+  require labels.size == pixel_count(image),
+    is_painted(labels, image.width, runs, regions, labeling)
+  claim only_specks_are_discarded(image, connectivity, min_area, labels)
+
+  prove every pixel in 0..labels.size {
+    if is_foreground(image, pixel) {
+      region_size(image, connectivity, pixel) == area_of(
+        runs,
+        regions.of_run,
+        value_at(runs, image.width, regions.of_run, pixel),
+        runs.size,
+      )
+    }
+  } by {
+    region = value_at(runs, image.width, regions.of_run, pixel)
+    prove every other in 0..labels.size {
+      are_joined(image, connectivity, pixel, other)
+        == (value_at(runs, image.width, regions.of_run, other) == region)
+    } by {
+      regions_follow_paths(image, connectivity, runs, regions, pixel, other)
+    }
+
+    prove region_size(image, connectivity, pixel)
+      == pixels_in(runs, image.width, regions.of_run, region, labels.size)
+    area_counts_pixels(
+      runs, image.width, labels.size, regions.of_run, region, runs.size, labels.size,
+    )
+  }
+}
+
+pub proof fn areas_count_painted_labels(
+  width: Int,
+  runs: [Run],
+  regions: Regions,
+  labeling: Labeling,
+  labels: [u32],
+  areas: [Int],
+) {
+  require are_laid_out(runs, width, labels.size), regions.of_run.size == runs.size
+  require labeling.is_in_order(), is_painted(labels, width, runs, regions, labeling)
+  require areas.size == labeling.count
+  require every region, label in labeling.of_region {
+    label == 0 or areas[label - 1] == area_of(runs, regions.of_run, region, runs.size)
+  }
+
+  claim areas_count_pixels(labels, areas)
+
+  prove every at, area in areas { area == labels.count(label => label == at + 1) } by {
+    region = labeling.of_region.find_where(given => given == at + 1) else -1
+    prove region >= 0
+    prove every pixel, label in labels {
+      (label == at + 1) == (value_at(runs, width, regions.of_run, pixel) == region)
+    }
+
+    prove labels.count(label => label == at + 1)
+      == pixels_in(runs, width, regions.of_run, region, labels.size)
+    area_counts_pixels(runs, width, labels.size, regions.of_run, region, runs.size, labels.size)
+  }
+
+  areas_add_up(labels, areas)
+  prove every label in labels { label <= areas.size }
 }
