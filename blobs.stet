@@ -50,20 +50,30 @@ pub type Problem =
 // the end of either are left alone, and a call that fails changes nothing.
 export fn find(image: Image, options: Options, edit labels: [u32], edit table: [Blob]) -> Size
     fails Problem {
-  claim if fails { labels == old labels and identical(table, old table) }
-
   spec size = rules.pixel_count(image)
-  claim if succeeds {
-    rules.labels_follow_paths(image, options.connectivity, labels[..size])
-  }
+  spec connectivity = options.connectivity
+  spec min_area = options.min_area
 
-  claim if succeeds { rules.labels_run_in_order(labels[..size], result) }
   claim if succeeds {
-    rules.only_specks_are_discarded(image, options.connectivity, options.min_area, labels[..size])
+    rules.are_right_labels(image, connectivity, min_area, labels[..size], result)
   }
 
   claim if succeeds {
     rules.areas_count_pixels(labels[..size], table[..result].map(blob => blob.area))
+  }
+
+  // It writes nothing else.
+  claim if succeeds {
+    labels[size..] == (old labels)[size..] and identical(table[result..], (old table)[result..])
+  }
+
+  claim if fails { labels == old labels and identical(table, old table) }
+
+  // It only refuses a call that it has to.
+  claim (fails :bad_image(_)) == not rules.is_readable(image)
+  claim if fails :labels_too_short { labels.size < size }
+  claim if fails :out_of_labels(count) {
+    count > table.size and rules.has_blob_count(image, connectivity, min_area, count)
   }
 
   bitmap = Bitmap.of(image) catch reason { fail :bad_image(reason) }
@@ -74,6 +84,7 @@ export fn find(image: Image, options: Options, edit labels: [u32], edit table: [
   proof whole.runs_are_the_foreground(image, bitmap, runs)
   regions = find_regions(runs, options.connectivity)
   labeling = assign_labels(region_areas(runs, regions), options.min_area)
+  proof whole.labeling_is_right(image, connectivity, min_area, runs, regions, labeling)
   if labeling.count > table.size { fail :out_of_labels(labeling.count) }
 
   tallies = tally_blobs(bitmap, runs, regions, labeling)
@@ -87,32 +98,10 @@ export fn find(image: Image, options: Options, edit labels: [u32], edit table: [
   }
 
   paint(edit labels[..pixel_count], bitmap.width, runs, regions, labeling)
-  proof whole.painted_labels_follow_paths(
-    image,
-    options.connectivity,
-    runs,
-    regions,
-    labeling,
-    labels[..pixel_count],
-  )
-  proof whole.painted_labels_run_in_order(
-    image.width,
-    runs,
-    regions,
-    labeling,
-    labels[..pixel_count],
-  )
-  proof whole.painted_labels_leave_out_specks(
-    image,
-    options.connectivity,
-    options.min_area,
-    runs,
-    regions,
-    labeling,
-    labels[..pixel_count],
-  )
+  prove labels[..size] == whole.painting(image, runs, regions, labeling)
   for at, tally in tallies {
     invariant every done in 0..at { table[done].area == tallies[done].area }
+    invariant identical(table[at..], (old table)[at..])
 
     table[at] = describe(tally, parents[at])
   }

@@ -96,3 +96,39 @@ pub spec fn areas_count_pixels(labels: [u32], areas: [Int]) -> Bool {
   (every at, area in areas { area == labels.count(label => label == at + 1) })
     and areas.sum() == labels.count(label => label != 0)
 }
+
+// These rules leave one way to label an image.
+pub spec fn are_right_labels(
+  image: Image,
+  connectivity: Connectivity,
+  min_area: Int,
+  labels: [u32],
+  count: Int,
+) -> Bool {
+  labels.size == pixel_count(image)
+    and labels_follow_paths(image, connectivity, labels)
+    and labels_run_in_order(labels, count)
+    and only_specks_are_discarded(image, connectivity, min_area, labels)
+}
+
+pub spec data Labels { values: List<u32> }
+
+pub spec fn has_blob_count(
+  image: Image,
+  connectivity: Connectivity,
+  min_area: Int,
+  count: Int,
+) -> Bool {
+  any labels: Labels {
+    are_right_labels(image, connectivity, min_area, labels.values, count)
+  }
+}
+
+// The image has a possible shape, all of its rows are there, and it has at most 2^31 - 1 pixels.
+pub spec fn is_readable(image: Image) -> Bool {
+  0 <= image.width <= image.stride
+    and image.height >= 0
+    and pixel_count(image) < 1 << 31
+    and (pixel_count(image) == 0
+      or (image.height - 1) * image.stride + image.width <= image.pixels.size)
+}

@@ -4,8 +4,9 @@ import ../image { Bitmap, Image }
 import ../labeling { Labeling, is_painted }
 import ../regions { Connectivity, Regions, appears_before, are_numbered_in_order }
 import ../rules {
-  are_joined, is_foreground, areas_count_pixels, only_specks_are_discarded, region_size,
-  is_used_before, labels_follow_paths, labels_run_in_order, pixel_count,
+  Labels, are_right_labels, has_blob_count, are_joined, is_foreground, areas_count_pixels,
+  only_specks_are_discarded, region_size, is_used_before, labels_follow_paths, labels_run_in_order,
+  pixel_count,
 }
 import ../runs { Run, are_in_order, cover_foreground, is_covered }
 import ./areas { area_counts_pixels, area_of, areas_add_up, pixels_in }
@@ -33,7 +34,46 @@ pub proof fn runs_are_the_foreground(image: Image, bitmap: Bitmap, runs: [Run]) 
   }
 }
 
-pub proof fn painted_labels_follow_paths(
+// The labels that `paint` writes, or would write if the table had room.
+pub spec fn painting(image: Image, runs: [Run], regions: Regions, labeling: Labeling) -> List<u32> {
+  range_list(0, pixel_count(image))
+    .map(pixel => labeling.label_of(value_at(runs, image.width, regions.of_run, pixel)))
+}
+
+pub proof fn labeling_is_right(
+  image: Image,
+  connectivity: Connectivity,
+  min_area: Int,
+  runs: [Run],
+  regions: Regions,
+  labeling: Labeling,
+) {
+  require pixel_count(image) >= 0,
+    are_runs_of(image, runs),
+    regions.follow_touches(runs, connectivity.reach())
+  require are_numbered_in_order(regions.of_run, regions.count)
+  require labeling.is_in_order(), labeling.of_region.size == regions.count
+  require every region, label in labeling.of_region {
+    (label != 0) == (area_of(runs, regions.of_run, region, runs.size) >= min_area)
+  }
+
+  spec labels = painting(image, runs, regions, labeling)
+  claim are_right_labels(image, connectivity, min_area, labels, labeling.count)
+  claim has_blob_count(image, connectivity, min_area, labeling.count)
+
+  painted_labels_follow_paths(image, connectivity, runs, regions, labeling, labels)
+  painted_labels_run_in_order(image.width, runs, regions, labeling, labels)
+  painted_labels_leave_out_specks(image, connectivity, min_area, runs, regions, labeling, labels)
+  prove are_right_labels(
+    image,
+    connectivity,
+    min_area,
+    Labels { values: labels }.values,
+    labeling.count,
+  )
+}
+
+proof fn painted_labels_follow_paths(
   image: Image,
   connectivity: Connectivity,
   runs: [Run],
@@ -57,7 +97,7 @@ pub proof fn painted_labels_follow_paths(
   }
 }
 
-pub proof fn painted_labels_run_in_order(
+proof fn painted_labels_run_in_order(
   width: Int,
   runs: [Run],
   regions: Regions,
@@ -88,7 +128,7 @@ pub proof fn painted_labels_run_in_order(
   }
 }
 
-pub proof fn painted_labels_leave_out_specks(
+proof fn painted_labels_leave_out_specks(
   image: Image,
   connectivity: Connectivity,
   min_area: Int,
