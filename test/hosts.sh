@@ -5,7 +5,8 @@ set -eu
 stet build --lib c blobs.stet -o dist/c
 
 compile() {
-  cc -O2 -Wall -Wextra -Werror -iquote dist/c "hosts/c/$1.c" dist/c/libblobs.a -pthread -lm -o "dist/$1"
+  cc -O2 -Wall -Wextra -Werror -iquote dist/c "hosts/c/$1.c" \
+    dist/c/blobs_rt.c dist/c/libblobs.a -pthread -lm -o "dist/$1"
 }
 
 compile tests

@@ -1,4 +1,5 @@
 // Tests the built library from C: its buffers, its refusals, and frames of a camera's size.
+#include <math.h>
 #include <pthread.h>
 #include <stdio.h>
 #include <stdlib.h>
@@ -135,6 +136,39 @@ static void test_deep_nesting(void) {
   free_frame(frame);
 }
 
+// One solid part fills the image, which makes its sums as large as they can be.
+static void test_solid(int64_t width, int64_t height) {
+  Frame frame = blank_frame(width, height, 1);
+  memset(frame.pixels, 1, width * height);
+  EXPECT(count_blobs(frame, EIGHT) == 1 && frame.labels.data[width * height - 1] == 1);
+  blobs_Blob part = frame.table.data[0];
+  EXPECT(part.area == width * height && part.perimeter == 2 * (width + height) && part.holes == 0);
+  EXPECT(fabs(part.center_x - (width - 1) / 2.0) < 1e-6 && fabs(part.center_y - (height - 1) / 2.0) < 1e-6);
+  EXPECT(part.tilt == (height > width ? 90 : 0));
+
+  // Now cut a moat around one pixel, in the far corner.
+  if (width >= 5 && height >= 5) {
+    int64_t island = (height - 3) * width + width - 3;
+    for (int row = -1; row <= 1; row++) memset(&frame.pixels[island + row * width - 1], 0, 3);
+    frame.pixels[island] = 1;
+    blobs_Blob both[2];
+    Frame cut = frame;
+    cut.table = (blobs_MutableBlobSlice){both, 2};
+    EXPECT(count_blobs(cut, EIGHT) == 2 && frame.labels.data[island] == 2);
+    EXPECT(both[0].holes == 1 && both[1].parent == 1 && both[1].center_x == width - 3);
+  }
+  free_frame(frame);
+}
+
+static void test_running_out_of_memory_can_be_survived(void) {
+  Frame frame = blank_frame(1000, 1000, 1000);
+  for (int at = 0; at < 1000 * 1000; at += 2) frame.pixels[at] = 1;
+  blobs_Heap heap = {.limit = 1 << 20};
+  EXPECT(blobs_TRY(&heap, blobs_find(&frame.image, &EIGHT, frame.labels, frame.table)) == blobs_OUT_OF_MEMORY);
+  EXPECT(count_blobs(frame, EIGHT) == 500);
+  free_frame(frame);
+}
+
 static void *count_stripes(void *spacing) {
   enum { WIDTH = 600, HEIGHT = 200 };
   int step = *(int *)spacing;
@@ -152,11 +186,22 @@ static void test_several_cameras_at_once(void) {
   for (int i = 0; i < 4; i++) EXPECT(!pthread_join(threads[i], NULL));
 }
 
-int main(void) {
+// With the argument "largest", this tries images of about `blobs_max_pixels`, which take 11 GB.
+int main(int argc, char **argv) {
+  if (argc == 2 && strcmp(argv[1], "largest") == 0) {
+    test_solid(46340, 46340);
+    test_solid(blobs_max_pixels, 1);
+    test_solid(blobs_max_pixels / 5, 5);
+    test_solid(500, blobs_max_pixels / 500);
+  }
+
   test_bad_arguments_are_refused();
   test_null_buffers_count_without_labeling();
   test_checkerboard();
   test_deep_nesting();
+  test_solid(5472, 3648);
+  test_solid(1, 1000000);
+  test_running_out_of_memory_can_be_survived();
   test_several_cameras_at_once();
   puts("The C tests passed.");
 }
