@@ -101,7 +101,6 @@ export fn find(image: Image, options: Options, edit labels: [u32], edit table: [
   prove labels[..size] == whole.painting(image, runs, regions, labeling)
   for at, tally in tallies {
     invariant every done in 0..at { table[done].area == tallies[done].area }
-    invariant identical(table[at..], (old table)[at..])
 
     table[at] = describe(tally, parents[at])
   }

@@ -1,7 +1,7 @@
 // Discards specks, gives labels to the regions that are left, and paints them.
 
 import ./proofs/areas { area_of }
-import ./proofs/layout { are_laid_out, end_pixel, first_pixel, run_at, run_at_is_unique, value_at }
+import ./proofs/layout { are_laid_out, value_at }
 import ./regions { Regions }
 import ./runs { Run }
 
@@ -42,12 +42,7 @@ pub fn region_areas(runs: [Run], regions: Regions) -> List<Int> {
   claim every region, area in result { area == area_of(runs, regions.of_run, region, runs.size) }
 
   var areas = List.filled(regions.count, 0)
-  for at, run in runs {
-    invariant every region, area in areas { area == area_of(runs, regions.of_run, region, at) }
-
-    areas[regions.of_run[at]] += run.size()
-  }
-
+  for at, run in runs { areas[regions.of_run[at]] += run.size() }
   areas
 }
 
@@ -80,21 +75,13 @@ pub simd fn paint(
 
   var painted: Size = 0
   for at, run in runs {
-    invariant painted == if at == 0 { 0 } else { end_pixel(runs[at - 1], width) }
-    invariant is_painted(labels[..painted], width, runs, regions, labeling)
-
     start = run.y * width + run.start
     end = run.y * width + run.end
-    prove every pixel in painted..start { run_at(runs, width, pixel) == -1 }
-    prove every pixel in start..end { run_at(runs, width, pixel) == at } by {
-      run_at_is_unique(runs, width, labels.size, at, pixel)
-    }
 
     labels[painted..start].fill(no_label)
     labels[start..end].fill(labeling.of_region[regions.of_run[at]])
     painted = end
   }
 
-  prove every pixel in painted..labels.size { run_at(runs, width, pixel) == -1 }
   labels[painted..].fill(no_label)
 }

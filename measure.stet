@@ -36,10 +36,6 @@ pub fn tally_blobs(
 
   var tallies = List.filled(labeling.count, Tally {})
   for at, run in runs {
-    invariant every region, label in labeling.of_region {
-      label == no_label or tallies[label - 1].area == area_of(runs, regions.of_run, region, at)
-    }
-
     label = labeling.of_region[regions.of_run[at]]
     if label == no_label { continue }
 

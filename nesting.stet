@@ -62,12 +62,8 @@ fn find_gaps(bitmap: Bitmap, runs: [Run]) -> List<Run> {
   var gaps = List<Run>(), next = 0
   gaps.reserve(runs.size + bitmap.height + 2)
   for y in 0..u32(bitmap.height + 2) {
-    invariant are_in_order(gaps) and every gap in gaps { gap.y < y }
-
     var start: u32 = 0
     while runs.get(next) is some(run) and run.y + 1 == y {
-      invariant are_in_order(gaps) and start <= bitmap.width + 1
-      invariant every gap in gaps { gap.y < y or (gap.y == y and gap.end < start) }
       invariant if runs.get(next) is some(coming) and coming.y + 1 == y { start <= coming.start }
 
       gaps.push(Run { y, start, end: run.start + 1 })

@@ -98,7 +98,6 @@ fn link_runs(runs: [Run], reach: Int) -> (List<u32>, List<Contact>) {
   for at, run in runs {
     invariant links.size == at and is_forest(links)
     invariant has_linked(runs, reach, links, at) and has_no_needless_link(runs, reach, links)
-    invariant 0 <= first_above <= at
     invariant at == runs.size
       or every upper in 0..first_above { is_passed(runs[upper], runs[at], reach) }
 
@@ -116,17 +115,11 @@ fn link_runs(runs: [Run], reach: Int) -> (List<u32>, List<Contact>) {
     while is_reached(runs[above], run, reach) {
       invariant links.size == at + 1 and is_forest(links) and root == root_of(links, at)
       invariant has_linked(runs, reach, links, at) and has_no_needless_link(runs, reach, links)
-      invariant first_above <= above <= at
       invariant every upper in first_above..above { root_of(links, upper) == root }
 
-      prove above < at and rests_on(runs[above], run, reach)
       root = merge(edit links, root, find_root(edit links, u32(above)))
       pixels += min(runs[above].end, run.end) - max(runs[above].start, run.start)
       above += 1
-    }
-
-    prove every upper in 0..at {
-      if rests_on(runs[upper], run, reach) { first_above <= upper < above }
     }
 
     contacts.push(Contact { runs: u32(above - first_above), pixels })
@@ -195,12 +188,6 @@ fn number_trees(edit links: [u32]) -> Size {
   var count: Size = 0
   for at in 0..links.size {
     invariant every later in at..links.size { links[later] == (old links)[later] }
-    invariant are_numbered_in_order(links[..at], count)
-    invariant every a in 0..at {
-      every b in 0..at {
-        (links[a] == links[b]) == (root_of(old links, a) == root_of(old links, b))
-      }
-    }
 
     is_root = links[at] == at
     links[at] = if is_root { u32(count) } else { links[links[at]] }

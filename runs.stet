@@ -37,16 +37,7 @@ pub simd fn find_runs(bitmap: Bitmap) -> List<Run> {
   claim are_in_order(result) and cover_foreground(result, bitmap)
 
   var runs = List<Run>()
-  for y in 0..bitmap.height {
-    invariant are_in_order(runs)
-    invariant every run in runs { run.y < y and run.end <= bitmap.width }
-    invariant every done in 0..y {
-      every x in 0..bitmap.width { is_covered(runs, x, done) == bitmap.is_foreground(x, done) }
-    }
-
-    add_row(edit runs, bitmap.row(y), u32(y))
-  }
-
+  for y in 0..bitmap.height { add_row(edit runs, bitmap.row(y), u32(y)) }
   runs
 }
 
@@ -88,8 +79,6 @@ inline fn add_row(edit runs: List<Run>, row: [u8], y: u32) {
 
   // This reads past the row's end, where the background closes the last run.
   while at <= row.size {
-    invariant has_read(runs, old runs, row, y, at, is_in_run, start)
-
     block = foreground_bits(row, at)
     var changes = changed_bits(block, is_in_run)
     spec var next = at

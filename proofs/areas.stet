@@ -1,7 +1,7 @@
 // Shows that adding up runs is the same as counting pixels.
 
 import ../runs { Run }
-import ./layout { are_laid_out, end_pixel, first_pixel, run_at, run_at_is_unique, value_at }
+import ./layout { are_laid_out, end_pixel, first_pixel, value_at }
 
 // The total size of a region's runs, among the first `limit` runs.
 pub spec fn area_of(runs: [Run], of_run: [u32], region: Int, limit: Int) -> Int {
@@ -57,13 +57,9 @@ pub proof fn area_counts_pixels(
   claim pixels_in(runs, width, of_run, region, to) == area_of(runs, of_run, region, limit)
 
   gap = if limit == 0 { 0 } else { end_pixel(runs[limit - 1], width) }
-  prove every pixel in gap..to { run_at(runs, width, pixel) == -1 }
   count_a_stretch(runs, width, of_run, region, gap, to, -1)
   if limit > 0 {
     start = first_pixel(runs[limit - 1], width)
-    prove every pixel in start..gap { run_at(runs, width, pixel) == limit - 1 } by {
-      run_at_is_unique(runs, width, size, limit - 1, pixel)
-    }
 
     count_a_stretch(runs, width, of_run, region, start, gap, of_run[limit - 1])
     area_counts_pixels(runs, width, size, of_run, region, limit - 1, start)
@@ -76,14 +72,5 @@ pub proof fn areas_add_up(labels: [u32], areas: [Int]) {
   decreases areas.size
   claim areas.sum() == labels.count(label => 1 <= label <= areas.size)
 
-  if areas.size > 0 {
-    areas_add_up(labels, areas[..areas.size - 1])
-    count_one_more_label(labels, areas.size)
-  }
-}
-
-proof fn count_one_more_label(labels: [u32], last: Int) {
-  require last >= 1
-  claim labels.count(label => 1 <= label <= last)
-    == labels.count(label => 1 <= label <= last - 1) + labels.count(label => label == last)
+  if areas.size > 0 { areas_add_up(labels, areas[..areas.size - 1]) }
 }

@@ -1,6 +1,6 @@
 // Relates runs to the places that their pixels have in reading order.
 
-import ../runs { Run, are_in_order }
+import ../runs { Run }
 
 pub spec fn first_pixel(run: Run, width: Int) -> Int { run.y * width + run.start }
 
@@ -36,16 +36,6 @@ pub spec fn are_laid_out(runs: [Run], width: Int, size: Int) -> Bool {
     0 <= first_pixel(runs[j], width) < end_pixel(runs[j], width) <= size
       and every i in 0..j { end_pixel(runs[i], width) <= first_pixel(runs[j], width) }
   }
-}
-
-pub proof fn ordered_runs_are_laid_out(runs: [Run], width: Int, height: Int) {
-  require are_in_order(runs), every run in runs { run.y < height and run.end <= width }
-  claim are_laid_out(runs, width, width * height)
-}
-
-pub proof fn run_at_is_unique(runs: [Run], width: Int, size: Int, at: Int, pixel: Int) {
-  require are_laid_out(runs, width, size), 0 <= at < runs.size, has_pixel(runs[at], width, pixel)
-  claim run_at(runs, width, pixel) == at
 }
 
 pub proof fn pixel_has_position(run: Run, width: Int, pixel: Int) {

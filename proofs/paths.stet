@@ -5,10 +5,8 @@ import ../regions { Connectivity, Regions, Split, rests_on }
 import ../rules {
   PixelPath, are_joined, are_touching, column_of, is_foreground, is_path, pixel_count, row_of,
 }
-import ../runs { Run, are_in_order, is_covered }
-import ./layout {
-  are_laid_out, first_pixel, has_pixel, pixel_has_position, run_at, run_at_is_unique, value_at,
-}
+import ../runs { Run, are_in_order }
+import ./layout { are_laid_out, first_pixel, pixel_has_position, run_at, value_at }
 
 // The runs are the image's foreground.
 pub spec fn are_runs_of(image: Image, runs: [Run]) -> Bool {
@@ -28,9 +26,6 @@ proof fn pixel_of_run(image: Image, runs: [Run], at: Int, x: Int) {
   claim is_foreground(image, pixel)
     and row_of(image, pixel) == runs[at].y
     and column_of(image, pixel) == x
-
-  run_at_is_unique(runs, image.width, pixel_count(image), at, pixel)
-  pixel_has_position(runs[at], image.width, pixel)
 }
 
 proof fn touching_pixels_share_a_region(
@@ -48,7 +43,8 @@ proof fn touching_pixels_share_a_region(
 
   (i, j) = (run_at(runs, image.width, a), run_at(runs, image.width, b))
   pixel_has_position(runs[i], image.width, a)
-  pixel_has_position(runs[j], image.width, b)
+
+  // They're in the same run, or one run rests on the other.
   prove i == j or rests_on(runs[min(i, j)], runs[max(i, j)], connectivity.reach())
 }
 
@@ -124,9 +120,9 @@ proof fn along_a_run(
 
   if x > runs[at].start {
     along_a_run(image, connectivity, runs, from, at, x - 1)
-    pixel_of_run(image, runs, at, x - 1)
-    pixel_of_run(image, runs, at, x)
     one_more_step(image, connectivity, from, pixel - 1, pixel)
+
+    // The step can be taken backward too.
     one_more_step(image, connectivity, from, pixel, pixel - 1)
   }
 }
@@ -149,10 +145,11 @@ proof fn between_runs(
   (upper_x, lower_x) = (min(x, runs[upper].end - 1), min(x, runs[lower].end - 1))
   (a, b) = (runs[upper].y * image.width + upper_x, runs[lower].y * image.width + lower_x)
   pixel_of_run(image, runs, upper, upper_x)
-  pixel_of_run(image, runs, lower, lower_x)
   along_a_run(image, connectivity, runs, from, upper, upper_x)
   along_a_run(image, connectivity, runs, from, lower, lower_x)
   one_more_step(image, connectivity, from, a, b)
+
+  // The step can be taken upward too.
   one_more_step(image, connectivity, from, b, a)
 }
 

@@ -4,31 +4,22 @@ import ../image { Bitmap, Image }
 import ../labeling { Labeling, is_painted }
 import ../regions { Connectivity, Regions, appears_before, are_numbered_in_order }
 import ../rules {
-  Labels, are_right_labels, has_blob_count, are_joined, is_foreground, areas_count_pixels,
-  only_specks_are_discarded, region_size, is_used_before, labels_follow_paths, labels_run_in_order,
-  pixel_count,
+  are_joined, are_right_labels, areas_count_pixels, has_blob_count, is_foreground, is_used_before,
+  labels_follow_paths, labels_run_in_order, only_specks_are_discarded, pixel_count, region_size,
 }
 import ../runs { Run, are_in_order, cover_foreground, is_covered }
-import ./areas { area_counts_pixels, area_of, areas_add_up, pixels_in }
-import ./layout {
-  value_at, are_laid_out, first_pixel, has_pixel, ordered_runs_are_laid_out, pixel_has_position,
-  run_at, run_at_is_unique,
-}
+import ./areas { area_counts_pixels, area_of, areas_add_up }
+import ./layout { are_laid_out, first_pixel, run_at, value_at }
 import ./paths { are_runs_of, regions_follow_paths }
 
 pub proof fn runs_are_the_foreground(image: Image, bitmap: Bitmap, runs: [Run]) {
   require bitmap.is_of(image), are_in_order(runs), cover_foreground(runs, bitmap)
   claim are_runs_of(image, runs)
 
-  ordered_runs_are_laid_out(runs, bitmap.width, bitmap.height)
   prove every pixel in 0..pixel_count(image) {
     is_foreground(image, pixel) == (run_at(runs, image.width, pixel) >= 0)
   } by {
     (x, y) = (pixel % image.width, pixel / image.width)
-    prove 0 <= y < bitmap.height
-    prove every run in runs { has_pixel(run, image.width, pixel) == run.covers(x, y) } by {
-      pixel_has_position(run, image.width, pixel)
-    }
 
     prove is_covered(runs, x, y) == bitmap.is_foreground(x, y)
   }
@@ -64,13 +55,6 @@ pub proof fn labeling_is_right(
   painted_labels_follow_paths(image, connectivity, runs, regions, labeling, labels)
   painted_labels_run_in_order(image.width, runs, regions, labeling, labels)
   painted_labels_leave_out_specks(image, connectivity, min_area, runs, regions, labeling, labels)
-  prove are_right_labels(
-    image,
-    connectivity,
-    min_area,
-    Labels { values: labels }.values,
-    labeling.count,
-  )
 }
 
 proof fn painted_labels_follow_paths(
@@ -113,8 +97,6 @@ proof fn painted_labels_run_in_order(
   // A run's first pixel shows its region's label.
   prove every at, run in runs {
     labels[first_pixel(run, width)] == labeling.of_region[regions.of_run[at]]
-  } by {
-    run_at_is_unique(runs, width, labels.size, at, first_pixel(run, width))
   }
 
   prove every label in 1..labeling.count + 1 { is_used_before(labels, label, labels.size) }
@@ -123,7 +105,6 @@ proof fn painted_labels_run_in_order(
   } by {
     at = run_at(runs, width, pixel)
     region = labeling.of_region.find_where(given => given == lower) else -1
-    prove 0 <= region < regions.of_run[at]
     prove appears_before(regions.of_run, region, at)
   }
 }
@@ -165,8 +146,6 @@ proof fn painted_labels_leave_out_specks(
       regions_follow_paths(image, connectivity, runs, regions, pixel, other)
     }
 
-    prove region_size(image, connectivity, pixel)
-      == pixels_in(runs, image.width, regions.of_run, region, labels.size)
     area_counts_pixels(
       runs, image.width, labels.size, regions.of_run, region, runs.size, labels.size,
     )
@@ -192,16 +171,12 @@ pub proof fn areas_count_painted_labels(
 
   prove every at, area in areas { area == labels.count(label => label == at + 1) } by {
     region = labeling.of_region.find_where(given => given == at + 1) else -1
-    prove region >= 0
     prove every pixel, label in labels {
       (label == at + 1) == (value_at(runs, width, regions.of_run, pixel) == region)
     }
 
-    prove labels.count(label => label == at + 1)
-      == pixels_in(runs, width, regions.of_run, region, labels.size)
     area_counts_pixels(runs, width, labels.size, regions.of_run, region, runs.size, labels.size)
   }
 
   areas_add_up(labels, areas)
-  prove every label in labels { label <= areas.size }
 }
