@@ -18,3 +18,14 @@
 5. **Running out of labels leaves the output untouched,** as does any other refusal.
 6. **A measurement is of the part itself,** whatever else is on the tray and wherever it lies.
 7. **A part is reported inside another exactly when it's shut in** one of that part's holes.
+
+## Other rules that a user would notice
+- A region of exactly `min_area` pixels is kept, so a `min_area` of 1 or less keeps everything.
+- Specks use up no labels, however many there are.
+- The background connects in the opposite way to the foreground. If corners touch, a wall that's
+  joined only at a corner still shuts a hole. If they don't, it leaks.
+- Everything beyond the image is background, so a bay that opens onto the edge isn't a hole.
+- A speck is never a parent. A part inside a discarded ring belongs to the next kept part out.
+- Tilt is in degrees, clockwise from level as the image is seen. A part with no long axis has 0, and
+  the tilt of one that's nearly round is decided by a few pixels.
+- An image with no width or no height has no blobs, and isn't refused.

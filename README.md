@@ -1,3 +1,80 @@
 # blobs
+A library for C programs that counts and measures the parts in a black-and-white image. One call
+labels the connected regions, discards specks, and fills a table with each part's area, center,
+perimeter, tilt and holes, the part that it lies inside, and whether it touches the image's edge.
 
-A library for C programs that labels and measures the connected regions of a black-and-white image.
+## Using it
+Put this in count.c.
+```c
+#include <stdio.h>
+#include "blobs.h"
+
+int main(void) {
+  uint8_t pixels[3 * 7] = {
+    1, 1, 1, 0, 1, 0, 1,
+    1, 0, 1, 0, 0, 0, 1,
+    1, 1, 1, 0, 0, 0, 1,
+  };
+  uint32_t labels[3 * 7];
+  blobs_Blob table[10];
+
+  blobs_Image image = {.pixels = {pixels, sizeof pixels}, .width = 7, .height = 3, .stride = 7};
+  blobs_Options options = {.connectivity = blobs_Connectivity_eight, .min_area = 2};
+  blobs_IntOrProblem found = blobs_find(
+    &image, &options, (blobs_MutableU32Slice){labels, 3 * 7}, (blobs_MutableBlobSlice){table, 10});
+  if (found.kind == blobs_IntOrProblem_failed) return 1;  // found.failed says why.
+
+  for (int at = 0; at < found.ok; at++) {
+    blobs_Blob blob = table[at];
+    printf("%d: area %d, holes %d, tilt %.0f\n", at + 1, (int)blob.area, (int)blob.holes, blob.tilt);
+  }
+}
+```
+```sh
+stet release blobs.stet --lib c -o out
+cc -O2 -iquote out count.c out/libblobs.a -pthread -o count
+./count
+```
+```text
+1: area 8, holes 1, tilt 0
+2: area 3, holes 0, tilt 90
+```
+out/blobs.h explains each field and each refusal. hosts/c/inspect.c is a fuller caller, which draws
+a tray and prints its parts.
+
+- A pixel is a byte, and any but 0 is foreground. An image may have up to 2^31 - 1 of them.
+- Blob n has label n and is `table[n - 1]`. The background and specks have label 0.
+- If the table is too small, the call fails with `out_of_labels` and the number of entries it needs.
+- Nothing is kept between calls, so several threads may call at once, each with its own output.
+- A call takes its scratch memory from malloc. Running out of that aborts the process, as do buffers
+  that overlap and an unknown connectivity. To carry on instead, make the call inside `blobs_TRY`,
+  and link out/blobs_rt.c, as hosts/c/tests.c does.
+
+On one core of a recent x86-64 server, hosts/c/bench.c gives these times:
+
+| Image | 1920 x 1080 | 5472 x 3648 |
+|-|-:|-:|
+| A tray of washers | 1 ms | 15 ms |
+| Noise, or a checkerboard | 50 ms | 500 ms |
+
+Scratch memory grows with the number of blobs, and of stretches of foreground in the rows. That's
+little for a tray. A 1920 x 1080 checkerboard takes 50 MB as one blob, and 130 MB as a million.
+
+## What's proved
+These hold for every call of `blobs_find` that returns. rules.stet states them in terms of pixels.
+- Two kept pixels share a label exactly when a path of touching foreground pixels joins them.
+- Labels run in reading order from 1 to the count that's returned, without gaps.
+- A pixel is kept exactly when it's foreground and its region has at least `min_area` pixels.
+- Each area is the number of pixels with its label, and the areas add up to the kept pixel count.
+- A call that's refused leaves the labels and the table untouched. One that succeeds leaves the
+  spare entries at their ends untouched.
+- A call is only refused if its image is malformed or too large, its label buffer is too short, or
+  there are more blobs than the table holds. The number of blobs that it then gives is right.
+
+## What's only tested
+Center, perimeter, tilt, holes, which part lies inside which, and touching the edge are compared with
+a slow pixel-by-pixel version (model.tests), on every 3 x 4 and 4 x 3 image, on noise and on nested
+rings. test/hosts.sh tests the built library from C, and slow/largest.sh runs the largest images.
+
+It isn't proved that every call returns. Indexes and sums are checked at run time, so a bug in one
+would abort the call and not corrupt memory.

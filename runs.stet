@@ -1,5 +1,5 @@
-// Turns an image into runs. This is the only code that reads pixels, so the work that follows
-// depends on the length of the outlines and not on the image's area.
+// Turns an image into runs. This is the only code that reads pixels, so joining and measuring
+// take time by the length of the outlines, and not by the image's area.
 
 import masks
 import ./image { Bitmap }
