@@ -15,7 +15,8 @@
    and the last is the count.
 3. **The areas add up** to the number of kept pixels, and each is the number that have its label.
 4. **Only specks are discarded,** and every speck is. The background never gets a label.
-5. **Running out of labels leaves the output untouched,** as does any other refusal.
+5. **Running out of labels leaves the output untouched,** as does any other refusal, and
+   running out of memory.
 6. **A measurement is of the part itself,** whatever else is on the tray and wherever it lies.
 7. **A part is reported inside another exactly when it's shut in** one of that part's holes.
 

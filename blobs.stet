@@ -97,6 +97,7 @@ export fn find(image: Image, options: Options, edit labels: [u32], edit table: [
     List.filled(labeling.count, no_label)
   }
 
+  // Nothing may allocate from here on, or running out of memory would leave half of the output.
   paint(edit labels[..pixel_count], bitmap.width, runs, regions, labeling)
   prove labels[..size] == whole.painting(image, runs, regions, labeling)
   for at, tally in tallies {

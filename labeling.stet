@@ -72,6 +72,7 @@ pub simd fn paint(
 ) {
   proved require are_laid_out(runs, width, labels.size)
   claim is_painted(labels, width, runs, regions, labeling)
+  claim never allocates
 
   var painted: Size = 0
   for at, run in runs {

@@ -63,12 +63,16 @@ static int64_t count_blobs(Frame frame, blobs_Options options) {
   return found.ok;
 }
 
+static bool is_untouched(Frame frame) {
+  return is_stale(frame.labels.data, frame.labels.size * sizeof(uint32_t))
+    && is_stale(frame.table.data, frame.table.size * sizeof(blobs_Blob));
+}
+
 // Expects a refusal that leaves both buffers as they were.
 static blobs_Problem refusal(Frame frame, blobs_Options options) {
   blobs_IntOrProblem found = blobs_find(&frame.image, &options, frame.labels, frame.table);
   EXPECT(found.kind == blobs_IntOrProblem_failed);
-  EXPECT(is_stale(frame.labels.data, frame.labels.size * sizeof(uint32_t)));
-  EXPECT(is_stale(frame.table.data, frame.table.size * sizeof(blobs_Blob)));
+  EXPECT(is_untouched(frame));
   return found.failed;
 }
 
@@ -165,7 +169,54 @@ static void test_running_out_of_memory_can_be_survived(void) {
   for (int at = 0; at < 1000 * 1000; at += 2) frame.pixels[at] = 1;
   blobs_Heap heap = {.limit = 1 << 20};
   EXPECT(blobs_TRY(&heap, blobs_find(&frame.image, &EIGHT, frame.labels, frame.table)) == blobs_OUT_OF_MEMORY);
+  EXPECT(is_untouched(frame));
   EXPECT(count_blobs(frame, EIGHT) == 500);
+  free_frame(frame);
+}
+
+// The library's allocator, which fails once it has given this many blocks. Negative means never.
+static int blocks_left = -1;
+
+static bool has_memory(void) { return blocks_left < 0 || (blocks_left > 0 && blocks_left--); }
+static void *allocate(size_t size) { return has_memory() ? malloc(size) : NULL; }
+static void *allocate_zeros(size_t size) { return has_memory() ? calloc(1, size) : NULL; }
+static void *resize(void *block, size_t size) { return has_memory() ? realloc(block, size) : NULL; }
+
+static const blobs_Allocator RATIONED = {allocate, allocate_zeros, resize, free};
+
+// Returns whether the call had enough memory. If it didn't, it mustn't have written anything.
+static bool try_to_find(Frame frame, blobs_Options options, blobs_Heap heap) {
+  blobs_TryStatus status = blobs_TRY(&heap, blobs_find(&frame.image, &options, frame.labels, frame.table));
+  if (status == blobs_RETURNED) return true;
+  EXPECT(status == blobs_OUT_OF_MEMORY && is_untouched(frame));
+  return false;
+}
+
+// If corners touch, a checkerboard has holes, and so goes through every stage. If they don't, it
+// has none, and the search for parents is skipped.
+static Frame small_checkerboard(void) {
+  enum { SIDE = 200 };
+  Frame frame = blank_frame(SIDE, SIDE, SIDE * SIDE / 2);
+  for (int at = 0; at < SIDE * SIDE; at++) frame.pixels[at] = (at % SIDE + at / SIDE) % 2;
+  return frame;
+}
+
+static void test_whichever_allocation_fails_nothing_is_written(blobs_Options options) {
+  Frame frame = small_checkerboard();
+  int blocks = 0;
+  do blocks_left = blocks++;
+  while (!try_to_find(frame, options, (blobs_Heap){0}));
+  blocks_left = -1;
+  EXPECT(blocks > 5 && frame.labels.data[1] == 1);
+  free_frame(frame);
+}
+
+static void test_whatever_the_heap_limit_nothing_is_written(blobs_Options options) {
+  enum { STEP = 16 << 10 };
+  Frame frame = small_checkerboard();
+  size_t limit = STEP;
+  while (!try_to_find(frame, options, (blobs_Heap){.limit = limit})) limit += STEP;
+  EXPECT(limit > 5 * STEP && frame.labels.data[1] == 1);
   free_frame(frame);
 }
 
@@ -188,6 +239,7 @@ static void test_several_cameras_at_once(void) {
 
 // With the argument "largest", this tries images of about `blobs_max_pixels`, which take 11 GB.
 int main(int argc, char **argv) {
+  blobs_use_allocator(&RATIONED);
   if (argc == 2 && strcmp(argv[1], "largest") == 0) {
     test_solid(46340, 46340);
     test_solid(blobs_max_pixels, 1);
@@ -202,6 +254,10 @@ int main(int argc, char **argv) {
   test_solid(5472, 3648);
   test_solid(1, 1000000);
   test_running_out_of_memory_can_be_survived();
+  test_whichever_allocation_fails_nothing_is_written(FOUR);
+  test_whichever_allocation_fails_nothing_is_written(EIGHT);
+  test_whatever_the_heap_limit_nothing_is_written(FOUR);
+  test_whatever_the_heap_limit_nothing_is_written(EIGHT);
   test_several_cameras_at_once();
   puts("The C tests passed.");
 }
