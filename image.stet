@@ -1,5 +1,7 @@
 // The caller's image, and the check of its shape.
 
+must not panic
+
 // A black-and-white image, with one byte for each pixel. Zero is background, and any other value is
 // foreground. The top row comes first, and each row begins `stride` bytes after the one above it.
 pub data Image { pixels: [u8], width: Int, height: Int, stride: Int }
@@ -21,6 +23,7 @@ pub type BadImage =
 // An image whose shape has been checked.
 pub type Bitmap { pixels: [u8], pub readonly width: Side, pub readonly height: Side, stride: Size }
   where width * height <= max_pixels
+  claim @height == 0 or (@height - 1) * @stride + @width <= @pixels.size
 
 pub spec fn Bitmap.is_of(self, image: Image) -> Bool {
   if image.width == 0 or image.height == 0 { return @width == 0 and @height == 0 }

@@ -1,5 +1,8 @@
 // Discards specks, gives labels to the regions that are left, and paints them.
 
+must not panic
+
+import ./image { max_pixels }
 import ./proofs/areas { area_of }
 import ./proofs/layout { are_laid_out, value_at }
 import ./regions { Regions }
@@ -38,6 +41,7 @@ pub spec fn is_painted(
 }
 
 pub fn region_areas(runs: [Run], regions: Regions) -> List<Int> {
+  proved require runs.size <= max_pixels, regions.number_each_of(runs)
   claim result.size == regions.count
   claim every region, area in result { area == area_of(runs, regions.of_run, region, runs.size) }
 
@@ -47,6 +51,7 @@ pub fn region_areas(runs: [Run], regions: Regions) -> List<Int> {
 }
 
 pub fn assign_labels(areas: [Int], min_area: Int) -> Labeling {
+  proved require areas.size <= max_pixels
   claim result.is_in_order() and result.of_region.size == areas.size
   claim every region, label in result.of_region {
     (label != no_label) == (areas[region] >= min_area)
@@ -71,6 +76,7 @@ pub simd fn paint(
   labeling: Labeling,
 ) {
   proved require are_laid_out(runs, width, labels.size)
+  proved require regions.number_each_of(runs), labeling.of_region.size == regions.count
   claim is_painted(labels, width, runs, regions, labeling)
   claim never allocates
 

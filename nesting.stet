@@ -3,7 +3,7 @@
 // The gaps between runs are joined into spaces, just as runs are joined into regions. A frame of
 // background around the image makes all that's outside into one space, and every other is a hole.
 
-import ./image { Bitmap }
+import ./image { Bitmap, max_pixels }
 import ./labeling { Labeling, no_label }
 import ./regions { Connectivity, Regions, find_regions }
 import ./runs { Run, are_in_order }
@@ -17,6 +17,7 @@ pub fn find_parents(
   connectivity: Connectivity,
 ) -> List<u32> {
   proved require are_in_order(runs), every run in runs { run.end <= bitmap.width }
+  proved require runs.size <= max_pixels
 
   spaces = find_regions(find_gaps(bitmap, runs), background_connectivity(connectivity))
 
@@ -57,7 +58,7 @@ fn background_connectivity(foreground: Connectivity) -> Connectivity {
 // positions are one more than the image's own.
 fn find_gaps(bitmap: Bitmap, runs: [Run]) -> List<Run> {
   proved require are_in_order(runs), every run in runs { run.end <= bitmap.width }
-  claim are_in_order(result)
+  claim are_in_order(result) and result.size <= runs.size + bitmap.height + 2
 
   var gaps = List<Run>(), next = 0
   gaps.reserve(runs.size + bitmap.height + 2)

@@ -1,5 +1,7 @@
 // Joins runs that touch into regions, by union-find.
 
+must not panic
+
 part proofs/regions
 
 import ./runs { Run, are_in_order }
@@ -18,6 +20,10 @@ pub data Contact { runs: u32, pixels: u32 }
 // Regions are numbered from 0, in the order of their first runs. Each list has an item for each
 // run.
 pub data Regions { count: Size, of_run: List<u32>, contacts: List<Contact> }
+
+pub spec fn Regions.number_each_of(self, runs: [Run]) -> Bool {
+  @of_run.size == runs.size and every region in @of_run { region < @count }
+}
 
 // Whether `upper` touches `lower` from the row above.
 pub spec fn rests_on(upper: Run, lower: Run, reach: Int) -> Bool {
@@ -68,7 +74,9 @@ pub spec fn are_numbered_in_order(numbers: [u32], count: Int) -> Bool {
 }
 
 pub fn find_regions(runs: [Run], connectivity: Connectivity) -> Regions {
-  proved require are_in_order(runs)
+  proved require are_in_order(runs), runs.size <= 1 << 32
+  claim result.count <= runs.size and result.contacts.size == runs.size
+  claim every at, contact in result.contacts { contact.pixels <= runs[at].size() }
   claim result.follow_touches(runs, connectivity.reach())
   claim are_numbered_in_order(result.of_run, result.count)
 
@@ -78,7 +86,9 @@ pub fn find_regions(runs: [Run], connectivity: Connectivity) -> Regions {
 }
 
 // How far past its ends a run touches the next row.
-pub fn Connectivity.reach(self) -> Int {
+pub type Reach = Int where 0 <= it <= 1
+
+pub fn Connectivity.reach(self) -> Reach {
   match self {
     :four => 0
     :eight => 1
@@ -87,8 +97,10 @@ pub fn Connectivity.reach(self) -> Int {
 
 // Returns a forest with one tree for each region. Each run links to an earlier one, apart from the
 // region's first, which is the root and links to itself.
-fn link_runs(runs: [Run], reach: Int) -> (List<u32>, List<Contact>) {
-  proved require are_in_order(runs), 0 <= reach <= 1
+fn link_runs(runs: [Run], reach: Reach) -> (List<u32>, List<Contact>) {
+  proved require are_in_order(runs), runs.size <= 1 << 32
+  claim result.1.size == runs.size
+  claim every at, contact in result.1 { contact.pixels <= runs[at].size() }
   claim result.0.size == runs.size and is_forest(result.0)
   claim has_linked(runs, reach, result.0, runs.size) and has_no_needless_link(runs, reach, result.0)
 
@@ -116,6 +128,11 @@ fn link_runs(runs: [Run], reach: Int) -> (List<u32>, List<Contact>) {
       invariant links.size == at + 1 and is_forest(links) and root == root_of(links, at)
       invariant has_linked(runs, reach, links, at) and has_no_needless_link(runs, reach, links)
       invariant every upper in first_above..above { root_of(links, upper) == root }
+      invariant pixels <= run.size()
+      invariant pixels == 0
+        or (above > 0
+          and runs[above - 1].y + 1 == run.y
+          and run.start + pixels <= runs[above - 1].end)
 
       root = merge(edit links, root, find_root(edit links, u32(above)))
       pixels += min(runs[above].end, run.end) - max(runs[above].start, run.start)
@@ -129,13 +146,13 @@ fn link_runs(runs: [Run], reach: Int) -> (List<u32>, List<Contact>) {
 }
 
 // Whether `upper` is too far up or to the left to touch `run`, or any run after it.
-fn is_passed(upper: Run, run: Run, reach: Int) -> Bool {
+fn is_passed(upper: Run, run: Run, reach: Reach) -> Bool {
   rows_apart = Int(run.y) - Int(upper.y)
   rows_apart > 1 or (rows_apart == 1 and Int(upper.end) + reach <= run.start)
 }
 
 // Whether `upper`, which hasn't been passed, touches `run` from above.
-fn is_reached(upper: Run, run: Run, reach: Int) -> Bool {
+fn is_reached(upper: Run, run: Run, reach: Reach) -> Bool {
   upper.y < run.y and upper.start < Int(run.end) + reach
 }
 
@@ -177,8 +194,8 @@ inline fn merge(edit links: [u32], a: u32, b: u32) -> u32 {
 // Replaces each link with its tree's number, and returns how many trees there are. A link points
 // back, to a run that already has its number.
 fn number_trees(edit links: [u32]) -> Size {
-  proved require is_forest(links)
-  claim are_numbered_in_order(links, result)
+  proved require is_forest(links), links.size <= 1 << 32
+  claim result <= links.size and are_numbered_in_order(links, result)
   claim every a in 0..links.size {
     every b in 0..links.size {
       (links[a] == links[b]) == (root_of(old links, a) == root_of(old links, b))

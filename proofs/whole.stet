@@ -14,7 +14,7 @@ import ./paths { are_runs_of, regions_follow_paths }
 
 pub proof fn runs_are_the_foreground(image: Image, bitmap: Bitmap, runs: [Run]) {
   require bitmap.is_of(image), are_in_order(runs), cover_foreground(runs, bitmap)
-  claim are_runs_of(image, runs)
+  claim are_runs_of(image, runs) and runs.size <= pixel_count(image)
 
   prove every pixel in 0..pixel_count(image) {
     is_foreground(image, pixel) == (run_at(runs, image.width, pixel) >= 0)
@@ -23,6 +23,10 @@ pub proof fn runs_are_the_foreground(image: Image, bitmap: Bitmap, runs: [Run]) 
 
     prove is_covered(runs, x, y) == bitmap.is_foreground(x, y)
   }
+
+  // No run is empty, so there are no more of them than there are pixels.
+  prove are_laid_out(runs, image.width, pixel_count(image))
+  prove every at, run in runs { at <= first_pixel(run, image.width) }
 }
 
 // The labels that `paint` writes, or would write if the table had room.
