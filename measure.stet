@@ -1,8 +1,12 @@
 // Measures the regions that are kept.
 
-import ./image { Bitmap }
+must not panic
+
+import ./image { Bitmap, max_pixels }
 import ./labeling { Labeling, no_label }
 import ./proofs/areas { area_of }
+import ./proofs/layout { are_laid_out, end_pixel }
+import ./proofs/series { sums_of_a_range }
 import ./regions { Contact, Regions }
 import ./runs { Run }
 
@@ -20,6 +24,13 @@ pub type Tally {
   sum_xx: i128 = 0,
   sum_yy: i128 = 0,
 }
+  // No pixel adds much to a sum, so the limit on an image's size keeps them all from overflowing.
+  claim 0 <= @area <= max_pixels
+  claim 0 <= @sum_x <= @area << 31 and 0 <= @sum_y <= @area << 31
+  claim 0 <= @sum_xy <= @area << 31
+  claim 0 <= @sum_xx <= @area << 62 and 0 <= @sum_yy <= @area << 62
+  claim 0 <= @run_count <= max_pixels and 0 <= @contact_count <= @run_count * ((1 << 32) - 1)
+  claim 0 <= @perimeter <= @run_count << 32
 
 // Returns a tally for each label, in order.
 pub fn tally_blobs(
@@ -28,7 +39,12 @@ pub fn tally_blobs(
   regions: Regions,
   labeling: Labeling,
 ) -> List<Tally> {
-  proved require labeling.is_in_order()
+  proved require labeling.is_in_order(), labeling.of_region.size == regions.count
+  proved require regions.number_each_of(runs), regions.contacts.size == runs.size
+  proved require every at, contact in regions.contacts { contact.pixels <= runs[at].size() }
+  proved require are_laid_out(runs, bitmap.width, bitmap.width * bitmap.height)
+  proved require runs.size <= max_pixels
+  proved require every run in runs { run.end <= bitmap.width and run.y < bitmap.height }
   claim result.size == labeling.count
   claim every region, label in labeling.of_region {
     label == no_label or result[label - 1].area == area_of(runs, regions.of_run, region, runs.size)
@@ -36,6 +52,11 @@ pub fn tally_blobs(
 
   var tallies = List.filled(labeling.count, Tally {})
   for at, run in runs {
+    invariant every tally in tallies { tally.run_count <= at }
+    invariant every tally in tallies {
+      tally.area <= if at == 0 { 0 } else { end_pixel(runs[at - 1], bitmap.width) }
+    }
+
     label = labeling.of_region[regions.of_run[at]]
     if label == no_label { continue }
 
@@ -53,6 +74,8 @@ fn is_at_edge(run: Run, bitmap: Bitmap) -> Bool {
 }
 
 fn Tally.add_outline(edit self, run: Run, contact: Contact) {
+  proved require @run_count < max_pixels, contact.pixels <= run.size() <= max_pixels
+
   // Each pixel that has another above it hides a side of both.
   @perimeter += 2 * (run.size() + 1 - contact.pixels)
   @run_count += 1
@@ -60,19 +83,39 @@ fn Tally.add_outline(edit self, run: Run, contact: Contact) {
 }
 
 fn Tally.add_pixels(edit self, run: Run) {
-  (size, start, y) = (run.size(), Int(run.start), Int(run.y))
+  proved require run.start < run.end, (run.y + 1) * run.end <= max_pixels
+  proved require @area + run.size() <= max_pixels
 
-  // These are the sums of k and of k * k for k in 0..size, where x is start + k.
-  sum_k = size * (size - 1) / 2
-  sum_kk = i128(sum_k) * (2 * size - 1) / 3
-  sum_x = size * start + sum_k
+  (size, y) = (run.size(), Int(run.y))
+  (sum_x, sum_xx) = sum_columns(run)
+  prove run.end <= max_pixels and y < max_pixels and y * run.end <= max_pixels
+  prove 0 <= sum_x <= size << 31 and 0 <= size * y <= size << 31
+  prove 0 <= sum_x * y <= size * run.end * y <= size << 31
+  prove 0 <= size * y * y <= size << 62
 
   @area += size
   @sum_x += sum_x
   @sum_y += size * y
   @sum_xy += sum_x * y
-  @sum_xx += i128(start) * (sum_x + sum_k) + sum_kk
+  @sum_xx += sum_xx
   @sum_yy += i128(size * y) * y
+}
+
+// Returns the sums of x and of x * x over a run's pixels.
+fn sum_columns(run: Run) -> (Int, i128) {
+  proved require run.start < run.end <= max_pixels
+  claim result.0 == range_list(run.start, run.end).sum(x => x)
+  claim result.1 == range_list(run.start, run.end).sum(x => x * x)
+  claim 0 <= result.0 <= run.size() * run.end and 0 <= result.1 <= run.size() << 62
+
+  (size, start) = (run.size(), Int(run.start))
+  proof sums_of_a_range(start, size)
+
+  // These are the sums of k and of k * k for k in 0..size, where x is start + k.
+  sum_k = size * (size - 1) / 2
+  sum_kk = i128(sum_k) * (2 * size - 1) / 3
+  sum_x = size * start + sum_k
+  (sum_x, i128(start) * (sum_x + sum_k) + sum_kk)
 }
 
 // It takes one contact fewer than there are runs to join them all. Each further one closes a loop,
@@ -85,6 +128,9 @@ pub fn Tally.center_y(self) -> F64 { F64(@sum_y) / F64(@area) }
 
 // The direction in which the pixels are most spread out, in degrees.
 pub fn Tally.tilt(self) -> F64 {
+  prove 0 <= @sum_x * @sum_x <= 1 << 124 and 0 <= @sum_y * @sum_y <= 1 << 124
+  prove 0 <= @sum_xx * @area <= 1 << 124 and 0 <= @sum_yy * @area <= 1 << 124
+
   // These are the variances and the covariance, each times the area squared.
   spread_x = @sum_xx * @area - i128(@sum_x) * @sum_x
   spread_y = @sum_yy * @area - i128(@sum_y) * @sum_y
