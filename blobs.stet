@@ -1,5 +1,9 @@
 // Labels and measures the connected regions of a black-and-white image, for a program in C.
 
+// A panic would abort the program that made the call. This covers the modules that are imported
+// too.
+must not panic
+
 import ./image { BadImage, Bitmap, Image }
 import ./labeling { assign_labels, no_label, paint, region_areas }
 import ./measure { Tally, tally_blobs }
@@ -68,6 +72,10 @@ export fn find(image: Image, options: Options, edit labels: [u32], edit table: [
   }
 
   claim if fails { labels == old labels and identical(table, old table) }
+
+  // It always returns or fails, if there's enough memory.
+  claim never panics
+  claim terminates
 
   // It only refuses a call that it has to.
   claim (fails :bad_image(_)) == not rules.is_readable(image)

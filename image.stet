@@ -1,7 +1,5 @@
 // The caller's image, and the check of its shape.
 
-must not panic
-
 // A black-and-white image, with one byte for each pixel. Zero is background, and any other value is
 // foreground. The top row comes first, and each row begins `stride` bytes after the one above it.
 pub data Image { pixels: [u8], width: Int, height: Int, stride: Int }

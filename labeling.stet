@@ -1,7 +1,5 @@
 // Discards specks, gives labels to the regions that are left, and paints them.
 
-must not panic
-
 import ./image { max_pixels }
 import ./proofs/areas { area_of }
 import ./proofs/layout { are_laid_out, value_at }
@@ -23,6 +21,13 @@ pub spec fn Labeling.is_in_order(self) -> Bool {
       label <= @count
         and every earlier in 0..later { label == no_label or @of_region[earlier] < label }
     }
+}
+
+// Whether the regions before `limit` have the first `given` labels.
+pub spec fn Labeling.has_given(self, given: Int, limit: Int) -> Bool {
+  given <= @count and every region, label in @of_region {
+    label == no_label or (label <= given) == (region < limit)
+  }
 }
 
 // The label of a region, or of the background if `region` is -1.

@@ -1,7 +1,5 @@
 // Measures the regions that are kept.
 
-must not panic
-
 import ./image { Bitmap, max_pixels }
 import ./labeling { Labeling, no_label }
 import ./proofs/areas { area_of }

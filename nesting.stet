@@ -5,7 +5,8 @@
 
 import ./image { Bitmap, max_pixels }
 import ./labeling { Labeling, no_label }
-import ./regions { Connectivity, Regions, find_regions }
+import ./proofs/gaps { are_gaps_of, gap_start, holes_follow_runs, is_between, lie_between }
+import ./regions { Connectivity, Regions, are_first_met, are_numbered_in_order, find_regions }
 import ./runs { Run, are_in_order }
 
 // Returns, for each blob in order, the label of the innermost blob that shuts it in, or `no_label`.
@@ -16,20 +17,46 @@ pub fn find_parents(
   labeling: Labeling,
   connectivity: Connectivity,
 ) -> List<u32> {
-  proved require are_in_order(runs), every run in runs { run.end <= bitmap.width }
-  proved require runs.size <= max_pixels
+  proved require are_in_order(runs), runs.size <= max_pixels
+  proved require every run in runs { run.end <= bitmap.width and run.y < bitmap.height }
+  proved require regions.of_run.size == runs.size
+  proved require are_numbered_in_order(regions.of_run, regions.count)
+  proved require labeling.is_in_order(), labeling.of_region.size == regions.count
+  claim result.size == labeling.count
+  claim every at, parent in result { parent <= at }
 
-  spaces = find_regions(find_gaps(bitmap, runs), background_connectivity(connectivity))
+  gaps = find_gaps(bitmap, runs)
+  spaces = find_regions(gaps, background_connectivity(connectivity))
+  proof holes_follow_runs(
+    gaps,
+    runs,
+    bitmap.width,
+    bitmap.height,
+    spaces,
+    background_connectivity(connectivity).reach(),
+  )
 
   // These have the innermost blob around each space and each region that's been met so far. Both
   // are numbered in reading order, so one is new if its number is the list's size.
   var around_space: List<u32> = [no_label], around_region = List<u32>(), parents = List<u32>()
   for at, run in runs {
+    invariant are_first_met(regions.of_run, at, around_region.size)
+    invariant are_first_met(
+      spaces.of_run,
+      if at == 0 { 1 } else { at + runs[at - 1].y + 2 },
+      around_space.size,
+    )
+    invariant labeling.has_given(parents.size, around_region.size)
+    invariant every label in around_space { label <= parents.size }
+    invariant every label in around_region { label <= parents.size }
+    invariant every done, parent in parents { parent <= done }
+
     region = regions.of_run[at]
     label = labeling.of_region[region]
 
     // Each row has one more gap than it has runs, and the frame's top comes before them all.
     gap_before = at + run.y + 1
+    prove are_first_met(spaces.of_run, gap_before + 1, around_space.size)
 
     // What's just left of a region's first run is the space that it lies in.
     if region == around_region.size {
@@ -57,14 +84,20 @@ fn background_connectivity(foreground: Connectivity) -> Connectivity {
 // Returns the background's runs, in the image with a frame of one pixel around it. So their
 // positions are one more than the image's own.
 fn find_gaps(bitmap: Bitmap, runs: [Run]) -> List<Run> {
-  proved require are_in_order(runs), every run in runs { run.end <= bitmap.width }
-  claim are_in_order(result) and result.size <= runs.size + bitmap.height + 2
+  proved require are_in_order(runs)
+  proved require every run in runs { run.end <= bitmap.width and run.y < bitmap.height }
+  claim are_gaps_of(result, runs, bitmap.width, bitmap.height)
 
   var gaps = List<Run>(), next = 0
   gaps.reserve(runs.size + bitmap.height + 2)
   for y in 0..u32(bitmap.height + 2) {
+    invariant gaps.size == next + y and lie_between(gaps, runs, bitmap.width)
+    invariant is_between(runs, next, y) and gap_start(runs, next, y) == 0
+
     var start: u32 = 0
     while runs.get(next) is some(run) and run.y + 1 == y {
+      invariant gaps.size == next + y and lie_between(gaps, runs, bitmap.width)
+      invariant is_between(runs, next, y) and start == gap_start(runs, next, y)
       invariant if runs.get(next) is some(coming) and coming.y + 1 == y { start <= coming.start }
 
       gaps.push(Run { y, start, end: run.start + 1 })

@@ -1,7 +1,5 @@
 // Joins runs that touch into regions, by union-find.
 
-must not panic
-
 part proofs/regions
 
 import ./runs { Run, are_in_order }
@@ -71,6 +69,13 @@ pub spec fn are_numbered_in_order(numbers: [u32], count: Int) -> Bool {
     and every at in 0..numbers.size {
       numbers[at] < count and every lower in 0..numbers[at] { appears_before(numbers, lower, at) }
     }
+}
+
+// The numbers before `limit` are exactly those below `count`.
+pub spec fn are_first_met(numbers: [u32], limit: Int, count: Int) -> Bool {
+  0 <= limit <= numbers.size
+    and (every at in 0..limit { numbers[at] < count })
+    and (count == 0 or appears_before(numbers, count - 1, limit))
 }
 
 pub fn find_regions(runs: [Run], connectivity: Connectivity) -> Regions {

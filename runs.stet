@@ -1,8 +1,6 @@
 // Turns an image into runs. This is the only code that reads pixels, so joining and measuring
 // take time by the length of the outlines, and not by the image's area.
 
-must not panic
-
 import masks
 import ./image { Bitmap }
 
