@@ -4,14 +4,18 @@
 // too.
 must not panic
 
+part proofs/table
+
 import ./image { BadImage, Bitmap, Image }
-import ./labeling { assign_labels, no_label, paint, region_areas }
-import ./measure { Tally, tally_blobs }
+import ./labeling { assign_labels, is_painted, no_label, paint, region_areas }
+import ./measure { Tally, center_is_right, tally_blobs }
 import ./nesting { find_parents }
+import ./proofs/scene { Scene, owners_of, painted_shape_is_shown, shape_is_made_of_runs }
 import ./proofs/whole
 import ./regions { Connectivity, find_regions }
 import ./rules
 import ./runs { find_runs }
+import ./shapes { Shape, shape_of }
 
 pub data Options {
   connectivity: Connectivity,
@@ -39,6 +43,11 @@ pub data Blob {
   touches_edge: Bool,
 }
 
+// Whether a table entry has the measurements of a shape.
+pub spec fn Blob.measures(self, shape: Shape) -> Bool {
+  identical(@center_x, shape.center_x()) and identical(@center_y, shape.center_y())
+}
+
 // Why a call was refused.
 pub type Problem =
   | bad_image(BadImage)
@@ -64,6 +73,10 @@ export fn find(image: Image, options: Options, edit labels: [u32], edit table: [
 
   claim if succeeds {
     rules.areas_count_pixels(labels[..size], table[..result].map(blob => blob.area))
+  }
+
+  claim if succeeds {
+    every at, blob in table[..result] { blob.measures(shape_of(image, labels[..size], at + 1)) }
   }
 
   // It writes nothing else.
@@ -109,7 +122,9 @@ export fn find(image: Image, options: Options, edit labels: [u32], edit table: [
   paint(edit labels[..pixel_count], bitmap.width, runs, regions, labeling)
   prove labels[..size] == whole.painting(image, runs, regions, labeling)
   for at, tally in tallies {
-    invariant every done in 0..at { table[done].area == tallies[done].area }
+    invariant every done in 0..at {
+      identical(table[done], describe(tallies[done], parents[done]))
+    }
 
     table[at] = describe(tally, parents[at])
   }
@@ -122,6 +137,22 @@ export fn find(image: Image, options: Options, edit labels: [u32], edit table: [
     labels[..pixel_count],
     table[..labeling.count].map(blob => blob.area),
   )
+
+  spec scene = Scene {
+    width: image.width,
+    height: image.height,
+    connectivity,
+    runs,
+    regions,
+    labeling,
+  }
+
+  prove every at, blob in table[..labeling.count] {
+    blob.measures(shape_of(image, labels[..size], at + 1))
+  } by {
+    entry_is_right(scene, shape_of(image, labels[..size], at + 1), tallies[at], parents[at])
+  }
+
   labeling.count
 }
 

@@ -1,12 +1,17 @@
 // Measures the regions that are kept.
 
+part proofs/measure
+
 import ./image { Bitmap, max_pixels }
 import ./labeling { Labeling, no_label }
 import ./proofs/areas { area_of }
 import ./proofs/layout { are_laid_out, end_pixel }
+import ./proofs/scene { owners_of }
 import ./proofs/series { sums_of_a_range }
+import ./proofs/totals { along, is_made_of, total_by_runs, total_of_runs }
 import ./regions { Contact, Regions }
 import ./runs { Run }
+import ./shapes { Shape }
 
 // Sums over one blob's pixels. They're whole numbers, so a measurement is only rounded at its last
 // step, and a small part far from the origin is measured as well as one that's near it.
@@ -43,13 +48,16 @@ pub fn tally_blobs(
   proved require are_laid_out(runs, bitmap.width, bitmap.width * bitmap.height)
   proved require runs.size <= max_pixels
   proved require every run in runs { run.end <= bitmap.width and run.y < bitmap.height }
+  spec owners = owners_of(regions, labeling)
   claim result.size == labeling.count
+  claim every blob, tally in result { tally.is_sum_of(runs, owners, blob + 1, runs.size) }
   claim every region, label in labeling.of_region {
     label == no_label or result[label - 1].area == area_of(runs, regions.of_run, region, runs.size)
   }
 
   var tallies = List.filled(labeling.count, Tally {})
   for at, run in runs {
+    invariant every blob, tally in tallies { tally.is_sum_of(runs, owners, blob + 1, at) }
     invariant every tally in tallies { tally.run_count <= at }
     invariant every tally in tallies {
       tally.area <= if at == 0 { 0 } else { end_pixel(runs[at - 1], bitmap.width) }
@@ -83,6 +91,9 @@ fn Tally.add_outline(edit self, run: Run, contact: Contact) {
 fn Tally.add_pixels(edit self, run: Run) {
   proved require run.start < run.end, (run.y + 1) * run.end <= max_pixels
   proved require @area + run.size() <= max_pixels
+  claim @area == old @area + along(run, (_, _) => 1)
+  claim @sum_x == old @sum_x + along(run, (x, _) => x)
+  claim @sum_y == old @sum_y + along(run, (_, y) => y)
 
   (size, y) = (run.size(), Int(run.y))
   (sum_x, sum_xx) = sum_columns(run)

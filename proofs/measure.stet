@@ -1,0 +1,21 @@
+// Shows that a tally has the measurements of its shape.
+
+part of measure
+
+// The tally has the sums for one label, over the first `limit` runs.
+pub spec fn Tally.is_sum_of(self, runs: [Run], owners: [u32], label: Int, limit: Int) -> Bool {
+  @area == total_of_runs(runs, owners, label, limit, (_, _) => 1)
+    and @sum_x == total_of_runs(runs, owners, label, limit, (x, _) => x)
+    and @sum_y == total_of_runs(runs, owners, label, limit, (_, y) => y)
+}
+
+pub proof fn center_is_right(tally: Tally, shape: Shape, runs: [Run], owners: [u32]) {
+  require shape.width >= 0, shape.height >= 0, is_made_of(shape, runs, owners)
+  require tally.is_sum_of(runs, owners, shape.label, runs.size)
+  claim identical(tally.center_x(), shape.center_x())
+    and identical(tally.center_y(), shape.center_y())
+
+  total_by_runs(shape, runs, owners, (_, _) => 1)
+  total_by_runs(shape, runs, owners, (x, _) => x)
+  total_by_runs(shape, runs, owners, (_, y) => y)
+}

@@ -1,0 +1,18 @@
+// Gets the claims about the table from what each stage claims.
+
+part of blobs
+
+proof fn entry_is_right(scene: Scene, shape: Shape, tally: Tally, parent: u32) {
+  spec owners = owners_of(scene.regions, scene.labeling)
+
+  require scene.is_sound(), shape.width == scene.width, shape.height == scene.height
+  require 1 <= shape.label <= scene.labeling.count, shape.labels.size == scene.width * scene.height
+  require is_painted(shape.labels, scene.width, scene.runs, scene.regions, scene.labeling)
+  require tally.is_sum_of(scene.runs, owners, shape.label, scene.runs.size)
+
+  claim describe(tally, parent).measures(shape)
+
+  painted_shape_is_shown(scene, shape)
+  shape_is_made_of_runs(scene, shape)
+  center_is_right(tally, shape, scene.runs, owners)
+}
