@@ -8,7 +8,7 @@ part proofs/table
 
 import ./image { BadImage, Bitmap, Image }
 import ./labeling { assign_labels, is_painted, no_label, paint, region_areas }
-import ./measure { Tally, center_is_right, tally_blobs }
+import ./measure { Tally, center_is_right, tally_blobs, tilt_is_right }
 import ./nesting { find_parents }
 import ./proofs/scene { Scene, owners_of, painted_shape_is_shown, shape_is_made_of_runs }
 import ./proofs/whole
@@ -45,7 +45,9 @@ pub data Blob {
 
 // Whether a table entry has the measurements of a shape.
 pub spec fn Blob.measures(self, shape: Shape) -> Bool {
-  identical(@center_x, shape.center_x()) and identical(@center_y, shape.center_y())
+  identical(@center_x, shape.center_x())
+    and identical(@center_y, shape.center_y())
+    and identical(@tilt, shape.tilt())
 }
 
 // Why a call was refused.

@@ -6,6 +6,7 @@ import ./image { Bitmap, max_pixels }
 import ./labeling { Labeling, no_label }
 import ./proofs/areas { area_of }
 import ./proofs/layout { are_laid_out, end_pixel }
+import ./proofs/pairs { pairs_from_totals }
 import ./proofs/scene { owners_of }
 import ./proofs/series { sums_of_a_range }
 import ./proofs/totals { along, is_made_of, total_by_runs, total_of_runs }
@@ -94,9 +95,13 @@ fn Tally.add_pixels(edit self, run: Run) {
   claim @area == old @area + along(run, (_, _) => 1)
   claim @sum_x == old @sum_x + along(run, (x, _) => x)
   claim @sum_y == old @sum_y + along(run, (_, y) => y)
+  claim @sum_xy == old @sum_xy + along(run, (x, y) => x * y)
+  claim @sum_xx == old @sum_xx + along(run, (x, _) => x * x)
+  claim @sum_yy == old @sum_yy + along(run, (_, y) => y * y)
 
   (size, y) = (run.size(), Int(run.y))
   (sum_x, sum_xx) = sum_columns(run)
+  proof sum_scaled(range_list(run.start, run.end), y, x => x, x => x * y)
   prove run.end <= max_pixels and y < max_pixels and y * run.end <= max_pixels
   prove 0 <= sum_x <= size << 31 and 0 <= size * y <= size << 31
   prove 0 <= sum_x * y <= size * run.end * y <= size << 31

@@ -24,8 +24,11 @@ pub spec fn Shape.has(self, x: Int, y: Int) -> Bool {
 
 // Adds up a value over the shape's pixels.
 pub spec fn Shape.total(self, value: fn(Int, Int) -> Int) -> Int {
-  range_list(0, @height)
-    .sum(y => range_list(0, @width).sum(x => if @has(x, y) { value(x, y) } else { 0 }))
+  range_list(0, @height).sum(y => @row_total(y, value))
+}
+
+pub spec fn Shape.row_total(self, y: Int, value: fn(Int, Int) -> Int) -> Int {
+  range_list(0, @width).sum(x => if @has(x, y) { value(x, y) } else { 0 })
 }
 
 pub spec fn Shape.area(self) -> Int { @total((_, _) => 1) }
@@ -33,6 +36,20 @@ pub spec fn Shape.area(self) -> Int { @total((_, _) => 1) }
 pub spec fn Shape.center_x(self) -> F64 { rounded(@total((x, _) => x)) / rounded(@area()) }
 
 pub spec fn Shape.center_y(self) -> F64 { rounded(@total((_, y) => y)) / rounded(@area()) }
+
+// Adds up a value over each pair of the shape's pixels, given how far across and down they lie from
+// each other. So it's the same wherever the shape is.
+pub spec fn Shape.total_of_pairs(self, value: fn(Int, Int) -> Int) -> Int {
+  @total((x, y) => @total((other_x, other_y) => value(x - other_x, y - other_y))) / 2
+}
+
+// The usual formula for the axis along which a shape is most spread out.
+pub spec fn Shape.tilt(self) -> F64 {
+  spread_x = @total_of_pairs((across, _) => across * across)
+  spread_y = @total_of_pairs((_, down) => down * down)
+  lean = @total_of_pairs((across, down) => across * down)
+  rounded(2 * lean).atan2(rounded(spread_x - spread_y)).to_degrees() / 2.0
+}
 
 // The float that's nearest to a whole number. No image's totals are too large for this.
 spec fn rounded(number: Int) -> F64 {

@@ -7,6 +7,9 @@ pub spec fn Tally.is_sum_of(self, runs: [Run], owners: [u32], label: Int, limit:
   @area == total_of_runs(runs, owners, label, limit, (_, _) => 1)
     and @sum_x == total_of_runs(runs, owners, label, limit, (x, _) => x)
     and @sum_y == total_of_runs(runs, owners, label, limit, (_, y) => y)
+    and @sum_xy == total_of_runs(runs, owners, label, limit, (x, y) => x * y)
+    and @sum_xx == total_of_runs(runs, owners, label, limit, (x, _) => x * x)
+    and @sum_yy == total_of_runs(runs, owners, label, limit, (_, y) => y * y)
 }
 
 pub proof fn center_is_right(tally: Tally, shape: Shape, runs: [Run], owners: [u32]) {
@@ -18,4 +21,32 @@ pub proof fn center_is_right(tally: Tally, shape: Shape, runs: [Run], owners: [u
   total_by_runs(shape, runs, owners, (_, _) => 1)
   total_by_runs(shape, runs, owners, (x, _) => x)
   total_by_runs(shape, runs, owners, (_, y) => y)
+}
+
+pub proof fn tilt_is_right(tally: Tally, shape: Shape, runs: [Run], owners: [u32]) {
+  require shape.width >= 0, shape.height >= 0, is_made_of(shape, runs, owners)
+  require tally.is_sum_of(runs, owners, shape.label, runs.size)
+  claim identical(tally.tilt(), shape.tilt())
+
+  total_by_runs(shape, runs, owners, (_, _) => 1)
+  total_by_runs(shape, runs, owners, (x, _) => x)
+  total_by_runs(shape, runs, owners, (_, y) => y)
+  total_by_runs(shape, runs, owners, (x, y) => x * y)
+  total_by_runs(shape, runs, owners, (x, _) => x * x)
+  total_by_runs(shape, runs, owners, (_, y) => y * y)
+  pairs_from_totals(
+    shape,
+    (across, _) => across * across,
+    (x, _) => x * x,
+    (x, _) => x,
+    (x, _) => x,
+  )
+  pairs_from_totals(shape, (_, down) => down * down, (_, y) => y * y, (_, y) => y, (_, y) => y)
+  pairs_from_totals(
+    shape,
+    (across, down) => across * down,
+    (x, y) => x * y,
+    (x, _) => x,
+    (_, y) => y,
+  )
 }

@@ -15,4 +15,5 @@ proof fn entry_is_right(scene: Scene, shape: Shape, tally: Tally, parent: u32) {
   painted_shape_is_shown(scene, shape)
   shape_is_made_of_runs(scene, shape)
   center_is_right(tally, shape, scene.runs, owners)
+  tilt_is_right(tally, shape, scene.runs, owners)
 }

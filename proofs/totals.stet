@@ -43,7 +43,7 @@ pub spec fn total_of_runs(
 
 // The total over the pixels that come before (x, y) in reading order.
 spec fn total_before(shape: Shape, x: Int, y: Int, value: fn(Int, Int) -> Int) -> Int {
-  range_list(0, y).sum(row => in_row(shape, shape.width, row, value)) + in_row(shape, x, y, value)
+  range_list(0, y).sum(row => shape.row_total(row, value)) + in_row(shape, x, y, value)
 }
 
 spec fn in_row(shape: Shape, limit: Int, y: Int, value: fn(Int, Int) -> Int) -> Int {
