@@ -8,8 +8,11 @@ part proofs/table
 
 import ./image { BadImage, Bitmap, Image }
 import ./labeling { assign_labels, is_painted, no_label, paint, region_areas }
-import ./measure { Tally, center_is_right, tally_blobs, tilt_is_right }
+import ./measure {
+  Tally, center_is_right, edge_is_right, has_run_at_edge, tally_blobs, tilt_is_right,
+}
 import ./nesting { find_parents }
+import ./proofs/outline { sides_add_up }
 import ./proofs/scene { Scene, owners_of, painted_shape_is_shown, shape_is_made_of_runs }
 import ./proofs/whole
 import ./regions { Connectivity, find_regions }
@@ -48,6 +51,8 @@ pub spec fn Blob.measures(self, shape: Shape) -> Bool {
   identical(@center_x, shape.center_x())
     and identical(@center_y, shape.center_y())
     and identical(@tilt, shape.tilt())
+    and @perimeter == shape.perimeter()
+    and @touches_edge == shape.touches_edge()
 }
 
 // Why a call was refused.

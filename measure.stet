@@ -6,10 +6,11 @@ import ./image { Bitmap, max_pixels }
 import ./labeling { Labeling, no_label }
 import ./proofs/areas { area_of }
 import ./proofs/layout { are_laid_out, end_pixel }
+import ./proofs/outline { sides_of }
 import ./proofs/pairs { pairs_from_totals }
 import ./proofs/scene { owners_of }
 import ./proofs/series { sums_of_a_range }
-import ./proofs/totals { along, is_made_of, total_by_runs, total_of_runs }
+import ./proofs/totals { along, is_made_of, over_runs, total_by_runs, total_of_runs }
 import ./regions { Contact, Regions }
 import ./runs { Run }
 import ./shapes { Shape }
@@ -52,6 +53,15 @@ pub fn tally_blobs(
   spec owners = owners_of(regions, labeling)
   claim result.size == labeling.count
   claim every blob, tally in result { tally.is_sum_of(runs, owners, blob + 1, runs.size) }
+  claim every blob, tally in result {
+    tally.has_outline_of(runs, regions.contacts, owners, blob + 1, runs.size)
+  }
+
+  claim every blob, tally in result {
+    tally.touches_edge
+      == has_run_at_edge(runs, owners, bitmap.width, bitmap.height, blob + 1, runs.size)
+  }
+
   claim every region, label in labeling.of_region {
     label == no_label or result[label - 1].area == area_of(runs, regions.of_run, region, runs.size)
   }
@@ -59,6 +69,14 @@ pub fn tally_blobs(
   var tallies = List.filled(labeling.count, Tally {})
   for at, run in runs {
     invariant every blob, tally in tallies { tally.is_sum_of(runs, owners, blob + 1, at) }
+    invariant every blob, tally in tallies {
+      tally.has_outline_of(runs, regions.contacts, owners, blob + 1, at)
+    }
+
+    invariant every blob, tally in tallies {
+      tally.touches_edge == has_run_at_edge(runs, owners, bitmap.width, bitmap.height, blob + 1, at)
+    }
+
     invariant every tally in tallies { tally.run_count <= at }
     invariant every tally in tallies {
       tally.area <= if at == 0 { 0 } else { end_pixel(runs[at - 1], bitmap.width) }

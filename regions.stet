@@ -2,6 +2,7 @@
 
 part proofs/regions
 
+import ./proofs/contacts { contact_is_right, is_contact_of, total_overlap }
 import ./runs { Run, are_in_order }
 
 // Which pixels touch.
@@ -26,6 +27,12 @@ pub spec fn Regions.number_each_of(self, runs: [Run]) -> Bool {
 // Whether `upper` touches `lower` from the row above.
 pub spec fn rests_on(upper: Run, lower: Run, reach: Int) -> Bool {
   upper.y + 1 == lower.y and upper.start < lower.end + reach and lower.start < upper.end + reach
+}
+
+// Each contact is right for the run that has its index.
+pub spec fn are_contacts_of(contacts: [Contact], runs: [Run], reach: Int) -> Bool {
+  contacts.size <= runs.size
+    and every at, contact in contacts { is_contact_of(contact, runs, runs[at], reach) }
 }
 
 // A way to put each run on one of two sides.
@@ -82,6 +89,7 @@ pub fn find_regions(runs: [Run], connectivity: Connectivity) -> Regions {
   proved require are_in_order(runs), runs.size <= 1 << 32
   claim result.count <= runs.size and result.contacts.size == runs.size
   claim every at, contact in result.contacts { contact.pixels <= runs[at].size() }
+  claim are_contacts_of(result.contacts, runs, connectivity.reach())
   claim result.follow_touches(runs, connectivity.reach())
   claim are_numbered_in_order(result.of_run, result.count)
 
@@ -104,7 +112,7 @@ pub fn Connectivity.reach(self) -> Reach {
 // region's first, which is the root and links to itself.
 fn link_runs(runs: [Run], reach: Reach) -> (List<u32>, List<Contact>) {
   proved require are_in_order(runs), runs.size <= 1 << 32
-  claim result.1.size == runs.size
+  claim result.1.size == runs.size and are_contacts_of(result.1, runs, reach)
   claim every at, contact in result.1 { contact.pixels <= runs[at].size() }
   claim result.0.size == runs.size and is_forest(result.0)
   claim has_linked(runs, reach, result.0, runs.size) and has_no_needless_link(runs, reach, result.0)
@@ -114,6 +122,7 @@ fn link_runs(runs: [Run], reach: Reach) -> (List<u32>, List<Contact>) {
   contacts.reserve(runs.size)
   for at, run in runs {
     invariant links.size == at and is_forest(links)
+    invariant contacts.size == at and are_contacts_of(contacts, runs, reach)
     invariant has_linked(runs, reach, links, at) and has_no_needless_link(runs, reach, links)
     invariant at == runs.size
       or every upper in 0..first_above { is_passed(runs[upper], runs[at], reach) }
@@ -133,7 +142,8 @@ fn link_runs(runs: [Run], reach: Reach) -> (List<u32>, List<Contact>) {
       invariant links.size == at + 1 and is_forest(links) and root == root_of(links, at)
       invariant has_linked(runs, reach, links, at) and has_no_needless_link(runs, reach, links)
       invariant every upper in first_above..above { root_of(links, upper) == root }
-      invariant pixels <= run.size()
+      invariant every upper in first_above..above { rests_on(runs[upper], run, reach) }
+      invariant pixels == total_overlap(runs, run, first_above, above) and pixels <= run.size()
       invariant pixels == 0
         or (above > 0
           and runs[above - 1].y + 1 == run.y
@@ -145,6 +155,7 @@ fn link_runs(runs: [Run], reach: Reach) -> (List<u32>, List<Contact>) {
     }
 
     contacts.push(Contact { runs: u32(above - first_above), pixels })
+    proof contact_is_right(contacts[at], runs, run, reach, first_above, above)
   }
 
   (links, contacts)

@@ -51,6 +51,24 @@ pub spec fn Shape.tilt(self) -> F64 {
   rounded(2 * lean).atan2(rounded(spread_x - spread_y)).to_degrees() / 2.0
 }
 
+// The number of a pixel's sides that have no more of the shape beyond them.
+pub spec fn Shape.open_sides(self, x: Int, y: Int) -> Int {
+  Int(not @has(x - 1, y))
+    + Int(not @has(x + 1, y))
+    + Int(not @has(x, y - 1))
+    + Int(not @has(x, y + 1))
+}
+
+pub spec fn Shape.perimeter(self) -> Int { @total((x, y) => @open_sides(x, y)) }
+
+pub spec fn Shape.touches_edge(self) -> Bool {
+  any y in 0..@height {
+    any x in 0..@width {
+      @has(x, y) and (x == 0 or x == @width - 1 or y == 0 or y == @height - 1)
+    }
+  }
+}
+
 // The float that's nearest to a whole number. No image's totals are too large for this.
 spec fn rounded(number: Int) -> F64 {
   if -(1 << 127) <= number < 1 << 127 { F64(i128(number)) } else { F64.infinity() }

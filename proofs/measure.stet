@@ -12,6 +12,44 @@ pub spec fn Tally.is_sum_of(self, runs: [Run], owners: [u32], label: Int, limit:
     and @sum_yy == total_of_runs(runs, owners, label, limit, (_, y) => y * y)
 }
 
+pub spec fn Tally.has_outline_of(
+  self,
+  runs: [Run],
+  contacts: [Contact],
+  owners: [u32],
+  label: Int,
+  limit: Int,
+) -> Bool {
+  @perimeter == over_runs(owners, label, limit, at => sides_of(runs, contacts, at))
+}
+
+pub spec fn has_run_at_edge(
+  runs: [Run],
+  owners: [u32],
+  width: Int,
+  height: Int,
+  label: Int,
+  limit: Int,
+) -> Bool {
+  any at in 0..min(limit, min(runs.size, owners.size)) {
+    owners[at] == label
+      and (runs[at].start == 0
+        or runs[at].end == width
+        or runs[at].y == 0
+        or runs[at].y == height - 1)
+  }
+}
+
+pub proof fn edge_is_right(shape: Shape, runs: [Run], owners: [u32]) {
+  require is_made_of(shape, runs, owners)
+  claim shape.touches_edge()
+    == has_run_at_edge(runs, owners, shape.width, shape.height, shape.label, runs.size)
+
+  prove every at, run in runs {
+    owners[at] != shape.label or (shape.has(run.start, run.y) and shape.has(run.end - 1, run.y))
+  }
+}
+
 pub proof fn center_is_right(tally: Tally, shape: Shape, runs: [Run], owners: [u32]) {
   require shape.width >= 0, shape.height >= 0, is_made_of(shape, runs, owners)
   require tally.is_sum_of(runs, owners, shape.label, runs.size)

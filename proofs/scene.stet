@@ -2,7 +2,7 @@
 
 import ../image { Image }
 import ../labeling { Labeling, is_painted }
-import ../regions { Connectivity, Regions, are_numbered_in_order }
+import ../regions { Connectivity, Regions, are_contacts_of, are_numbered_in_order }
 import ../runs { Run, are_in_order }
 import ../shapes { Shape }
 import ./layout { has_pixel, pixel_has_position, run_at, value_at }
@@ -24,6 +24,8 @@ pub spec fn Scene.is_sound(self) -> Bool {
     and are_in_order(@runs)
     and (every run in @runs { run.end <= @width and run.y < @height })
     and @regions.follow_touches(@runs, @connectivity.reach())
+    and @regions.contacts.size == @runs.size
+    and are_contacts_of(@regions.contacts, @runs, @connectivity.reach())
     and are_numbered_in_order(@regions.of_run, @regions.count)
     and @labeling.is_in_order()
     and @labeling.of_region.size == @regions.count

@@ -93,3 +93,21 @@ pub proof fn total_by_runs(shape: Shape, runs: [Run], owners: [u32], value: fn(I
 
   total_so_far(shape, runs, owners, value, runs.size, 0, shape.height)
 }
+
+// The same, where `of_run` gives what each of the shape's runs adds.
+pub proof fn total_from_runs(
+  shape: Shape,
+  runs: [Run],
+  owners: [u32],
+  value: fn(Int, Int) -> Int,
+  of_run: fn(Int) -> Int,
+) {
+  require is_made_of(shape, runs, owners), shape.width >= 0, shape.height >= 0
+  require every at, run in runs {
+    if owners[at] == shape.label { of_run(at) == along(run, value) }
+  }
+
+  claim shape.total(value) == over_runs(owners, shape.label, runs.size, of_run)
+
+  total_by_runs(shape, runs, owners, value)
+}
