@@ -3,6 +3,7 @@
 // A measurement is defined by which pixels a shape has, so nothing else on the tray can change it.
 
 import ./image { Image }
+import ./regions { Connectivity }
 
 // The pixels that have one label, on a plane that's otherwise empty.
 pub spec data Shape { width: Int, height: Int, labels: List<u32>, label: Int }
@@ -66,6 +67,56 @@ pub spec fn Shape.touches_edge(self) -> Bool {
     any x in 0..@width {
       @has(x, y) and (x == 0 or x == @width - 1 or y == 0 or y == @height - 1)
     }
+  }
+}
+
+pub spec data Point { x: Int, y: Int }
+
+// Whether one point is read before another.
+pub spec fn Point.is_before(self, other: Point) -> Bool {
+  @y < other.y or (@y == other.y and @x < other.x)
+}
+
+// Whether a step keeps clear of the shape. It can only cut a corner if the shape's pixels don't
+// touch there.
+pub spec fn Shape.can_step(self, connectivity: Connectivity, from: Point, to: Point) -> Bool {
+  (across, down) = (to.x - from.x, to.y - from.y)
+  not @has(from.x, from.y)
+    and not @has(to.x, to.y)
+    and -1 <= across <= 1
+    and -1 <= down <= 1
+    and (connectivity is :four or across == 0 or down == 0)
+}
+
+pub spec data Walk { points: List<Point> }
+
+pub spec fn Shape.is_walk(
+  self,
+  connectivity: Connectivity,
+  points: [Point],
+  from: Point,
+  to: Point,
+) -> Bool {
+  points.size > 0
+    and points[0] == from
+    and points[points.size - 1] == to
+    and every at in 1..points.size { @can_step(connectivity, points[at - 1], points[at]) }
+}
+
+pub spec fn Shape.can_walk(self, connectivity: Connectivity, from: Point, to: Point) -> Bool {
+  opaque
+  any walk: Walk { @is_walk(connectivity, walk.points, from, to) }
+}
+
+// Whether there's no way from a point to beyond the image's corner without crossing the shape.
+pub spec fn Shape.shuts_in(self, connectivity: Connectivity, x: Int, y: Int) -> Bool {
+  not @has(x, y) and not @can_walk(connectivity, Point { x, y }, Point { x: -1, y: -1 })
+}
+
+// Whether a point is shut in, and is the last in reading order of all that it can walk to.
+pub spec fn Shape.ends_a_hole(self, connectivity: Connectivity, x: Int, y: Int) -> Bool {
+  @shuts_in(connectivity, x, y) and every later: Point {
+    if Point { x, y }.is_before(later) { not @can_walk(connectivity, Point { x, y }, later) }
   }
 }
 
