@@ -2,9 +2,9 @@
 
 import ../image { Image }
 import ../labeling { Labeling, is_painted }
-import ../regions { Connectivity, Regions, are_contacts_of, are_numbered_in_order }
+import ../regions { Connectivity, Regions, appears_before, are_contacts_of, are_numbered_in_order }
 import ../runs { Run, are_in_order }
-import ../shapes { Shape }
+import ../shapes { Point, Shape }
 import ./layout { has_pixel, pixel_has_position, run_at, value_at }
 import ./points { region_over, run_over }
 import ./totals { is_made_of }
@@ -73,4 +73,41 @@ pub proof fn painted_shape_is_shown(scene: Scene, shape: Shape) {
 pub proof fn shape_is_made_of_runs(scene: Scene, shape: Shape) {
   require scene.is_sound(), scene.shows(shape)
   claim is_made_of(shape, scene.runs, owners_of(scene.regions, scene.labeling))
+}
+
+// Whether a point is the first of a shape's pixels to be read.
+pub spec fn starts_at(shape: Shape, first: Point) -> Bool {
+  shape.has(first.x, first.y) and every other: Point {
+    if other.is_before(first) { not shape.has(other.x, other.y) }
+  }
+}
+
+pub spec fn Scene.first_pixel(self, label: Int) -> Point {
+  opaque
+  run = @runs.get(owners_of(@regions, @labeling).find_where(owner => owner == label) else -1)
+    else return Point { x: 0, y: 0 }
+  Point { x: run.start, y: run.y }
+}
+
+pub proof fn shape_has_a_start(scene: Scene, shape: Shape) {
+  require scene.is_sound(), scene.shows(shape)
+  claim starts_at(shape, scene.first_pixel(shape.label))
+
+  owners = owners_of(scene.regions, scene.labeling)
+  region = scene.labeling.of_region.find_where(label => label == shape.label) else -1
+  prove appears_before(scene.regions.of_run, region, scene.runs.size)
+  prove any at in 0..owners.size { owners[at] == shape.label }
+  unfold scene.first_pixel(shape.label)
+  at = owners.find_where(owner => owner == shape.label) else -1
+  prove run_over(scene.runs, scene.runs[at].start, scene.runs[at].y) == at
+}
+
+// A shape is all of one region.
+pub proof fn shape_is_a_region(scene: Scene, shape: Shape, pixel: Point) {
+  require scene.is_sound(), scene.shows(shape), shape.has(pixel.x, pixel.y)
+  claim scene.region_at(pixel.x, pixel.y) >= 0
+  claim every other: Point {
+    shape.has(other.x, other.y)
+      == (scene.region_at(other.x, other.y) == scene.region_at(pixel.x, pixel.y))
+  }
 }
