@@ -12,6 +12,7 @@ import ./measure {
   Tally, center_is_right, edge_is_right, has_run_at_edge, tally_blobs, tilt_is_right,
 }
 import ./nesting { find_parents }
+import ./proofs/holes { contacts_count_holes }
 import ./proofs/outline { sides_add_up }
 import ./proofs/scene { Scene, owners_of, painted_shape_is_shown, shape_is_made_of_runs }
 import ./proofs/whole
@@ -47,11 +48,12 @@ pub data Blob {
 }
 
 // Whether a table entry has the measurements of a shape.
-pub spec fn Blob.measures(self, shape: Shape) -> Bool {
+pub spec fn Blob.measures(self, shape: Shape, connectivity: Connectivity) -> Bool {
   identical(@center_x, shape.center_x())
     and identical(@center_y, shape.center_y())
     and identical(@tilt, shape.tilt())
     and @perimeter == shape.perimeter()
+    and @holes == shape.holes(connectivity)
     and @touches_edge == shape.touches_edge()
 }
 
@@ -83,7 +85,9 @@ export fn find(image: Image, options: Options, edit labels: [u32], edit table: [
   }
 
   claim if succeeds {
-    every at, blob in table[..result] { blob.measures(shape_of(image, labels[..size], at + 1)) }
+    every at, blob in table[..result] {
+      blob.measures(shape_of(image, labels[..size], at + 1), connectivity)
+    }
   }
 
   // It writes nothing else.
@@ -155,7 +159,7 @@ export fn find(image: Image, options: Options, edit labels: [u32], edit table: [
   }
 
   prove every at, blob in table[..labeling.count] {
-    blob.measures(shape_of(image, labels[..size], at + 1))
+    blob.measures(shape_of(image, labels[..size], at + 1), connectivity)
   } by {
     entry_is_right(scene, shape_of(image, labels[..size], at + 1), tallies[at], parents[at])
   }

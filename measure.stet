@@ -6,6 +6,7 @@ import ./image { Bitmap, max_pixels }
 import ./labeling { Labeling, no_label }
 import ./proofs/areas { area_of }
 import ./proofs/layout { are_laid_out, end_pixel }
+import ./proofs/holes { one_less_contacts }
 import ./proofs/outline { sides_of }
 import ./proofs/pairs { pairs_from_totals }
 import ./proofs/scene { owners_of }

@@ -120,6 +120,12 @@ pub spec fn Shape.ends_a_hole(self, connectivity: Connectivity, x: Int, y: Int) 
   }
 }
 
+// The number of separate spaces that the shape shuts in.
+pub spec fn Shape.holes(self, connectivity: Connectivity) -> Int {
+  range_list(0, @height)
+    .sum(y => range_list(0, @width).count(x => @ends_a_hole(connectivity, x, y)))
+}
+
 // The float that's nearest to a whole number. No image's totals are too large for this.
 spec fn rounded(number: Int) -> F64 {
   if -(1 << 127) <= number < 1 << 127 { F64(i128(number)) } else { F64.infinity() }

@@ -21,6 +21,8 @@ pub spec fn Tally.has_outline_of(
   limit: Int,
 ) -> Bool {
   @perimeter == over_runs(owners, label, limit, at => sides_of(runs, contacts, at))
+    and @run_count - @contact_count
+      == over_runs(owners, label, limit, at => one_less_contacts(contacts, at))
 }
 
 pub spec fn has_run_at_edge(

@@ -16,12 +16,13 @@ proof fn entry_is_right(scene: Scene, shape: Shape, tally: Tally, parent: u32) {
   require tally.touches_edge
     == has_run_at_edge(scene.runs, owners, scene.width, scene.height, shape.label, scene.runs.size)
 
-  claim describe(tally, parent).measures(shape)
+  claim describe(tally, parent).measures(shape, scene.connectivity)
 
   painted_shape_is_shown(scene, shape)
   shape_is_made_of_runs(scene, shape)
   center_is_right(tally, shape, scene.runs, owners)
   tilt_is_right(tally, shape, scene.runs, owners)
   sides_add_up(scene, shape)
+  contacts_count_holes(scene, shape)
   edge_is_right(shape, scene.runs, owners)
 }

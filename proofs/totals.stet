@@ -42,12 +42,20 @@ pub spec fn total_of_runs(
 }
 
 // The total over the pixels that come before (x, y) in reading order.
-spec fn total_before(shape: Shape, x: Int, y: Int, value: fn(Int, Int) -> Int) -> Int {
+pub spec fn total_before(shape: Shape, x: Int, y: Int, value: fn(Int, Int) -> Int) -> Int {
   range_list(0, y).sum(row => shape.row_total(row, value)) + in_row(shape, x, y, value)
 }
 
 spec fn in_row(shape: Shape, limit: Int, y: Int, value: fn(Int, Int) -> Int) -> Int {
   range_list(0, limit).sum(x => if shape.has(x, y) { value(x, y) } else { 0 })
+}
+
+// Past the end of a row is the same as the start of the next.
+pub proof fn total_wraps(shape: Shape, y: Int, value: fn(Int, Int) -> Int) {
+  require shape.width >= 0, y >= 0
+  claim total_before(shape, shape.width + 1, y, value) == total_before(shape, 0, y + 1, value)
+
+  prove in_row(shape, shape.width + 1, y, value) == shape.row_total(y, value)
 }
 
 // The first `limit` runs are the ones that come before (x, y), and no run lies across that place.
