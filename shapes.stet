@@ -126,6 +126,12 @@ pub spec fn Shape.holes(self, connectivity: Connectivity) -> Int {
     .sum(y => range_list(0, @width).count(x => @ends_a_hole(connectivity, x, y)))
 }
 
+pub spec fn Shape.encloses(self, connectivity: Connectivity, inner: Shape) -> Bool {
+  every pixel: Point {
+    if inner.has(pixel.x, pixel.y) { @shuts_in(connectivity, pixel.x, pixel.y) }
+  }
+}
+
 // The float that's nearest to a whole number. No image's totals are too large for this.
 spec fn rounded(number: Int) -> F64 {
   if -(1 << 127) <= number < 1 << 127 { F64(i128(number)) } else { F64.infinity() }

@@ -1,0 +1,349 @@
+// Shows which shape is the innermost one around each region and each space, given the one around
+// what's just left of its first point.
+
+import ../shapes { Point, Shape }
+import ./gaps { gap_is_in_row, left_side_is_outside }
+import ./layout { value_at }
+import ./points { a_region_keeps, a_step_stays_in_a_region, is_step, run_over }
+import ./scene { Scene, painted_shape_is_shown, shape_is_a_region }
+import ./spaces { Tray, space_or_region, wall_shuts_in_space }
+import ./walks { a_step_changes_nothing, standing_still, the_outside_is_open }
+
+// The labels that `paint` is going to write.
+pub spec fn painting(scene: Scene) -> List<u32> {
+  range_list(0, scene.width * scene.height).map(
+    pixel => scene.labeling.label_of(value_at(scene.runs, scene.width, scene.regions.of_run, pixel))
+  )
+}
+
+pub spec fn shape_in(scene: Scene, label: Int) -> Shape {
+  opaque
+  Shape { width: scene.width, height: scene.height, labels: painting(scene), label }
+}
+
+pub proof fn shape_is_shown(scene: Scene, label: Int) {
+  require scene.is_sound(), 1 <= label <= scene.labeling.count
+  claim scene.shows(shape_in(scene, label)) and shape_in(scene, label).label == label
+
+  unfold shape_in(scene, label)
+  painted_shape_is_shown(scene, shape_in(scene, label))
+}
+
+pub spec fn is_shut_in(scene: Scene, label: Int, point: Point) -> Bool {
+  shape_in(scene, label).shuts_in(scene.connectivity, point.x, point.y)
+}
+
+// Whether a label is that of the innermost shape around a point, or is 0 and there's none.
+pub spec fn is_innermost(scene: Scene, label: Int, point: Point) -> Bool {
+  (label == 0 or is_shut_in(scene, label, point)) and every other in 1..scene.labeling.count + 1 {
+    if other != label and is_shut_in(scene, other, point) {
+      label != 0 and shape_in(scene, other).encloses(scene.connectivity, shape_in(scene, label))
+    }
+  }
+}
+
+pub spec fn is_around_region(scene: Scene, label: Int, region: Int) -> Bool {
+  opaque
+  0 <= label <= scene.labeling.count and every point: Point {
+    if scene.region_at(point.x, point.y) == region { is_innermost(scene, label, point) }
+  }
+}
+
+pub spec fn is_around_space(tray: Tray, label: Int, space: Int) -> Bool {
+  opaque
+  0 <= label <= tray.scene.labeling.count and every point: Point {
+    if tray.space_at(point) == space { is_innermost(tray.scene, label, point) }
+  }
+}
+
+spec fn escapes(scene: Scene, shape: Shape, point: Point) -> Bool {
+  shape.can_walk(scene.connectivity, point, Point { x: -1, y: -1 })
+}
+
+// A shape shuts in all of a space, or none of it.
+proof fn all_of_a_space(tray: Tray, label: Int, one: Point, other: Point) {
+  spec scene = tray.scene
+
+  require tray.is_sound(), 1 <= label <= scene.labeling.count
+  require tray.space_at(one) >= 0, tray.space_at(other) == tray.space_at(one)
+
+  claim is_shut_in(scene, label, one) == is_shut_in(scene, label, other)
+
+  (shape, reach) = (shape_in(scene, label), 1 - scene.connectivity.reach())
+  shape_is_shown(scene, label)
+  prove every a: Point {
+    every b: Point {
+      if run_over(tray.gaps, a.x, a.y) >= 0
+          and run_over(tray.gaps, b.x, b.y) >= 0
+          and is_step(reach, b.x - a.x, b.y - a.y) {
+        escapes(scene, shape, in_image(a)) == escapes(scene, shape, in_image(b))
+      }
+    }
+  } by {
+    space_or_region(tray, in_image(a))
+    space_or_region(tray, in_image(b))
+    a_step_changes_nothing(shape, scene.connectivity, in_image(a), in_image(b), Point {
+      x: -1,
+      y: -1,
+    })
+  }
+
+  a_region_keeps(
+    tray.gaps,
+    tray.spaces,
+    reach,
+    point => escapes(scene, shape, in_image(point)),
+    Point { x: one.x + 1, y: one.y + 1 },
+    Point { x: other.x + 1, y: other.y + 1 },
+  )
+  space_or_region(tray, one)
+  space_or_region(tray, other)
+}
+
+// Where a point of the frame is in the image.
+spec fn in_image(point: Point) -> Point { Point { x: point.x - 1, y: point.y - 1 } }
+
+// A walk can follow another region's pixels. Where those meet at a corner, it goes around.
+proof fn through_a_region(scene: Scene, shape: Shape, a: Point, b: Point) {
+  require scene.is_sound(),
+    scene.shows(shape),
+    is_step(scene.connectivity.reach(), b.x - a.x, b.y - a.y)
+  require scene.region_at(a.x, a.y) >= 0, not shape.has(a.x, a.y), not shape.has(b.x, b.y)
+  claim escapes(scene, shape, a) == escapes(scene, shape, b)
+
+  corner = Point { x: b.x, y: a.y }
+  if shape.has(corner.x, corner.y) {
+    shape_is_a_region(scene, shape, corner)
+    a_step_stays_in_a_region(
+      scene.runs,
+      scene.regions,
+      scene.connectivity.reach(),
+      a.x,
+      a.y,
+      corner.x,
+      corner.y,
+    )
+    prove shape.has(a.x, a.y)
+  }
+
+  a_step_changes_nothing(shape, scene.connectivity, a, corner, Point { x: -1, y: -1 })
+  a_step_changes_nothing(shape, scene.connectivity, corner, b, Point { x: -1, y: -1 })
+}
+
+// A shape shuts in all of a region, or none of it.
+proof fn all_of_a_region(scene: Scene, label: Int, one: Point, other: Point) {
+  spec region = scene.region_at(one.x, one.y)
+
+  require scene.is_sound(), 1 <= label <= scene.labeling.count
+  require region >= 0, scene.region_at(other.x, other.y) == region
+
+  claim is_shut_in(scene, label, one) == is_shut_in(scene, label, other)
+
+  (shape, reach) = (shape_in(scene, label), scene.connectivity.reach())
+  shape_is_shown(scene, label)
+  if scene.labeling.label_of(region) != label {
+    prove every a: Point {
+      every b: Point {
+        if scene.region_at(a.x, a.y) == region
+            and scene.region_at(b.x, b.y) == region
+            and is_step(reach, b.x - a.x, b.y - a.y) {
+          escapes(scene, shape, a) == escapes(scene, shape, b)
+        }
+      }
+    } by {
+      through_a_region(scene, shape, a, b)
+    }
+
+    a_region_keeps(
+      scene.runs,
+      scene.regions,
+      reach,
+      point => escapes(scene, shape, point),
+      one,
+      other,
+    )
+  }
+}
+
+// A walk can go left along a row that's clear.
+proof fn clear_to_the_left(scene: Scene, shape: Shape, point: Point) {
+  require every x in 0..point.x + 1 { not shape.has(x, point.y) }
+  decreases max(point.x + 1, 0)
+  claim escapes(scene, shape, point)
+
+  corner = Point { x: -1, y: -1 }
+  if point.x < 0 {
+    the_outside_is_open(shape, scene.connectivity, point, corner)
+    standing_still(shape, scene.connectivity, corner)
+  } else {
+    clear_to_the_left(scene, shape, Point { x: point.x - 1, y: point.y })
+    a_step_changes_nothing(
+      shape,
+      scene.connectivity,
+      point,
+      Point { x: point.x - 1, y: point.y },
+      corner,
+    )
+  }
+}
+
+pub proof fn nothing_is_around_the_outside(tray: Tray) {
+  require tray.is_sound()
+  claim is_around_space(tray, 0, 0)
+
+  (scene, corner) = (tray.scene, Point { x: -1, y: -1 })
+  left_side_is_outside(
+    tray.gaps,
+    scene.runs,
+    scene.width,
+    scene.height,
+    tray.spaces,
+    1 - scene.connectivity.reach(),
+    0,
+  )
+  prove every point: Point {
+    every label in 1..scene.labeling.count + 1 {
+      if tray.space_at(point) == 0 { not is_shut_in(scene, label, point) }
+    }
+  } by {
+    standing_still(shape_in(scene, label), scene.connectivity, corner)
+    all_of_a_space(tray, label, point, corner)
+  }
+
+  unfold is_around_space(tray, 0, 0)
+}
+
+// What's around the space just left of a region's first run is around the region.
+pub proof fn region_is_in_its_space(tray: Tray, at: Int, label: Int) {
+  spec scene = tray.scene
+
+  require tray.is_sound(), 0 <= at < scene.runs.size
+  require every earlier in 0..at { scene.regions.of_run[earlier] != scene.regions.of_run[at] }
+  require is_around_space(tray, label, tray.spaces.of_run[at + scene.runs[at].y + 1])
+
+  claim is_around_region(scene, label, scene.regions.of_run[at])
+
+  (run, region) = (scene.runs[at], scene.regions.of_run[at])
+  (first, left) = (Point { x: run.start, y: run.y }, Point { x: run.start - 1, y: run.y })
+  gap_is_in_row(tray.gaps, scene.runs, scene.width, scene.height, at, run.y + 1)
+  prove run_over(scene.runs, first.x, first.y) == at
+  prove run_over(tray.gaps, left.x + 1, left.y + 1) == at + run.y + 1
+  space_or_region(tray, left)
+  unfold is_around_space(tray, label, tray.spaces.of_run[at + run.y + 1])
+  prove is_innermost(scene, label, left)
+  prove every point: Point {
+    every other in 1..scene.labeling.count + 1 {
+      if scene.region_at(point.x, point.y) == region {
+        is_shut_in(scene, other, point) == is_shut_in(scene, other, left)
+      }
+    }
+  } by {
+    shape = shape_in(scene, other)
+    shape_is_shown(scene, other)
+    all_of_a_region(scene, other, first, point)
+    if shape.has(first.x, first.y) {
+      prove every x in 0..run.start { not shape.has(x, run.y) } by {
+        prove run_over(scene.runs, x, run.y) < at
+      }
+
+      clear_to_the_left(scene, shape, left)
+    } else {
+      a_step_changes_nothing(shape, scene.connectivity, first, left, Point { x: -1, y: -1 })
+    }
+  }
+
+  unfold is_around_region(scene, label, region)
+}
+
+// A wall that has a label shuts in the space that begins after it. Any other shape shuts in the
+// wall and the space alike.
+proof fn wall_and_space(tray: Tray, at: Int, label: Int, point: Point) {
+  spec scene = tray.scene
+  spec gap = at + scene.runs[at].y + 2
+  spec last = Point { x: scene.runs[at].end - 1, y: scene.runs[at].y }
+
+  require tray.is_sound(), 0 <= at < scene.runs.size, 1 <= label <= scene.labeling.count
+  require every earlier in 0..gap { tray.spaces.of_run[earlier] != tray.spaces.of_run[gap] }
+  require tray.space_at(point) == tray.spaces.of_run[gap]
+
+  claim is_shut_in(scene, label, point)
+    == (label == scene.labeling.label_of(scene.regions.of_run[at])
+      or is_shut_in(scene, label, last))
+
+  (shape, first) = (shape_in(scene, label), Point { x: last.x + 1, y: last.y })
+  gap_is_in_row(tray.gaps, scene.runs, scene.width, scene.height, at + 1, last.y + 1)
+  prove run_over(scene.runs, last.x, last.y) == at
+  prove run_over(tray.gaps, first.x + 1, first.y + 1) == gap
+  shape_is_shown(scene, label)
+  space_or_region(tray, first)
+  all_of_a_space(tray, label, first, point)
+  if shape.has(last.x, last.y) {
+    prove every x in -1..first.x {
+      tray.space_at(Point { x, y: first.y }) != tray.space_at(first)
+    } by {
+      prove run_over(tray.gaps, x + 1, first.y + 1) < gap
+    }
+
+    wall_shuts_in_space(tray, shape, first)
+  } else {
+    a_step_changes_nothing(shape, scene.connectivity, first, last, Point { x: -1, y: -1 })
+  }
+}
+
+// What's just left of a space's first gap is around it, unless that's a speck.
+pub proof fn space_is_in_its_wall(tray: Tray, at: Int, around_wall: Int) {
+  spec scene = tray.scene
+  spec gap = at + scene.runs[at].y + 2
+  spec wall = scene.labeling.label_of(scene.regions.of_run[at])
+
+  require tray.is_sound(), 0 <= at < scene.runs.size
+  require every earlier in 0..gap { tray.spaces.of_run[earlier] != tray.spaces.of_run[gap] }
+  require is_around_region(scene, around_wall, scene.regions.of_run[at])
+
+  claim is_around_space(tray, if wall != 0 { wall } else { around_wall }, tray.spaces.of_run[gap])
+
+  (label, space) = (if wall != 0 { Int(wall) } else { around_wall }, tray.spaces.of_run[gap])
+  last = Point { x: scene.runs[at].end - 1, y: scene.runs[at].y }
+  prove run_over(scene.runs, last.x, last.y) == at
+  unfold is_around_region(scene, around_wall, scene.regions.of_run[at])
+  prove is_innermost(scene, around_wall, last)
+  prove every point: Point {
+    every other in 1..scene.labeling.count + 1 {
+      if tray.space_at(point) == space {
+        is_shut_in(scene, other, point) == (other == wall or is_shut_in(scene, other, last))
+      }
+    }
+  } by {
+    wall_and_space(tray, at, other, point)
+  }
+
+  if wall != 0 {
+    prove every other in 1..scene.labeling.count + 1 {
+      if is_shut_in(scene, other, last) {
+        shape_in(scene, other).encloses(scene.connectivity, shape_in(scene, wall))
+      }
+    } by {
+      one_pixel_encloses_all(scene, other, wall, last)
+    }
+  }
+
+  unfold is_around_space(tray, label, space)
+}
+
+// To shut in any of a shape's pixels is to shut in them all.
+pub proof fn one_pixel_encloses_all(scene: Scene, outer: Int, inner: Int, pixel: Point) {
+  require scene.is_sound(), 1 <= outer <= scene.labeling.count, 1 <= inner <= scene.labeling.count
+  require scene.label_at(pixel.x, pixel.y) == inner
+  claim shape_in(scene, outer).encloses(scene.connectivity, shape_in(scene, inner))
+    == is_shut_in(scene, outer, pixel)
+
+  shape_is_shown(scene, inner)
+  shape_is_a_region(scene, shape_in(scene, inner), pixel)
+  prove every point: Point {
+    if shape_in(scene, inner).has(point.x, point.y) {
+      is_shut_in(scene, outer, point) == is_shut_in(scene, outer, pixel)
+    }
+  } by {
+    all_of_a_region(scene, outer, pixel, point)
+  }
+}
