@@ -7,19 +7,23 @@ must not panic
 part proofs/table
 
 import ./image { BadImage, Bitmap, Image }
-import ./labeling { assign_labels, is_painted, no_label, paint, region_areas }
+import ./labeling { assign_labels, no_label, paint, region_areas }
 import ./measure {
   Tally, center_is_right, edge_is_right, has_run_at_edge, tally_blobs, tilt_is_right,
 }
 import ./nesting { find_parents }
 import ./proofs/holes { contacts_count_holes }
 import ./proofs/outline { sides_add_up }
-import ./proofs/scene { Scene, owners_of, painted_shape_is_shown, shape_is_made_of_runs }
+import ./proofs/parents {
+  are_parents, is_around_region, is_innermost, no_holes_no_parents, one_pixel_encloses_all,
+  painting, shape_in, shape_is_shown,
+}
+import ./proofs/scene { Scene, owners_of, shape_has_a_start, shape_is_made_of_runs }
 import ./proofs/whole
 import ./regions { Connectivity, find_regions }
 import ./rules
 import ./runs { find_runs }
-import ./shapes { Shape, shape_of }
+import ./shapes { Shape, is_parent, shape_of }
 
 pub data Options {
   connectivity: Connectivity,
@@ -90,6 +94,24 @@ export fn find(image: Image, options: Options, edit labels: [u32], edit table: [
     }
   }
 
+  claim if succeeds {
+    every at, blob in table[..result] {
+      is_parent(
+        image,
+        connectivity,
+        labels[..size],
+        result,
+        shape_of(image, labels[..size], at + 1),
+        blob.parent,
+      )
+    }
+  }
+
+  // A parent comes earlier in the table, so following parents outward always comes to an end.
+  claim if succeeds {
+    every at, blob in table[..result] { blob.parent <= at }
+  }
+
   // It writes nothing else.
   claim if succeeds {
     labels[size..] == (old labels)[size..] and identical(table[result..], (old table)[result..])
@@ -119,6 +141,15 @@ export fn find(image: Image, options: Options, edit labels: [u32], edit table: [
   proof whole.labeling_is_right(image, connectivity, min_area, runs, regions, labeling)
   if labeling.count > table.size { fail :out_of_labels(labeling.count) }
 
+  spec scene = Scene {
+    width: bitmap.width,
+    height: bitmap.height,
+    connectivity,
+    runs,
+    regions,
+    labeling,
+  }
+
   tallies = tally_blobs(bitmap, runs, regions, labeling)
 
   // Joining up the background takes as long as the foreground did, and without a hole it's
@@ -126,6 +157,7 @@ export fn find(image: Image, options: Options, edit labels: [u32], edit table: [
   parents = if tallies.any(tally => tally.holes() > 0) {
     find_parents(bitmap, runs, regions, labeling, options.connectivity)
   } else {
+    proof nothing_is_enclosed(scene, tallies)
     List.filled(labeling.count, no_label)
   }
 
@@ -149,19 +181,23 @@ export fn find(image: Image, options: Options, edit labels: [u32], edit table: [
     table[..labeling.count].map(blob => blob.area),
   )
 
-  spec scene = Scene {
-    width: image.width,
-    height: image.height,
-    connectivity,
-    runs,
-    regions,
-    labeling,
-  }
-
   prove every at, blob in table[..labeling.count] {
     blob.measures(shape_of(image, labels[..size], at + 1), connectivity)
   } by {
-    entry_is_right(scene, shape_of(image, labels[..size], at + 1), tallies[at], parents[at])
+    entry_is_right(image, scene, labels[..size], tallies, at, parents[at])
+  }
+
+  prove every at, blob in table[..labeling.count] {
+    is_parent(
+      image,
+      connectivity,
+      labels[..size],
+      labeling.count,
+      shape_of(image, labels[..size], at + 1),
+      blob.parent,
+    )
+  } by {
+    parent_is_right(image, scene, labels[..size], parents, at)
   }
 
   labeling.count

@@ -6,7 +6,13 @@
 import ./image { Bitmap, max_pixels }
 import ./labeling { Labeling, no_label }
 import ./proofs/gaps { are_gaps_of, gap_start, holes_follow_runs, is_between, lie_between }
-import ./regions { Connectivity, Regions, are_first_met, are_numbered_in_order, find_regions }
+import ./proofs/parents {
+  are_parents, is_around_region, is_around_space, nothing_is_around_the_outside,
+  region_is_in_its_space, space_is_in_its_wall,
+}
+import ./proofs/scene { Scene }
+import ./proofs/spaces { Tray }
+import ./regions { Connectivity, Regions, are_first_met, find_regions }
 import ./runs { Run, are_in_order }
 
 // Returns, for each blob in order, the label of the innermost blob that shuts it in, or `no_label`.
@@ -17,12 +23,17 @@ pub fn find_parents(
   labeling: Labeling,
   connectivity: Connectivity,
 ) -> List<u32> {
-  proved require are_in_order(runs), runs.size <= max_pixels
-  proved require every run in runs { run.end <= bitmap.width and run.y < bitmap.height }
-  proved require regions.of_run.size == runs.size
-  proved require are_numbered_in_order(regions.of_run, regions.count)
-  proved require labeling.is_in_order(), labeling.of_region.size == regions.count
-  claim result.size == labeling.count
+  spec scene = Scene {
+    width: bitmap.width,
+    height: bitmap.height,
+    connectivity,
+    runs,
+    regions,
+    labeling,
+  }
+
+  proved require scene.is_sound(), runs.size <= max_pixels
+  claim result.size == labeling.count and are_parents(scene, result)
   claim every at, parent in result { parent <= at }
 
   gaps = find_gaps(bitmap, runs)
@@ -35,6 +46,9 @@ pub fn find_parents(
     spaces,
     background_connectivity(connectivity).reach(),
   )
+
+  spec tray = Tray { scene, gaps, spaces }
+  proof nothing_is_around_the_outside(tray)
 
   // These have the innermost blob around each space and each region that's been met so far. Both
   // are numbered in reading order, so one is new if its number is the list's size.
@@ -50,6 +64,9 @@ pub fn find_parents(
     invariant every label in around_space { label <= parents.size }
     invariant every label in around_region { label <= parents.size }
     invariant every done, parent in parents { parent <= done }
+    invariant every space, label in around_space { is_around_space(tray, label, space) }
+    invariant every region, label in around_region { is_around_region(scene, label, region) }
+    invariant are_parents(scene, parents)
 
     region = regions.of_run[at]
     label = labeling.of_region[region]
@@ -60,12 +77,14 @@ pub fn find_parents(
 
     // What's just left of a region's first run is the space that it lies in.
     if region == around_region.size {
+      proof region_is_in_its_space(tray, at, around_space[spaces.of_run[gap_before]])
       around_region.push(around_space[spaces.of_run[gap_before]])
       if label != no_label { parents.push(around_region[region]) }
     }
 
     // What's just left of a hole's first gap is its wall. If that's a speck, look further out.
     if spaces.of_run[gap_before + 1] == around_space.size {
+      proof space_is_in_its_wall(tray, at, around_region[region])
       around_space.push(if label != no_label { label } else { around_region[region] })
     }
   }

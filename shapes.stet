@@ -132,6 +132,25 @@ pub spec fn Shape.encloses(self, connectivity: Connectivity, inner: Shape) -> Bo
   }
 }
 
+// Whether `parent` is the label of the innermost shape around another, or is 0 and there's none. So
+// any other shape that encloses the inner one encloses its parent too.
+pub spec fn is_parent(
+  image: Image,
+  connectivity: Connectivity,
+  labels: [u32],
+  count: Int,
+  inner: Shape,
+  parent: Int,
+) -> Bool {
+  around = shape_of(image, labels, parent)
+  (parent == 0 or around.encloses(connectivity, inner)) and every label in 1..count + 1 {
+    other = shape_of(image, labels, label)
+    if label != parent and other.encloses(connectivity, inner) {
+      parent != 0 and other.encloses(connectivity, around)
+    }
+  }
+}
+
 // The float that's nearest to a whole number. No image's totals are too large for this.
 spec fn rounded(number: Int) -> F64 {
   if -(1 << 127) <= number < 1 << 127 { F64(i128(number)) } else { F64.infinity() }

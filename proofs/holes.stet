@@ -73,6 +73,19 @@ proof fn one_point_fewer(
   )
 }
 
+proof fn a_point_is_counted(shape: Shape, test: fn(Point) -> Bool, point: Point) {
+  require is_in_image(shape, point), test(point)
+  claim count_points(shape, test) > 0
+
+  one_point_fewer(shape, test, other => test(other) and other != point, point)
+  sum_bounds(
+    range_list(0, shape.height),
+    y => count_row(shape, y, other => test(other) and other != point),
+    0,
+    shape.width,
+  )
+}
+
 // Any group that the sweep has reached, and that's out of the shape, is named for a dip.
 proof fn names_are_dips(sweep: Sweep, x: Int, y: Int, name: Point) {
   require sweep.is_stage(x, y), is_in_image(sweep.shape, name), not name.is_before(Point { x, y })
@@ -313,4 +326,23 @@ pub proof fn contacts_count_holes(scene: Scene, shape: Shape) {
   dips_from_below(sweep, shape.height)
   prove shape.row_total(shape.height, (i, j) => Int(is_dip(sweep, i, j - 1))) == 0
   holes_from_dips_and_peaks(scene, sweep)
+}
+
+pub proof fn what_is_shut_in_is_in_a_hole(sweep: Sweep, point: Point) {
+  spec shape = sweep.shape
+
+  require sweep.is_stage(-1, -1)
+
+  claim if shape.shuts_in(sweep.connectivity, point.x, point.y) {
+    shape.holes(sweep.connectivity) > 0
+  }
+
+  if shape.shuts_in(sweep.connectivity, point.x, point.y) {
+    name = sweep.group(-1, -1, point)
+    holes_are_groups(sweep, point)
+    name_is_later(sweep, -1, -1, point)
+    name_is_in_group(sweep, -1, -1, point)
+    holes_are_groups(sweep, name)
+    a_point_is_counted(shape, end => shape.ends_a_hole(sweep.connectivity, end.x, end.y), name)
+  }
 }

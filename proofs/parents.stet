@@ -3,10 +3,12 @@
 
 import ../shapes { Point, Shape }
 import ./gaps { gap_is_in_row, left_side_is_outside }
+import ./holes { what_is_shut_in_is_in_a_hole }
 import ./layout { value_at }
 import ./points { a_region_keeps, a_step_stays_in_a_region, is_step, run_over }
 import ./scene { Scene, painted_shape_is_shown, shape_is_a_region }
 import ./spaces { Tray, space_or_region, wall_shuts_in_space }
+import ./sweep { Sweep }
 import ./walks { a_step_changes_nothing, standing_still, the_outside_is_open }
 
 // The labels that `paint` is going to write.
@@ -346,4 +348,33 @@ pub proof fn one_pixel_encloses_all(scene: Scene, outer: Int, inner: Int, pixel:
   } by {
     all_of_a_region(scene, outer, pixel, point)
   }
+}
+
+// There's a parent for each label up to some point, and it's around that label's region.
+pub spec fn are_parents(scene: Scene, parents: [u32]) -> Bool {
+  every region, label in scene.labeling.of_region {
+    if 1 <= label <= parents.size { is_around_region(scene, parents[label - 1], region) }
+  }
+}
+
+// If no shape has a hole, nothing is around any region.
+pub proof fn no_holes_no_parents(scene: Scene, region: Int) {
+  require scene.is_sound()
+  require every label in 1..scene.labeling.count + 1 {
+    shape_in(scene, label).holes(scene.connectivity) <= 0
+  }
+
+  claim is_around_region(scene, 0, region)
+
+  prove every point: Point {
+    every label in 1..scene.labeling.count + 1 { not is_shut_in(scene, label, point) }
+  } by {
+    shape_is_shown(scene, label)
+    what_is_shut_in_is_in_a_hole(
+      Sweep { shape: shape_in(scene, label), connectivity: scene.connectivity },
+      point,
+    )
+  }
+
+  unfold is_around_region(scene, 0, region)
 }
