@@ -7,23 +7,23 @@ must not panic
 part proofs/table
 
 import ./image { BadImage, Bitmap, Image }
-import ./labeling { assign_labels, no_label, paint, region_areas }
+import ./labeling { assign_labels, no_label, paint, painting, region_areas }
 import ./measure {
-  Tally, center_is_right, edge_is_right, has_run_at_edge, tally_blobs, tilt_is_right,
+  Tally, are_tallies_of, center_is_right, edge_is_right, tally_blobs, tilt_is_right,
 }
 import ./nesting { find_parents }
 import ./proofs/holes { contacts_count_holes }
 import ./proofs/outline { sides_add_up }
 import ./proofs/parents {
-  are_parents, is_around_region, is_innermost, no_holes_no_parents, one_pixel_encloses_all,
-  painting, shape_in, shape_is_shown,
+  are_parents, is_around_region, is_innermost, is_shut_in, no_holes_no_parents,
+  one_pixel_encloses_all, shape_in, shape_is_shown,
 }
-import ./proofs/scene { Scene, owners_of, shape_has_a_start, shape_is_made_of_runs }
+import ./proofs/scene { Scene, owners_of, scene_of, shape_has_a_start, shape_is_made_of_runs }
 import ./proofs/whole
 import ./regions { Connectivity, find_regions }
 import ./rules
 import ./runs { find_runs }
-import ./shapes { Shape, is_parent, shape_of }
+import ./shapes { Shape, are_right_parents, shape_of }
 
 pub data Options {
   connectivity: Connectivity,
@@ -95,16 +95,7 @@ export fn find(image: Image, options: Options, edit labels: [u32], edit table: [
   }
 
   claim if succeeds {
-    every at, blob in table[..result] {
-      is_parent(
-        image,
-        connectivity,
-        labels[..size],
-        result,
-        shape_of(image, labels[..size], at + 1),
-        blob.parent,
-      )
-    }
+    are_right_parents(image, connectivity, labels[..size], table[..result].map(blob => blob.parent))
   }
 
   // A parent comes earlier in the table, so following parents outward always comes to an end.
@@ -141,15 +132,7 @@ export fn find(image: Image, options: Options, edit labels: [u32], edit table: [
   proof whole.labeling_is_right(image, connectivity, min_area, runs, regions, labeling)
   if labeling.count > table.size { fail :out_of_labels(labeling.count) }
 
-  spec scene = Scene {
-    width: bitmap.width,
-    height: bitmap.height,
-    connectivity,
-    runs,
-    regions,
-    labeling,
-  }
-
+  spec scene = scene_of(bitmap, connectivity, runs, regions, labeling)
   tallies = tally_blobs(bitmap, runs, regions, labeling)
 
   // Joining up the background takes as long as the foreground did, and without a hole it's
@@ -163,7 +146,7 @@ export fn find(image: Image, options: Options, edit labels: [u32], edit table: [
 
   // Nothing may allocate from here on, or running out of memory would leave half of the output.
   paint(edit labels[..pixel_count], bitmap.width, runs, regions, labeling)
-  prove labels[..size] == whole.painting(image, runs, regions, labeling)
+  prove labels[..size] == painting(size, image.width, runs, regions, labeling)
   for at, tally in tallies {
     invariant every done in 0..at {
       identical(table[done], describe(tallies[done], parents[done]))
@@ -181,29 +164,13 @@ export fn find(image: Image, options: Options, edit labels: [u32], edit table: [
     table[..labeling.count].map(blob => blob.area),
   )
 
-  prove every at, blob in table[..labeling.count] {
-    blob.measures(shape_of(image, labels[..size], at + 1), connectivity)
-  } by {
-    entry_is_right(image, scene, labels[..size], tallies, at, parents[at])
-  }
-
-  prove every at, blob in table[..labeling.count] {
-    is_parent(
-      image,
-      connectivity,
-      labels[..size],
-      labeling.count,
-      shape_of(image, labels[..size], at + 1),
-      blob.parent,
-    )
-  } by {
-    parent_is_right(image, scene, labels[..size], parents, at)
-  }
-
+  proof table_is_right(image, scene, labels[..size], tallies, parents, table[..labeling.count])
   labeling.count
 }
 
 fn describe(tally: Tally, parent: u32) -> Blob {
+  claim never allocates
+
   Blob {
     area: tally.area,
     center_x: tally.center_x(),

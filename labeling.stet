@@ -30,6 +30,18 @@ pub spec fn Labeling.has_given(self, given: Int, limit: Int) -> Bool {
   }
 }
 
+// The next region that's kept has the next label.
+pub proof fn next_label_is_given(labeling: Labeling, given: Int, region: Int) {
+  require labeling.is_in_order(), given >= 0, labeling.has_given(given, region)
+  require 0 <= region < labeling.of_region.size
+
+  spec label = labeling.of_region[region]
+  claim label == no_label or label == given + 1
+  claim labeling.has_given(max(given, label), region + 1)
+
+  prove label == no_label or any other in labeling.of_region { other == given + 1 }
+}
+
 // The label of a region, or of the background if `region` is -1.
 pub spec fn Labeling.label_of(self, region: Int) -> u32 { @of_region.get(region) else no_label }
 
@@ -43,6 +55,17 @@ pub spec fn is_painted(
   every pixel, label in labels {
     label == labeling.label_of(value_at(runs, width, regions.of_run, pixel))
   }
+}
+
+// The labels that `paint` writes, or would write if the table had room.
+pub spec fn painting(
+  size: Int,
+  width: Int,
+  runs: [Run],
+  regions: Regions,
+  labeling: Labeling,
+) -> List<u32> {
+  range_list(0, size).map(pixel => labeling.label_of(value_at(runs, width, regions.of_run, pixel)))
 }
 
 pub fn region_areas(runs: [Run], regions: Regions) -> List<Int> {

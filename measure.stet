@@ -5,8 +5,8 @@ part proofs/measure
 import ./image { Bitmap, max_pixels }
 import ./labeling { Labeling, no_label }
 import ./proofs/areas { area_of }
-import ./proofs/layout { are_laid_out, end_pixel }
 import ./proofs/holes { one_less_contacts }
+import ./proofs/layout { are_laid_out, end_pixel }
 import ./proofs/outline { sides_of }
 import ./proofs/pairs { pairs_from_totals }
 import ./proofs/scene { owners_of }
@@ -51,33 +51,15 @@ pub fn tally_blobs(
   proved require are_laid_out(runs, bitmap.width, bitmap.width * bitmap.height)
   proved require runs.size <= max_pixels
   proved require every run in runs { run.end <= bitmap.width and run.y < bitmap.height }
-  spec owners = owners_of(regions, labeling)
   claim result.size == labeling.count
-  claim every blob, tally in result { tally.is_sum_of(runs, owners, blob + 1, runs.size) }
-  claim every blob, tally in result {
-    tally.has_outline_of(runs, regions.contacts, owners, blob + 1, runs.size)
-  }
-
-  claim every blob, tally in result {
-    tally.touches_edge
-      == has_run_at_edge(runs, owners, bitmap.width, bitmap.height, blob + 1, runs.size)
-  }
-
+  claim are_tallies_of(result, bitmap.width, bitmap.height, runs, regions, labeling, runs.size)
   claim every region, label in labeling.of_region {
     label == no_label or result[label - 1].area == area_of(runs, regions.of_run, region, runs.size)
   }
 
   var tallies = List.filled(labeling.count, Tally {})
   for at, run in runs {
-    invariant every blob, tally in tallies { tally.is_sum_of(runs, owners, blob + 1, at) }
-    invariant every blob, tally in tallies {
-      tally.has_outline_of(runs, regions.contacts, owners, blob + 1, at)
-    }
-
-    invariant every blob, tally in tallies {
-      tally.touches_edge == has_run_at_edge(runs, owners, bitmap.width, bitmap.height, blob + 1, at)
-    }
-
+    invariant are_tallies_of(tallies, bitmap.width, bitmap.height, runs, regions, labeling, at)
     invariant every tally in tallies { tally.run_count <= at }
     invariant every tally in tallies {
       tally.area <= if at == 0 { 0 } else { end_pixel(runs[at - 1], bitmap.width) }

@@ -4,13 +4,13 @@
 // background around the image makes all that's outside into one space, and every other is a hole.
 
 import ./image { Bitmap, max_pixels }
-import ./labeling { Labeling, no_label }
+import ./labeling { Labeling, next_label_is_given, no_label }
 import ./proofs/gaps { are_gaps_of, gap_start, holes_follow_runs, is_between, lie_between }
 import ./proofs/parents {
   are_parents, is_around_region, is_around_space, nothing_is_around_the_outside,
   region_is_in_its_space, space_is_in_its_wall,
 }
-import ./proofs/scene { Scene }
+import ./proofs/scene { scene_of }
 import ./proofs/spaces { Tray }
 import ./regions { Connectivity, Regions, are_first_met, find_regions }
 import ./runs { Run, are_in_order }
@@ -23,15 +23,7 @@ pub fn find_parents(
   labeling: Labeling,
   connectivity: Connectivity,
 ) -> List<u32> {
-  spec scene = Scene {
-    width: bitmap.width,
-    height: bitmap.height,
-    connectivity,
-    runs,
-    regions,
-    labeling,
-  }
-
+  spec scene = scene_of(bitmap, connectivity, runs, regions, labeling)
   proved require scene.is_sound(), runs.size <= max_pixels
   claim result.size == labeling.count and are_parents(scene, result)
   claim every at, parent in result { parent <= at }
@@ -78,6 +70,7 @@ pub fn find_parents(
     // What's just left of a region's first run is the space that it lies in.
     if region == around_region.size {
       proof region_is_in_its_space(tray, at, around_space[spaces.of_run[gap_before]])
+      proof next_label_is_given(labeling, parents.size, region)
       around_region.push(around_space[spaces.of_run[gap_before]])
       if label != no_label { parents.push(around_region[region]) }
     }

@@ -132,21 +132,21 @@ pub spec fn Shape.encloses(self, connectivity: Connectivity, inner: Shape) -> Bo
   }
 }
 
-// Whether `parent` is the label of the innermost shape around another, or is 0 and there's none. So
-// any other shape that encloses the inner one encloses its parent too.
-pub spec fn is_parent(
+// Whether each blob's parent is the innermost one that encloses it, or is 0 and none does. Any
+// other that encloses the blob has to enclose its parent too.
+pub spec fn are_right_parents(
   image: Image,
   connectivity: Connectivity,
   labels: [u32],
-  count: Int,
-  inner: Shape,
-  parent: Int,
+  parents: [u32],
 ) -> Bool {
-  around = shape_of(image, labels, parent)
-  (parent == 0 or around.encloses(connectivity, inner)) and every label in 1..count + 1 {
-    other = shape_of(image, labels, label)
-    if label != parent and other.encloses(connectivity, inner) {
-      parent != 0 and other.encloses(connectivity, around)
+  every at, parent in parents {
+    (inner, around) = (shape_of(image, labels, at + 1), shape_of(image, labels, parent))
+    (parent == 0 or around.encloses(connectivity, inner)) and every label in 1..parents.size + 1 {
+      other = shape_of(image, labels, label)
+      if label != parent and other.encloses(connectivity, inner) {
+        parent != 0 and other.encloses(connectivity, around)
+      }
     }
   }
 }

@@ -3,7 +3,7 @@
 part of measure
 
 // The tally has the sums for one label, over the first `limit` runs.
-pub spec fn Tally.is_sum_of(self, runs: [Run], owners: [u32], label: Int, limit: Int) -> Bool {
+spec fn Tally.is_sum_of(self, runs: [Run], owners: [u32], label: Int, limit: Int) -> Bool {
   @area == total_of_runs(runs, owners, label, limit, (_, _) => 1)
     and @sum_x == total_of_runs(runs, owners, label, limit, (x, _) => x)
     and @sum_y == total_of_runs(runs, owners, label, limit, (_, y) => y)
@@ -12,7 +12,7 @@ pub spec fn Tally.is_sum_of(self, runs: [Run], owners: [u32], label: Int, limit:
     and @sum_yy == total_of_runs(runs, owners, label, limit, (_, y) => y * y)
 }
 
-pub spec fn Tally.has_outline_of(
+spec fn Tally.has_outline_of(
   self,
   runs: [Run],
   contacts: [Contact],
@@ -25,7 +25,7 @@ pub spec fn Tally.has_outline_of(
       == over_runs(owners, label, limit, at => one_less_contacts(contacts, at))
 }
 
-pub spec fn has_run_at_edge(
+spec fn has_run_at_edge(
   runs: [Run],
   owners: [u32],
   width: Int,
@@ -40,6 +40,26 @@ pub spec fn has_run_at_edge(
         or runs[at].y == 0
         or runs[at].y == height - 1)
   }
+}
+
+// Each tally is right for its label, as far as run `limit`.
+pub spec fn are_tallies_of(
+  tallies: [Tally],
+  width: Int,
+  height: Int,
+  runs: [Run],
+  regions: Regions,
+  labeling: Labeling,
+  limit: Int,
+) -> Bool {
+  owners = owners_of(regions, labeling)
+  (every at, tally in tallies { tally.is_sum_of(runs, owners, at + 1, limit) })
+    and (every at, tally in tallies {
+      tally.has_outline_of(runs, regions.contacts, owners, at + 1, limit)
+    })
+    and every at, tally in tallies {
+      tally.touches_edge == has_run_at_edge(runs, owners, width, height, at + 1, limit)
+    }
 }
 
 pub proof fn edge_is_right(shape: Shape, runs: [Run], owners: [u32]) {

@@ -1,26 +1,21 @@
 // Shows which shape is the innermost one around each region and each space, given the one around
 // what's just left of its first point.
 
+import ../labeling { painting }
 import ../shapes { Point, Shape }
 import ./gaps { gap_is_in_row, left_side_is_outside }
 import ./holes { what_is_shut_in_is_in_a_hole }
-import ./layout { value_at }
 import ./points { a_region_keeps, a_step_stays_in_a_region, is_step, run_over }
 import ./scene { Scene, painted_shape_is_shown, shape_is_a_region }
 import ./spaces { Tray, space_or_region, wall_shuts_in_space }
 import ./sweep { Sweep }
 import ./walks { a_step_changes_nothing, standing_still, the_outside_is_open }
 
-// The labels that `paint` is going to write.
-pub spec fn painting(scene: Scene) -> List<u32> {
-  range_list(0, scene.width * scene.height).map(
-    pixel => scene.labeling.label_of(value_at(scene.runs, scene.width, scene.regions.of_run, pixel))
-  )
-}
-
 pub spec fn shape_in(scene: Scene, label: Int) -> Shape {
   opaque
-  Shape { width: scene.width, height: scene.height, labels: painting(scene), label }
+  labels =
+    painting(scene.width * scene.height, scene.width, scene.runs, scene.regions, scene.labeling)
+  Shape { width: scene.width, height: scene.height, labels, label }
 }
 
 pub proof fn shape_is_shown(scene: Scene, label: Int) {

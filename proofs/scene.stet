@@ -1,6 +1,6 @@
 // Gathers what the first stages find, and relates it to the shapes that the labels make.
 
-import ../image { Image }
+import ../image { Bitmap }
 import ../labeling { Labeling, is_painted }
 import ../regions { Connectivity, Regions, appears_before, are_contacts_of, are_numbered_in_order }
 import ../runs { Run, are_in_order }
@@ -16,6 +16,16 @@ pub spec data Scene {
   runs: List<Run>,
   regions: Regions,
   labeling: Labeling,
+}
+
+pub spec fn scene_of(
+  bitmap: Bitmap,
+  connectivity: Connectivity,
+  runs: [Run],
+  regions: Regions,
+  labeling: Labeling,
+) -> Scene {
+  Scene { width: bitmap.width, height: bitmap.height, connectivity, runs, regions, labeling }
 }
 
 pub spec fn Scene.is_sound(self) -> Bool {

@@ -2,19 +2,22 @@
 
 part of blobs
 
-// This is what `tally_blobs` claims.
-spec fn are_tallies_of(tallies: [Tally], scene: Scene) -> Bool {
-  (runs, owners) = (scene.runs, owners_of(scene.regions, scene.labeling))
-  tallies.size == scene.labeling.count and every at, tally in tallies {
-    tally.is_sum_of(runs, owners, at + 1, runs.size)
-      and tally.has_outline_of(runs, scene.regions.contacts, owners, at + 1, runs.size)
-      and tally.touches_edge
-        == has_run_at_edge(runs, owners, scene.width, scene.height, at + 1, runs.size)
-  }
+spec fn is_tallied(scene: Scene, tallies: [Tally]) -> Bool {
+  Scene { width, height, runs, regions, labeling, .. } = scene
+  tallies.size == labeling.count
+    and are_tallies_of(tallies, width, height, runs, regions, labeling, runs.size)
 }
 
 spec fn is_painting_of(labels: [u32], image: Image, scene: Scene) -> Bool {
-  image.width == scene.width and image.height == scene.height and labels == painting(scene)
+  image.width == scene.width
+    and image.height == scene.height
+    and labels == painting(
+      scene.width * scene.height,
+      scene.width,
+      scene.runs,
+      scene.regions,
+      scene.labeling,
+    )
 }
 
 proof fn entry_is_right(
@@ -26,7 +29,7 @@ proof fn entry_is_right(
   parent: u32,
 ) {
   require scene.is_sound(), is_painting_of(labels, image, scene)
-  require are_tallies_of(tallies, scene), 0 <= at < tallies.size
+  require is_tallied(scene, tallies), 0 <= at < tallies.size
   claim describe(tallies[at], parent).measures(shape_of(image, labels, at + 1), scene.connectivity)
 
   (shape, owners) = (shape_in(scene, at + 1), owners_of(scene.regions, scene.labeling))
@@ -43,7 +46,7 @@ proof fn entry_is_right(
 
 proof fn nothing_is_enclosed(scene: Scene, tallies: [Tally]) {
   require scene.is_sound(),
-    are_tallies_of(tallies, scene),
+    is_tallied(scene, tallies),
     every tally in tallies { tally.holes() <= 0 }
   claim every region in 0..scene.regions.count { is_around_region(scene, 0, region) }
 
@@ -60,20 +63,13 @@ proof fn nothing_is_enclosed(scene: Scene, tallies: [Tally]) {
   }
 }
 
-proof fn parent_is_right(image: Image, scene: Scene, labels: [u32], parents: [u32], at: Int) {
+proof fn parents_are_right(image: Image, scene: Scene, labels: [u32], parents: [u32]) {
   spec count = scene.labeling.count
 
   require scene.is_sound(), is_painting_of(labels, image, scene)
-  require are_parents(scene, parents), parents.size == count, 0 <= at < count
+  require are_parents(scene, parents), parents.size == count
 
-  claim is_parent(
-    image,
-    scene.connectivity,
-    labels,
-    count,
-    shape_of(image, labels, at + 1),
-    parents[at],
-  )
+  claim are_right_parents(image, scene.connectivity, labels, parents)
 
   prove every label in 0..count + 1 {
     shape_in(scene, label) == shape_of(image, labels, label)
@@ -81,16 +77,50 @@ proof fn parent_is_right(image: Image, scene: Scene, labels: [u32], parents: [u3
     unfold shape_in(scene, label)
   }
 
-  first = scene.first_pixel(at + 1)
-  shape_is_shown(scene, at + 1)
-  shape_has_a_start(scene, shape_in(scene, at + 1))
-  prove is_around_region(scene, parents[at], scene.region_at(first.x, first.y))
-  unfold is_around_region(scene, parents[at], scene.region_at(first.x, first.y))
-  prove is_innermost(scene, parents[at], first)
-  prove every label in 1..count + 1 {
-    shape_in(scene, label).encloses(scene.connectivity, shape_in(scene, at + 1))
-      == shape_in(scene, label).shuts_in(scene.connectivity, first.x, first.y)
+  // A blob's first pixel stands for all of it.
+  prove every at, parent in parents {
+    parent <= count and is_innermost(scene, parent, scene.first_pixel(at + 1))
   } by {
-    one_pixel_encloses_all(scene, label, at + 1, first)
+    first = scene.first_pixel(at + 1)
+    shape_is_shown(scene, at + 1)
+    shape_has_a_start(scene, shape_in(scene, at + 1))
+    prove is_around_region(scene, parent, scene.region_at(first.x, first.y))
+    unfold is_around_region(scene, parent, scene.region_at(first.x, first.y))
   }
+
+  prove every at in 0..count {
+    every label in 1..count + 1 {
+      shape_in(scene, label).encloses(scene.connectivity, shape_in(scene, at + 1))
+        == is_shut_in(scene, label, scene.first_pixel(at + 1))
+    }
+  } by {
+    shape_is_shown(scene, at + 1)
+    shape_has_a_start(scene, shape_in(scene, at + 1))
+    one_pixel_encloses_all(scene, label, at + 1, scene.first_pixel(at + 1))
+  }
+}
+
+proof fn table_is_right(
+  image: Image,
+  scene: Scene,
+  labels: [u32],
+  tallies: [Tally],
+  parents: [u32],
+  table: [Blob],
+) {
+  require scene.is_sound(), table.is_empty() or is_painting_of(labels, image, scene)
+  require is_tallied(scene, tallies), are_parents(scene, parents)
+  require parents.size == tallies.size, table.size == tallies.size
+  require every at, blob in table { identical(blob, describe(tallies[at], parents[at])) }
+  claim every at, blob in table {
+    blob.measures(shape_of(image, labels, at + 1), scene.connectivity)
+  } by {
+    entry_is_right(image, scene, labels, tallies, at, parents[at])
+  }
+
+  claim are_right_parents(image, scene.connectivity, labels, table.map(blob => blob.parent))
+
+  prove table.map(blob => blob.parent) == parents
+
+  if not table.is_empty() { parents_are_right(image, scene, labels, parents) }
 }

@@ -1,7 +1,7 @@
 // Gets the spec's rules from what each stage claims.
 
 import ../image { Bitmap, Image }
-import ../labeling { Labeling, is_painted }
+import ../labeling { Labeling, is_painted, painting }
 import ../regions { Connectivity, Regions, appears_before, are_numbered_in_order }
 import ../rules {
   are_joined, are_right_labels, areas_count_pixels, has_blob_count, is_foreground, is_used_before,
@@ -29,12 +29,6 @@ pub proof fn runs_are_the_foreground(image: Image, bitmap: Bitmap, runs: [Run]) 
   prove every at, run in runs { at <= first_pixel(run, image.width) }
 }
 
-// The labels that `paint` writes, or would write if the table had room.
-pub spec fn painting(image: Image, runs: [Run], regions: Regions, labeling: Labeling) -> List<u32> {
-  range_list(0, pixel_count(image))
-    .map(pixel => labeling.label_of(value_at(runs, image.width, regions.of_run, pixel)))
-}
-
 pub proof fn labeling_is_right(
   image: Image,
   connectivity: Connectivity,
@@ -52,7 +46,7 @@ pub proof fn labeling_is_right(
     (label != 0) == (area_of(runs, regions.of_run, region, runs.size) >= min_area)
   }
 
-  spec labels = painting(image, runs, regions, labeling)
+  spec labels = painting(pixel_count(image), image.width, runs, regions, labeling)
   claim are_right_labels(image, connectivity, min_area, labels, labeling.count)
   claim has_blob_count(image, connectivity, min_area, labeling.count)
 
