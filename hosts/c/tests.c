@@ -88,6 +88,26 @@ static void test_bad_arguments_are_refused(void) {
   free_frame(frame);
 }
 
+// No claim sees these arguments, since they're stopped before `find` begins.
+static void expect_stop(Frame frame, blobs_Options options) {
+  blobs_Heap heap = {0};
+  EXPECT(blobs_TRY(&heap, blobs_find(&frame.image, &options, frame.labels, frame.table)) == blobs_PANICKED);
+  EXPECT(is_untouched(frame));
+}
+
+static void test_a_mistake_in_the_caller_stops_the_call(void) {
+  Frame frame = blank_frame(8, 8, 1), bad = frame;
+  expect_stop(frame, (blobs_Options){.connectivity = 8});
+
+  bad.image.pixels.data = (const uint8_t *)frame.labels.data;
+  expect_stop(bad, EIGHT);
+
+  bad = frame;
+  bad.table.data = (blobs_Blob *)frame.labels.data;
+  expect_stop(bad, EIGHT);
+  free_frame(frame);
+}
+
 static void test_null_buffers_count_without_labeling(void) {
   Frame frame = blank_frame(5, 1, 1), no_table = frame;
   frame.pixels[0] = frame.pixels[4] = 255;
@@ -248,6 +268,7 @@ int main(int argc, char **argv) {
   }
 
   test_bad_arguments_are_refused();
+  test_a_mistake_in_the_caller_stops_the_call();
   test_null_buffers_count_without_labeling();
   test_checkerboard();
   test_deep_nesting();
