@@ -18,7 +18,7 @@ import ./proofs/parents {
   are_parents, is_around_region, is_innermost, is_shut_in, no_holes_no_parents,
   one_pixel_encloses_all, shape_in, shape_is_shown,
 }
-import ./proofs/scene { Scene, owners_of, scene_of, shape_has_a_start, shape_is_made_of_runs }
+import ./proofs/scene { Scene, owners_of, scene_of, shape_has_a_start }
 import ./proofs/whole
 import ./regions { Connectivity, find_regions }
 import ./rules
@@ -146,7 +146,6 @@ export fn find(image: Image, options: Options, edit labels: [u32], edit table: [
 
   // Nothing may allocate from here on, or running out of memory would leave half of the output.
   paint(edit labels[..pixel_count], bitmap.width, runs, regions, labeling)
-  prove labels[..size] == painting(size, image.width, runs, regions, labeling)
   for at, tally in tallies {
     invariant every done in 0..at {
       identical(table[done], describe(tallies[done], parents[done]))

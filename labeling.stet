@@ -38,8 +38,6 @@ pub proof fn next_label_is_given(labeling: Labeling, given: Int, region: Int) {
   spec label = labeling.of_region[region]
   claim label == no_label or label == given + 1
   claim labeling.has_given(max(given, label), region + 1)
-
-  prove label == no_label or any other in labeling.of_region { other == given + 1 }
 }
 
 // The label of a region, or of the background if `region` is -1.

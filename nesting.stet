@@ -55,9 +55,10 @@ pub fn find_parents(
     invariant labeling.has_given(parents.size, around_region.size)
     invariant every label in around_space { label <= parents.size }
     invariant every label in around_region { label <= parents.size }
-    invariant every done, parent in parents { parent <= done }
     invariant every space, label in around_space { is_around_space(tray, label, space) }
     invariant every region, label in around_region { is_around_region(scene, label, region) }
+
+    // Each parent was copied from `around_region`.
     invariant are_parents(scene, parents)
 
     region = regions.of_run[at]
@@ -104,13 +105,10 @@ fn find_gaps(bitmap: Bitmap, runs: [Run]) -> List<Run> {
   gaps.reserve(runs.size + bitmap.height + 2)
   for y in 0..u32(bitmap.height + 2) {
     invariant gaps.size == next + y and lie_between(gaps, runs, bitmap.width)
-    invariant is_between(runs, next, y) and gap_start(runs, next, y) == 0
 
     var start: u32 = 0
     while runs.get(next) is some(run) and run.y + 1 == y {
-      invariant gaps.size == next + y and lie_between(gaps, runs, bitmap.width)
       invariant is_between(runs, next, y) and start == gap_start(runs, next, y)
-      invariant if runs.get(next) is some(coming) and coming.y + 1 == y { start <= coming.start }
 
       gaps.push(Run { y, start, end: run.start + 1 })
       start = run.end + 1

@@ -2,7 +2,7 @@
 
 part proofs/regions
 
-import ./proofs/contacts { contact_is_right, is_contact_of, total_overlap }
+import ./proofs/contacts { contact_is_right, is_contact_of }
 import ./runs { Run, are_in_order }
 
 // Which pixels touch.
@@ -121,6 +121,7 @@ fn link_runs(runs: [Run], reach: Reach) -> (List<u32>, List<Contact>) {
   links.reserve(runs.size)
   contacts.reserve(runs.size)
   for at, run in runs {
+    // Each run so far has a link and a contact.
     invariant links.size == at and is_forest(links)
     invariant contacts.size == at and are_contacts_of(contacts, runs, reach)
     invariant has_linked(runs, reach, links, at) and has_no_needless_link(runs, reach, links)
@@ -142,8 +143,9 @@ fn link_runs(runs: [Run], reach: Reach) -> (List<u32>, List<Contact>) {
       invariant links.size == at + 1 and is_forest(links) and root == root_of(links, at)
       invariant has_linked(runs, reach, links, at) and has_no_needless_link(runs, reach, links)
       invariant every upper in first_above..above { root_of(links, upper) == root }
+
+      // The runs so far all touch this one, and the pixels that they share with it lie in order.
       invariant every upper in first_above..above { rests_on(runs[upper], run, reach) }
-      invariant pixels == total_overlap(runs, run, first_above, above) and pixels <= run.size()
       invariant pixels == 0
         or (above > 0
           and runs[above - 1].y + 1 == run.y
@@ -180,6 +182,7 @@ inline fn find_root(edit links: [u32], run: u32) -> u32 {
 
   var at = run
   while links[at] != at {
+    // Links only point back, which is why this ends.
     invariant is_forest(links) and at < links.size and root_of(links, at) == root_of(links, run)
     invariant every other in 0..links.size { root_of(links, other) == root_of(old links, other) }
     decreases at

@@ -126,6 +126,7 @@ pub spec fn Shape.holes(self, connectivity: Connectivity) -> Int {
     .sum(y => range_list(0, @width).count(x => @ends_a_hole(connectivity, x, y)))
 }
 
+// Whether it shuts in all of another shape.
 pub spec fn Shape.encloses(self, connectivity: Connectivity, inner: Shape) -> Bool {
   every pixel: Point {
     if inner.has(pixel.x, pixel.y) { @shuts_in(connectivity, pixel.x, pixel.y) }

@@ -89,6 +89,4 @@ pub proof fn contact_is_right(
   prove every x in run.start - reach..run.end + reach {
     (run_over(runs, x, run.y - 1) >= 0) == (first <= run_over(runs, x, run.y - 1) < limit)
   }
-
-  unfold is_contact_of(contact, runs, run, reach)
 }

@@ -45,7 +45,6 @@ proof fn front_moves(sweep: Sweep, x: Int, y: Int, place: Int) {
     name == last_name
   }
 
-  unfold sweep.group(x, y, front(x, y, place))
   name_is_later(sweep, x, y, front(x, y, place))
   name_is_later(sweep, x + 1, y, a)
   name_is_later(sweep, x + 1, y, Point { x: x + 1, y })
@@ -60,7 +59,6 @@ proof fn front_starts_a_row(sweep: Sweep, y: Int, place: Int) {
 
   claim group_at(sweep, width, y, place) == group_at(sweep, -1, y + 1, place + 1)
 
-  unfold sweep.group(width, y, front(width, y, place))
   name_is_later(sweep, -1, y + 1, front(width, y, place))
   name_is_later(sweep, -1, y + 1, front(-1, y + 1, place + 1))
 }

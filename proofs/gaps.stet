@@ -43,8 +43,6 @@ pub spec fn are_gaps_of(gaps: [Run], runs: [Run], width: Int, height: Int) -> Bo
 pub proof fn gap_is_in_row(gaps: [Run], runs: [Run], width: Int, height: Int, next: Int, y: Int) {
   require are_gaps_of(gaps, runs, width, height), is_between(runs, next, y), 0 <= y < height + 2
   claim gaps[next + y].y == y
-
-  prove is_between(runs, next + y - gaps[next + y].y, gaps[next + y].y)
 }
 
 // The gaps cover all of the frame that the runs don't.
@@ -62,7 +60,6 @@ pub proof fn gaps_are_the_background(
   if run_over(runs, x, y) < 0 {
     next = runs.find_where(run => run.y > y or (run.y == y and run.start > x)) else runs.size
     gap_is_in_row(gaps, runs, width, height, next, y + 1)
-    prove gaps[next + y + 1].covers(x + 1, y + 1)
   }
 }
 
@@ -82,11 +79,10 @@ pub proof fn left_side_is_outside(
   claim region_over(gaps, spaces, 0, y) == 0
 
   gaps_are_the_background(gaps, runs, width, height, -1, y - 1)
-  if y == 0 {
-    gap_is_in_row(gaps, runs, width, height, 0, 0)
-    prove run_over(gaps, 0, 0) == 0
-  } else {
+  if y > 0 {
     left_side_is_outside(gaps, runs, width, height, spaces, reach, y - 1)
+
+    // Each row's first gap touches the one above it.
     a_step_stays_in_a_region(gaps, spaces, reach, 0, y - 1, 0, y)
   }
 }

@@ -78,12 +78,6 @@ proof fn a_point_is_counted(shape: Shape, test: fn(Point) -> Bool, point: Point)
   claim count_points(shape, test) > 0
 
   one_point_fewer(shape, test, other => test(other) and other != point, point)
-  sum_bounds(
-    range_list(0, shape.height),
-    y => count_row(shape, y, other => test(other) and other != point),
-    0,
-    shape.width,
-  )
 }
 
 // Any group that the sweep has reached, and that's out of the shape, is named for a dip.
@@ -176,28 +170,15 @@ proof fn count_groups(scene: Scene, sweep: Sweep, first: Point, x: Int, y: Int) 
     == dip_count(sweep) - passed + Int(not first.is_before(Point { x: x + 1, y: y + 1 }))
 
   if y == shape.height {
-    prove every point: Point {
-      if is_in_image(shape, point) { sweep.group(x, y, point) == point }
-    } by {
-      unfold sweep.group(x, y, point)
-    }
-
-    unfold group_count(sweep, x, y)
     counts_agree(
       shape,
       point => names_a_group(sweep, x, y, point),
       point => is_dip(sweep, point.x, point.y),
     )
-    prove shape.row_total(y, (i, j) => Int(is_peak(sweep, i, j))) == 0
   } else if x == shape.width {
     count_groups(scene, sweep, first, -1, y + 1)
     total_wraps(shape, y + 1, (i, j) => Int(is_peak(sweep, i, j)))
-    prove every point: Point { sweep.group(x, y, point) == sweep.group(-1, y + 1, point) } by {
-      unfold sweep.group(x, y, point)
-    }
 
-    unfold group_count(sweep, x, y)
-    unfold group_count(sweep, -1, y + 1)
     counts_agree(
       shape,
       point => names_a_group(sweep, x, y, point),
@@ -253,13 +234,7 @@ proof fn dips_from_below(sweep: Sweep, limit: Int) {
   claim range_list(0, limit).sum(y => count_row(shape, y, point => is_dip(sweep, point.x, point.y)))
     == range_list(0, limit + 1).sum(y => shape.row_total(y, (i, j) => Int(is_dip(sweep, i, j - 1))))
 
-  prove shape.row_total(limit, (i, j) => Int(is_dip(sweep, i, j - 1)))
-    == count_row(shape, limit - 1, point => is_dip(sweep, point.x, point.y))
-  if limit > 0 {
-    dips_from_below(sweep, limit - 1)
-  } else {
-    prove count_row(shape, -1, point => is_dip(sweep, point.x, point.y)) == 0
-  }
+  if limit > 0 { dips_from_below(sweep, limit - 1) }
 }
 
 spec fn peak_less_dip(sweep: Sweep, x: Int, y: Int) -> Int {
@@ -305,6 +280,7 @@ pub proof fn contacts_count_holes(scene: Scene, shape: Shape) {
       one_less_contacts(contacts, at) == along(run, (x, y) => peak_less_dip(sweep, x, y))
     }
   } by {
+    // Whatever the run touches above is more of the same shape.
     run_is_of_its_shape(scene, shape, at)
     peaks_along_a_run(sweep, runs, run, run.end)
     unfold is_contact_of(contacts[at], runs, run, scene.connectivity.reach())
@@ -324,7 +300,6 @@ pub proof fn contacts_count_holes(scene: Scene, shape: Shape) {
     (x, y) => Int(is_peak(sweep, x, y)),
   )
   dips_from_below(sweep, shape.height)
-  prove shape.row_total(shape.height, (i, j) => Int(is_dip(sweep, i, j - 1))) == 0
   holes_from_dips_and_peaks(scene, sweep)
 }
 

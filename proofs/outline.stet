@@ -5,7 +5,7 @@ import ../runs { Run }
 import ../shapes { Shape }
 import ./contacts { is_contact_of }
 import ./pairs { totals_add }
-import ./points { a_step_stays_in_a_region, run_over }
+import ./points { run_over }
 import ./scene { Scene, owners_of, shape_is_made_of_runs }
 import ./totals { along, over_runs, total_from_runs }
 
@@ -24,20 +24,6 @@ pub proof fn run_is_of_its_shape(scene: Scene, shape: Shape, at: Int) {
   require scene.is_sound(), scene.shows(shape), 0 <= at < scene.runs.size
   require owners_of(scene.regions, scene.labeling)[at] == shape.label
   claim is_a_run_of(shape, scene.runs, scene.runs[at], scene.connectivity.reach())
-
-  (run, reach) = (scene.runs[at], scene.connectivity.reach())
-  prove every x in run.start - 1..run.end + 1 {
-    run_over(scene.runs, x, run.y) == if run.start <= x < run.end { at } else { -1 }
-  }
-
-  prove every x in run.start - reach..run.end + reach {
-    shape.has(x, run.y - 1) == (run_over(scene.runs, x, run.y - 1) >= 0)
-  } by {
-    upper = run_over(scene.runs, x, run.y - 1)
-    prove if upper >= 0 {
-      upper < at and scene.regions.of_run[upper] == scene.regions.of_run[at]
-    }
-  }
 }
 
 // A run's ends, and twice the number of its pixels that are open above.
@@ -77,12 +63,7 @@ proof fn tops_match_bottoms(shape: Shape, limit: Int) {
   claim range_list(0, limit).sum(y => shape.row_total(y, (i, j) => bottom_less_top(shape, i, j)))
     == -range_list(0, shape.width).count(x => shape.has(x, limit - 1) and shape.has(x, limit))
 
-  if limit > 0 {
-    tops_match_bottoms(shape, limit - 1)
-    prove shape.row_total(limit - 1, (i, j) => bottom_less_top(shape, i, j))
-      == range_list(0, shape.width).count(x => shape.has(x, limit - 2) and shape.has(x, limit - 1))
-        - range_list(0, shape.width).count(x => shape.has(x, limit - 1) and shape.has(x, limit))
-  }
+  if limit > 0 { tops_match_bottoms(shape, limit - 1) }
 }
 
 pub proof fn sides_add_up(scene: Scene, shape: Shape) {
@@ -104,6 +85,7 @@ pub proof fn sides_add_up(scene: Scene, shape: Shape) {
       sides_of(runs, contacts, at) == along(run, (x, y) => upper_sides(shape, x, y))
     }
   } by {
+    // Whatever the run touches above is more of the same shape.
     run_is_of_its_shape(scene, shape, at)
     sides_along_a_run(shape, runs, run, reach, run.end)
     unfold is_contact_of(contacts[at], runs, run, reach)

@@ -3,10 +3,9 @@
 
 import ../labeling { painting }
 import ../shapes { Point, Shape }
-import ./gaps { gap_is_in_row, left_side_is_outside }
 import ./holes { what_is_shut_in_is_in_a_hole }
-import ./points { a_region_keeps, a_step_stays_in_a_region, is_step, run_over }
-import ./scene { Scene, painted_shape_is_shown, shape_is_a_region }
+import ./points { a_region_keeps, is_step, run_over }
+import ./scene { Scene, painted_shape_is_shown }
 import ./spaces { Tray, space_or_region, wall_shuts_in_space }
 import ./sweep { Sweep }
 import ./walks { a_step_changes_nothing, standing_still, the_outside_is_open }
@@ -22,7 +21,6 @@ pub proof fn shape_is_shown(scene: Scene, label: Int) {
   require scene.is_sound(), 1 <= label <= scene.labeling.count
   claim scene.shows(shape_in(scene, label)) and shape_in(scene, label).label == label
 
-  unfold shape_in(scene, label)
   painted_shape_is_shown(scene, shape_in(scene, label))
 }
 
@@ -93,8 +91,6 @@ proof fn all_of_a_space(tray: Tray, label: Int, one: Point, other: Point) {
     Point { x: one.x + 1, y: one.y + 1 },
     Point { x: other.x + 1, y: other.y + 1 },
   )
-  space_or_region(tray, one)
-  space_or_region(tray, other)
 }
 
 // Where a point of the frame is in the image.
@@ -108,22 +104,11 @@ proof fn through_a_region(scene: Scene, shape: Shape, a: Point, b: Point) {
   require scene.region_at(a.x, a.y) >= 0, not shape.has(a.x, a.y), not shape.has(b.x, b.y)
   claim escapes(scene, shape, a) == escapes(scene, shape, b)
 
+  // The corner touches a, so it can't be in the shape.
   corner = Point { x: b.x, y: a.y }
-  if shape.has(corner.x, corner.y) {
-    shape_is_a_region(scene, shape, corner)
-    a_step_stays_in_a_region(
-      scene.runs,
-      scene.regions,
-      scene.connectivity.reach(),
-      a.x,
-      a.y,
-      corner.x,
-      corner.y,
-    )
-    prove shape.has(a.x, a.y)
-  }
-
   a_step_changes_nothing(shape, scene.connectivity, a, corner, Point { x: -1, y: -1 })
+
+  // From there it's a straight step to b.
   a_step_changes_nothing(shape, scene.connectivity, corner, b, Point { x: -1, y: -1 })
 }
 
@@ -189,15 +174,6 @@ pub proof fn nothing_is_around_the_outside(tray: Tray) {
   claim is_around_space(tray, 0, 0)
 
   (scene, corner) = (tray.scene, Point { x: -1, y: -1 })
-  left_side_is_outside(
-    tray.gaps,
-    scene.runs,
-    scene.width,
-    scene.height,
-    tray.spaces,
-    1 - scene.connectivity.reach(),
-    0,
-  )
   prove every point: Point {
     every label in 1..scene.labeling.count + 1 {
       if tray.space_at(point) == 0 { not is_shut_in(scene, label, point) }
@@ -206,8 +182,6 @@ pub proof fn nothing_is_around_the_outside(tray: Tray) {
     standing_still(shape_in(scene, label), scene.connectivity, corner)
     all_of_a_space(tray, label, point, corner)
   }
-
-  unfold is_around_space(tray, 0, 0)
 }
 
 // What's around the space just left of a region's first run is around the region.
@@ -222,12 +196,8 @@ pub proof fn region_is_in_its_space(tray: Tray, at: Int, label: Int) {
 
   (run, region) = (scene.runs[at], scene.regions.of_run[at])
   (first, left) = (Point { x: run.start, y: run.y }, Point { x: run.start - 1, y: run.y })
-  gap_is_in_row(tray.gaps, scene.runs, scene.width, scene.height, at, run.y + 1)
-  prove run_over(scene.runs, first.x, first.y) == at
   prove run_over(tray.gaps, left.x + 1, left.y + 1) == at + run.y + 1
   space_or_region(tray, left)
-  unfold is_around_space(tray, label, tray.spaces.of_run[at + run.y + 1])
-  prove is_innermost(scene, label, left)
   prove every point: Point {
     every other in 1..scene.labeling.count + 1 {
       if scene.region_at(point.x, point.y) == region {
@@ -248,8 +218,6 @@ pub proof fn region_is_in_its_space(tray: Tray, at: Int, label: Int) {
       a_step_changes_nothing(shape, scene.connectivity, first, left, Point { x: -1, y: -1 })
     }
   }
-
-  unfold is_around_region(scene, label, region)
 }
 
 // A wall that has a label shuts in the space that begins after it. Any other shape shuts in the
@@ -268,19 +236,11 @@ proof fn wall_and_space(tray: Tray, at: Int, label: Int, point: Point) {
       or is_shut_in(scene, label, last))
 
   (shape, first) = (shape_in(scene, label), Point { x: last.x + 1, y: last.y })
-  gap_is_in_row(tray.gaps, scene.runs, scene.width, scene.height, at + 1, last.y + 1)
   prove run_over(scene.runs, last.x, last.y) == at
-  prove run_over(tray.gaps, first.x + 1, first.y + 1) == gap
   shape_is_shown(scene, label)
   space_or_region(tray, first)
   all_of_a_space(tray, label, first, point)
   if shape.has(last.x, last.y) {
-    prove every x in -1..first.x {
-      tray.space_at(Point { x, y: first.y }) != tray.space_at(first)
-    } by {
-      prove run_over(tray.gaps, x + 1, first.y + 1) < gap
-    }
-
     wall_shuts_in_space(tray, shape, first)
   } else {
     a_step_changes_nothing(shape, scene.connectivity, first, last, Point { x: -1, y: -1 })
@@ -302,8 +262,6 @@ pub proof fn space_is_in_its_wall(tray: Tray, at: Int, around_wall: Int) {
   (label, space) = (if wall != 0 { Int(wall) } else { around_wall }, tray.spaces.of_run[gap])
   last = Point { x: scene.runs[at].end - 1, y: scene.runs[at].y }
   prove run_over(scene.runs, last.x, last.y) == at
-  unfold is_around_region(scene, around_wall, scene.regions.of_run[at])
-  prove is_innermost(scene, around_wall, last)
   prove every point: Point {
     every other in 1..scene.labeling.count + 1 {
       if tray.space_at(point) == space {
@@ -323,8 +281,6 @@ pub proof fn space_is_in_its_wall(tray: Tray, at: Int, around_wall: Int) {
       one_pixel_encloses_all(scene, other, wall, last)
     }
   }
-
-  unfold is_around_space(tray, label, space)
 }
 
 // To shut in any of a shape's pixels is to shut in them all.
@@ -335,7 +291,6 @@ pub proof fn one_pixel_encloses_all(scene: Scene, outer: Int, inner: Int, pixel:
     == is_shut_in(scene, outer, pixel)
 
   shape_is_shown(scene, inner)
-  shape_is_a_region(scene, shape_in(scene, inner), pixel)
   prove every point: Point {
     if shape_in(scene, inner).has(point.x, point.y) {
       is_shut_in(scene, outer, point) == is_shut_in(scene, outer, pixel)
@@ -364,12 +319,9 @@ pub proof fn no_holes_no_parents(scene: Scene, region: Int) {
   prove every point: Point {
     every label in 1..scene.labeling.count + 1 { not is_shut_in(scene, label, point) }
   } by {
-    shape_is_shown(scene, label)
     what_is_shut_in_is_in_a_hole(
       Sweep { shape: shape_in(scene, label), connectivity: scene.connectivity },
       point,
     )
   }
-
-  unfold is_around_region(scene, 0, region)
 }

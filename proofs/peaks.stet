@@ -78,6 +78,7 @@ pub proof fn a_later_peak_parts_groups(scene: Scene, sweep: Sweep, x: Int, y: In
       if sweep.group(x + 1, y, b) == name { cut_off_for_good(sweep, x, y, b, a) }
     }
 
+    // The shape is one region, so the group has its first pixel too, which is impossible.
     shape_is_a_region(scene, sweep.shape, d)
     a_region_keeps(
       scene.runs,
@@ -104,7 +105,6 @@ proof fn clear_row_is_outside(sweep: Sweep, x: Int, y: Int, point: Point) {
   name_is_later(sweep, x + 1, y, point)
   if 0 <= point.x < sweep.shape.width {
     next = Point { x: if point.y == y { point.x + 1 } else { point.x - 1 }, y: point.y }
-    prove not sweep.has(point) and not sweep.has(next)
     links_are_joined(sweep, x + 1, y, point, next)
     clear_row_is_outside(sweep, x, y, next)
   }
@@ -114,10 +114,6 @@ pub proof fn the_first_peak_parts_nothing(sweep: Sweep, x: Int, y: Int) {
   require sweep.is_stage(x, y), starts_at(sweep.shape, Point { x: x + 1, y: y + 1 })
   claim is_peak(sweep, x + 1, y + 1)
   claim sweep.group(x + 1, y, Point { x: x + 1, y }) == sweep.group(x + 1, y, Point { x, y: y + 1 })
-
-  prove not sweep.has(Point { x, y })
-    and not sweep.has(Point { x: x + 1, y })
-    and not sweep.has(Point { x, y: y + 1 })
 
   clear_row_is_outside(sweep, x, y, Point { x: x + 1, y })
   clear_row_is_outside(sweep, x, y, Point { x, y: y + 1 })

@@ -42,9 +42,6 @@ pub proof fn a_step_stays_in_a_region(
   require run_over(runs, x, y) >= 0, run_over(runs, to_x, to_y) >= 0
   require is_step(reach, to_x - x, to_y - y)
   claim region_over(runs, regions, x, y) == region_over(runs, regions, to_x, to_y)
-
-  (i, j) = (run_over(runs, x, y), run_over(runs, to_x, to_y))
-  prove i == j or rests_on(runs[min(i, j)], runs[max(i, j)], reach)
 }
 
 // Whether no step within a region changes a test.
@@ -80,11 +77,7 @@ proof fn a_run_keeps(
   decreases x
   claim test(Point { x, y: runs[at].y }) == test(Point { x: runs[at].start, y: runs[at].y })
 
-  if x > runs[at].start {
-    a_run_keeps(runs, regions, reach, test, at, x - 1)
-    (a, b) = (Point { x: x - 1, y: runs[at].y }, Point { x, y: runs[at].y })
-    prove run_over(runs, a.x, a.y) == at and run_over(runs, b.x, b.y) == at
-  }
+  if x > runs[at].start { a_run_keeps(runs, regions, reach, test, at, x - 1) }
 }
 
 // A test that no step within a region changes is the same all over it.
@@ -128,7 +121,6 @@ pub proof fn a_region_keeps(
 
   prove split.parts_no_touching(runs, reach)
   (i, j) = (run_over(runs, from.x, from.y), run_over(runs, to.x, to.y))
-  prove split.is_left[i] == split.is_left[j]
   a_run_keeps(runs, regions, reach, test, i, from.x)
   a_run_keeps(runs, regions, reach, test, j, to.x)
 }

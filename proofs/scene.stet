@@ -2,10 +2,10 @@
 
 import ../image { Bitmap }
 import ../labeling { Labeling, is_painted }
-import ../regions { Connectivity, Regions, appears_before, are_contacts_of, are_numbered_in_order }
+import ../regions { Connectivity, Regions, are_contacts_of, are_numbered_in_order }
 import ../runs { Run, are_in_order }
 import ../shapes { Point, Shape }
-import ./layout { has_pixel, pixel_has_position, run_at, value_at }
+import ./layout { run_at }
 import ./points { region_over, run_over }
 import ./totals { is_made_of }
 
@@ -70,13 +70,8 @@ pub proof fn painted_shape_is_shown(scene: Scene, shape: Shape) {
     every x in 0..scene.width { shape.has(x, y) == (scene.label_at(x, y) == shape.label) }
   } by {
     pixel = y * scene.width + x
-    prove 0 <= pixel < shape.labels.size
-    prove every run in scene.runs { has_pixel(run, scene.width, pixel) == run.covers(x, y) } by {
-      pixel_has_position(run, scene.width, pixel)
-    }
 
     prove run_at(scene.runs, scene.width, pixel) == run_over(scene.runs, x, y)
-    unfold shape.has(x, y)
   }
 }
 
@@ -104,10 +99,6 @@ pub proof fn shape_has_a_start(scene: Scene, shape: Shape) {
   claim starts_at(shape, scene.first_pixel(shape.label))
 
   owners = owners_of(scene.regions, scene.labeling)
-  region = scene.labeling.of_region.find_where(label => label == shape.label) else -1
-  prove appears_before(scene.regions.of_run, region, scene.runs.size)
-  prove any at in 0..owners.size { owners[at] == shape.label }
-  unfold scene.first_pixel(shape.label)
   at = owners.find_where(owner => owner == shape.label) else -1
   prove run_over(scene.runs, scene.runs[at].start, scene.runs[at].y) == at
 }

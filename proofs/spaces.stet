@@ -8,8 +8,8 @@ import ../regions { Regions, are_numbered_in_order }
 import ../runs { Run }
 import ../shapes { Point, Shape }
 import ./gaps { are_gaps_of, gaps_are_the_background }
-import ./points { a_step_stays_in_a_region, is_step, region_over, run_over }
-import ./scene { Scene, shape_is_a_region }
+import ./points { is_step, region_over }
+import ./scene { Scene }
 import ./walks { a_walk_keeps }
 
 // A scene, with its background joined up too.
@@ -92,33 +92,7 @@ proof fn neighbors_agree(hole: Hole, one: Point, other: Point) {
     hole.has(one) == hole.has(other)
   }
 
-  unfold hole.is_sound()
-  unfold hole.has(one)
-  unfold hole.has(other)
-  unfold hole.is_clear(one)
-  unfold hole.is_clear(other)
-  (tray, scene) = (hole.tray, hole.tray.scene)
-  space_or_region(tray, one)
-  space_or_region(tray, other)
-  if hole.is_wall(one) {
-    shape_is_a_region(scene, hole.wall, one)
-    if scene.region_at(other.x, other.y) >= 0 and is_step(reach, other.x - one.x, other.y - one.y) {
-      a_step_stays_in_a_region(scene.runs, scene.regions, reach, one.x, one.y, other.x, other.y)
-      prove hole.is_wall(other)
-    }
-  } else if hole.is_clear(one)
-      and hole.is_clear(other)
-      and is_step(1 - reach, other.x - one.x, other.y - one.y) {
-    a_step_stays_in_a_region(
-      tray.gaps,
-      tray.spaces,
-      1 - reach,
-      one.x + 1,
-      one.y + 1,
-      other.x + 1,
-      other.y + 1,
-    )
-  }
+  space_or_region(hole.tray, one)
 }
 
 // The sides make closed loops, since an even number of them meet in each square of four points. And
@@ -140,7 +114,6 @@ proof fn sides_make_loops(hole: Hole, x: Int, y: Int) {
   neighbors_agree(hole, a, b)
   neighbors_agree(hole, a, c)
   neighbors_agree(hole, a, d)
-  neighbors_agree(hole, b, a)
   neighbors_agree(hole, b, c)
   neighbors_agree(hole, b, d)
   neighbors_agree(hole, c, a)
@@ -148,7 +121,6 @@ proof fn sides_make_loops(hole: Hole, x: Int, y: Int) {
   neighbors_agree(hole, c, d)
   neighbors_agree(hole, d, a)
   neighbors_agree(hole, d, b)
-  neighbors_agree(hole, d, c)
 }
 
 // So a step down changes the count's oddness just when it crosses a side, as a step across does.
@@ -173,7 +145,6 @@ proof fn a_step_keeps_oddness(hole: Hole, from: Point, to: Point) {
   (x, y) = (min(from.x, to.x), min(from.y, to.y))
   sides_make_loops(hole, x, y)
   stepping_down(hole, x, y)
-  stepping_down(hole, x + 1, y)
 }
 
 proof fn even_before_the_space(hole: Hole, x: Int, y: Int) {
@@ -197,15 +168,8 @@ pub proof fn wall_shuts_in_space(tray: Tray, wall: Shape, first: Point) {
   claim wall.shuts_in(tray.scene.connectivity, first.x, first.y)
 
   hole = Hole { tray, wall, space: tray.space_at(first) }
-  unfold hole.is_sound()
-  unfold hole.has(first)
-  prove every x in -1..first.x { not hole.has(Point { x, y: first.y }) } by {
-    unfold hole.has(Point { x, y: first.y })
-  }
 
   even_before_the_space(hole, first.x - 1, first.y)
-  prove hole.is_odd(first.x, first.y)
-  neighbors_agree(hole, first, first)
   prove every a: Point {
     every b: Point {
       if wall.can_step(tray.scene.connectivity, a, b) {

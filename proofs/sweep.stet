@@ -93,7 +93,6 @@ pub proof fn name_is_later(sweep: Sweep, x: Int, y: Int, point: Point) {
       and not name.is_before(point))
   claim if is_in_image(sweep.shape, point) and point.is_before(Point { x, y }) { name == point }
 
-  unfold sweep.group(x, y, point)
   if y < sweep.shape.height {
     if x == sweep.shape.width {
       name_is_later(sweep, -1, y + 1, point)
@@ -114,8 +113,6 @@ pub proof fn name_is_in_group(sweep: Sweep, x: Int, y: Int, point: Point) {
   spec name = sweep.group(x, y, point)
   claim sweep.group(x, y, name) == name
 
-  unfold sweep.group(x, y, point)
-  unfold sweep.group(x, y, name)
   if y < sweep.shape.height {
     if x == sweep.shape.width {
       name_is_in_group(sweep, -1, y + 1, point)
@@ -126,8 +123,6 @@ pub proof fn name_is_in_group(sweep: Sweep, x: Int, y: Int, point: Point) {
       name_is_in_group(sweep, x + 1, y, b)
       name_is_in_group(sweep, x + 1, y, c)
       name_is_later(sweep, x + 1, y, point)
-      name_is_later(sweep, x + 1, y, sweep.partner(x, y))
-      name_is_later(sweep, x + 1, y, b)
       name_is_later(sweep, x + 1, y, c)
     }
   }
@@ -145,8 +140,6 @@ pub proof fn links_are_joined(sweep: Sweep, x: Int, y: Int, one: Point, other: P
   name_is_later(sweep, x, y, one)
   name_is_later(sweep, x, y, other)
   if is_in_image(sweep.shape, one) or is_in_image(sweep.shape, other) {
-    unfold sweep.group(x, y, one)
-    unfold sweep.group(x, y, other)
     if x == sweep.shape.width {
       links_are_joined(sweep, -1, y + 1, one, other)
     } else if square != Point { x, y } {
@@ -174,16 +167,13 @@ proof fn groups_are_open(sweep: Sweep, x: Int, y: Int, point: Point, to: Point) 
   claim shape.can_walk(connectivity, point, to)
     == shape.can_walk(connectivity, sweep.group(x, y, point), to)
 
-  unfold sweep.group(x, y, point)
   if y == shape.height {
     if not is_in_image(shape, point) { the_outside_is_open(shape, connectivity, point, to) }
-    the_outside_is_open(shape, connectivity, sweep.outside(), to)
   } else if x == shape.width {
     groups_are_open(sweep, -1, y + 1, point, to)
   } else {
     (a, b, c) = (Point { x, y }, Point { x: x + 1, y }, Point { x, y: y + 1 })
     own = if point == a and is_in_image(shape, a) { sweep.partner(x, y) } else { point }
-    a_step_changes_nothing(shape, connectivity, point, own, to)
     groups_are_open(sweep, x + 1, y, own, to)
     name_is_later(sweep, x + 1, y, own)
     name_is_later(sweep, x + 1, y, b)
@@ -231,7 +221,6 @@ proof fn groups_are_spaces(sweep: Sweep, from: Point, to: Point) {
   if not sweep.has(to) {
     standing_still(shape, connectivity, to)
     groups_are_open(sweep, -1, -1, from, to)
-    groups_are_open(sweep, -1, -1, to, to)
   }
 }
 
@@ -247,10 +236,8 @@ pub proof fn holes_are_groups(sweep: Sweep, point: Point) {
     == (name != sweep.outside() and name == point)
 
   name_is_later(sweep, -1, -1, Point { x: -1, y: -1 })
-  groups_are_spaces(sweep, point, Point { x: -1, y: -1 })
   name_is_later(sweep, -1, -1, point)
   name_is_in_group(sweep, -1, -1, point)
-  groups_are_spaces(sweep, point, name)
   if name != sweep.outside() and name == point {
     prove every later: Point {
       if point.is_before(later) { not sweep.shape.can_walk(sweep.connectivity, point, later) }

@@ -33,10 +33,8 @@ proof fn entry_is_right(
   claim describe(tallies[at], parent).measures(shape_of(image, labels, at + 1), scene.connectivity)
 
   (shape, owners) = (shape_in(scene, at + 1), owners_of(scene.regions, scene.labeling))
-  unfold shape_in(scene, at + 1)
   prove shape == shape_of(image, labels, at + 1)
   shape_is_shown(scene, at + 1)
-  shape_is_made_of_runs(scene, shape)
   center_is_right(tallies[at], shape, scene.runs, owners)
   tilt_is_right(tallies[at], shape, scene.runs, owners)
   sides_add_up(scene, shape)
@@ -55,7 +53,6 @@ proof fn nothing_is_enclosed(scene: Scene, tallies: [Tally]) {
   } by {
     shape_is_shown(scene, label)
     contacts_count_holes(scene, shape_in(scene, label))
-    prove tallies[label - 1].holes() <= 0
   }
 
   prove every region in 0..scene.regions.count { is_around_region(scene, 0, region) } by {
@@ -71,11 +68,7 @@ proof fn parents_are_right(image: Image, scene: Scene, labels: [u32], parents: [
 
   claim are_right_parents(image, scene.connectivity, labels, parents)
 
-  prove every label in 0..count + 1 {
-    shape_in(scene, label) == shape_of(image, labels, label)
-  } by {
-    unfold shape_in(scene, label)
-  }
+  prove every label in 0..count + 1 { shape_in(scene, label) == shape_of(image, labels, label) }
 
   // A blob's first pixel stands for all of it.
   prove every at, parent in parents {
@@ -85,7 +78,6 @@ proof fn parents_are_right(image: Image, scene: Scene, labels: [u32], parents: [
     shape_is_shown(scene, at + 1)
     shape_has_a_start(scene, shape_in(scene, at + 1))
     prove is_around_region(scene, parent, scene.region_at(first.x, first.y))
-    unfold is_around_region(scene, parent, scene.region_at(first.x, first.y))
   }
 
   prove every at in 0..count {
@@ -94,7 +86,6 @@ proof fn parents_are_right(image: Image, scene: Scene, labels: [u32], parents: [
         == is_shut_in(scene, label, scene.first_pixel(at + 1))
     }
   } by {
-    shape_is_shown(scene, at + 1)
     shape_has_a_start(scene, shape_in(scene, at + 1))
     one_pixel_encloses_all(scene, label, at + 1, scene.first_pixel(at + 1))
   }
@@ -119,8 +110,6 @@ proof fn table_is_right(
   }
 
   claim are_right_parents(image, scene.connectivity, labels, table.map(blob => blob.parent))
-
-  prove table.map(blob => blob.parent) == parents
 
   if not table.is_empty() { parents_are_right(image, scene, labels, parents) }
 }

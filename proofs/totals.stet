@@ -54,8 +54,6 @@ spec fn in_row(shape: Shape, limit: Int, y: Int, value: fn(Int, Int) -> Int) -> 
 pub proof fn total_wraps(shape: Shape, y: Int, value: fn(Int, Int) -> Int) {
   require shape.width >= 0, y >= 0
   claim total_before(shape, shape.width + 1, y, value) == total_before(shape, 0, y + 1, value)
-
-  prove in_row(shape, shape.width + 1, y, value) == shape.row_total(y, value)
 }
 
 // The first `limit` runs are the ones that come before (x, y), and no run lies across that place.

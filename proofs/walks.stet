@@ -41,6 +41,8 @@ pub proof fn a_step_changes_nothing(
   claim shape.can_walk(connectivity, a, to) == shape.can_walk(connectivity, b, to)
 
   one_step_first(shape, connectivity, a, b, to)
+
+  // The step can be taken backward too.
   one_step_first(shape, connectivity, b, a, to)
 }
 
