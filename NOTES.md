@@ -18,7 +18,9 @@
 5. **Running out of labels leaves the output untouched,** as does any other refusal, and
    running out of memory.
 6. **A measurement is of the part itself,** whatever else is on the tray and wherever it lies.
-7. **A part is reported inside another exactly when it's shut in** one of that part's holes.
+7. **A part is reported inside another exactly when it's shut in** one of that part's holes. If
+   several shut it in, its parent is the innermost.
+8. **No image makes a call panic or run forever,** since that would stop the inspection program.
 
 ## Other rules that a user would notice
 - A region of exactly `min_area` pixels is kept, so a `min_area` of 1 or less keeps everything.

@@ -48,7 +48,7 @@ a tray and prints its parts.
 - Nothing is kept between calls, so several threads may call at once, each with its own output.
 - A call takes its scratch memory from malloc. Running out of that aborts the process, as do buffers
   that overlap and an unknown connectivity. To carry on instead, make the call inside `blobs_TRY`,
-  and link out/blobs_rt.c, as hosts/c/tests.c does.
+  and link out/blobs_rt.c, as hosts/c/tests.c does. A call that stops has written nothing.
 
 On one core of a recent x86-64 server, hosts/c/bench.c gives these times:
 
@@ -61,20 +61,40 @@ Scratch memory grows with the number of blobs, and of stretches of foreground in
 little for a tray. A 1920 x 1080 checkerboard takes 50 MB as one blob, and 130 MB as a million.
 
 ## What's proved
-These hold for every call of `blobs_find` that returns. rules.stet states them in terms of pixels.
+These are claims on `find` in blobs.stet, for every image. rules.stet and shapes.stet say what their
+words mean in terms of pixels, and proofs/ has the arguments.
+- Every call returns, if there's enough memory. No index is out of range, and no sum overflows.
 - Two kept pixels share a label exactly when a path of touching foreground pixels joins them.
 - Labels run in reading order from 1 to the count that's returned, without gaps.
 - A pixel is kept exactly when it's foreground and its region has at least `min_area` pixels.
 - Each area is the number of pixels with its label, and the areas add up to the kept pixel count.
+- Each other measurement comes from the part's own pixels, whatever else is on the tray.
+  - The center is their mean. The totals are exact until they become doubles to be divided.
+  - The tilt is the usual formula for a long axis, applied to how far they lie from each other. So
+    it's the same, to the last bit, wherever the part lies.
+  - The perimeter is the number of their sides that have no more of the part beyond them.
+  - The holes are the separate spaces from which there's no way out without crossing the part.
+  - It touches the edge exactly when one of them is in the first or last row or column.
+- A part has a parent exactly when some kept part shuts it in, and the parent is the innermost that
+  does. It's earlier in the table, so following parents outward always comes to an end.
 - A call that's refused leaves the labels and the table untouched. One that succeeds leaves the
   spare entries at their ends untouched.
 - A call is only refused if its image is malformed or too large, its label buffer is too short, or
   there are more blobs than the table holds. The number of blobs that it then gives is right.
 
-## What's only tested
-Center, perimeter, tilt, holes, which part lies inside which, and touching the edge are compared with
-a slow pixel-by-pixel version (model.tests), on every 3 x 4 and 4 x 3 image, on noise and on nested
-rings. test/hosts.sh tests the built library from C, and slow/largest.sh runs the largest images.
+The proofs stop at the C boundary. They take it that the caller gives its buffers' true sizes, and
+that nothing else changes them during the call.
 
-It isn't proved that every call returns. Indexes and sums are checked at run time, so a bug in one
-would abort the call and not corrupt memory.
+## What's checked at run time
+Each call first checks that the connectivity is one of the two, and that neither output overlaps
+another buffer. If not, it stops as "Using it" says.
+
+## What's only tested
+- That the tilt's formula does find the long axis, from -90 to 90 degrees. The proofs know nothing
+  about an arctangent. This and every other result are compared with a slow pixel-by-pixel version
+  (model.tests), on every 3 x 4 and 4 x 3 image, on noise and on nested rings.
+- That running out of memory leaves the labels and the table untouched. hosts/c/tests.c fails each
+  allocation in turn, and tries a range of heap limits, on an image with holes and one without.
+- Which of the three reasons is given for a bad image.
+- The built library, from C: its checks at run time, and several threads at once (test/hosts.sh),
+  and the largest images (slow/largest.sh).
