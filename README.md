@@ -80,7 +80,8 @@ words mean in terms of pixels, and proofs/ has the arguments.
 - A call that's refused leaves the labels and the table untouched. One that succeeds leaves the
   spare entries at their ends untouched.
 - A call is only refused if its image is malformed or too large, its label buffer is too short, or
-  there are more blobs than the table holds. The number of blobs that it then gives is right.
+  there are more blobs than the table holds. The reason that it gives is true, and so is the number
+  of blobs that comes with `out_of_labels`.
 
 The proofs stop at the C boundary. They take it that the caller gives its buffers' true sizes, and
 that nothing else changes them during the call.
@@ -95,6 +96,5 @@ another buffer. If not, it stops as "Using it" says.
   (model.tests), on every 3 x 4 and 4 x 3 image, on noise and on nested rings.
 - That running out of memory leaves the labels and the table untouched. hosts/c/tests.c fails each
   allocation in turn, and tries a range of heap limits, on an image with holes and one without.
-- Which of the three reasons is given for a bad image.
 - The built library, from C: its checks at run time, and several threads at once (test/hosts.sh),
   and the largest images (slow/largest.sh).

@@ -116,6 +116,7 @@ export fn find(image: Image, options: Options, edit labels: [u32], edit table: [
 
   // It only refuses a call that it has to.
   claim (fails :bad_image(_)) == not rules.is_readable(image)
+  claim if fails :bad_image(reason) { rules.has_fault(image, reason) }
   claim if fails :labels_too_short { labels.size < size }
   claim if fails :out_of_labels(count) {
     count > table.size and rules.has_blob_count(image, connectivity, min_area, count)

@@ -1,7 +1,7 @@
 // The spec's rules, in terms of the caller's own pixels, for the claims on `find`. None of this is
 // compiled. A pixel is named by its place in reading order, which is also its index in `labels`.
 
-import ./image { Image }
+import ./image { BadImage, Image }
 import ./regions { Connectivity }
 
 pub spec fn pixel_count(image: Image) -> Int { image.width * image.height }
@@ -131,4 +131,13 @@ pub spec fn is_readable(image: Image) -> Bool {
     and pixel_count(image) < 1 << 31
     and (pixel_count(image) == 0
       or (image.height - 1) * image.stride + image.width <= image.pixels.size)
+}
+
+// Whether a reason for refusing an image is true of it. Several may be.
+pub spec fn has_fault(image: Image, reason: BadImage) -> Bool {
+  match reason {
+    :bad_shape => image.width < 0 or image.height < 0 or image.stride < image.width
+    :too_large => pixel_count(image) >= 1 << 31
+    :pixels_too_short => image.pixels.size < (image.height - 1) * image.stride + image.width
+  }
 }
