@@ -214,15 +214,28 @@ static bool try_to_find(Frame frame, blobs_Options options, blobs_Heap heap) {
 
 // If corners touch, a checkerboard has holes, and so goes through every stage. If they don't, it
 // has none, and the search for parents is skipped.
-static Frame small_checkerboard(void) {
+static bool checkerboard(int x, int y) { return (x + y) % 2; }
+
+// Rings lie in one another, some of them at the edge, with a single pixel in the middle.
+static bool targets(int x, int y) {
+  int across = abs(x % 10 - 4), down = abs(y % 10 - 4);
+  return (across > down ? across : down) % 2 == 0;
+}
+
+// In a target, the middle is a speck, and the smaller ring is kept.
+static const blobs_Options NO_SPECKS = {.connectivity = blobs_Connectivity_eight, .min_area = 2};
+
+typedef bool Picture(int x, int y);
+
+static Frame small_frame(Picture *picture) {
   enum { SIDE = 200 };
   Frame frame = blank_frame(SIDE, SIDE, SIDE * SIDE / 2);
-  for (int at = 0; at < SIDE * SIDE; at++) frame.pixels[at] = (at % SIDE + at / SIDE) % 2;
+  for (int at = 0; at < SIDE * SIDE; at++) frame.pixels[at] = picture(at % SIDE, at / SIDE);
   return frame;
 }
 
-static void test_whichever_allocation_fails_nothing_is_written(blobs_Options options) {
-  Frame frame = small_checkerboard();
+static void test_whichever_allocation_fails_nothing_is_written(Picture *picture, blobs_Options options) {
+  Frame frame = small_frame(picture);
   int blocks = 0;
   do blocks_left = blocks++;
   while (!try_to_find(frame, options, (blobs_Heap){0}));
@@ -231,9 +244,9 @@ static void test_whichever_allocation_fails_nothing_is_written(blobs_Options opt
   free_frame(frame);
 }
 
-static void test_whatever_the_heap_limit_nothing_is_written(blobs_Options options) {
+static void test_whatever_the_heap_limit_nothing_is_written(Picture *picture, blobs_Options options) {
   enum { STEP = 16 << 10 };
-  Frame frame = small_checkerboard();
+  Frame frame = small_frame(picture);
   size_t limit = STEP;
   while (!try_to_find(frame, options, (blobs_Heap){.limit = limit})) limit += STEP;
   EXPECT(limit > 5 * STEP && frame.labels.data[1] == 1);
@@ -275,10 +288,12 @@ int main(int argc, char **argv) {
   test_solid(5472, 3648);
   test_solid(1, 1000000);
   test_running_out_of_memory_can_be_survived();
-  test_whichever_allocation_fails_nothing_is_written(FOUR);
-  test_whichever_allocation_fails_nothing_is_written(EIGHT);
-  test_whatever_the_heap_limit_nothing_is_written(FOUR);
-  test_whatever_the_heap_limit_nothing_is_written(EIGHT);
+  test_whichever_allocation_fails_nothing_is_written(checkerboard, FOUR);
+  test_whichever_allocation_fails_nothing_is_written(checkerboard, EIGHT);
+  test_whichever_allocation_fails_nothing_is_written(targets, NO_SPECKS);
+  test_whatever_the_heap_limit_nothing_is_written(checkerboard, FOUR);
+  test_whatever_the_heap_limit_nothing_is_written(checkerboard, EIGHT);
+  test_whatever_the_heap_limit_nothing_is_written(targets, NO_SPECKS);
   test_several_cameras_at_once();
   puts("The C tests passed.");
 }
