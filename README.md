@@ -94,8 +94,9 @@ another buffer. If not, it stops as "Using it" says.
 - That the tilt's formula does find the long axis, from -90 to 90 degrees. The proofs know nothing
   about an arctangent. This and every other result are compared with a slow pixel-by-pixel version
   (model.tests), on every 3 x 4 and 4 x 3 image, on noise and on nested rings.
-- That running out of memory leaves the labels and the table untouched. hosts/c/tests.c fails each
-  allocation in turn, and tries a range of heap limits, on images with and without holes, specks and
-  nested parts.
+- That running out of memory leaves the labels and the table untouched. The compiler checks that
+  `write_output` never allocates, but not that it comes last and is the only code that writes.
+  hosts/c/tests.c fails each allocation in turn, and tries a range of heap limits, on images with
+  and without holes, specks and nested parts.
 - The built library, from C: its checks at run time, and several threads at once (test/hosts.sh),
   and the largest images (slow/largest.sh).

@@ -7,12 +7,13 @@ must not panic
 part proofs/table
 
 import ./image { BadImage, Bitmap, Image }
-import ./labeling { assign_labels, no_label, paint, painting, region_areas }
+import ./labeling { Labeling, assign_labels, is_painted, no_label, paint, painting, region_areas }
 import ./measure {
   Tally, are_tallies_of, center_is_right, edge_is_right, tally_blobs, tilt_is_right,
 }
 import ./nesting { find_parents }
 import ./proofs/holes { contacts_count_holes }
+import ./proofs/layout { are_laid_out }
 import ./proofs/outline { sides_add_up }
 import ./proofs/parents {
   are_parents, is_around_region, is_innermost, is_shut_in, no_holes_no_parents,
@@ -20,9 +21,9 @@ import ./proofs/parents {
 }
 import ./proofs/scene { Scene, owners_of, scene_of, shape_has_a_start }
 import ./proofs/whole
-import ./regions { Connectivity, find_regions }
+import ./regions { Connectivity, Regions, find_regions }
 import ./rules
-import ./runs { find_runs }
+import ./runs { Run, find_runs }
 import ./shapes { Shape, are_right_parents, shape_of }
 
 pub data Options {
@@ -145,15 +146,17 @@ export fn find(image: Image, options: Options, edit labels: [u32], edit table: [
     List.filled(labeling.count, no_label)
   }
 
-  // Nothing may allocate from here on, or running out of memory would leave half of the output.
-  paint(edit labels[..pixel_count], bitmap.width, runs, regions, labeling)
-  for at, tally in tallies {
-    invariant every done in 0..at {
-      identical(table[done], describe(tallies[done], parents[done]))
-    }
-
-    table[at] = describe(tally, parents[at])
-  }
+  // Nothing may allocate after this, or running out of memory would stop a call that has written.
+  write_output(
+    edit labels[..pixel_count],
+    edit table[..labeling.count],
+    bitmap.width,
+    runs,
+    regions,
+    labeling,
+    tallies,
+    parents,
+  )
 
   proof whole.areas_count_painted_labels(
     image.width,
@@ -168,9 +171,35 @@ export fn find(image: Image, options: Options, edit labels: [u32], edit table: [
   labeling.count
 }
 
-fn describe(tally: Tally, parent: u32) -> Blob {
+// All writing to the caller's buffers is done here, where running out of memory can't interrupt it.
+fn write_output(
+  edit labels: [u32],
+  edit table: [Blob],
+  width: Size,
+  runs: [Run],
+  regions: Regions,
+  labeling: Labeling,
+  tallies: [Tally],
+  parents: [u32],
+) {
+  proved require are_laid_out(runs, width, labels.size)
+  proved require regions.number_each_of(runs), labeling.of_region.size == regions.count
+  proved require tallies.size == table.size, parents.size == table.size
+  claim is_painted(labels, width, runs, regions, labeling)
+  claim every at, blob in table { identical(blob, describe(tallies[at], parents[at])) }
   claim never allocates
 
+  paint(edit labels, width, runs, regions, labeling)
+  for at, tally in tallies {
+    invariant every done in 0..at {
+      identical(table[done], describe(tallies[done], parents[done]))
+    }
+
+    table[at] = describe(tally, parents[at])
+  }
+}
+
+fn describe(tally: Tally, parent: u32) -> Blob {
   Blob {
     area: tally.area,
     center_x: tally.center_x(),
