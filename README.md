@@ -49,6 +49,8 @@ a tray and prints its parts.
 - A call takes its scratch memory from malloc. Running out of that aborts the process, as do buffers
   that overlap and an unknown connectivity. To carry on instead, make the call inside `blobs_TRY`,
   and link out/blobs_rt.c, as hosts/c/tests.c does. A call that stops has written nothing.
+- Give `blobs_TRY` a newly zeroed `blobs_Heap` for each call. Once a call has stopped, its heap
+  refuses every later one. With NULL for the heap, a call that stops leaks its scratch memory.
 
 On one core of a recent x86-64 server, hosts/c/bench.c gives these times:
 

@@ -190,6 +190,15 @@ static void test_running_out_of_memory_can_be_survived(void) {
   blobs_Heap heap = {.limit = 1 << 20};
   EXPECT(blobs_TRY(&heap, blobs_find(&frame.image, &EIGHT, frame.labels, frame.table)) == blobs_OUT_OF_MEMORY);
   EXPECT(is_untouched(frame));
+
+  // That heap makes no more calls, even small ones, until it's zeroed.
+  Frame small = blank_frame(1, 1, 1);
+  EXPECT(blobs_TRY(&heap, blobs_find(&small.image, &EIGHT, small.labels, small.table)) == blobs_HEAP_LOST);
+  EXPECT(is_untouched(small));
+  heap = (blobs_Heap){0};
+  EXPECT(blobs_TRY(&heap, blobs_find(&small.image, &EIGHT, small.labels, small.table)) == blobs_RETURNED);
+  free_frame(small);
+
   EXPECT(count_blobs(frame, EIGHT) == 500);
   free_frame(frame);
 }
