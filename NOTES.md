@@ -29,6 +29,7 @@
   joined only at a corner still shuts a hole. If they don't, it leaks.
 - Everything beyond the image is background, so a bay that opens onto the edge isn't a hole.
 - A speck is never a parent. A part inside a discarded ring belongs to the next kept part out.
-- Tilt is in degrees, clockwise from level as the image is seen. A part with no long axis has 0, and
-  the tilt of one that's nearly round is decided by a few pixels.
-- An image with no width or no height has no blobs, and isn't refused.
+- Tilt is in degrees, clockwise from level as the image is seen. It's 0 if a part's pixels are spread
+  exactly alike in every direction. If they nearly are, a few pixels decide it.
+- An image with no width or no height has no blobs. Like any other, it's refused if a side is
+  negative or its stride is less than its width.

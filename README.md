@@ -61,6 +61,7 @@ On one core of a recent x86-64 server, hosts/c/bench.c gives these times:
 
 Scratch memory grows with the number of blobs, and of stretches of foreground in the rows. That's
 little for a tray. A 1920 x 1080 checkerboard takes 50 MB as one blob, and 130 MB as a million.
+If any part has a hole, each row takes another 24 bytes, even if it's empty.
 
 ## What's proved
 These are claims on `find` in blobs.stet, for every image. rules.stet and shapes.stet say what their

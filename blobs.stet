@@ -40,7 +40,8 @@ pub data Blob {
   center_x: F64,
   center_y: F64,
   // The angle of its long axis, in degrees from -90 to 90. Level is 0, upright is 90, and a part
-  // whose right end is lower has a positive tilt. One with no long axis, such as a square, has 0.
+  // whose right end is lower has a positive tilt. It's 0 if the pixels are spread exactly alike in
+  // every direction. A real washer's or square's seldom are, and its tilt may then be any angle.
   tilt: F64,
   // The number of pixel sides on its outline, including those around holes and at the image's edge.
   perimeter: Int,

@@ -17,6 +17,8 @@ test "an impossible shape is refused" {
   expect bitmap_of("abcd", -1, 2, 2) fails :bad_shape
   expect bitmap_of("abcd", 2, -1, 2) fails :bad_shape
   expect bitmap_of("abcd", 2, 2, 1) fails :bad_shape
+  expect bitmap_of([], 5, 0, 0) fails :bad_shape
+  expect bitmap_of([], 0, -1, 0) fails :bad_shape
   expect bitmap_of("abc", 2, 2, 2) fails :pixels_too_short
   expect bitmap_of("abcd", 2, 2, Int.max_value()) fails :pixels_too_short
   expect bitmap_of("abcd", max_pixels, 1, max_pixels) fails :pixels_too_short
