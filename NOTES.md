@@ -1,11 +1,20 @@
 # Notes
 
 ## Open questions about the spec
+- **What's the tilt of a washer or a square?** It's taken to be the long axis, however slight. So
+  such a part can read any angle, and nothing in the table warns of that. A field for how elongated
+  the part is would let the caller tell.
+- **Should a wrong connectivity abort the program?** It does outside `blobs_TRY`, and writing a
+  plain 4 or 8 in place of the constant is enough. It could be refused as a bad image is, if the
+  field were a number.
 - **Do pixels that meet at a corner touch?** The spec doesn't say, so the caller chooses.
 - **How is a perimeter measured?** It's taken to be the number of pixel sides on the outline, with
   those around holes. That's exact, but an edge at 45 degrees reads 1.41 times its true length.
+  So the same square reads 320 when it's level and about 450 when it's turned. Weighting diagonal
+  steps would be steadier, but only an estimate.
 - **Is a pinhole a speck?** It's taken not to be. Only foreground is discarded, so a hole of one
-  pixel counts as a hole.
+  pixel counts as a hole. With one pixel in 500 flipped, a washer 90 pixels wide read 15 holes. A
+  least area for holes would cure that.
 - **How many labels are there?** It's taken to be one for each entry of the caller's table.
 
 ## Rules that must always hold
