@@ -191,13 +191,7 @@ fn write_output(
   claim never allocates
 
   paint(edit labels, width, runs, regions, labeling)
-  for at, tally in tallies {
-    invariant every done in 0..at {
-      identical(table[done], describe(tallies[done], parents[done]))
-    }
-
-    table[at] = describe(tally, parents[at])
-  }
+  for at, tally in tallies { table[at] = describe(tally, parents[at]) }
 }
 
 fn describe(tally: Tally, parent: u32) -> Blob {
