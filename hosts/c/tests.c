@@ -88,6 +88,17 @@ static void test_bad_arguments_are_refused(void) {
   free_frame(frame);
 }
 
+static void test_connectivity_is_a_plain_number(void) {
+  Frame frame = blank_frame(2, 2, 2);
+  frame.pixels[0] = frame.pixels[3] = 1;
+  EXPECT(count_blobs(frame, (blobs_Options){.connectivity = 8, .min_area = 1}) == 1);
+  EXPECT(frame.table.data[0].area == 2 && frame.table.data[0].tilt == 45);
+
+  EXPECT(count_blobs(frame, (blobs_Options){.connectivity = 4, .min_area = 1}) == 2);
+  EXPECT(memcmp(frame.labels.data, (uint32_t[]){1, 0, 0, 2}, 4 * sizeof(uint32_t)) == 0);
+  free_frame(frame);
+}
+
 // No claim sees these arguments, since they're stopped before `find` begins.
 static void expect_stop(Frame frame, blobs_Options options) {
   blobs_Heap heap = {0};
@@ -97,8 +108,6 @@ static void expect_stop(Frame frame, blobs_Options options) {
 
 static void test_a_mistake_in_the_caller_stops_the_call(void) {
   Frame frame = blank_frame(8, 8, 1), bad = frame;
-  expect_stop(frame, (blobs_Options){.connectivity = 8});
-
   bad.image.pixels.data = (const uint8_t *)frame.labels.data;
   expect_stop(bad, EIGHT);
 
@@ -290,6 +299,7 @@ int main(int argc, char **argv) {
   }
 
   test_bad_arguments_are_refused();
+  test_connectivity_is_a_plain_number();
   test_a_mistake_in_the_caller_stops_the_call();
   test_null_buffers_count_without_labeling();
   test_checkerboard();
