@@ -99,6 +99,28 @@ static void test_connectivity_is_a_plain_number(void) {
   free_frame(frame);
 }
 
+static void expect_answer_or_refusal(blobs_Options options) {
+  Frame frame = blank_frame(2, 2, 2);
+  frame.pixels[0] = frame.pixels[3] = 1;
+  blobs_Heap heap = {0};
+  blobs_IntOrProblem found;
+  EXPECT(blobs_TRY(&heap, found = blobs_find(&frame.image, &options, frame.labels, frame.table)) == blobs_RETURNED);
+  EXPECT(found.kind == blobs_IntOrProblem_ok || is_untouched(frame));
+  free_frame(frame);
+}
+
+// Options may come from a file, so they may hold any bytes. Only C can make the ones that their
+// Stet types rule out. This goes by the struct's size, and so covers any option that's added.
+static void test_no_option_stops_the_call(void) {
+  for (size_t at = 0; at < sizeof(blobs_Options); at++) {
+    for (int byte = 0; byte <= UINT8_MAX; byte++) {
+      blobs_Options options = EIGHT;
+      ((uint8_t *)&options)[at] = byte;
+      expect_answer_or_refusal(options);
+    }
+  }
+}
+
 // No claim sees these arguments, since they're stopped before `find` begins.
 static void expect_stop(Frame frame, blobs_Options options) {
   blobs_Heap heap = {0};
@@ -299,6 +321,7 @@ int main(int argc, char **argv) {
   }
 
   test_bad_arguments_are_refused();
+  test_no_option_stops_the_call();
   test_connectivity_is_a_plain_number();
   test_a_mistake_in_the_caller_stops_the_call();
   test_null_buffers_count_without_labeling();
