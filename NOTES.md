@@ -4,9 +4,6 @@
 - **What's the tilt of a washer or a square?** It's taken to be the long axis, however slight. So
   such a part can read any angle, and nothing in the table warns of that. A field for how elongated
   the part is would let the caller tell.
-- **Should a wrong connectivity abort the program?** It does outside `blobs_TRY`, and writing a
-  plain 4 or 8 in place of the constant is enough. It could be refused as a bad image is, if the
-  field were a number.
 - **Do pixels that meet at a corner touch?** The spec doesn't say, so the caller chooses.
 - **How is a perimeter measured?** It's taken to be the number of pixel sides on the outline, with
   those around holes. That's exact, but an edge at 45 degrees reads 1.41 times its true length.
@@ -25,11 +22,13 @@
 3. **The areas add up** to the number of kept pixels, and each is the number that have its label.
 4. **Only specks are discarded,** and every speck is. The background never gets a label.
 5. **Running out of labels leaves the output untouched,** as does any other refusal, and
-   running out of memory.
+   running out of memory. The reason given for a refusal is true.
 6. **A measurement is of the part itself,** whatever else is on the tray and wherever it lies.
 7. **A part is reported inside another exactly when it's shut in** one of that part's holes. If
    several shut it in, its parent is the innermost.
-8. **No image makes a call panic or run forever,** since that would stop the inspection program.
+8. **No image, and no value of any option, makes a call panic or run forever,** since that would
+   stop the inspection program. So each option is a plain number, which `find` checks itself. A
+   variant or a range would be tested at the C boundary, where a bad value aborts.
 
 ## Other rules that a user would notice
 - A region of exactly `min_area` pixels is kept, so a `min_area` of 1 or less keeps everything.
@@ -41,4 +40,6 @@
 - Tilt is in degrees, clockwise from level as the image is seen. It's 0 if a part's pixels are spread
   exactly alike in every direction. If they nearly are, a few pixels decide it.
 - An image with no width or no height has no blobs. Like any other, it's refused if a side is
-  negative or its stride is less than its width.
+  negative, its stride is less than its width, or the connectivity is bad.
+- A bad image is reported first, then a bad connectivity, then a short label buffer, and then a
+  short table. Each reason keeps its name and its number in C, so a new one is declared last.

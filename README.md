@@ -19,7 +19,7 @@ int main(void) {
   blobs_Blob table[10];
 
   blobs_Image image = {.pixels = {pixels, sizeof pixels}, .width = 7, .height = 3, .stride = 7};
-  blobs_Options options = {.connectivity = blobs_Connectivity_eight, .min_area = 2};
+  blobs_Options options = {.connectivity = 8, .min_area = 2};
   blobs_IntOrProblem found = blobs_find(
     &image, &options, (blobs_MutableU32Slice){labels, 3 * 7}, (blobs_MutableBlobSlice){table, 10});
   if (found.kind == blobs_IntOrProblem_failed) return 1;  // found.failed says why.
@@ -43,12 +43,14 @@ out/blobs.h explains each field and each refusal. hosts/c/inspect.c is a fuller 
 a tray and prints its parts.
 
 - A pixel is a byte, and any but 0 is foreground. An image may have up to 2^31 - 1 of them.
+- With a connectivity of 4, pixels touch if they share a side. With 8, they also touch at a corner.
+  Any other number, including 0, is refused with `bad_connectivity`.
 - Blob n has label n and is `table[n - 1]`. The background and specks have label 0.
 - If the table is too small, the call fails with `out_of_labels` and the number of entries it needs.
 - Nothing is kept between calls, so several threads may call at once, each with its own output.
 - A call takes its scratch memory from malloc. Running out of that aborts the process, as do buffers
-  that overlap and an unknown connectivity. To carry on instead, make the call inside `blobs_TRY`,
-  and link out/blobs_rt.c, as hosts/c/tests.c does. A call that stops has written nothing.
+  that overlap. To carry on instead, make the call inside `blobs_TRY`, and link out/blobs_rt.c, as
+  hosts/c/tests.c does. A call that stops has written nothing.
 - Give `blobs_TRY` a newly zeroed `blobs_Heap` for each call. Once a call has stopped, its heap
   refuses every later one. With NULL for the heap, a call that stops leaks its scratch memory.
 
@@ -64,8 +66,8 @@ little for a tray. A 1920 x 1080 checkerboard takes 50 MB as one blob, and 130 M
 If any part has a hole, each row takes another 24 bytes, even if it's empty.
 
 ## What's proved
-These are claims on `find` in blobs.stet, for every image. rules.stet and shapes.stet say what their
-words mean in terms of pixels, and proofs/ has the arguments.
+These are claims on `find` in blobs.stet, for every image and any options. rules.stet and
+shapes.stet say what their words mean in terms of pixels, and proofs/ has the arguments.
 - Every call returns, if there's enough memory. No index is out of range, and no sum overflows.
 - Two kept pixels share a label exactly when a path of touching foreground pixels joins them.
 - Labels run in reading order from 1 to the count that's returned, without gaps.
@@ -82,16 +84,17 @@ words mean in terms of pixels, and proofs/ has the arguments.
   does. It's earlier in the table, so following parents outward always comes to an end.
 - A call that's refused leaves the labels and the table untouched. One that succeeds leaves the
   spare entries at their ends untouched.
-- A call is only refused if its image is malformed or too large, its label buffer is too short, or
-  there are more blobs than the table holds. The reason that it gives is true, and so is the number
-  of blobs that comes with `out_of_labels`.
+- A call is only refused if its image is malformed or too large, its connectivity is neither 4 nor
+  8, its label buffer is too short, or there are more blobs than the table holds. The reason that it
+  gives is true, and so is the number of blobs that comes with `out_of_labels`.
+- A bad image is always refused as one. Failing that, so is a bad connectivity.
 
 The proofs stop at the C boundary. They take it that the caller gives its buffers' true sizes, and
 that nothing else changes them during the call.
 
 ## What's checked at run time
-Each call first checks that the connectivity is one of the two, and that neither output overlaps
-another buffer. If not, it stops as "Using it" says.
+Each call first checks that neither output overlaps another buffer. If one does, it stops as
+"Using it" says.
 
 ## What's only tested
 - That the tilt's formula does find the long axis, from -90 to 90 degrees. The proofs know nothing
@@ -101,5 +104,5 @@ another buffer. If not, it stops as "Using it" says.
   `write_output` never allocates, but not that it comes last and is the only code that writes.
   hosts/c/tests.c fails each allocation in turn, and tries a range of heap limits, on images with
   and without holes, specks and nested parts.
-- The built library, from C: its checks at run time, and several threads at once (test/hosts.sh),
-  and the largest images (slow/largest.sh).
+- The built library, from C: its check at run time, that no option stops a call on its way in, and
+  several threads at once (test/hosts.sh), and the largest images (slow/largest.sh).

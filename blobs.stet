@@ -27,7 +27,9 @@ import ./runs { Run, find_runs }
 import ./shapes { Shape, are_right_parents, shape_of }
 
 pub data Options {
-  connectivity: Connectivity,
+  // With 4, pixels touch if they share a side. With 8, they touch if they share a side or a corner.
+  // Any other number is refused.
+  connectivity: Int,
   // A region with fewer pixels than this is a speck, and is discarded.
   min_area: Int,
 }
@@ -63,13 +65,15 @@ pub spec fn Blob.measures(self, shape: Shape, connectivity: Connectivity) -> Boo
     and @touches_edge == shape.touches_edge()
 }
 
-// Why a call was refused.
+// Why a call was refused. The image is checked first, then the connectivity, and then the buffers.
 pub type Problem =
   | bad_image(BadImage)
   // `labels` has fewer than width * height entries.
   | labels_too_short
   // There are more blobs than `table` has entries. This is how many there are.
   | out_of_labels(Int)
+  // The connectivity is neither 4 nor 8.
+  | bad_connectivity
 
 // Finds the blobs in an image, and returns how many there are.
 //
@@ -79,7 +83,7 @@ pub type Problem =
 export fn find(image: Image, options: Options, edit labels: [u32], edit table: [Blob]) -> Size
     fails Problem {
   spec size = rules.pixel_count(image)
-  spec connectivity = options.connectivity
+  spec connectivity = rules.connectivity_meant(options.connectivity)
   spec min_area = options.min_area
 
   claim if succeeds {
@@ -119,18 +123,21 @@ export fn find(image: Image, options: Options, edit labels: [u32], edit table: [
   // It only refuses a call that it has to.
   claim (fails :bad_image(_)) == not rules.is_readable(image)
   claim if fails :bad_image(reason) { rules.has_fault(image, reason) }
+  claim (fails :bad_connectivity)
+    == (rules.is_readable(image) and options.connectivity is not 4 | 8)
   claim if fails :labels_too_short { labels.size < size }
   claim if fails :out_of_labels(count) {
     count > table.size and rules.has_blob_count(image, connectivity, min_area, count)
   }
 
   bitmap = Bitmap.of(image) catch reason { fail :bad_image(reason) }
+  neighbors = Connectivity.of(options.connectivity) else fail :bad_connectivity
   pixel_count = bitmap.width * bitmap.height
   if labels.size < pixel_count { fail :labels_too_short }
 
   runs = find_runs(bitmap)
   proof whole.runs_are_the_foreground(image, bitmap, runs)
-  regions = find_regions(runs, options.connectivity)
+  regions = find_regions(runs, neighbors)
   labeling = assign_labels(region_areas(runs, regions), options.min_area)
   proof whole.labeling_is_right(image, connectivity, min_area, runs, regions, labeling)
   if labeling.count > table.size { fail :out_of_labels(labeling.count) }
@@ -141,7 +148,7 @@ export fn find(image: Image, options: Options, edit labels: [u32], edit table: [
   // Joining up the background takes as long as the foreground did, and without a hole it's
   // needless.
   parents = if tallies.any(tally => tally.holes() > 0) {
-    find_parents(bitmap, runs, regions, labeling, options.connectivity)
+    find_parents(bitmap, runs, regions, labeling, neighbors)
   } else {
     proof nothing_is_enclosed(scene, tallies)
     List.filled(labeling.count, no_label)

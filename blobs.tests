@@ -15,7 +15,7 @@ const stale_blob = Blob {
   touches_edge: true,
 }
 
-const keep_all = Options { connectivity: :eight, min_area: 0 }
+const keep_all = Options { connectivity: 8, min_area: 0 }
 
 data Found { labels: List<u32>, blobs: List<Blob> }
 
@@ -80,6 +80,17 @@ test "a buffer that's too short is refused" {
   )
 }
 
+test "a bad connectivity is reported after a bad image, and before a short buffer" {
+  options = Options { connectivity: 6, min_area: 1 }
+  image = Image { pixels: [1, 0, 0, 1], width: 2, height: 2, stride: 2 }
+  empty = Image { pixels: [], width: 0, height: 0, stride: 0 }
+  negative = Image { ..image, width: -1 }
+  var labels = [stale_label; 3], table = List<Blob>()
+  expect find(negative, options, edit labels, edit table) fails :bad_image(:bad_shape)
+  expect find(empty, options, edit labels, edit table) fails :bad_connectivity
+  expect find(image, options, edit labels, edit table) fails :bad_connectivity
+}
+
 test "an image with no pixels has no blobs" {
   expect found_in(Image { pixels: [], width: 0, height: 7, stride: 0 }, keep_all).blobs == []
 }
@@ -125,7 +136,7 @@ test "a wall holds at a corner only if corners touch" {
     ###
     """
   expect found_in_text(ring).blobs[0].holes == 1
-  expect found_in_text(ring, Options { ..keep_all, connectivity: :four }).blobs[0].holes == 0
+  expect found_in_text(ring, Options { ..keep_all, connectivity: 4 }).blobs[0].holes == 0
 }
 
 test "a bay that opens onto the image's edge isn't a hole" {
@@ -186,7 +197,7 @@ test "a ring that's a speck isn't a parent, and what's in it belongs to the part
 
 fn expect_like_model(drawing: Drawing, options: Options) {
   found = found_in(drawing.image(), options)
-  do_corners_touch = options.connectivity is :eight
+  do_corners_touch = options.connectivity == 8
   regions = model.kept_regions(drawing, do_corners_touch, options.min_area)
   expect found.labels == model.labels(drawing, regions)
   expect found.blobs.map(blob => blob.parent) == model.parents(regions, do_corners_touch)
@@ -203,10 +214,11 @@ fn expect_like_model(drawing: Drawing, options: Options) {
 
 test "every image of 12 pixels agrees with the model" {
   (width, height) = each((3, 4), (4, 3))
-  options = Options { connectivity: each(Connectivity.all), min_area: 0 }
+  options = Options { connectivity: each(4, 8), min_area: 0 }
   for bits in 0..1 << 12 { expect_like_model(from_bits(bits, width, height), options) }
 }
 
+type FourOrEight = Int where it is 4 | 8
 type Percent = Int where 0 <= it <= 100
 type Width = Int where 1 <= it <= 140
 type Height = Int where 1 <= it <= 12
@@ -216,20 +228,21 @@ test "noise agrees with the model" (
   width: Width,
   height: Height,
   percent: Percent,
-  options: Options,
+  connectivity: FourOrEight,
+  min_area: Int,
 ) {
-  expect_like_model(noise(seed, width, height, percent), options)
+  expect_like_model(noise(seed, width, height, percent), Options { connectivity, min_area })
 }
 
 // Regions are most tangled at about these densities, which generated numbers seldom have.
 test "tangled noise agrees with the model" (seed: u64) {
-  for (connectivity, percent) in [(Connectivity.eight, 42), (:four, 60)] {
+  for (connectivity, percent) in [(8, 42), (4, 60)] {
     expect_like_model(noise(seed, 24, 20, percent), Options { connectivity, min_area: 3 })
   }
 }
 
 // Noise hardly ever nests one part in another.
-test "nested rings agree with the model" (seed: u64, connectivity: Connectivity) {
+test "nested rings agree with the model" (seed: u64, connectivity: FourOrEight) {
   drawing = rings(seed, 26, 22)
   for min_area in [0, 2, 60] {
     expect_like_model(drawing, Options { connectivity, min_area })

@@ -12,6 +12,15 @@ pub type Connectivity =
   // Those that share a side or a corner.
   | eight
 
+// The trade names a connectivity by the number of neighbors that a pixel touches.
+pub fn Connectivity.of(number: Int) -> Connectivity? {
+  match number {
+    4 => :four
+    8 => :eight
+    else => none
+  }
+}
+
 // How a run meets the row above: the number of runs that it touches there, and the number of its
 // pixels that have one of theirs directly above.
 pub data Contact { runs: u32, pixels: u32 }

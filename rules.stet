@@ -19,6 +19,11 @@ pub spec fn is_foreground(image: Image, pixel: Int) -> Bool {
   0 <= pixel < pixel_count(image) and image.pixels.get(at) is some(value) and value != 0
 }
 
+// What the caller's number means. A call with any number but 4 or 8 is refused.
+pub spec fn connectivity_meant(number: Int) -> Connectivity {
+  if number == 8 { :eight } else { :four }
+}
+
 pub spec fn are_touching(image: Image, connectivity: Connectivity, a: Int, b: Int) -> Bool {
   across = column_of(image, a) - column_of(image, b)
   down = row_of(image, a) - row_of(image, b)

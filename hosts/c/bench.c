@@ -40,7 +40,7 @@ int main(int argc, char **argv) {
   if (!pixels || !labels.data || !table.data) return 1;
 
   blobs_Image image = {.pixels = {pixels, size}, .width = width, .height = height, .stride = width};
-  blobs_Options options = {.connectivity = blobs_Connectivity_eight, .min_area = 10};
+  blobs_Options options = {.connectivity = 8, .min_area = 10};
   for (size_t scene = 0; scene < sizeof SCENES / sizeof *SCENES; scene++) {
     for (size_t at = 0; at < size; at++) pixels[at] = SCENES[scene].is_foreground(at % width, at / width);
 

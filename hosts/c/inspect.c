@@ -56,13 +56,15 @@ static void print_parts(int64_t count) {
 
 int main(void) {
   blobs_Image image = photograph();
-  blobs_Options options = {.connectivity = blobs_Connectivity_eight, .min_area = SMALLEST_PART};
+  blobs_Options options = {.connectivity = 8, .min_area = SMALLEST_PART};
   blobs_IntOrProblem found = blobs_find(&image, &options, (blobs_MutableU32Slice){labels, HEIGHT * WIDTH},
                                         (blobs_MutableBlobSlice){parts, MAX_PARTS});
 
   if (found.kind == blobs_IntOrProblem_failed) {
     if (found.failed.kind == blobs_Problem_out_of_labels) {
       fprintf(stderr, "There are %" PRId64 " parts, and room for %d.\n", found.failed.out_of_labels, MAX_PARTS);
+    } else if (found.failed.kind == blobs_Problem_bad_connectivity) {
+      fputs("The connectivity has to be 4 or 8.\n", stderr);
     } else {
       fputs("The image's size doesn't match its buffers.\n", stderr);
     }

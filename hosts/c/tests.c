@@ -17,8 +17,8 @@
 // Buffers start out full of this byte, which makes no valid label, flag or number.
 enum { STALE = 0xAB };
 
-static const blobs_Options FOUR = {.connectivity = blobs_Connectivity_four, .min_area = 0};
-static const blobs_Options EIGHT = {.connectivity = blobs_Connectivity_eight, .min_area = 0};
+static const blobs_Options FOUR = {.connectivity = 4, .min_area = 0};
+static const blobs_Options EIGHT = {.connectivity = 8, .min_area = 0};
 
 typedef struct {
   uint8_t *pixels;
@@ -88,9 +88,22 @@ static void test_bad_arguments_are_refused(void) {
   free_frame(frame);
 }
 
+// Callers may have logged or stored these numbers.
+_Static_assert(blobs_Problem_bad_image == 0 && blobs_Problem_labels_too_short == 1
+                 && blobs_Problem_out_of_labels == 2 && blobs_Problem_bad_connectivity == 3,
+               "a new reason goes last");
+
 static void test_connectivity_is_a_plain_number(void) {
   Frame frame = blank_frame(2, 2, 2);
   frame.pixels[0] = frame.pixels[3] = 1;
+
+  // The last two would be 8 in a narrower field.
+  const int64_t wrong[] = {0, 1, 6, -4, 264, (INT64_C(1) << 32) + 8};
+  for (size_t at = 0; at < sizeof wrong / sizeof *wrong; at++) {
+    blobs_Options options = {.connectivity = wrong[at], .min_area = 1};
+    EXPECT(refusal(frame, options).kind == blobs_Problem_bad_connectivity);
+  }
+
   EXPECT(count_blobs(frame, (blobs_Options){.connectivity = 8, .min_area = 1}) == 1);
   EXPECT(frame.table.data[0].area == 2 && frame.table.data[0].tilt == 45);
 
@@ -263,7 +276,7 @@ static bool targets(int x, int y) {
 }
 
 // In a target, the middle is a speck, and the smaller ring is kept.
-static const blobs_Options NO_SPECKS = {.connectivity = blobs_Connectivity_eight, .min_area = 2};
+static const blobs_Options NO_SPECKS = {.connectivity = 8, .min_area = 2};
 
 typedef bool Picture(int x, int y);
 
