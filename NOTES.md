@@ -1,18 +1,7 @@
 # Notes
 
 ## Open questions about the spec
-- **What's the tilt of a washer or a square?** It's taken to be the long axis, however slight. So
-  such a part can read any angle, and nothing in the table warns of that. A field for how elongated
-  the part is would let the caller tell.
-- **Do pixels that meet at a corner touch?** The spec doesn't say, so the caller chooses.
-- **How is a perimeter measured?** It's taken to be the number of pixel sides on the outline, with
-  those around holes. That's exact, but an edge at 45 degrees reads 1.41 times its true length.
-  So the same square reads 320 when it's level and about 450 when it's turned. Weighting diagonal
-  steps would be steadier, but only an estimate.
-- **Is a pinhole a speck?** It's taken not to be. Only foreground is discarded, so a hole of one
-  pixel counts as a hole. With one pixel in 500 flipped, a washer 90 pixels wide read 15 holes. A
-  least area for holes would cure that.
-- **How many labels are there?** It's taken to be one for each entry of the caller's table.
+None.
 
 ## Rules that must always hold
 1. **One part, one label.** Two kept pixels share a label exactly when a path of touching
@@ -29,16 +18,20 @@
 8. **No image, and no value of any option, makes a call panic or run forever,** since that would
    stop the inspection program. So each option is a plain number, which `find` checks itself. A
    variant or a range would be tested at the C boundary, where a bad value aborts.
+9. **A part's elongation comes from its own pixels alone, and is finite and at least 1.**
 
 ## Other rules that a user would notice
 - A region of exactly `min_area` pixels is kept, so a `min_area` of 1 or less keeps everything.
-- Specks use up no labels, however many there are.
+- There's one label for each entry of the caller's table. Specks use up none, however many there are.
+- Only foreground is ever discarded, so a pinhole is a hole, whatever `min_area` is.
 - The background connects in the opposite way to the foreground. If corners touch, a wall that's
   joined only at a corner still shuts a hole. If they don't, it leaks.
 - Everything beyond the image is background, so a bay that opens onto the edge isn't a hole.
 - A speck is never a parent. A part inside a discarded ring belongs to the next kept part out.
 - Tilt is in degrees, clockwise from level as the image is seen. It's 0 if a part's pixels are spread
   exactly alike in every direction. If they nearly are, a few pixels decide it.
+- Elongation takes each pixel as a solid square, which adds 1/12 to the variance in any direction.
+  It's the greatest standard deviation over the one at right angles, to within 0.01%.
 - An image with no width or no height has no blobs. Like any other, it's refused if a side is
   negative, its stride is less than its width, or the connectivity is bad.
 - A bad image is reported first, then a bad connectivity, then a short label buffer, and then a

@@ -46,6 +46,8 @@ a tray and prints its parts.
 - With a connectivity of 4, pixels touch if they share a side. With 8, they also touch at a corner.
   Any other number, including 0, is refused with `bad_connectivity`.
 - Blob n has label n and is `table[n - 1]`. The background and specks have label 0.
+- The perimeter is an exact count of pixel sides, so an edge at 45 degrees reads 1.41 times its
+  length.
 - If the table is too small, the call fails with `out_of_labels` and the number of entries it needs.
 - Nothing is kept between calls, so several threads may call at once, each with its own output.
 - A call takes its scratch memory from malloc. Running out of that aborts the process, as do buffers
