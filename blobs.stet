@@ -206,7 +206,7 @@ fn describe(tally: Tally, parent: u32) -> Blob {
     area: tally.area,
     center_x: tally.center_x(),
     center_y: tally.center_y(),
-    tilt: tally.tilt(),
+    tilt: tally.spread().tilt(),
     perimeter: tally.perimeter,
     holes: tally.holes(),
     parent,

@@ -15,6 +15,7 @@ import ./proofs/totals { along, is_made_of, over_runs, total_by_runs, total_of_r
 import ./regions { Contact, Regions }
 import ./runs { Run }
 import ./shapes { Shape }
+import ./spread { Spread }
 
 // Sums over one blob's pixels. They're whole numbers, so a measurement is only rounded at its last
 // step, and a small part far from the origin is measured as well as one that's near it.
@@ -141,15 +142,14 @@ pub fn Tally.center_x(self) -> F64 { F64(@sum_x) / F64(@area) }
 
 pub fn Tally.center_y(self) -> F64 { F64(@sum_y) / F64(@area) }
 
-// The direction in which the pixels are most spread out, in degrees.
-pub fn Tally.tilt(self) -> F64 {
+pub fn Tally.spread(self) -> Spread {
   prove 0 <= @sum_x * @sum_x <= 1 << 124 and 0 <= @sum_y * @sum_y <= 1 << 124
   prove 0 <= @sum_xx * @area <= 1 << 124 and 0 <= @sum_yy * @area <= 1 << 124
 
-  // These are the variances and the covariance, each times the area squared.
-  spread_x = @sum_xx * @area - i128(@sum_x) * @sum_x
-  spread_y = @sum_yy * @area - i128(@sum_y) * @sum_y
-  lean = i128(@sum_xy) * @area - i128(@sum_x) * @sum_y
-
-  F64(2 * lean).atan2(F64(spread_x - spread_y)).to_degrees() / 2.0
+  Spread {
+    area: @area,
+    x: @sum_xx * @area - i128(@sum_x) * @sum_x,
+    y: @sum_yy * @area - i128(@sum_y) * @sum_y,
+    lean: i128(@sum_xy) * @area - i128(@sum_x) * @sum_y,
+  }
 }

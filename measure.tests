@@ -8,7 +8,7 @@ fn tally_of(runs: [Run]) -> Tally {
 
 test "the longest run that an image can have is measured" {
   tally = tally_of([Run { y: 0, start: 0, end: max_pixels }])
-  expect (tally.center_x(), tally.center_y(), tally.tilt()) == (1_073_741_823.0, 0.0, 0.0)
+  expect (tally.center_x(), tally.center_y(), tally.spread().tilt()) == (1_073_741_823.0, 0.0, 0.0)
 }
 
 fn step_at(x: u32, y: u32) -> Tally {
@@ -17,5 +17,5 @@ fn step_at(x: u32, y: u32) -> Tally {
 
 test "a small part has the same tilt however far it is from the origin" {
   (x, y) = each((u32(1_000_000_000), u32(0)), (0, 500_000_000), (46_000, 46_000))
-  expect step_at(x, y).tilt() == step_at(0, 0).tilt()
+  expect step_at(x, y).spread().tilt() == step_at(0, 0).spread().tilt()
 }

@@ -86,7 +86,7 @@ pub proof fn center_is_right(tally: Tally, shape: Shape, runs: [Run], owners: [u
 pub proof fn tilt_is_right(tally: Tally, shape: Shape, runs: [Run], owners: [u32]) {
   require shape.width >= 0, shape.height >= 0, is_made_of(shape, runs, owners)
   require tally.is_sum_of(runs, owners, shape.label, runs.size)
-  claim identical(tally.tilt(), shape.tilt())
+  claim identical(tally.spread().tilt(), shape.tilt())
 
   total_by_runs(shape, runs, owners, (_, _) => 1)
   total_by_runs(shape, runs, owners, (x, _) => x)
