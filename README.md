@@ -1,7 +1,8 @@
 # blobs
 A library for C programs that counts and measures the parts in a black-and-white image. One call
 labels the connected regions, discards specks, and fills a table with each part's area, center,
-perimeter, tilt and holes, the part that it lies inside, and whether it touches the image's edge.
+perimeter, tilt, elongation and holes, the part that it lies inside, and whether it touches the
+image's edge.
 
 ## Using it
 Put this in count.c.
@@ -26,7 +27,8 @@ int main(void) {
 
   for (int at = 0; at < found.ok; at++) {
     blobs_Blob blob = table[at];
-    printf("%d: area %d, holes %d, tilt %.0f\n", at + 1, (int)blob.area, (int)blob.holes, blob.tilt);
+    printf("%d: area %d, holes %d, tilt %.0f, elongation %.1f\n",
+           at + 1, (int)blob.area, (int)blob.holes, blob.tilt, blob.elongation);
   }
 }
 ```
@@ -36,8 +38,8 @@ cc -O2 -iquote out count.c out/libblobs.a -pthread -o count
 ./count
 ```
 ```text
-1: area 8, holes 1, tilt 0
-2: area 3, holes 0, tilt 90
+1: area 8, holes 1, tilt 0, elongation 1.0
+2: area 3, holes 0, tilt 90, elongation 3.0
 ```
 out/blobs.h explains each field and each refusal. hosts/c/inspect.c is a fuller caller, which draws
 a tray and prints its parts.
@@ -46,6 +48,8 @@ a tray and prints its parts.
 - With a connectivity of 4, pixels touch if they share a side. With 8, they also touch at a corner.
   Any other number, including 0, is refused with `bad_connectivity`.
 - Blob n has label n and is `table[n - 1]`. The background and specks have label 0.
+- The elongation says how many times longer a part is than wide. When it's close to 1, as a washer's
+  or a square's is, the tilt means nothing, so check it before you turn a gripper.
 - The perimeter is an exact count of pixel sides, so an edge at 45 degrees reads 1.41 times its
   length.
 - If the table is too small, the call fails with `out_of_labels` and the number of entries it needs.

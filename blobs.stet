@@ -43,8 +43,13 @@ pub data Blob {
   center_y: F64,
   // The angle of its long axis, in degrees from -90 to 90. Level is 0, upright is 90, and a part
   // whose right end is lower has a positive tilt. It's 0 if the pixels are spread exactly alike in
-  // every direction. A real washer's or square's seldom are, and its tilt may then be any angle.
+  // every direction. It means nothing when `elongation` is close to 1, as a washer's or a square's
+  // is, and may then be any angle.
   tilt: F64,
+  // How many times longer it is than wide. Taking each pixel as a solid square, it's the standard
+  // deviation in the direction where that's greatest, over the one at right angles. A solid level
+  // rectangle reads its long side over its short one. It's finite, at least 1, and right to 0.01%.
+  elongation: F64,
   // The number of pixel sides on its outline, including those around holes and at the image's edge.
   perimeter: Int,
   // The number of separate spaces that it shuts in, whatever lies in them.
@@ -202,11 +207,13 @@ fn write_output(
 }
 
 fn describe(tally: Tally, parent: u32) -> Blob {
+  spread = tally.spread()
   Blob {
     area: tally.area,
     center_x: tally.center_x(),
     center_y: tally.center_y(),
-    tilt: tally.spread().tilt(),
+    tilt: spread.tilt(),
+    elongation: spread.elongation(),
     perimeter: tally.perimeter,
     holes: tally.holes(),
     parent,

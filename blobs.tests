@@ -9,6 +9,7 @@ const stale_blob = Blob {
   center_x: -1.0,
   center_y: -1.0,
   tilt: -1.0,
+  elongation: -1.0,
   perimeter: -1,
   holes: -1,
   parent: stale_label,
@@ -120,6 +121,48 @@ test "a part with no long axis has no tilt" {
   expect only_blob(each("#", "##\n##", ".#.\n###\n.#.")).tilt == 0.0
 }
 
+// Whether an elongation is within 0.01% of the exact one.
+fn is_close(elongation: F64, exact: F64) -> Bool { elongation.is_near(exact, exact * 1e-4) }
+
+test "a solid rectangle's elongation is its long side over its short one" {
+  (level, upright) = (only_blob("######\n######"), only_blob("##\n".repeat(6)))
+  expect (level.elongation, level.tilt) == (3.0, 0.0)
+  expect (upright.elongation, upright.tilt) == (3.0, 90.0)
+  expect only_blob(each("#", "##\n##")).elongation == 1.0
+}
+
+test "a slanted part's elongation is measured along its own axis" {
+  expect is_close(only_blob("#.\n.#").elongation, F64(7).sqrt())
+  expect is_close(only_blob("#.\n##").elongation, (15.0 / 7.0).sqrt())
+
+  (falling, rising) = (only_blob("#..\n.#.\n..#"), only_blob("..#\n.#.\n#.."))
+  expect is_close(falling.elongation, F64(17).sqrt()) and falling.tilt == 45.0
+  expect rising.elongation == falling.elongation and rising.tilt == -45.0
+}
+
+test "what lies in a part's hole doesn't change its elongation" {
+  picture = """
+    #######
+    #.....#
+    #.###.#
+    #.....#
+    #######
+    """
+  [frame, bar] = found_in_text(picture).blobs else panic("the picture should have two blobs")
+  expect is_close(frame.elongation, (67.0 / 37.0).sqrt())
+  expect (bar.elongation, bar.parent) == (3.0, 1)
+  expect only_blob(picture.replace(".###.", ".....")).elongation == frame.elongation
+}
+
+test "a disc's elongation warns that its tilt means nothing" {
+  pixels =
+    List.filled_by(101 * 101, at => u8((F64(at % 101) - 50.3).hypot(F64(at / 101) - 50.1) < 40.0))
+  image = Image { pixels, width: 101, height: 101, stride: 101 }
+  [disc] = found_in(image, keep_all).blobs else panic("the picture should have one blob")
+  expect (disc.area, disc.tilt.to_fixed(2), disc.elongation.to_fixed(4))
+    == (5025, "-10.51", "1.0009")
+}
+
 test "the perimeter goes around holes too" {
   blob = only_blob("""
     #####
@@ -206,6 +249,7 @@ fn expect_like_model(drawing: Drawing, options: Options) {
     expect blob.area == region.size
     expect (blob.center_x, blob.center_y) == model.center(region)
     expect -90.0 <= blob.tilt <= 90.0 and model.is_long_axis(region, blob.tilt)
+    expect blob.elongation >= 1.0 and is_close(blob.elongation, model.elongation(region))
     expect blob.perimeter == model.perimeter(region)
     expect blob.holes == model.holes(region, do_corners_touch).size
     expect blob.touches_edge == model.touches_edge(region, drawing)

@@ -41,6 +41,22 @@ pub fn is_long_axis(region: Set<Point>, degrees: F64) -> Bool {
   [-0.01, 0.01, 45.0, 90.0].all(turn => spread_along(region, degrees + turn) <= most)
 }
 
+// Finds the direction of greatest variance by ever finer turns, and measures along and across it.
+pub fn elongation(region: Set<Point>) -> F64 {
+  var axis = 0.0, turn = 45.0
+  for _ in 0..16 {
+    axis =
+      [axis - turn, axis, axis + turn].max_by(degrees => spread_along(region, degrees)) else axis
+    turn /= 2.0
+  }
+
+  (solid_variance(region, axis) / solid_variance(region, axis + 90.0)).sqrt()
+}
+
+fn solid_variance(region: Set<Point>, degrees: F64) -> F64 {
+  spread_along(region, degrees) / F64(region.size) + 1.0 / 12.0
+}
+
 fn spread_along(region: Set<Point>, degrees: F64) -> F64 {
   (center_x, center_y) = center(region)
   (cos, sin) = (degrees.to_radians().cos(), degrees.to_radians().sin())

@@ -11,3 +11,23 @@ pub type Scaled = i128 where -(1 << 124) <= it <= 1 << 124
 
 // The direction in which the pixels are most spread out, in degrees.
 pub fn Spread.tilt(self) -> F64 { F64(2 * @lean).atan2(F64(@x - @y)).to_degrees() / 2.0 }
+
+// How many times longer the part is than wide, taking each pixel as a solid square.
+pub fn Spread.elongation(self) -> F64 {
+  // A pixel's own variance, which is the 1, is the same in every direction.
+  axis_ratio(@in_twelfths(@x) + 1.0, @in_twelfths(@y) + 1.0, @in_twelfths(@lean))
+}
+
+// A variance or a covariance, in units of 1/12, which is that of a single pixel.
+fn Spread.in_twelfths(self, scaled: Scaled) -> F64 { 12.0 * F64(scaled) / F64(@area * @area) }
+
+// The greatest standard deviation over the least, given two variances and their covariance.
+fn axis_ratio(x: F64, y: F64, lean: F64) -> F64 {
+  gap = ((x - y) * (x - y) + 4.0 * (lean * lean)).sqrt()
+  greatest = (x + y + gap) / 2.0
+
+  // In a long part, `greatest - gap` would round away all of its width. This subtraction only
+  // cancels if a part is both wide and high, and one that fits in an image keeps 6 digits or more.
+  least = (x * y - lean * lean) / greatest
+  (1.0 + gap / least).sqrt()
+}

@@ -26,8 +26,8 @@
 .........................................................444............
 
 4 parts
-label  area      x      y  perimeter   tilt  holes
-    1   197   13.0   12.0        164   74.1      1
-    2   116   42.0    9.0         88   24.9      0
-    3    60   14.0   13.0         48    0.0      1  inside 1
-    4    76   64.1   18.7         62  -40.1      0  at the edge
+label  area      x      y  perimeter   tilt  elongation  holes
+    1   197   13.0   12.0        164   74.1        1.00      1
+    2   116   42.0    9.0         88   24.9        6.58      0
+    3    60   14.0   13.0         48    0.0        1.00      1  inside 1
+    4    76   64.1   18.7         62  -40.1        4.78      0  at the edge

@@ -63,6 +63,9 @@ static int64_t count_blobs(Frame frame, blobs_Options options) {
   return found.ok;
 }
 
+// Whether an elongation is within 0.01% of the exact one.
+static bool is_close(double elongation, double exact) { return fabs(elongation - exact) <= exact * 1e-4; }
+
 static bool is_untouched(Frame frame) {
   return is_stale(frame.labels.data, frame.labels.size * sizeof(uint32_t))
     && is_stale(frame.table.data, frame.table.size * sizeof(blobs_Blob));
@@ -106,9 +109,11 @@ static void test_connectivity_is_a_plain_number(void) {
 
   EXPECT(count_blobs(frame, (blobs_Options){.connectivity = 8, .min_area = 1}) == 1);
   EXPECT(frame.table.data[0].area == 2 && frame.table.data[0].tilt == 45);
+  EXPECT(is_close(frame.table.data[0].elongation, sqrt(7)));
 
   EXPECT(count_blobs(frame, (blobs_Options){.connectivity = 4, .min_area = 1}) == 2);
   EXPECT(memcmp(frame.labels.data, (uint32_t[]){1, 0, 0, 2}, 4 * sizeof(uint32_t)) == 0);
+  EXPECT(frame.table.data[0].elongation == 1 && frame.table.data[1].elongation == 1);
   free_frame(frame);
 }
 
@@ -213,6 +218,7 @@ static void test_solid(int64_t width, int64_t height) {
   EXPECT(part.area == width * height && part.perimeter == 2 * (width + height) && part.holes == 0);
   EXPECT(fabs(part.center_x - (width - 1) / 2.0) < 1e-6 && fabs(part.center_y - (height - 1) / 2.0) < 1e-6);
   EXPECT(part.tilt == (height > width ? 90 : 0));
+  EXPECT(is_close(part.elongation, fmax(width, height) / fmin(width, height)));
 
   // Now cut a moat around one pixel, in the far corner.
   if (width >= 5 && height >= 5) {
@@ -226,6 +232,30 @@ static void test_solid(int64_t width, int64_t height) {
     EXPECT(both[0].holes == 1 && both[1].parent == 1 && both[1].center_x == width - 3);
   }
   free_frame(frame);
+}
+
+static void test_diagonal(int64_t side) {
+  Frame frame = blank_frame(side, side, 1);
+  for (int64_t at = 0; at < side; at++) frame.pixels[at * side + at] = 1;
+  EXPECT(count_blobs(frame, EIGHT) == 1);
+  EXPECT(is_close(frame.table.data[0].elongation, sqrt(2.0 * side * side - 1)));
+  free_frame(frame);
+}
+
+// Draws a border around a bar in the image's last corner, and returns the border's elongation.
+static double elongation_in_far_corner(int64_t width, int64_t height) {
+  const char *rows[] = {"#######", "#.....#", "#.###.#", "#.....#", "#######"};
+  Frame frame = blank_frame(width, height, 2);
+  uint8_t *corner = &frame.pixels[(height - 5) * width + width - 7];
+  for (int at = 0; at < 5 * 7; at++) corner[at / 7 * width + at % 7] = rows[at / 7][at % 7] == '#';
+  EXPECT(count_blobs(frame, EIGHT) == 2);
+  double elongation = frame.table.data[0].elongation;
+  free_frame(frame);
+  return elongation;
+}
+
+static void test_elongation_is_the_same_anywhere(void) {
+  EXPECT(elongation_in_far_corner(5472, 3648) == elongation_in_far_corner(7, 5));
 }
 
 static void test_running_out_of_memory_can_be_survived(void) {
@@ -331,6 +361,7 @@ int main(int argc, char **argv) {
     test_solid(blobs_max_pixels, 1);
     test_solid(blobs_max_pixels / 5, 5);
     test_solid(500, blobs_max_pixels / 500);
+    test_diagonal(46340);
   }
 
   test_bad_arguments_are_refused();
@@ -341,7 +372,10 @@ int main(int argc, char **argv) {
   test_checkerboard();
   test_deep_nesting();
   test_solid(5472, 3648);
-  test_solid(1, 1000000);
+  test_solid(1, 10000000);
+  test_solid(10000000, 1);
+  test_diagonal(3000);
+  test_elongation_is_the_same_anywhere();
   test_running_out_of_memory_can_be_survived();
   test_whichever_allocation_fails_nothing_is_written(checkerboard, FOUR);
   test_whichever_allocation_fails_nothing_is_written(checkerboard, EIGHT);
