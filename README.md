@@ -83,6 +83,8 @@ shapes.stet say what their words mean in terms of pixels, and proofs/ has the ar
   - The center is their mean. The totals are exact until they become doubles to be divided.
   - The tilt is the usual formula for a long axis, applied to how far they lie from each other. So
     it's the same, to the last bit, wherever the part lies.
+  - The elongation is worked out from their number and from how far they lie from each other. So it
+    too is the same, to the last bit, wherever the part lies.
   - The perimeter is the number of their sides that have no more of the part beyond them.
   - The holes are the separate spaces from which there's no way out without crossing the part.
   - It touches the edge exactly when one of them is in the first or last row or column.
@@ -106,6 +108,9 @@ Each call first checks that neither output overlaps another buffer. If one does,
 - That the tilt's formula does find the long axis, from -90 to 90 degrees. The proofs know nothing
   about an arctangent. This and every other result are compared with a slow pixel-by-pixel version
   (model.tests), on every 3 x 4 and 4 x 3 image, on noise and on nested rings.
+- That the elongation is the ratio of standard deviations that the header describes, to within
+  0.01%. It's also compared with exact answers for the longest lines and thin slanted bands that
+  fit in an image, where rounding does the most harm (measure.tests).
 - That running out of memory leaves the labels and the table untouched. The compiler checks that
   `write_output` never allocates, but not that it comes last and is the only code that writes.
   hosts/c/tests.c fails each allocation in turn, and tries a range of heap limits, on images with

@@ -9,7 +9,7 @@ part proofs/table
 import ./image { BadImage, Bitmap, Image }
 import ./labeling { Labeling, assign_labels, is_painted, no_label, paint, painting, region_areas }
 import ./measure {
-  Tally, are_tallies_of, center_is_right, edge_is_right, tally_blobs, tilt_is_right,
+  Tally, are_tallies_of, center_is_right, edge_is_right, tally_blobs, spread_is_right,
 }
 import ./nesting { find_parents }
 import ./proofs/holes { contacts_count_holes }
@@ -65,6 +65,7 @@ pub spec fn Blob.measures(self, shape: Shape, connectivity: Connectivity) -> Boo
   identical(@center_x, shape.center_x())
     and identical(@center_y, shape.center_y())
     and identical(@tilt, shape.tilt())
+    and shape.has_elongation(@elongation)
     and @perimeter == shape.perimeter()
     and @holes == shape.holes(connectivity)
     and @touches_edge == shape.touches_edge()

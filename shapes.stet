@@ -4,6 +4,7 @@
 
 import ./image { Image }
 import ./regions { Connectivity }
+import ./spread { Spread }
 
 // The pixels that have one label, on a plane that's otherwise empty.
 pub spec data Shape { width: Int, height: Int, labels: List<u32>, label: Int }
@@ -50,6 +51,22 @@ pub spec fn Shape.tilt(self) -> F64 {
   spread_y = @total_of_pairs((_, down) => down * down)
   lean = @total_of_pairs((across, down) => across * down)
   rounded(2 * lean).atan2(rounded(spread_x - spread_y)).to_degrees() / 2.0
+}
+
+// Whether a spread has the shape's area, and its totals of how far its pixels lie from each other.
+pub spec fn Shape.has_spread(self, spread: Spread) -> Bool {
+  spread.area == @area()
+    and spread.x == @total_of_pairs((across, _) => across * across)
+    and spread.y == @total_of_pairs((_, down) => down * down)
+    and spread.lean == @total_of_pairs((across, down) => across * down)
+}
+
+// Whether an elongation was worked out from those alone. This doesn't say that the formula is
+// right.
+pub spec fn Shape.has_elongation(self, elongation: F64) -> Bool {
+  any spread: Spread {
+    @has_spread(spread) and identical(elongation, spread.elongation())
+  }
 }
 
 // The number of a pixel's sides that have no more of the shape beyond them.

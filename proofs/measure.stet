@@ -83,9 +83,10 @@ pub proof fn center_is_right(tally: Tally, shape: Shape, runs: [Run], owners: [u
   total_by_runs(shape, runs, owners, (_, y) => y)
 }
 
-pub proof fn tilt_is_right(tally: Tally, shape: Shape, runs: [Run], owners: [u32]) {
+pub proof fn spread_is_right(tally: Tally, shape: Shape, runs: [Run], owners: [u32]) {
   require shape.width >= 0, shape.height >= 0, is_made_of(shape, runs, owners)
   require tally.is_sum_of(runs, owners, shape.label, runs.size)
+  claim shape.has_spread(tally.spread())
   claim identical(tally.spread().tilt(), shape.tilt())
 
   total_by_runs(shape, runs, owners, (_, _) => 1)

@@ -36,7 +36,7 @@ proof fn entry_is_right(
   prove shape == shape_of(image, labels, at + 1)
   shape_is_shown(scene, at + 1)
   center_is_right(tallies[at], shape, scene.runs, owners)
-  tilt_is_right(tallies[at], shape, scene.runs, owners)
+  spread_is_right(tallies[at], shape, scene.runs, owners)
   sides_add_up(scene, shape)
   contacts_count_holes(scene, shape)
   edge_is_right(shape, scene.runs, owners)
