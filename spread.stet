@@ -1,5 +1,7 @@
 // Works out a part's tilt and elongation from how its pixels are spread.
 
+part proofs/spread
+
 import ./image { max_pixels }
 
 // The variances of the pixels' x and y, and their covariance, each times the area squared. They're
@@ -14,12 +16,18 @@ pub fn Spread.tilt(self) -> F64 { F64(2 * @lean).atan2(F64(@x - @y)).to_degrees(
 
 // How many times longer the part is than wide, taking each pixel as a solid square.
 pub fn Spread.elongation(self) -> F64 {
-  // A pixel's own variance, which is the 1, is the same in every direction.
-  axis_ratio(@in_twelfths(@x) + 1.0, @in_twelfths(@y) + 1.0, @in_twelfths(@lean))
+  // A pixel's own variance, which is the 1, is the same in every direction. Which way the part
+  // leans makes no difference.
+  axis_ratio(@in_twelfths(@x) + 1.0, @in_twelfths(@y) + 1.0, @in_twelfths(@lean.abs()))
 }
 
 // A variance or a covariance, in units of 1/12, which is that of a single pixel.
-fn Spread.in_twelfths(self, scaled: Scaled) -> F64 { 12.0 * F64(scaled) / F64(@area * @area) }
+fn Spread.in_twelfths(self, scaled: Scaled) -> F64 { 12.0 * to_float(scaled) / F64(@area * @area) }
+
+// Converts by halves, since the prover follows the rounding of an Int, but not of an i128.
+fn to_float(number: Scaled) -> F64 {
+  F64(Int(number / (1 << 62))) * F64(1 << 62) + F64(Int(number % (1 << 62)))
+}
 
 // The greatest standard deviation over the least, given two variances and their covariance.
 fn axis_ratio(x: F64, y: F64, lean: F64) -> F64 {
