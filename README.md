@@ -84,7 +84,8 @@ shapes.stet say what their words mean in terms of pixels, and proofs/ has the ar
   - The tilt is the usual formula for a long axis, applied to how far they lie from each other. So
     it's the same, to the last bit, wherever the part lies.
   - The elongation is worked out from their number and from how far they lie from each other. So it
-    too is the same, to the last bit, wherever the part lies.
+    too is the same, to the last bit, wherever the part lies. It's finite and at least 1, whatever
+    is lost in rounding.
   - The perimeter is the number of their sides that have no more of the part beyond them.
   - The holes are the separate spaces from which there's no way out without crossing the part.
   - It touches the edge exactly when one of them is in the first or last row or column.

@@ -6,7 +6,7 @@ must not panic
 
 part proofs/table
 
-import ./image { BadImage, Bitmap, Image }
+import ./image { BadImage, Bitmap, Image, max_pixels }
 import ./labeling { Labeling, assign_labels, is_painted, no_label, paint, painting, region_areas }
 import ./measure {
   Tally, are_tallies_of, center_is_right, edge_is_right, tally_blobs, spread_is_right,
@@ -14,6 +14,7 @@ import ./measure {
 import ./nesting { find_parents }
 import ./proofs/holes { contacts_count_holes }
 import ./proofs/layout { are_laid_out }
+import ./proofs/limits { elongation_is_sound }
 import ./proofs/outline { sides_add_up }
 import ./proofs/parents {
   are_parents, is_around_region, is_innermost, is_shut_in, no_holes_no_parents,
@@ -104,6 +105,10 @@ export fn find(image: Image, options: Options, edit labels: [u32], edit table: [
     every at, blob in table[..result] {
       blob.measures(shape_of(image, labels[..size], at + 1), connectivity)
     }
+  }
+
+  claim if succeeds {
+    every blob in table[..result] { blob.elongation.is_finite() and blob.elongation >= 1.0 }
   }
 
   claim if succeeds {

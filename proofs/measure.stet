@@ -95,19 +95,5 @@ pub proof fn spread_is_right(tally: Tally, shape: Shape, runs: [Run], owners: [u
   total_by_runs(shape, runs, owners, (x, y) => x * y)
   total_by_runs(shape, runs, owners, (x, _) => x * x)
   total_by_runs(shape, runs, owners, (_, y) => y * y)
-  pairs_from_totals(
-    shape,
-    (across, _) => across * across,
-    (x, _) => x * x,
-    (x, _) => x,
-    (x, _) => x,
-  )
-  pairs_from_totals(shape, (_, down) => down * down, (_, y) => y * y, (_, y) => y, (_, y) => y)
-  pairs_from_totals(
-    shape,
-    (across, down) => across * down,
-    (x, y) => x * y,
-    (x, _) => x,
-    (_, y) => y,
-  )
+  spread_from_totals(shape)
 }

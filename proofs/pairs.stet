@@ -2,7 +2,7 @@
 
 import ../shapes { Shape }
 
-proof fn total_is_scaled(
+pub proof fn total_is_scaled(
   shape: Shape,
   factor: Int,
   value: fn(Int, Int) -> Int,
@@ -51,7 +51,7 @@ pub proof fn totals_add(
 }
 
 // The total of a * uv + b * u + c * v + d.
-proof fn total_of_a_mix(
+pub proof fn total_of_a_mix(
   shape: Shape,
   mix: fn(Int, Int) -> Int,
   a: Int,
@@ -124,5 +124,34 @@ pub proof fn pairs_from_totals(
     -sum_u,
     v,
     sum_uv,
+  )
+}
+
+pub proof fn spread_from_totals(shape: Shape) {
+  spec area = shape.area()
+  spec sum_x = shape.total((x, _) => x)
+  spec sum_y = shape.total((_, y) => y)
+
+  claim shape.total_of_pairs((across, _) => across * across)
+    == shape.total((x, _) => x * x) * area - sum_x * sum_x
+  claim shape.total_of_pairs((_, down) => down * down)
+    == shape.total((_, y) => y * y) * area - sum_y * sum_y
+  claim shape.total_of_pairs((across, down) => across * down)
+    == shape.total((x, y) => x * y) * area - sum_x * sum_y
+
+  pairs_from_totals(
+    shape,
+    (across, _) => across * across,
+    (x, _) => x * x,
+    (x, _) => x,
+    (x, _) => x,
+  )
+  pairs_from_totals(shape, (_, down) => down * down, (_, y) => y * y, (_, y) => y, (_, y) => y)
+  pairs_from_totals(
+    shape,
+    (across, down) => across * down,
+    (x, y) => x * y,
+    (x, _) => x,
+    (_, y) => y,
   )
 }

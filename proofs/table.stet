@@ -28,15 +28,22 @@ proof fn entry_is_right(
   at: Int,
   parent: u32,
 ) {
+  spec blob = describe(tallies[at], parent)
+
   require scene.is_sound(), is_painting_of(labels, image, scene)
   require is_tallied(scene, tallies), 0 <= at < tallies.size
-  claim describe(tallies[at], parent).measures(shape_of(image, labels, at + 1), scene.connectivity)
+  require scene.width * scene.height <= max_pixels
+
+  claim blob.measures(shape_of(image, labels, at + 1), scene.connectivity)
+  claim blob.elongation.is_finite() and blob.elongation >= 1.0
 
   (shape, owners) = (shape_in(scene, at + 1), owners_of(scene.regions, scene.labeling))
   prove shape == shape_of(image, labels, at + 1)
   shape_is_shown(scene, at + 1)
   center_is_right(tallies[at], shape, scene.runs, owners)
   spread_is_right(tallies[at], shape, scene.runs, owners)
+  shape_has_a_start(scene, shape)
+  elongation_is_sound(shape, scene.first_pixel(at + 1), tallies[at].spread())
   sides_add_up(scene, shape)
   contacts_count_holes(scene, shape)
   edge_is_right(shape, scene.runs, owners)
@@ -102,9 +109,12 @@ proof fn table_is_right(
   require scene.is_sound(), table.is_empty() or is_painting_of(labels, image, scene)
   require is_tallied(scene, tallies), are_parents(scene, parents)
   require parents.size == tallies.size, table.size == tallies.size
+  require scene.width * scene.height <= max_pixels
   require every at, blob in table { identical(blob, describe(tallies[at], parents[at])) }
   claim every at, blob in table {
     blob.measures(shape_of(image, labels, at + 1), scene.connectivity)
+      and blob.elongation.is_finite()
+      and blob.elongation >= 1.0
   } by {
     entry_is_right(image, scene, labels, tallies, at, parents[at])
   }
