@@ -20,9 +20,10 @@ pub proof fn elongation_is_sound(shape: Shape, pixel: Point, spread: Spread) {
   prove spread.x <= across * square and spread.y <= down * square
   prove across <= 1 << 62 and down <= 1 << 62 and (across <= 1 << 31 or down <= 1 << 31)
 
-  // This is the Cauchy-Schwarz inequality.
   no_variance_is_negative(shape, spread, 1, 0)
   no_variance_is_negative(shape, spread, 0, 1)
+
+  // This is the Cauchy-Schwarz inequality. More lean would make one of these two negative.
   no_variance_is_negative(shape, spread, spread.y, -spread.lean)
   no_variance_is_negative(shape, spread, -spread.lean, spread.x + 1)
   lean_is_limited(spread.x, spread.y, spread.lean)
@@ -34,10 +35,7 @@ proof fn area_is_positive(shape: Shape, pixel: Point) {
   require shape.has(pixel.x, pixel.y)
   claim shape.area() >= 1
 
-  prove every y in 0..shape.height { shape.row_total(y, (_, _) => 1) >= 0 }
-
   sum_without(range_list(0, shape.width), pixel.x, x => if shape.has(x, pixel.y) { 1 } else { 0 })
-  prove shape.row_total(pixel.y, (_, _) => 1) >= 1
   sum_without(range_list(0, shape.height), pixel.y, y => shape.row_total(y, (_, _) => 1))
 }
 
@@ -61,8 +59,6 @@ proof fn total_is_not_negative(shape: Shape, value: fn(Int, Int) -> Int) {
   }
 
   claim shape.total(value) >= 0
-
-  prove every y in 0..shape.height { shape.row_total(y, value) >= 0 }
 }
 
 // The variance of `p * x + q * y`, times the area squared.
@@ -139,14 +135,10 @@ proof fn pairs_are_not_negative(shape: Shape, value: fn(Int, Int) -> Int) {
   } by {
     total_is_not_negative(shape, (i, j) => value(x - i, y - j))
   }
-
-  total_is_not_negative(shape, (x, y) => shape.total((i, j) => value(x - i, y - j)))
 }
 
 proof fn lean_is_limited(x: Int, y: Int, lean: Int) {
   require x >= 0, y >= 0
   require variance_along(x, y, lean, y, -lean) >= 0, variance_along(x, y, lean, -lean, x + 1) >= 0
   claim lean * lean <= x * y
-
-  if y == 0 { prove lean * lean * (x + 2) <= 0 } else { prove y * (x * y - lean * lean) >= 0 }
 }

@@ -41,17 +41,6 @@ spec fn has_width(x: F64, y: F64, lean: F64) -> Bool {
 proof fn ratio_is_in_range(x: F64, y: F64, lean: F64) {
   require has_width(x, y, lean)
   claim axis_ratio(x, y, lean).is_finite() and axis_ratio(x, y, lean) >= 1.0
-
-  prove 0.0 <= (x - y) * (x - y) <= 1e41
-  prove 0.0 <= lean * lean <= 1e41
-
-  gap = ((x - y) * (x - y) + 4.0 * (lean * lean)).sqrt()
-  prove 0.0 <= gap <= 1e21
-  greatest = (x + y + gap) / 2.0
-  prove 0.5 <= greatest <= 1e21
-  least = (x * y - lean * lean) / greatest
-  prove 1e-22 <= least <= 1e42
-  prove 0.0 <= gap / least <= 1e44
 }
 
 // The products of the exact totals are too large to compare with floats. So this goes by way of
@@ -71,8 +60,6 @@ proof fn width_is_left(spread: Spread, long: Scaled, short: Scaled, lean: Scaled
   (a, b, c) = (long * 1024 / square + 2, short * 1024 / square + 2, lean * 1024 / square + 1)
   steps_keep_their_order(square, long * 1024, short * 1024, lean * 1024)
   prove 2 <= a <= 1 << 73 and 2 <= b <= 1 << 42
-  prove c * c <= a * b <= 1 << 115
-  prove 1 <= c <= 1 << 58
 
   variance_is_near(spread, long, a)
   variance_is_near(spread, short, b)
@@ -128,7 +115,6 @@ proof fn products_keep_their_order(a: Scaled, b: Int, c: Int, product: Scaled) {
   claim F64(c) * F64(c) <= to_float(a) * F64(b) * (1.0 + 1e-13) + 0.001
 
   prove F64(c) * F64(c) <= to_float(product) * (1.0 + 1e-14) + 1e-9
-  prove to_float(a) * F64(b) >= to_float(product) * (1.0 - 1e-14) - 1e-9
 }
 
 proof fn lean_is_small(long: F64, short: F64, lean: F64, a: F64, b: F64, c: F64) {
@@ -138,9 +124,4 @@ proof fn lean_is_small(long: F64, short: F64, lean: F64, a: F64, b: F64, c: F64)
   require b * step_size <= short * (1.0 + 1e-14) + 0.03
   require 0.0 <= lean <= c * step_size * (1.0 + 1e-14), c * c <= a * b * (1.0 + 1e-13) + 0.001
   claim has_width(long + 1.0, short + 1.0, lean)
-
-  prove lean <= 1e17
-  prove lean * lean <= c * c * (step_size * step_size) * (1.0 + 1e-13) + 1e-9
-  prove a * b * (step_size * step_size) <= (long + 0.04) * (short + 0.04) * (1.0 + 1e-13)
-  prove lean * lean <= (long + 0.04) * (short + 0.04) * (1.0 + 1e-12) + 0.001
 }
