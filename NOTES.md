@@ -22,7 +22,7 @@ None.
 
 ## Other rules that a user would notice
 - A region of exactly `min_area` pixels is kept, so a `min_area` of 1 or less keeps everything.
-- There's one label for each entry of the caller's table. Specks use up none, however many there are.
+- There's one label for each entry of the table. Specks use up none, however many there are.
 - Only foreground is ever discarded, so a pinhole is a hole, whatever `min_area` is.
 - The background connects in the opposite way to the foreground. If corners touch, a wall that's
   joined only at a corner still shuts a hole. If they don't, it leaks.

@@ -35,7 +35,7 @@ fn axis_ratio(x: F64, y: F64, lean: F64) -> F64 {
   greatest = (x + y + gap) / 2.0
 
   // In a long part, `greatest - gap` would round away all of its width. This subtraction only
-  // cancels if a part is both wide and high, and one that fits in an image keeps 6 digits or more.
+  // cancels if a part is both wide and high, and one that fits in an image keeps 5 digits or more.
   least = (x * y - lean * lean) / greatest
   (1.0 + gap / least).sqrt()
 }
