@@ -20,6 +20,10 @@ pub proof fn elongation_is_sound(shape: Shape, pixel: Point, spread: Spread) {
   prove spread.x <= across * square and spread.y <= down * square
   prove across <= 1 << 62 and down <= 1 << 62 and (across <= 1 << 31 or down <= 1 << 31)
 
+  // Without these, the proof takes a long search.
+  prove across * square <= square << 62 and down * square <= square << 62
+  prove across * square <= square << 31 or down * square <= square << 31
+
   no_variance_is_negative(shape, spread, 1, 0)
   no_variance_is_negative(shape, spread, 0, 1)
 
