@@ -26,6 +26,7 @@ import ./regions { Connectivity, Regions, find_regions }
 import ./rules
 import ./runs { Run, find_runs }
 import ./shapes { Shape, are_right_parents, shape_of }
+import ./survey { Survey }
 
 pub data Options {
   // With 4, pixels touch if they share a side. With 8, they touch if they share a side or a corner.
@@ -141,17 +142,45 @@ export fn find(image: Image, options: Options, edit labels: [u32], edit table: [
     count > table.size and rules.has_blob_count(image, connectivity, min_area, count)
   }
 
+  survey = take_survey(image, options, labels.size, table.size)
+  write_output(survey, edit labels, edit table)
+  proof output_is_right(image, options, survey, labels[..size], table[..survey.labeling.count])
+  survey.labeling.count
+}
+
+// Checks a call's arguments, and works out all that goes in its labels and its table.
+fn take_survey(image: Image, options: Options, label_room: Size, table_room: Size) -> Survey
+    fails Problem {
+  spec connectivity = rules.connectivity_meant(options.connectivity)
+  spec min_area = options.min_area
+
+  claim if succeeds {
+    result.is_sound() and result.is_of(image, connectivity, min_area)
+  }
+
+  claim if succeeds {
+    rules.pixel_count(image) <= label_room and result.labeling.count <= table_room
+  }
+
+  claim (fails :bad_image(_)) == not rules.is_readable(image)
+  claim if fails :bad_image(reason) { rules.has_fault(image, reason) }
+  claim (fails :bad_connectivity)
+    == (rules.is_readable(image) and options.connectivity is not 4 | 8)
+  claim if fails :labels_too_short { label_room < rules.pixel_count(image) }
+  claim if fails :out_of_labels(count) {
+    count > table_room and rules.has_blob_count(image, connectivity, min_area, count)
+  }
+
   bitmap = Bitmap.of(image) catch reason { fail :bad_image(reason) }
   neighbors = Connectivity.of(options.connectivity) else fail :bad_connectivity
-  pixel_count = bitmap.width * bitmap.height
-  if labels.size < pixel_count { fail :labels_too_short }
+  if label_room < bitmap.width * bitmap.height { fail :labels_too_short }
 
   runs = find_runs(bitmap)
   proof whole.runs_are_the_foreground(image, bitmap, runs)
   regions = find_regions(runs, neighbors)
   labeling = assign_labels(region_areas(runs, regions), options.min_area)
   proof whole.labeling_is_right(image, connectivity, min_area, runs, regions, labeling)
-  if labeling.count > table.size { fail :out_of_labels(labeling.count) }
+  if labeling.count > table_room { fail :out_of_labels(labeling.count) }
 
   spec scene = scene_of(bitmap, connectivity, runs, regions, labeling)
   tallies = tally_blobs(bitmap, runs, regions, labeling)
@@ -165,50 +194,22 @@ export fn find(image: Image, options: Options, edit labels: [u32], edit table: [
     List.filled(labeling.count, no_label)
   }
 
-  // Nothing may allocate after this, or running out of memory would stop a call that has written.
-  write_output(
-    edit labels[..pixel_count],
-    edit table[..labeling.count],
-    bitmap.width,
-    runs,
-    regions,
-    labeling,
-    tallies,
-    parents,
-  )
-
-  proof whole.areas_count_painted_labels(
-    image.width,
-    runs,
-    regions,
-    labeling,
-    labels[..pixel_count],
-    table[..labeling.count].map(blob => blob.area),
-  )
-
-  proof table_is_right(image, scene, labels[..size], tallies, parents, table[..labeling.count])
-  labeling.count
+  Survey { bitmap, connectivity: neighbors, runs, regions, labeling, tallies, parents }
 }
 
-// All writing to the caller's buffers is done here, where running out of memory can't interrupt it.
-fn write_output(
-  edit labels: [u32],
-  edit table: [Blob],
-  width: Size,
-  runs: [Run],
-  regions: Regions,
-  labeling: Labeling,
-  tallies: [Tally],
-  parents: [u32],
-) {
-  proved require are_laid_out(runs, width, labels.size)
-  proved require regions.number_each_of(runs), labeling.of_region.size == regions.count
-  proved require tallies.size == table.size, parents.size == table.size
-  claim is_painted(labels, width, runs, regions, labeling)
-  claim every at, blob in table { identical(blob, describe(tallies[at], parents[at])) }
+// Nothing may allocate once this has begun, or running out of memory would stop a call that has
+// written.
+fn write_output(survey: Survey, edit labels: [u32], edit table: [Blob]) {
+  spec size = survey.bitmap.width * survey.bitmap.height
+  spec count = survey.labeling.count
+
+  proved require survey.is_sound(), size <= labels.size, count <= table.size
+  claim is_written(survey, labels[..size], table[..count])
+  claim labels[size..] == (old labels)[size..] and identical(table[count..], (old table)[count..])
   claim never allocates
 
-  paint(edit labels, width, runs, regions, labeling)
+  Survey { bitmap, runs, regions, labeling, tallies, parents, .. } = survey
+  paint(edit labels[..bitmap.width * bitmap.height], bitmap.width, runs, regions, labeling)
   for at, tally in tallies { table[at] = describe(tally, parents[at]) }
 }
 

@@ -123,3 +123,46 @@ proof fn table_is_right(
 
   if not table.is_empty() { parents_are_right(image, scene, labels, parents) }
 }
+
+spec fn is_written(survey: Survey, labels: [u32], table: [Blob]) -> Bool {
+  labels == survey.labels()
+    and table.size == survey.tallies.size
+    and table.size == survey.parents.size
+    and every at, blob in table {
+      identical(blob, describe(survey.tallies[at], survey.parents[at]))
+    }
+}
+
+proof fn output_is_right(
+  image: Image,
+  options: Options,
+  survey: Survey,
+  labels: [u32],
+  table: [Blob],
+) {
+  spec connectivity = rules.connectivity_meant(options.connectivity)
+
+  require survey.is_sound(), survey.is_of(image, connectivity, options.min_area)
+  require is_written(survey, labels, table)
+
+  claim rules.are_right_labels(image, connectivity, options.min_area, labels, table.size)
+  claim rules.areas_count_pixels(labels, table.map(blob => blob.area))
+  claim every at, blob in table {
+    blob.measures(shape_of(image, labels, at + 1), connectivity)
+      and blob.elongation.is_finite()
+      and blob.elongation >= 1.0
+      and blob.parent <= at
+  }
+
+  claim are_right_parents(image, connectivity, labels, table.map(blob => blob.parent))
+
+  whole.areas_count_painted_labels(
+    survey.bitmap.width,
+    survey.runs,
+    survey.regions,
+    survey.labeling,
+    labels,
+    table.map(blob => blob.area),
+  )
+  table_is_right(image, survey.scene(), labels, survey.tallies, survey.parents, table)
+}
