@@ -87,7 +87,7 @@ pub fn find_parents(
 }
 
 // Where foreground joins across a corner, background can't, and the other way around.
-fn background_connectivity(foreground: Connectivity) -> Connectivity {
+pub fn background_connectivity(foreground: Connectivity) -> Connectivity {
   match foreground {
     :four => :eight
     :eight => :four
