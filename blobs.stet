@@ -8,6 +8,7 @@ part proofs/table
 
 import ./image { BadImage, Bitmap, Image, max_pixels }
 import ./labeling { Labeling, assign_labels, is_painted, no_label, paint, painting, region_areas }
+import ./listing { Hole, list_holes }
 import ./measure {
   Tally, are_tallies_of, center_is_right, edge_is_right, tally_blobs, spread_is_right,
 }
@@ -73,7 +74,11 @@ pub spec fn Blob.measures(self, shape: Shape, connectivity: Connectivity) -> Boo
     and @touches_edge == shape.touches_edge()
 }
 
-// Why a call was refused. The image is checked first, then the connectivity, and then the buffers.
+// How many entries a call filled in each table.
+pub data Counts { parts: Int, holes: Int }
+
+// Why a call was refused. The image is checked first, then the connectivity, and then the buffers,
+// in the order in which they're passed.
 pub type Problem =
   | bad_image(BadImage)
   // `labels` has fewer than width * height entries.
@@ -82,6 +87,8 @@ pub type Problem =
   | out_of_labels(Int)
   // The connectivity is neither 4 nor 8.
   | bad_connectivity
+  // There are more holes to list than `holes` has entries. This is how many there are.
+  | out_of_holes(Int)
 
 // Finds the blobs in an image, and returns how many there are.
 //
@@ -148,6 +155,27 @@ export fn find(image: Image, options: Options, edit labels: [u32], edit table: [
   survey.labeling.count
 }
 
+// Fills `labels` and `table` just as `find` does, and also lists the blobs' holes.
+//
+// A hole is listed if it has at least `min_hole_area` pixels, so 1 or less lists them all. They're
+// in the order of their blobs' labels, and then of their own first pixels. Spare entries at the end
+// of `holes` are left alone, and a call that fails changes nothing.
+export fn find_with_holes(
+  image: Image,
+  options: Options,
+  min_hole_area: Int,
+  edit labels: [u32],
+  edit table: [Blob],
+  edit holes: [Hole],
+) -> Counts fails Problem {
+  survey = take_survey(image, options, labels.size, table.size)
+  listed = list_holes(survey, min_hole_area)
+  if listed.size > holes.size { fail :out_of_holes(listed.size) }
+
+  write_output_with_holes(survey, listed, edit labels, edit table, edit holes)
+  Counts { parts: survey.labeling.count, holes: listed.size }
+}
+
 // Checks a call's arguments, and works out all that goes in its labels and its table.
 fn take_survey(image: Image, options: Options, label_room: Size, table_room: Size) -> Survey
     fails Problem {
@@ -211,6 +239,19 @@ fn write_output(survey: Survey, edit labels: [u32], edit table: [Blob]) {
   Survey { bitmap, runs, regions, labeling, tallies, parents, .. } = survey
   paint(edit labels[..bitmap.width * bitmap.height], bitmap.width, runs, regions, labeling)
   for at, tally in tallies { table[at] = describe(tally, parents[at]) }
+}
+
+fn write_output_with_holes(
+  survey: Survey,
+  listed: [Hole],
+  edit labels: [u32],
+  edit table: [Blob],
+  edit holes: [Hole],
+) {
+  claim never allocates
+
+  write_output(survey, edit labels, edit table)
+  holes[..listed.size].copy_from(listed)
 }
 
 fn describe(tally: Tally, parent: u32) -> Blob {

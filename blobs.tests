@@ -1,20 +1,6 @@
 import ./drawing { Drawing, drawn, from_bits, noise, rings }
 import ./model
-
-// What the buffers hold before a call.
-const stale_label: u32 = 999_999
-
-const stale_blob = Blob {
-  area: -1,
-  center_x: -1.0,
-  center_y: -1.0,
-  tilt: -1.0,
-  elongation: -1.0,
-  perimeter: -1,
-  holes: -1,
-  parent: stale_label,
-  touches_edge: true,
-}
+import ./stale { stale_blob, stale_label }
 
 const keep_all = Options { connectivity: 8, min_area: 0 }
 

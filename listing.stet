@@ -1,0 +1,71 @@
+// Lists and measures the holes of the parts that are kept.
+
+import ./interior { find_interior }
+import ./labeling { assign_labels, no_label }
+import ./measure { Tally, tally_blobs }
+import ./survey { Survey }
+
+// A space that a blob shuts in. Its pixels are all of those in that space, whatever lies there.
+pub data Hole {
+  // The label of the blob whose hole it is.
+  part: u32,
+  // These six are what a blob made of just the hole's pixels would read.
+  area: Int,
+  center_x: F64,
+  center_y: F64,
+  tilt: F64,
+  elongation: F64,
+  perimeter: Int,
+}
+
+// Returns the holes by their parts' labels, and then in the reading order of their first pixels.
+pub fn list_holes(survey: Survey, min_hole_area: Int) -> List<Hole> {
+  var holes = List<Hole>()
+  for at, own_runs in runs_around_holes(survey) {
+    if own_runs.is_empty() { continue }
+    add_holes(edit holes, survey, u32(at + 1), own_runs, min_hole_area)
+  }
+
+  holes
+}
+
+// Returns the indexes of each part's runs, or none of them if it has no hole.
+fn runs_around_holes(survey: Survey) -> List<List<u32>> {
+  var of_part = List.filled(survey.labeling.count, List<u32>())
+  for at, region in survey.regions.of_run {
+    label = survey.labeling.of_region[region]
+    if label != no_label and survey.tallies[label - 1].holes() > 0 {
+      of_part[label - 1].push(u32(at))
+    }
+  }
+
+  of_part
+}
+
+fn add_holes(
+  edit holes: List<Hole>,
+  survey: Survey,
+  part: u32,
+  own_runs: [u32],
+  min_hole_area: Int,
+) {
+  interior = find_interior(own_runs.map(at => survey.runs[at]), survey.connectivity)
+
+  // The holes are labeled and measured as if they were parts. A space of area 0 isn't a hole.
+  listed = assign_labels(interior.hole_areas, max(min_hole_area, 1))
+  tallies = tally_blobs(survey.bitmap, interior.spans, interior.spaces, listed)
+  for tally in tallies { holes.push(describe(part, tally)) }
+}
+
+fn describe(part: u32, tally: Tally) -> Hole {
+  spread = tally.spread()
+  Hole {
+    part,
+    area: tally.area,
+    center_x: tally.center_x(),
+    center_y: tally.center_y(),
+    tilt: spread.tilt(),
+    elongation: spread.elongation(),
+    perimeter: tally.perimeter,
+  }
+}

@@ -1,0 +1,132 @@
+// Tests the list of holes, through the call that a user makes.
+
+import ./blobs { Blob, Counts, Options, find_with_holes }
+import ./drawing { Drawing, drawn }
+import ./stale { stale_blob, stale_hole, stale_label }
+
+const eight = Options { connectivity: 8, min_area: 1 }
+const four = Options { connectivity: 4, min_area: 1 }
+
+data Output { labels: List<u32>, parts: List<Blob>, holes: List<Hole> }
+
+fn stale_output(drawing: Drawing, parts: Int, holes: Int) -> Output {
+  Output {
+    labels: List.filled(drawing.pixels.size, stale_label),
+    parts: List.filled(parts, stale_blob),
+    holes: List.filled(holes, stale_hole),
+  }
+}
+
+fn Output.fill(edit self, drawing: Drawing, options: Options, min_hole_area: Int = 1) -> Counts {
+  find_with_holes(drawing.image(), options, min_hole_area, edit @labels, edit @parts, edit @holes)
+}
+
+fn found_in(drawing: Drawing, options: Options = eight, min_hole_area: Int = 1) -> Output {
+  var output = stale_output(drawing, drawing.pixels.size, drawing.pixels.size)
+  counts = output.fill(drawing, options, min_hole_area)
+  output.parts.truncate(counts.parts)
+  output.holes.truncate(counts.holes)
+  output
+}
+
+// A slash parts the rows.
+fn picture(rows: Str) -> Drawing { drawn(rows.replace("/", "\n")) }
+
+fn Hole.center(self) -> (F64, F64) { (@center_x, @center_y) }
+
+const two_slots = "########/#.#...##/########"
+const three_holes = "###.###/#.#.#.#/###.###/#.#..../###...."
+const ring_in_ring = "#######/#.....#/#.###.#/#.#.#.#/#.###.#/#.....#/#######"
+
+test "each of a part's holes is measured" {
+  found = found_in(picture(two_slots))
+  expect found.parts.map(blob => (blob.area, blob.holes)) == [(20, 2)]
+
+  dot = Hole {
+    part: 1,
+    area: 1,
+    center_x: 1.0,
+    center_y: 1.0,
+    tilt: 0.0,
+    elongation: 1.0,
+    perimeter: 4,
+  }
+
+  slot = Hole { ..dot, area: 3, center_x: 4.0, elongation: 3.0, perimeter: 8 }
+  expect found.holes == [dot, slot]
+}
+
+test "a small hole is left off the list, and nothing else changes" {
+  (min_hole_area, missing) =
+    each((Int.min_value(), 0), (0, 0), (2, 1), (3, 1), (4, 2), (Int.max_value(), 2))
+  whole = found_in(picture(two_slots))
+  found = found_in(picture(two_slots), eight, min_hole_area)
+  expect found == Output { ..whole, holes: whole.holes[missing..] }
+}
+
+test "a table of no entries will do when there's nothing to list" {
+  drawing = picture(two_slots)
+  var output = stale_output(drawing, 1, 0)
+  expect output.fill(drawing, eight, each(4, Int.max_value())) == Counts { parts: 1, holes: 0 }
+}
+
+test "holes are listed by part, and then in reading order" {
+  expect found_in(picture(three_holes)).holes.map(hole => (hole.part, hole.area, hole.center()))
+    == [(1, 1, (1.0, 1.0)), (1, 1, (1.0, 3.0)), (2, 1, (5.0, 1.0))]
+}
+
+test "running out of holes changes nothing, and says how many are needed" {
+  drawing = picture(three_holes)
+  var output = stale_output(drawing, 2, 2)
+  expect output.fill(drawing, eight) fails :out_of_holes(3)
+  expect output == stale_output(drawing, 2, 2)
+}
+
+test "any other refusal comes before running out of holes" {
+  drawing = picture(three_holes)
+  var output = stale_output(drawing, 1, 0)
+  expect output.fill(drawing, eight) fails :out_of_labels(2)
+  expect output.fill(drawing, Options { ..eight, connectivity: 6 }) fails :bad_connectivity
+  expect output.fill(Drawing { ..drawing, width: -1 }, eight) fails :bad_image(:bad_shape)
+  expect output.fill(picture("{three_holes}/......."), eight) fails :labels_too_short
+  expect output == stale_output(drawing, 1, 0)
+}
+
+test "spare entries of the holes' table are left alone" {
+  (drawing, spare) = (picture(three_holes), each(0, 2))
+  var output = stale_output(drawing, 2, 3 + spare)
+  expect output.fill(drawing, eight) == Counts { parts: 2, holes: 3 }
+  expect output.holes == found_in(drawing).holes + List.filled(spare, stale_hole)
+}
+
+test "a hole takes in whatever lies in it" {
+  [outer, inner] = found_in(picture(ring_in_ring)).holes else panic("there should be two holes")
+  expect (outer.part, outer.area, outer.center()) == (1, 25, (3.0, 3.0))
+  expect (outer.perimeter, outer.elongation) == (20, 1.0)
+  expect (inner.part, inner.area, inner.center()) == (2, 1, (3.0, 3.0))
+
+  // The inner ring is first a speck, and then gone.
+  expect found_in(picture(ring_in_ring), Options { ..eight, min_area: 9 }).holes == [outer]
+  expect found_in(picture("#######/" + "#.....#/".repeat(5) + "#######")).holes == [outer]
+}
+
+test "a part keeps its parent in a hole that isn't listed" {
+  found = found_in(picture(ring_in_ring), eight, 26)
+  expect found.holes == [] and found.parts[1].parent == 1
+}
+
+test "holes join at a corner only if the part's corners don't touch" {
+  drawing = picture("####/#.##/##.#/####")
+  expect found_in(drawing).holes.map(hole => hole.area) == [1, 1]
+
+  [hole] = found_in(drawing, four).holes else panic("there should be one hole")
+  expect (hole.area, hole.center(), hole.perimeter, hole.tilt) == (2, (1.5, 1.5), 8, 45.0)
+  expect hole.elongation.to_fixed(4) == "2.6458"
+}
+
+test "a space that's open isn't listed" {
+  expect found_in(picture(".#./#.#/.#.")).holes.map(hole => hole.area) == [1]
+  expect found_in(picture(".#./#.#/.#."), four).holes == []
+  expect found_in(picture("###/#../###")).holes == []
+  expect found_in(Drawing { pixels: [], width: 0, height: 0 }).holes == []
+}

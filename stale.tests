@@ -1,0 +1,28 @@
+// What the buffers hold before a call.
+
+import ./blobs { Blob }
+import ./listing { Hole }
+
+pub const stale_label: u32 = 999_999
+
+pub const stale_blob = Blob {
+  area: -1,
+  center_x: -1.0,
+  center_y: -1.0,
+  tilt: -1.0,
+  elongation: -1.0,
+  perimeter: -1,
+  holes: -1,
+  parent: stale_label,
+  touches_edge: true,
+}
+
+pub const stale_hole = Hole {
+  part: stale_label,
+  area: -1,
+  center_x: -1.0,
+  center_y: -1.0,
+  tilt: -1.0,
+  elongation: -1.0,
+  perimeter: -1,
+}
