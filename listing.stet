@@ -2,7 +2,8 @@
 
 import ./interior { find_interior }
 import ./labeling { assign_labels, no_label }
-import ./measure { Tally, tally_blobs }
+import ./mass { Mass }
+import ./measure { Tally, mass_of_regions, tally_blobs }
 import ./survey { Survey }
 
 // A space that a blob shuts in. Its pixels are all of those in that space, whatever lies there.
@@ -16,6 +17,10 @@ pub data Hole {
   tilt: F64,
   elongation: F64,
   perimeter: Int,
+  // Its center, minus the center that its blob would have with every hole filled, listed or not.
+  // They're right to 0.001 of a pixel.
+  offset_x: F64,
+  offset_y: F64,
 }
 
 // Returns the holes by their parts' labels, and then in the reading order of their first pixels.
@@ -54,10 +59,12 @@ fn add_holes(
   // The holes are labeled and measured as if they were parts. A space of area 0 isn't a hole.
   listed = assign_labels(interior.hole_areas, max(min_hole_area, 1))
   tallies = tally_blobs(survey.bitmap, interior.spans, interior.spaces, listed)
-  for tally in tallies { holes.push(describe(part, tally)) }
+  all_holes = mass_of_regions(interior.spans, interior.spaces, interior.hole_areas)
+  filled = survey.tallies[part - 1].mass().plus(all_holes)
+  for tally in tallies { holes.push(describe(part, tally, filled)) }
 }
 
-fn describe(part: u32, tally: Tally) -> Hole {
+fn describe(part: u32, tally: Tally, filled: Mass) -> Hole {
   spread = tally.spread()
   Hole {
     part,
@@ -67,5 +74,7 @@ fn describe(part: u32, tally: Tally) -> Hole {
     tilt: spread.tilt(),
     elongation: spread.elongation(),
     perimeter: tally.perimeter,
+    offset_x: tally.mass().offset_x(filled),
+    offset_y: tally.mass().offset_y(filled),
   }
 }

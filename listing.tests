@@ -34,6 +34,8 @@ fn picture(rows: Str) -> Drawing { drawn(rows.replace("/", "\n")) }
 
 fn Hole.center(self) -> (F64, F64) { (@center_x, @center_y) }
 
+fn Hole.offset(self) -> (F64, F64) { (@offset_x, @offset_y) }
+
 const two_slots = "########/#.#...##/########"
 const three_holes = "###.###/#.#.#.#/###.###/#.#..../###...."
 const ring_in_ring = "#######/#.....#/#.###.#/#.#.#.#/#.###.#/#.....#/#######"
@@ -50,9 +52,11 @@ test "each of a part's holes is measured" {
     tilt: 0.0,
     elongation: 1.0,
     perimeter: 4,
+    offset_x: -2.5,
+    offset_y: 0.0,
   }
 
-  slot = Hole { ..dot, area: 3, center_x: 4.0, elongation: 3.0, perimeter: 8 }
+  slot = Hole { ..dot, area: 3, center_x: 4.0, elongation: 3.0, perimeter: 8, offset_x: 0.5 }
   expect found.holes == [dot, slot]
 }
 
@@ -73,6 +77,19 @@ test "a table of no entries will do when there's nothing to list" {
 test "holes are listed by part, and then in reading order" {
   expect found_in(picture(three_holes)).holes.map(hole => (hole.part, hole.area, hole.center()))
     == [(1, 1, (1.0, 1.0)), (1, 1, (1.0, 3.0)), (2, 1, (5.0, 1.0))]
+}
+
+test "a hole's offset is from the center of its own part" {
+  expect found_in(picture(three_holes)).holes.map(hole => hole.offset())
+    == [(0.0, -1.0), (0.0, 1.0), (0.0, 0.0)]
+  expect found_in(picture("####/#.##/##.#/####")).holes.map(hole => hole.offset())
+    == [(-0.5, -0.5), (0.5, 0.5)]
+}
+
+test "a bay isn't filled to find a part's center" {
+  // Filled, the part has 13 pixels, whose x add up to 24, and whose y to 12.
+  [hole] = found_in(picture("#####/#.#.#/###.#")).holes else panic("there should be one hole")
+  expect hole.offset() == (-11.0 / 13.0, 1.0 / 13.0)
 }
 
 test "running out of holes changes nothing, and says how many are needed" {
@@ -102,7 +119,7 @@ test "spare entries of the holes' table are left alone" {
 test "a hole takes in whatever lies in it" {
   [outer, inner] = found_in(picture(ring_in_ring)).holes else panic("there should be two holes")
   expect (outer.part, outer.area, outer.center()) == (1, 25, (3.0, 3.0))
-  expect (outer.perimeter, outer.elongation) == (20, 1.0)
+  expect (outer.perimeter, outer.elongation, outer.offset()) == (20, 1.0, (0.0, 0.0))
   expect (inner.part, inner.area, inner.center()) == (2, 1, (3.0, 3.0))
 
   // The inner ring is first a speck, and then gone.
@@ -121,7 +138,7 @@ test "holes join at a corner only if the part's corners don't touch" {
 
   [hole] = found_in(drawing, four).holes else panic("there should be one hole")
   expect (hole.area, hole.center(), hole.perimeter, hole.tilt) == (2, (1.5, 1.5), 8, 45.0)
-  expect hole.elongation.to_fixed(4) == "2.6458"
+  expect hole.elongation.to_fixed(4) == "2.6458" and hole.offset() == (0.0, 0.0)
 }
 
 test "a space that's open isn't listed" {

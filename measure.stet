@@ -4,6 +4,7 @@ part proofs/measure
 
 import ./image { Bitmap, max_pixels }
 import ./labeling { Labeling, no_label }
+import ./mass { Mass }
 import ./proofs/areas { area_of }
 import ./proofs/holes { one_less_contacts }
 import ./proofs/layout { are_laid_out, end_pixel }
@@ -78,6 +79,16 @@ pub fn tally_blobs(
   tallies
 }
 
+// Returns the mass of all the regions whose areas aren't given as 0.
+pub fn mass_of_regions(runs: [Run], regions: Regions, areas: [Int]) -> Mass {
+  var tally = Tally {}
+  for at, run in runs {
+    if areas[regions.of_run[at]] > 0 { tally.add_pixels(run) }
+  }
+
+  tally.mass()
+}
+
 fn is_at_edge(run: Run, bitmap: Bitmap) -> Bool {
   run.start == 0 or run.end == bitmap.width or run.y == 0 or run.y == bitmap.height - 1
 }
@@ -141,6 +152,8 @@ pub fn Tally.holes(self) -> Int { @contact_count - (@run_count - 1) }
 pub fn Tally.center_x(self) -> F64 { F64(@sum_x) / F64(@area) }
 
 pub fn Tally.center_y(self) -> F64 { F64(@sum_y) / F64(@area) }
+
+pub fn Tally.mass(self) -> Mass { Mass { area: @area, sum_x: @sum_x, sum_y: @sum_y } }
 
 pub fn Tally.spread(self) -> Spread {
   prove 0 <= @sum_x * @sum_x <= 1 << 124 and 0 <= @sum_y * @sum_y <= 1 << 124

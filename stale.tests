@@ -25,4 +25,6 @@ pub const stale_hole = Hole {
   tilt: -1.0,
   elongation: -1.0,
   perimeter: -1,
+  offset_x: -1.0,
+  offset_y: -1.0,
 }
