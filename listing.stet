@@ -1,5 +1,6 @@
 // Lists and measures the holes of the parts that are kept.
 
+import ./cover { count_covered, foreground_before }
 import ./interior { find_interior }
 import ./labeling { assign_labels, no_label }
 import ./mass { Mass }
@@ -21,14 +22,17 @@ pub data Hole {
   // They're right to 0.001 of a pixel.
   offset_x: F64,
   offset_y: F64,
+  // How many of its pixels are foreground, whether of specks or of blobs, at any depth.
+  covered: Int,
 }
 
 // Returns the holes by their parts' labels, and then in the reading order of their first pixels.
 pub fn list_holes(survey: Survey, min_hole_area: Int) -> List<Hole> {
+  before = foreground_before(survey.runs)
   var holes = List<Hole>()
   for at, own_runs in runs_around_holes(survey) {
     if own_runs.is_empty() { continue }
-    add_holes(edit holes, survey, u32(at + 1), own_runs, min_hole_area)
+    add_holes(edit holes, survey, before, u32(at + 1), own_runs, min_hole_area)
   }
 
   holes
@@ -50,6 +54,7 @@ fn runs_around_holes(survey: Survey) -> List<List<u32>> {
 fn add_holes(
   edit holes: List<Hole>,
   survey: Survey,
+  before: [u32],
   part: u32,
   own_runs: [u32],
   min_hole_area: Int,
@@ -59,12 +64,13 @@ fn add_holes(
   // The holes are labeled and measured as if they were parts. A space of area 0 isn't a hole.
   listed = assign_labels(interior.hole_areas, max(min_hole_area, 1))
   tallies = tally_blobs(survey.bitmap, interior.spans, interior.spaces, listed)
+  covered = count_covered(before, own_runs, interior, listed)
   all_holes = mass_of_regions(interior.spans, interior.spaces, interior.hole_areas)
   filled = survey.tallies[part - 1].mass().plus(all_holes)
-  for tally in tallies { holes.push(describe(part, tally, filled)) }
+  for at, tally in tallies { holes.push(describe(part, tally, filled, covered[at])) }
 }
 
-fn describe(part: u32, tally: Tally, filled: Mass) -> Hole {
+fn describe(part: u32, tally: Tally, filled: Mass, covered: Int) -> Hole {
   spread = tally.spread()
   Hole {
     part,
@@ -76,5 +82,6 @@ fn describe(part: u32, tally: Tally, filled: Mass) -> Hole {
     perimeter: tally.perimeter,
     offset_x: tally.mass().offset_x(filled),
     offset_y: tally.mass().offset_y(filled),
+    covered,
   }
 }

@@ -54,6 +54,7 @@ test "each of a part's holes is measured" {
     perimeter: 4,
     offset_x: -2.5,
     offset_y: 0.0,
+    covered: 0,
   }
 
   slot = Hole { ..dot, area: 3, center_x: 4.0, elongation: 3.0, perimeter: 8, offset_x: 0.5 }
@@ -121,10 +122,12 @@ test "a hole takes in whatever lies in it" {
   expect (outer.part, outer.area, outer.center()) == (1, 25, (3.0, 3.0))
   expect (outer.perimeter, outer.elongation, outer.offset()) == (20, 1.0, (0.0, 0.0))
   expect (inner.part, inner.area, inner.center()) == (2, 1, (3.0, 3.0))
+  expect (outer.covered, inner.covered) == (8, 0)
 
   // The inner ring is first a speck, and then gone.
   expect found_in(picture(ring_in_ring), Options { ..eight, min_area: 9 }).holes == [outer]
-  expect found_in(picture("#######/" + "#.....#/".repeat(5) + "#######")).holes == [outer]
+  expect found_in(picture("#######/" + "#.....#/".repeat(5) + "#######")).holes
+    == [Hole { ..outer, covered: 0 }]
 }
 
 test "a part keeps its parent in a hole that isn't listed" {
@@ -146,4 +149,24 @@ test "a space that's open isn't listed" {
   expect found_in(picture(".#./#.#/.#."), four).holes == []
   expect found_in(picture("###/#../###")).holes == []
   expect found_in(Drawing { pixels: [], width: 0, height: 0 }).holes == []
+}
+
+test "a washer's bore is found among pinholes, and reads the same with a speck in it" {
+  pixels = List.filled_by(121 * 121, at => {
+    (x, y) = (at % 121, at / 121)
+    u8((x - 60).pow(2) + (y - 60).pow(2) < 50 * 50 and (x - 63).pow(2) + (y - 60).pow(2) >= 20 * 20)
+  })
+
+  var washer = Drawing { pixels, width: 121, height: 121 }
+  clean = found_in(washer)
+  expect clean.parts.map(blob => (blob.area, blob.center_x.to_fixed(2))) == [(6580, "59.43")]
+  [bore] = clean.holes else panic("there should be one hole")
+  expect (bore.area, bore.center(), bore.perimeter, bore.elongation)
+    == (1245, (63.0, 60.0), 156, 1.0)
+  expect (bore.offset(), bore.covered) == ((3.0, 0.0), 0)
+
+  for (x, y) in [(20, 60), (60, 100), (63, 60)] { washer.pixels[y * 121 + x] ^= 1 }
+  dusty = found_in(washer, Options { ..eight, min_area: 20 }, 20)
+  expect dusty.parts.map(blob => blob.holes) == [3]
+  expect dusty.holes == [Hole { ..bore, covered: 1 }]
 }

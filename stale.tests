@@ -27,4 +27,5 @@ pub const stale_hole = Hole {
   perimeter: -1,
   offset_x: -1.0,
   offset_y: -1.0,
+  covered: -1,
 }
