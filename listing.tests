@@ -1,7 +1,8 @@
 // Tests the list of holes, through the call that a user makes.
 
-import ./blobs { Blob, Counts, Options, find_with_holes }
-import ./drawing { Drawing, drawn }
+import ./blobs { Blob, Counts, Options, find, find_with_holes }
+import ./drawing { Drawing, drawn, from_bits, noise, rings }
+import ./model
 import ./stale { stale_blob, stale_hole, stale_label }
 
 const eight = Options { connectivity: 8, min_area: 1 }
@@ -169,4 +170,98 @@ test "a washer's bore is found among pinholes, and reads the same with a speck i
   dusty = found_in(washer, Options { ..eight, min_area: 20 }, 20)
   expect dusty.parts.map(blob => blob.holes) == [3]
   expect dusty.holes == [Hole { ..bore, covered: 1 }]
+}
+
+// What `find` gives, which is no holes.
+fn found_without_holes(drawing: Drawing, options: Options) -> Output {
+  var output = stale_output(drawing, drawing.pixels.size, 0)
+  output.parts.truncate(find(drawing.image(), options, edit output.labels, edit output.parts))
+  output
+}
+
+// The bits of the six measurements that a hole shares with a part.
+fn Hole.readings(self) -> (Int, Int, [u64; 4]) {
+  (@area, @perimeter, [@center_x.bits(), @center_y.bits(), @tilt.bits(), @elongation.bits()])
+}
+
+fn Blob.readings(self) -> (Int, Int, [u64; 4]) {
+  (@area, @perimeter, [@center_x.bits(), @center_y.bits(), @tilt.bits(), @elongation.bits()])
+}
+
+fn expect_like_model(drawing: Drawing, options: Options, min_hole_area: Int) {
+  found = found_in(drawing, options)
+  expect Output { ..found, holes: [] } == found_without_holes(drawing, options)
+  expect found_in(drawing, options, min_hole_area)
+    == Output { ..found, holes: found.holes.filter(hole => hole.area >= min_hole_area) }
+
+  do_corners_touch = options.connectivity == 8
+  var next = 0
+  for at, region in model.kept_regions(drawing, do_corners_touch, options.min_area) {
+    spaces = model.holes(region, do_corners_touch)
+    expect found.parts[at].holes == spaces.size
+    for space in spaces {
+      hole = found.holes[next]
+      next += 1
+      expect hole.part == at + 1 and hole.covered == model.covered(space, drawing)
+
+      (offset_x, offset_y) = model.offset(space, region, spaces)
+      expect hole.offset_x.is_near(offset_x, 1e-9) and hole.offset_y.is_near(offset_y, 1e-9)
+      expect found_without_holes(model.alone(space, drawing), eight).parts
+          .map(blob => blob.readings())
+        == [hole.readings()]
+    }
+  }
+
+  expect next == found.holes.size
+}
+
+test "the holes in every image of 12 pixels agree with the model" {
+  (width, height) = each((3, 4), (4, 3))
+  options = each(four, eight)
+  for bits in 0..1 << 12 {
+    expect_like_model(from_bits(bits, width, height), options, 2)
+  }
+}
+
+type FourOrEight = Int where it is 4 | 8
+type Percent = Int where 0 <= it <= 100
+type Width = Int where 1 <= it <= 70
+type Height = Int where 1 <= it <= 12
+
+test "the holes in noise agree with the model" (
+  seed: u64,
+  width: Width,
+  height: Height,
+  percent: Percent,
+  connectivity: FourOrEight,
+  min_area: Int,
+  min_hole_area: Int,
+) {
+  options = Options { connectivity, min_area }
+  expect_like_model(noise(seed, width, height, percent), options, min_hole_area)
+}
+
+// Holes are most tangled at about these densities, which generated numbers seldom have.
+test "the holes in tangled noise agree with the model" (seed: u64) {
+  for (connectivity, percent) in [(8, 48), (4, 66)] {
+    expect_like_model(noise(seed, 22, 18, percent), Options { connectivity, min_area: 3 }, 3)
+  }
+}
+
+test "the holes in nested rings agree with the model" (seed: u64, connectivity: FourOrEight) {
+  for min_area in [0, 60] {
+    expect_like_model(rings(seed, 26, 22), Options { connectivity, min_area }, 30)
+  }
+}
+
+test "a part's holes read the same when it's alone, and are clear" (
+  seed: u64,
+  connectivity: FourOrEight,
+) {
+  (drawing, options) = (rings(seed, 26, 22), Options { connectivity, min_area: 1 })
+  holes = found_in(drawing, options).holes
+  for at, region in model.kept_regions(drawing, connectivity == 8, 1) {
+    expect found_in(model.alone(region, drawing), options).holes
+      == holes.filter(hole => hole.part == at + 1).map(hole => Hole { ..hole, part: 1, covered: 0 })
+  }
 }

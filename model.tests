@@ -95,6 +95,22 @@ pub fn holes(region: Set<Point>, do_corners_touch: Bool) -> List<Set<Point>> {
   copy pieces(around, not do_corners_touch)[1..]
 }
 
+// A hole's center, minus that of its region with every hole filled.
+pub fn offset(hole: Set<Point>, region: Set<Point>, all_holes: [Set<Point>]) -> (F64, F64) {
+  var filled = copy region
+  for each_hole in all_holes { filled.add_all(each_hole) }
+  (center(hole).0 - center(filled).0, center(hole).1 - center(filled).1)
+}
+
+pub fn covered(hole: Set<Point>, drawing: Drawing) -> Int {
+  hole.count(point => drawing.pixels[point.y * drawing.width + point.x] != 0)
+}
+
+// Draws just these pixels, on a tray of the same size.
+pub fn alone(points: Set<Point>, tray: Drawing) -> Drawing {
+  Drawing { ..tray, pixels: labels(tray, [points]).map(label => u8(label)) }
+}
+
 // Returns, for each region, the label of the one that has it in the smallest hole, or else 0.
 pub fn parents(regions: [Set<Point>], do_corners_touch: Bool) -> List<u32> {
   var walled = List<(u32, Set<Point>)>()
