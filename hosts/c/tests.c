@@ -4,6 +4,7 @@
 #include <stdio.h>
 #include <stdlib.h>
 #include <string.h>
+#include <time.h>
 #include "blobs.h"
 
 #define EXPECT(condition) \
@@ -25,6 +26,7 @@ typedef struct {
   blobs_Image image;
   blobs_MutableU32Slice labels;
   blobs_MutableBlobSlice table;
+  blobs_MutableHoleSlice holes;
 } Frame;
 
 static void *filled(size_t size, int byte) {
@@ -44,10 +46,16 @@ static Frame blank_frame(int64_t width, int64_t height, size_t table_size) {
   };
 }
 
+static Frame with_holes(Frame frame, size_t size) {
+  frame.holes = (blobs_MutableHoleSlice){filled(size * sizeof(blobs_Hole), STALE), size};
+  return frame;
+}
+
 static void free_frame(Frame frame) {
   free(frame.pixels);
   free(frame.labels.data);
   free(frame.table.data);
+  free(frame.holes.data);
 }
 
 static bool is_stale(const void *memory, size_t size) {
@@ -63,12 +71,23 @@ static int64_t count_blobs(Frame frame, blobs_Options options) {
   return found.ok;
 }
 
+static blobs_CountsOrProblem find_holes(Frame frame, blobs_Options options, int64_t min_hole_area) {
+  return blobs_find_with_holes(&frame.image, &options, min_hole_area, frame.labels, frame.table, frame.holes);
+}
+
+static int64_t count_holes(Frame frame, blobs_Options options, int64_t min_hole_area) {
+  blobs_CountsOrProblem found = find_holes(frame, options, min_hole_area);
+  EXPECT(found.kind == blobs_CountsOrProblem_ok);
+  return found.ok.holes;
+}
+
 // Whether an elongation is within 0.01% of the exact one.
 static bool is_close(double elongation, double exact) { return fabs(elongation - exact) <= exact * 1e-4; }
 
 static bool is_untouched(Frame frame) {
   return is_stale(frame.labels.data, frame.labels.size * sizeof(uint32_t))
-    && is_stale(frame.table.data, frame.table.size * sizeof(blobs_Blob));
+    && is_stale(frame.table.data, frame.table.size * sizeof(blobs_Blob))
+    && is_stale(frame.holes.data, frame.holes.size * sizeof(blobs_Hole));
 }
 
 // Expects a refusal that leaves both buffers as they were.
@@ -93,7 +112,8 @@ static void test_bad_arguments_are_refused(void) {
 
 // Callers may have logged or stored these numbers.
 _Static_assert(blobs_Problem_bad_image == 0 && blobs_Problem_labels_too_short == 1
-                 && blobs_Problem_out_of_labels == 2 && blobs_Problem_bad_connectivity == 3,
+                 && blobs_Problem_out_of_labels == 2 && blobs_Problem_bad_connectivity == 3
+                 && blobs_Problem_out_of_holes == 4,
                "a new reason goes last");
 
 static void test_connectivity_is_a_plain_number(void) {
@@ -258,6 +278,119 @@ static void test_elongation_is_the_same_anywhere(void) {
   EXPECT(elongation_in_far_corner(5472, 3648) == elongation_in_far_corner(7, 5));
 }
 
+// Draws a box around two holes, of 1 and 3 pixels, in the image's last corner.
+static Frame box_in_far_corner(int64_t width, int64_t height) {
+  const char *rows[] = {"########", "#.#...##", "#######."};
+  Frame frame = with_holes(blank_frame(width, height, 1), 3);
+  uint8_t *corner = &frame.pixels[(height - 3) * width + width - 8];
+  for (int at = 0; at < 3 * 8; at++) corner[at / 8 * width + at % 8] = rows[at / 8][at % 8] == '#';
+  return frame;
+}
+
+static void test_a_short_table_of_holes_is_refused(void) {
+  Frame frame = box_in_far_corner(8, 3), no_table = frame;
+  no_table.holes = (blobs_MutableHoleSlice){NULL, 0};
+  blobs_CountsOrProblem found = find_holes(no_table, EIGHT, 1);
+  EXPECT(found.kind == blobs_CountsOrProblem_failed && is_untouched(frame));
+  EXPECT(found.failed.kind == blobs_Problem_out_of_holes && found.failed.out_of_holes == 2);
+  EXPECT(count_holes(no_table, EIGHT, 4) == 0);
+  EXPECT(count_holes((Frame){0}, EIGHT, 1) == 0);
+
+  EXPECT(count_holes(frame, EIGHT, 1) == 2 && is_stale(&frame.holes.data[2], sizeof(blobs_Hole)));
+  free_frame(frame);
+}
+
+static void test_no_min_hole_area_stops_the_call(void) {
+  Frame frame = box_in_far_corner(8, 3);
+  EXPECT(count_holes(frame, EIGHT, INT64_MIN) == 2 && count_holes(frame, EIGHT, INT64_MAX) == 0);
+  for (int bit = 2; bit < 63; bit++) {
+    EXPECT(count_holes(frame, EIGHT, INT64_C(1) << bit) == 0);
+    EXPECT(count_holes(frame, EIGHT, 3 - (INT64_C(1) << bit)) == 2);
+  }
+  free_frame(frame);
+}
+
+static void test_a_table_of_holes_that_overlaps_stops_the_call(void) {
+  Frame frame = with_holes(blank_frame(16, 16, 2), 1);
+  void *others[] = {frame.pixels, frame.labels.data, frame.table.data};
+  for (size_t at = 0; at < sizeof others / sizeof *others; at++) {
+    Frame bad = frame;
+    bad.holes.data = others[at];
+    blobs_Heap heap = {0};
+    EXPECT(blobs_TRY(&heap, find_holes(bad, EIGHT, 1)) == blobs_PANICKED && is_untouched(frame));
+  }
+  free_frame(frame);
+}
+
+static void test_offsets_are_the_same_anywhere(int64_t width, int64_t height) {
+  Frame near = box_in_far_corner(8, 3), far = box_in_far_corner(width, height);
+  EXPECT(count_holes(near, EIGHT, 1) == 2 && count_holes(far, EIGHT, 1) == 2);
+  for (int at = 0; at < 2; at++) {
+    blobs_Hole one = near.holes.data[at], other = far.holes.data[at];
+    EXPECT(one.offset_x == other.offset_x && one.offset_y == other.offset_y);
+  }
+  free_frame(near);
+  free_frame(far);
+}
+
+// A border of one pixel, but two on the left, is around a hole whose sums are as large as can be.
+static void test_widest_hole(int64_t width, int64_t height) {
+  Frame frame = with_holes(blank_frame(width, height, 1), 1);
+  memset(frame.pixels, 1, width * height);
+  for (int64_t y = 1; y < height - 1; y++) memset(&frame.pixels[y * width + 2], 0, width - 3);
+  EXPECT(count_holes(frame, EIGHT, 1) == 1);
+  blobs_Hole hole = frame.holes.data[0];
+  EXPECT(hole.area == (width - 3) * (height - 2) && hole.perimeter == 2 * (width + height - 5));
+  EXPECT(fabs(hole.center_x - width / 2.0) < 1e-6 && fabs(hole.center_y - (height - 1) / 2.0) < 1e-6);
+  EXPECT(fabs(hole.offset_x - 0.5) < 1e-6 && hole.offset_y == 0 && hole.covered == 0);
+  free_frame(frame);
+}
+
+// Each hole has all the later rings in it, so the holes' areas add up to 334 times the image's.
+static void test_holes_that_nest_deeply(void) {
+  enum { RINGS = 1001, MIDDLE = 2001, SIDE = 2 * MIDDLE + 1 };
+  Frame frame = with_holes(blank_frame(SIDE, SIDE, RINGS), RINGS);
+  for (int at = 0; at < SIDE * SIDE; at++) {
+    int across = abs(at % SIDE - MIDDLE), down = abs(at / SIDE - MIDDLE);
+    frame.pixels[at] = (MIDDLE - (across > down ? across : down)) % 2 == 0;
+  }
+
+  clock_t start = clock();
+  blobs_CountsOrProblem found = find_holes(frame, EIGHT, 1);
+  EXPECT(clock() - start < 5 * CLOCKS_PER_SEC);
+  EXPECT(found.kind == blobs_CountsOrProblem_ok && found.ok.parts == RINGS && found.ok.holes == RINGS);
+
+  int64_t covered = 0;
+  for (int at = RINGS - 1; at >= 0; at--) {
+    blobs_Hole hole = frame.holes.data[at];
+    int64_t side = SIDE - 2 - 4 * at;
+    EXPECT(hole.part == at + 1u && hole.area == side * side && hole.perimeter == 4 * side);
+    EXPECT(hole.center_x == MIDDLE && hole.center_y == MIDDLE && hole.offset_x == 0 && hole.offset_y == 0);
+    EXPECT(hole.covered == covered);
+    covered += frame.table.data[at].area;
+  }
+
+  blobs_Hole first = frame.holes.data[0];
+  EXPECT(first.area == 16008001 && first.perimeter == 16004 && first.covered == 8000000);
+  free_frame(frame);
+}
+
+// A checkerboard also has the most holes that an image can have.
+static void test_holes_of_a_checkerboard(void) {
+  enum { WIDTH = 1920, HEIGHT = 1080, HOLES = (WIDTH - 2) * (HEIGHT - 2) / 2 };
+  Frame frame = with_holes(blank_frame(WIDTH, HEIGHT, 1), HOLES);
+  for (int at = 0; at < WIDTH * HEIGHT; at++) frame.pixels[at] = (at % WIDTH + at / WIDTH) % 2;
+  EXPECT(count_holes(frame, EIGHT, 1) == HOLES);
+
+  const blobs_Hole *next = frame.holes.data;
+  for (int y = 1; y < HEIGHT - 1; y++) {
+    for (int x = 2 - y % 2; x < WIDTH - 1; x += 2, next++) {
+      EXPECT(next->area == 1 && next->center_x == x && next->center_y == y);
+    }
+  }
+  free_frame(frame);
+}
+
 static void test_running_out_of_memory_can_be_survived(void) {
   Frame frame = blank_frame(1000, 1000, 1000);
   for (int at = 0; at < 1000 * 1000; at += 2) frame.pixels[at] = 1;
@@ -287,9 +420,15 @@ static void *resize(void *block, size_t size) { return has_memory() ? realloc(bl
 
 static const blobs_Allocator RATIONED = {allocate, allocate_zeros, resize, free};
 
+// Lists the holes too, if the frame has a table for them.
+static void find_all(Frame frame, blobs_Options options) {
+  if (frame.holes.data) count_holes(frame, options, 1);
+  else count_blobs(frame, options);
+}
+
 // Returns whether the call had enough memory. If it didn't, it mustn't have written anything.
 static bool try_to_find(Frame frame, blobs_Options options, blobs_Heap heap) {
-  blobs_TryStatus status = blobs_TRY(&heap, blobs_find(&frame.image, &options, frame.labels, frame.table));
+  blobs_TryStatus status = blobs_TRY(&heap, find_all(frame, options));
   if (status == blobs_RETURNED) return true;
   EXPECT(status == blobs_OUT_OF_MEMORY && is_untouched(frame));
   return false;
@@ -310,15 +449,18 @@ static const blobs_Options NO_SPECKS = {.connectivity = 8, .min_area = 2};
 
 typedef bool Picture(int x, int y);
 
-static Frame small_frame(Picture *picture) {
-  enum { SIDE = 200 };
-  Frame frame = blank_frame(SIDE, SIDE, SIDE * SIDE / 2);
-  for (int at = 0; at < SIDE * SIDE; at++) frame.pixels[at] = picture(at % SIDE, at / SIDE);
+static Frame frame_of(Picture *picture, int side) {
+  Frame frame = blank_frame(side, side, side * side / 2);
+  for (int at = 0; at < side * side; at++) frame.pixels[at] = picture(at % side, at / side);
   return frame;
 }
 
-static void test_whichever_allocation_fails_nothing_is_written(Picture *picture, blobs_Options options) {
-  Frame frame = small_frame(picture);
+static Frame small_frame(Picture *picture) { return frame_of(picture, 200); }
+
+// Each part that has a hole takes several blocks, and each block is a call, so this is smaller.
+static Frame small_frame_with_holes(Picture *picture) { return with_holes(frame_of(picture, 80), 80 * 80 / 2); }
+
+static void test_whichever_allocation_fails_nothing_is_written(Frame frame, blobs_Options options) {
   int blocks = 0;
   do blocks_left = blocks++;
   while (!try_to_find(frame, options, (blobs_Heap){0}));
@@ -327,9 +469,8 @@ static void test_whichever_allocation_fails_nothing_is_written(Picture *picture,
   free_frame(frame);
 }
 
-static void test_whatever_the_heap_limit_nothing_is_written(Picture *picture, blobs_Options options) {
+static void test_whatever_the_heap_limit_nothing_is_written(Frame frame, blobs_Options options) {
   enum { STEP = 16 << 10 };
-  Frame frame = small_frame(picture);
   size_t limit = STEP;
   while (!try_to_find(frame, options, (blobs_Heap){.limit = limit})) limit += STEP;
   EXPECT(limit > 5 * STEP && frame.labels.data[1] == 1);
@@ -346,10 +487,22 @@ static void *count_stripes(void *spacing) {
   return NULL;
 }
 
-static void test_several_cameras_at_once(void) {
+static void *count_meshes(void *spacing) {
+  enum { SIDE = 241 };
+  int step = *(int *)spacing, across = (SIDE - 1) / step;
+  Frame frame = with_holes(blank_frame(SIDE, SIDE, 1), SIDE * SIDE / 4);
+  for (int at = 0; at < SIDE * SIDE; at++) frame.pixels[at] = at % SIDE % step == 0 || at / SIDE % step == 0;
+  for (int round = 0; round < 20; round++) {
+    EXPECT(count_holes(frame, EIGHT, (step - 1) * (step - 1)) == across * across);
+  }
+  free_frame(frame);
+  return NULL;
+}
+
+static void test_several_cameras_at_once(void *(*camera)(void *spacing)) {
   int spacings[] = {2, 3, 4, 5};
   pthread_t threads[4];
-  for (int i = 0; i < 4; i++) EXPECT(!pthread_create(&threads[i], NULL, count_stripes, &spacings[i]));
+  for (int i = 0; i < 4; i++) EXPECT(!pthread_create(&threads[i], NULL, camera, &spacings[i]));
   for (int i = 0; i < 4; i++) EXPECT(!pthread_join(threads[i], NULL));
 }
 
@@ -362,6 +515,10 @@ int main(int argc, char **argv) {
     test_solid(blobs_max_pixels / 5, 5);
     test_solid(500, blobs_max_pixels / 500);
     test_diagonal(46340);
+    test_widest_hole(46340, 46340);
+    test_widest_hole(blobs_max_pixels / 3, 3);
+    test_widest_hole(500, blobs_max_pixels / 500);
+    test_offsets_are_the_same_anywhere(blobs_max_pixels / 3, 3);
   }
 
   test_bad_arguments_are_refused();
@@ -376,13 +533,25 @@ int main(int argc, char **argv) {
   test_solid(10000000, 1);
   test_diagonal(3000);
   test_elongation_is_the_same_anywhere();
+  test_a_short_table_of_holes_is_refused();
+  test_no_min_hole_area_stops_the_call();
+  test_a_table_of_holes_that_overlaps_stops_the_call();
+  test_offsets_are_the_same_anywhere(5472, 3648);
+  test_widest_hole(5472, 3648);
+  test_holes_that_nest_deeply();
+  test_holes_of_a_checkerboard();
   test_running_out_of_memory_can_be_survived();
-  test_whichever_allocation_fails_nothing_is_written(checkerboard, FOUR);
-  test_whichever_allocation_fails_nothing_is_written(checkerboard, EIGHT);
-  test_whichever_allocation_fails_nothing_is_written(targets, NO_SPECKS);
-  test_whatever_the_heap_limit_nothing_is_written(checkerboard, FOUR);
-  test_whatever_the_heap_limit_nothing_is_written(checkerboard, EIGHT);
-  test_whatever_the_heap_limit_nothing_is_written(targets, NO_SPECKS);
-  test_several_cameras_at_once();
+  test_whichever_allocation_fails_nothing_is_written(small_frame(checkerboard), FOUR);
+  test_whichever_allocation_fails_nothing_is_written(small_frame(checkerboard), EIGHT);
+  test_whichever_allocation_fails_nothing_is_written(small_frame(targets), NO_SPECKS);
+  test_whichever_allocation_fails_nothing_is_written(small_frame_with_holes(checkerboard), EIGHT);
+  test_whichever_allocation_fails_nothing_is_written(small_frame_with_holes(targets), NO_SPECKS);
+  test_whatever_the_heap_limit_nothing_is_written(small_frame(checkerboard), FOUR);
+  test_whatever_the_heap_limit_nothing_is_written(small_frame(checkerboard), EIGHT);
+  test_whatever_the_heap_limit_nothing_is_written(small_frame(targets), NO_SPECKS);
+  test_whatever_the_heap_limit_nothing_is_written(small_frame_with_holes(checkerboard), EIGHT);
+  test_whatever_the_heap_limit_nothing_is_written(small_frame_with_holes(targets), NO_SPECKS);
+  test_several_cameras_at_once(count_stripes);
+  test_several_cameras_at_once(count_meshes);
   puts("The C tests passed.");
 }
