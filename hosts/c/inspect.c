@@ -1,14 +1,16 @@
-// A small inspection program. It draws a tray in place of a photograph, and counts the parts on it.
+// A small inspection program. It draws a tray in place of a photograph, and measures the parts on it
+// and their holes.
 #include <inttypes.h>
 #include <math.h>
 #include <stdio.h>
 #include "blobs.h"
 
-enum { WIDTH = 72, HEIGHT = 26, MAX_PARTS = 9, SMALLEST_PART = 5 };
+enum { WIDTH = 72, HEIGHT = 26, MAX_PARTS = 9, SMALLEST_PART = 5, MAX_HOLES = 20, SMALLEST_HOLE = 3 };
 
 static uint8_t pixels[HEIGHT * WIDTH];
 static uint32_t labels[HEIGHT * WIDTH];
 static blobs_Blob parts[MAX_PARTS];
+static blobs_Hole holes[MAX_HOLES];
 
 static bool is_in_ring(double x, double y, double inner, double outer) {
   return inner <= hypot(x, y) && hypot(x, y) < outer;
@@ -54,15 +56,30 @@ static void print_parts(int64_t count) {
   }
 }
 
+// Each part's holes are together in the table.
+static void print_holes(int64_t count) {
+  printf("\n%" PRId64 " holes\n", count);
+  puts(" part  area      x      y  perimeter   tilt  elongation  offset x  offset y  covered");
+  for (int at = 0; at < count; at++) {
+    blobs_Hole hole = holes[at];
+    printf("%5" PRIu32 " %5" PRId64 " %6.1f %6.1f %10" PRId64 " %6.1f %11.2f %9.2f %9.2f %8" PRId64 "\n",
+           hole.part, hole.area, hole.center_x, hole.center_y, hole.perimeter, hole.tilt, hole.elongation,
+           hole.offset_x, hole.offset_y, hole.covered);
+  }
+}
+
 int main(void) {
   blobs_Image image = photograph();
   blobs_Options options = {.connectivity = 8, .min_area = SMALLEST_PART};
-  blobs_IntOrProblem found = blobs_find(&image, &options, (blobs_MutableU32Slice){labels, HEIGHT * WIDTH},
-                                        (blobs_MutableBlobSlice){parts, MAX_PARTS});
+  blobs_CountsOrProblem found = blobs_find_with_holes(
+    &image, &options, SMALLEST_HOLE, (blobs_MutableU32Slice){labels, HEIGHT * WIDTH},
+    (blobs_MutableBlobSlice){parts, MAX_PARTS}, (blobs_MutableHoleSlice){holes, MAX_HOLES});
 
-  if (found.kind == blobs_IntOrProblem_failed) {
+  if (found.kind == blobs_CountsOrProblem_failed) {
     if (found.failed.kind == blobs_Problem_out_of_labels) {
       fprintf(stderr, "There are %" PRId64 " parts, and room for %d.\n", found.failed.out_of_labels, MAX_PARTS);
+    } else if (found.failed.kind == blobs_Problem_out_of_holes) {
+      fprintf(stderr, "There are %" PRId64 " holes, and room for %d.\n", found.failed.out_of_holes, MAX_HOLES);
     } else if (found.failed.kind == blobs_Problem_bad_connectivity) {
       fputs("The connectivity has to be 4 or 8.\n", stderr);
     } else {
@@ -72,5 +89,6 @@ int main(void) {
   }
 
   print_tray();
-  print_parts(found.ok);
+  print_parts(found.ok.parts);
+  print_holes(found.ok.holes);
 }

@@ -31,3 +31,8 @@ label  area      x      y  perimeter   tilt  elongation  holes
     2   116   42.0    9.0         88   24.9        6.58      0
     3    60   14.0   13.0         48    0.0        1.00      1  inside 1
     4    76   64.1   18.7         62  -40.1        4.78      0  at the edge
+
+2 holes
+ part  area      x      y  perimeter   tilt  elongation  offset x  offset y  covered
+    1   224   13.0   12.0         72  -15.9        1.01      0.01      0.03       60
+    3     9   14.0   13.0         12    0.0        1.00      0.00      0.00        0
