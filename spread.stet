@@ -12,10 +12,10 @@ pub type Area = Int where 0 <= it <= max_pixels
 pub type Scaled = i128 where -(1 << 124) <= it <= 1 << 124
 
 // The direction in which the pixels are most spread out, in degrees.
-pub fn Spread.tilt(self) -> F64 { F64(2 * @lean).atan2(F64(@x - @y)).to_degrees() / 2.0 }
+pub inline fn Spread.tilt(self) -> F64 { F64(2 * @lean).atan2(F64(@x - @y)).to_degrees() / 2.0 }
 
 // How many times longer the part is than wide, taking each pixel as a solid square.
-pub fn Spread.elongation(self) -> F64 {
+pub inline fn Spread.elongation(self) -> F64 {
   // A pixel's own variance, which is the 1, is the same in every direction. Which way the part
   // leans makes no difference.
   axis_ratio(@in_twelfths(@x) + 1.0, @in_twelfths(@y) + 1.0, @in_twelfths(@lean.abs()))
