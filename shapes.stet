@@ -1,4 +1,4 @@
-// What each measurement means, for the claims on `find`. None of this is compiled.
+// What each measurement means, for the claims on the two calls. None of this is compiled.
 //
 // A measurement is defined by which pixels a shape has, so nothing else on the tray can change it.
 
@@ -143,6 +143,38 @@ pub spec fn Shape.holes(self, connectivity: Connectivity) -> Int {
     .sum(y => range_list(0, @width).count(x => @ends_a_hole(connectivity, x, y)))
 }
 
+// The shape that has just the pixels that pass a test, in an image of the same size.
+pub spec fn Shape.with_pixels(self, test: fn(Int, Int) -> Bool) -> Shape {
+  labels = range_list(0, @width * @height)
+    .map(pixel => u32(@width > 0 and test(pixel % @width, pixel / @width)))
+  Shape { width: @width, height: @height, labels, label: 1 }
+}
+
+// Whether a point is shut in, and is the first in reading order of all that it can walk to.
+pub spec fn Shape.starts_a_hole(self, connectivity: Connectivity, first: Point) -> Bool {
+  @shuts_in(connectivity, first.x, first.y) and every earlier: Point {
+    if earlier.is_before(first) { not @can_walk(connectivity, first, earlier) }
+  }
+}
+
+// All the pixels that a point can walk to, whatever lies there.
+pub spec fn Shape.hole_at(self, connectivity: Connectivity, point: Point) -> Shape {
+  opaque
+  @with_pixels((x, y) => @can_walk(connectivity, point, Point { x, y }))
+}
+
+// The shape with all of its holes filled.
+pub spec fn Shape.filled(self, connectivity: Connectivity) -> Shape {
+  opaque
+  @with_pixels((x, y) => @has(x, y) or @shuts_in(connectivity, x, y))
+}
+
+// The mean of a value over the shape, minus its mean over another, as one fraction.
+pub spec fn Shape.mean_less(self, other: Shape, value: fn(Int, Int) -> Int) -> F64 {
+  rounded(@total(value) * other.area() - other.total(value) * @area())
+    / rounded(@area() * other.area())
+}
+
 // Whether it shuts in all of another shape.
 pub spec fn Shape.encloses(self, connectivity: Connectivity, inner: Shape) -> Bool {
   every pixel: Point {
@@ -170,6 +202,6 @@ pub spec fn are_right_parents(
 }
 
 // The float that's nearest to a whole number. No image's totals are too large for this.
-spec fn rounded(number: Int) -> F64 {
+pub spec fn rounded(number: Int) -> F64 {
   if -(1 << 127) <= number < 1 << 127 { F64(i128(number)) } else { F64.infinity() }
 }

@@ -24,7 +24,7 @@ spec fn is_dip(sweep: Sweep, x: Int, y: Int) -> Bool {
     and (sweep.connectivity is :eight or shape.has(x + 1, y + 1))
 }
 
-spec fn count_points(shape: Shape, test: fn(Point) -> Bool) -> Int {
+pub spec fn count_points(shape: Shape, test: fn(Point) -> Bool) -> Int {
   range_list(0, shape.height).sum(y => count_row(shape, y, test))
 }
 
@@ -32,7 +32,7 @@ spec fn count_row(shape: Shape, y: Int, test: fn(Point) -> Bool) -> Int {
   range_list(0, shape.width).count(x => test(Point { x, y }))
 }
 
-proof fn counts_agree(shape: Shape, one: fn(Point) -> Bool, other: fn(Point) -> Bool) {
+pub proof fn counts_agree(shape: Shape, one: fn(Point) -> Bool, other: fn(Point) -> Bool) {
   require every point: Point {
     if is_in_image(shape, point) { one(point) == other(point) }
   }
@@ -42,7 +42,7 @@ proof fn counts_agree(shape: Shape, one: fn(Point) -> Bool, other: fn(Point) -> 
   prove every y in 0..shape.height { count_row(shape, y, one) == count_row(shape, y, other) }
 }
 
-proof fn one_point_fewer(
+pub proof fn one_point_fewer(
   shape: Shape,
   before: fn(Point) -> Bool,
   after: fn(Point) -> Bool,

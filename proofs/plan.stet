@@ -43,6 +43,8 @@ pub spec fn Plan.is_hole(self, space: Int) -> Bool {
   @interior.hole_areas.get(space) is some(area) and area > 0
 }
 
+pub spec fn Plan.hole_at(self, point: Point) -> Shape { @shape.hole_at(@connectivity, point) }
+
 spec fn Plan.leaks(self, space: Int) -> Bool {
   opaque
   Interior { spans, spaces, .. } = @interior
