@@ -5,6 +5,8 @@ import ./interior { find_interior }
 import ./labeling { assign_labels, no_label }
 import ./mass { Mass }
 import ./measure { Tally, mass_of_regions, tally_blobs }
+import ./regions { Connectivity }
+import ./shapes { Point, Shape }
 import ./survey { Survey }
 
 // A space that a blob shuts in. Its pixels are all of those in that space, whatever lies there.
@@ -24,6 +26,22 @@ pub data Hole {
   offset_y: F64,
   // How many of its pixels are foreground, whether of specks or of blobs, at any depth.
   covered: Int,
+}
+
+// Whether an entry has the size, shape and place of the hole that a part has at a point.
+pub spec fn Hole.measures(self, part: Shape, connectivity: Connectivity, point: Point) -> Bool {
+  opaque
+  hole = part.hole_at(connectivity, point)
+  @area == hole.area()
+    and identical(@center_x, hole.center_x())
+    and identical(@center_y, hole.center_y())
+    and identical(@tilt, hole.tilt())
+    and hole.has_elongation(@elongation)
+    and @elongation.is_finite()
+    and @elongation >= 1.0
+    and @perimeter == hole.perimeter()
+    and identical(@offset_x, hole.mean_less(part.filled(connectivity), (x, _) => x))
+    and identical(@offset_y, hole.mean_less(part.filled(connectivity), (_, y) => y))
 }
 
 // Returns the holes by their parts' labels, and then in the reading order of their first pixels.
@@ -65,7 +83,7 @@ fn add_holes(
   listed = assign_labels(interior.hole_areas, max(min_hole_area, 1))
   tallies = tally_blobs(survey.bitmap, interior.spans, interior.spaces, listed)
   covered = count_covered(before, own_runs, interior, listed)
-  all_holes = mass_of_regions(interior.spans, interior.spaces, interior.hole_areas)
+  all_holes = mass_of_regions(survey.bitmap, interior.spans, interior.spaces, interior.hole_areas)
   filled = survey.tallies[part - 1].mass().plus(all_holes)
   for at, tally in tallies { holes.push(describe(part, tally, filled, covered[at])) }
 }

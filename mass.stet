@@ -1,9 +1,23 @@
 // Works out how far one center lies from another.
 
+import ./shapes { Shape }
+
 // A number of pixels, and the totals of their x and their y.
 pub data Mass { area: Int, sum_x: Int, sum_y: Int }
 
+pub spec fn Mass.fits_an_image(self) -> Bool {
+  0 <= @area < 1 << 31 and 0 <= @sum_x < 1 << 62 and 0 <= @sum_y < 1 << 62
+}
+
+pub spec fn Mass.is_of(self, shape: Shape) -> Bool {
+  @area == shape.area()
+    and @sum_x == shape.total((x, _) => x)
+    and @sum_y == shape.total((_, y) => y)
+}
+
 pub fn Mass.plus(self, other: Mass) -> Mass {
+  proved require @fits_an_image(), other.fits_an_image()
+
   Mass { area: @area + other.area, sum_x: @sum_x + other.sum_x, sum_y: @sum_y + other.sum_y }
 }
 

@@ -79,10 +79,21 @@ pub fn tally_blobs(
   tallies
 }
 
-// Returns the mass of all the regions whose areas aren't given as 0.
-pub fn mass_of_regions(runs: [Run], regions: Regions, areas: [Int]) -> Mass {
+// Returns the mass of all the regions whose areas aren't given as 0. Only the proof needs the
+// bitmap, whose size limits the sums.
+pub fn mass_of_regions(bitmap: Bitmap, runs: [Run], regions: Regions, areas: [Int]) -> Mass {
+  spec marks = marks_by_area(regions, areas)
+
+  proved require regions.number_each_of(runs), areas.size == regions.count
+  proved require are_laid_out(runs, bitmap.width, bitmap.width * bitmap.height)
+  proved require every run in runs { run.end <= bitmap.width and run.y < bitmap.height }
+  claim result.fits_an_image() and is_mass_of_runs(result, runs, marks, 1)
+
   var tally = Tally {}
   for at, run in runs {
+    invariant tally.is_sum_of(runs, marks, 1, at)
+    invariant tally.area <= if at == 0 { 0 } else { end_pixel(runs[at - 1], bitmap.width) }
+
     if areas[regions.of_run[at]] > 0 { tally.add_pixels(run) }
   }
 

@@ -97,3 +97,24 @@ pub proof fn spread_is_right(tally: Tally, shape: Shape, runs: [Run], owners: [u
   total_by_runs(shape, runs, owners, (_, y) => y * y)
   spread_from_totals(shape)
 }
+
+// Marks a run with 1 if its region's area isn't given as 0.
+pub spec fn marks_by_area(regions: Regions, areas: [Int]) -> List<u32> {
+  regions.of_run.map(region => u32(areas.get(region) is some(area) and area > 0))
+}
+
+pub spec fn is_mass_of_runs(mass: Mass, runs: [Run], owners: [u32], label: Int) -> Bool {
+  mass.area == total_of_runs(runs, owners, label, runs.size, (_, _) => 1)
+    and mass.sum_x == total_of_runs(runs, owners, label, runs.size, (x, _) => x)
+    and mass.sum_y == total_of_runs(runs, owners, label, runs.size, (_, y) => y)
+}
+
+pub proof fn mass_is_right(mass: Mass, shape: Shape, runs: [Run], owners: [u32]) {
+  require shape.width >= 0, shape.height >= 0, is_made_of(shape, runs, owners)
+  require is_mass_of_runs(mass, runs, owners, shape.label)
+  claim mass.is_of(shape)
+
+  total_by_runs(shape, runs, owners, (_, _) => 1)
+  total_by_runs(shape, runs, owners, (x, _) => x)
+  total_by_runs(shape, runs, owners, (_, y) => y)
+}
