@@ -1,12 +1,39 @@
 // Lists and measures the holes of the parts that are kept.
 
-import ./cover { count_covered, foreground_before }
+part proofs/entries, proofs/listing
+
+import ./cover {
+  are_rising, are_running_totals, count_covered, cover_of, foreground_before, runs_fit_the_image,
+  totals_count_what_is_between,
+}
+import ./hole_rules { HoleName, HoleNames, LabeledImage, labeled_image }
+import ./image { Image, max_pixels }
 import ./interior { find_interior }
 import ./labeling { assign_labels, no_label }
 import ./mass { Mass }
-import ./measure { Tally, mass_of_regions, tally_blobs }
+import ./measure {
+  Tally, are_tallies_of, is_mass_of_runs, marks_by_area, mass_is_right, mass_of_regions,
+  spread_is_right, tally_blobs,
+}
+import ./proofs/alike { has_what_passes, measurements_are_alike, totals_agree, totals_are_alike }
+import ./proofs/choice {
+  Choice, each_hole_has_a_label, each_label_is_a_hole, labels_are_in_reading_order,
+  labels_count_the_holes, scene_is_sound, spans_are_in_the_image,
+}
+import ./proofs/holes { contacts_count_holes, what_is_shut_in_is_in_a_hole }
+import ./proofs/layout { are_laid_out, run_at }
+import ./proofs/limits { elongation_is_sound }
+import ./proofs/outline { sides_add_up }
+import ./proofs/parents { shape_in, shape_is_shown }
+import ./proofs/plan { Plan, are_walls_of, holes_are_what_is_shut_in }
+import ./proofs/points { run_over }
+import ./proofs/scene { owners_of, shape_has_a_start, shape_is_made_of_runs }
+import ./proofs/sweep { Sweep }
+import ./proofs/totals { along, is_made_of, over_runs, total_from_runs }
+import ./proofs/whole
 import ./regions { Connectivity }
-import ./shapes { Point, Shape }
+import ./runs { Run, are_in_order }
+import ./shapes { Point, Shape, shape_of }
 import ./survey { Survey }
 
 // A space that a blob shuts in. Its pixels are all of those in that space, whatever lies there.
@@ -46,11 +73,25 @@ pub spec fn Hole.measures(self, part: Shape, connectivity: Connectivity, point: 
 
 // Returns the holes by their parts' labels, and then in the reading order of their first pixels.
 pub fn list_holes(survey: Survey, min_hole_area: Int) -> List<Hole> {
+  proved require survey.is_sound()
+  claim has_listed(survey, survey.labeling.count, min_hole_area, result)
+
+  proof runs_fit_the_image(
+    survey.runs,
+    survey.bitmap.width,
+    survey.bitmap.width * survey.bitmap.height,
+  )
   before = foreground_before(survey.runs)
   var holes = List<Hole>()
+  proof nothing_is_listed_at_first(survey, min_hole_area)
   for at, own_runs in runs_around_holes(survey) {
-    if own_runs.is_empty() { continue }
-    add_holes(edit holes, survey, before, u32(at + 1), own_runs, min_hole_area)
+    invariant has_listed(survey, at, min_hole_area, holes)
+
+    if own_runs.is_empty() {
+      proof solid_part_adds_nothing(survey, at + 1, min_hole_area, holes)
+    } else {
+      add_holes(edit holes, survey, before, u32(at + 1), own_runs, min_hole_area)
+    }
   }
 
   holes
@@ -58,8 +99,17 @@ pub fn list_holes(survey: Survey, min_hole_area: Int) -> List<Hole> {
 
 // Returns the indexes of each part's runs, or none of them if it has no hole.
 fn runs_around_holes(survey: Survey) -> List<List<u32>> {
+  proved require survey.is_sound()
+  claim result.size == survey.labeling.count
+  claim every index, own_runs in result {
+    are_own_runs(survey, index + 1, own_runs, survey.runs.size)
+  }
+
   var of_part = List.filled(survey.labeling.count, List<u32>())
   for at, region in survey.regions.of_run {
+    invariant of_part.size == survey.labeling.count
+    invariant every index, own_runs in of_part { are_own_runs(survey, index + 1, own_runs, at) }
+
     label = survey.labeling.of_region[region]
     if label != no_label and survey.tallies[label - 1].holes() > 0 {
       of_part[label - 1].push(u32(at))
@@ -77,7 +127,23 @@ fn add_holes(
   own_runs: [u32],
   min_hole_area: Int,
 ) {
-  interior = find_interior(own_runs.map(at => survey.runs[at]), survey.connectivity)
+  proved require survey.is_sound(), are_running_totals(before, survey.runs)
+  proved require 1 <= part <= survey.labeling.count, not own_runs.is_empty()
+  proved require are_own_runs(survey, part, own_runs, survey.runs.size)
+  proved require has_listed(survey, part - 1, min_hole_area, holes)
+  claim has_listed(survey, part, min_hole_area, holes)
+
+  walls = own_runs.map(at => survey.runs[at])
+  proof own_runs_are_walls(survey, part, own_runs, walls)
+  interior = find_interior(walls, survey.connectivity)
+  spec plan = Plan {
+    shape: shape_in(survey.scene(), part),
+    connectivity: survey.connectivity,
+    walls,
+    interior,
+  }
+
+  proof spans_are_laid_out(plan, survey.bitmap.width, survey.bitmap.height)
 
   // The holes are labeled and measured as if they were parts. A space of area 0 isn't a hole.
   listed = assign_labels(interior.hole_areas, max(min_hole_area, 1))
@@ -85,7 +151,21 @@ fn add_holes(
   covered = count_covered(before, own_runs, interior, listed)
   all_holes = mass_of_regions(survey.bitmap, interior.spans, interior.spaces, interior.hole_areas)
   filled = survey.tallies[part - 1].mass().plus(all_holes)
-  for at, tally in tallies { holes.push(describe(part, tally, filled, covered[at])) }
+  spec search = Search { survey, part, own_runs, choice: Choice { plan, min_hole_area, listed } }
+  proof filled_mass_is_right(search, all_holes, filled)
+
+  spec earlier = holes
+  for at, tally in tallies {
+    invariant holes.size == earlier.size + at and identical(holes[..earlier.size], earlier)
+    invariant every index in 0..at {
+      survey.labeled_image().is_entry(holes[earlier.size + index], search.name(index + 1))
+    }
+
+    proof entry_is_right(search, before, tallies, at, filled, covered[at])
+    holes.push(describe(part, tally, filled, covered[at]))
+  }
+
+  proof part_is_listed(search, earlier, holes)
 }
 
 fn describe(part: u32, tally: Tally, filled: Mass, covered: Int) -> Hole {

@@ -1,10 +1,11 @@
 // What a call finds out about an image before it writes anything.
 
+import ./hole_rules { LabeledImage }
 import ./image { Bitmap, Image, max_pixels }
 import ./labeling { Labeling, no_label, painting }
 import ./measure { Tally, are_tallies_of }
 import ./proofs/areas { area_of }
-import ./proofs/layout { are_laid_out }
+import ./proofs/layout { are_laid_out, run_at }
 import ./proofs/parents { are_parents }
 import ./proofs/scene { Scene, scene_of }
 import ./rules { are_right_labels }
@@ -29,6 +30,13 @@ pub spec fn Survey.scene(self) -> Scene {
 // The labels that a call writes, or would write if its tables had room.
 pub spec fn Survey.labels(self) -> List<u32> {
   painting(@bitmap.width * @bitmap.height, @bitmap.width, @runs, @regions, @labeling)
+}
+
+pub spec fn Survey.labeled_image(self) -> LabeledImage {
+  opaque
+  (width, height) = (@bitmap.width, @bitmap.height)
+  foreground = range_list(0, width * height).map(pixel => run_at(@runs, width, pixel) >= 0)
+  LabeledImage { width, height, connectivity: @connectivity, foreground, labels: @labels() }
 }
 
 // Whether each stage's findings follow from those before it.

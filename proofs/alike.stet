@@ -29,7 +29,7 @@ proof fn same_pixel(one: Shape, other: Shape, point: Point) {
   claim one.has(point.x, point.y) == other.has(point.x, point.y)
 }
 
-proof fn totals_are_alike(one: Shape, other: Shape, value: fn(Int, Int) -> Int) {
+pub proof fn totals_are_alike(one: Shape, other: Shape, value: fn(Int, Int) -> Int) {
   require are_alike(one, other)
   claim one.total(value) == other.total(value)
 

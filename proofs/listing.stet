@@ -1,0 +1,209 @@
+// Shows that the list has an entry for each hole that's large enough, in order, and no others.
+
+part of listing
+
+// The holes of the first `parts` parts are listed. If none is too small, each part has them all.
+pub spec fn has_listed(survey: Survey, parts: Int, min_hole_area: Int, holes: [Hole]) -> Bool {
+  opaque
+  survey.labeled_image().is_listing(parts, min_hole_area, holes)
+    and (every hole in holes { hole.part <= parts })
+    and (min_hole_area > 1 or every label in 1..parts + 1 {
+      holes.count(hole => hole.part == label)
+        == shape_in(survey.scene(), label).holes(survey.connectivity)
+    })
+}
+
+proof fn nothing_is_listed_at_first(survey: Survey, min_hole_area: Int) {
+  claim has_listed(survey, 0, min_hole_area, [])
+
+  names_make_a_listing(survey.labeled_image(), 0, min_hole_area, [], HoleNames { names: [] })
+}
+
+spec fn are_entries(labeled: LabeledImage, holes: [Hole], names: [HoleName]) -> Bool {
+  names.size == holes.size and every at, hole in holes { labeled.is_entry(hole, names[at]) }
+}
+
+proof fn names_make_a_listing(
+  labeled: LabeledImage,
+  parts: Int,
+  min_hole_area: Int,
+  holes: [Hole],
+  list: HoleNames,
+) {
+  require labeled.has_holes(parts, min_hole_area, list.names),
+    are_entries(labeled, holes, list.names)
+  claim labeled.is_listing(parts, min_hole_area, holes)
+}
+
+// Whether these name, in order, each of one part's holes that's large enough.
+spec fn are_names_in(
+  labeled: LabeledImage,
+  part: Int,
+  min_hole_area: Int,
+  names: [HoleName],
+) -> Bool {
+  (every name: HoleName {
+    names.has(name) == (name.part == part and labeled.has_hole(name, min_hole_area))
+  })
+    and every later in 0..names.size {
+      every earlier in 0..later { names[earlier].is_before(names[later]) }
+    }
+}
+
+proof fn one_more_part(
+  survey: Survey,
+  part: Int,
+  min_hole_area: Int,
+  earlier: [Hole],
+  added: [Hole],
+  names: [HoleName],
+) {
+  spec labeled = survey.labeled_image()
+
+  require part >= 1, has_listed(survey, part - 1, min_hole_area, earlier)
+  require are_names_in(labeled, part, min_hole_area, names), are_entries(labeled, added, names)
+  require min_hole_area > 1
+    or added.size == shape_in(survey.scene(), part).holes(survey.connectivity)
+
+  claim has_listed(survey, part, min_hole_area, earlier + added)
+
+  prove every at, name in names {
+    names.has(name) and name.part == part and added[at].part == part
+  }
+
+  prove every list: HoleNames {
+    if labeled.has_holes(part - 1, min_hole_area, list.names)
+        and are_entries(labeled, earlier, list.names) {
+      labeled.is_listing(part, min_hole_area, earlier + added)
+    }
+  } by {
+    prove every name in list.names { list.names.has(name) and name.part < part }
+    names_make_a_listing(labeled, part, min_hole_area, earlier + added, HoleNames {
+      names: list.names + names,
+    })
+  }
+
+  prove labeled.is_listing(part, min_hole_area, earlier + added)
+  prove every label in 1..part + 1 {
+    (earlier + added).count(hole => hole.part == label)
+      == if label == part { added.size } else { earlier.count(hole => hole.part == label) }
+  } by {
+    count_join(earlier, added, hole => hole.part == label)
+  }
+}
+
+proof fn solid_part_adds_nothing(survey: Survey, part: Int, min_hole_area: Int, holes: [Hole]) {
+  require survey.is_sound(), 1 <= part <= survey.labeling.count
+  require are_own_runs(survey, part, [], survey.runs.size)
+  require has_listed(survey, part - 1, min_hole_area, holes)
+  claim has_listed(survey, part, min_hole_area, holes)
+
+  (scene, shape) = (survey.scene(), shape_in(survey.scene(), part))
+  part_is_its_shape(survey, part)
+  shape_is_shown(scene, part)
+  shape_has_a_start(scene, shape)
+  contacts_count_holes(scene, shape)
+  prove survey.tallies[part - 1].holes() <= 0 by {
+    owners = owners_of(survey.regions, survey.labeling)
+    first = scene.first_pixel(part)
+    prove owners[run_over(survey.runs, first.x, first.y)] == part
+  }
+
+  prove shape.holes(survey.connectivity) == survey.tallies[part - 1].holes()
+  prove shape.holes(survey.connectivity) == 0
+  prove every name: HoleName {
+    if name.part == part { not survey.labeled_image().has_hole(name, min_hole_area) }
+  } by {
+    what_is_shut_in_is_in_a_hole(Sweep { shape, connectivity: survey.connectivity }, name.first)
+  }
+
+  one_more_part(survey, part, min_hole_area, holes, [], [])
+}
+
+proof fn part_is_listed(search: Search, earlier: [Hole], holes: [Hole]) {
+  spec labeled = search.survey.labeled_image()
+  spec choice = search.choice
+
+  require search.is_sound(),
+    has_listed(search.survey, search.part - 1, choice.min_hole_area, earlier)
+  require holes.size == earlier.size + choice.listed.count,
+    identical(holes[..earlier.size], earlier)
+  require every index in 0..choice.listed.count {
+    labeled.is_entry(holes[earlier.size + index], search.name(index + 1))
+  }
+
+  claim has_listed(search.survey, search.part, choice.min_hole_area, holes)
+
+  names = range_list(0, choice.listed.count).map(index => search.name(index + 1))
+  part_is_its_shape(search.survey, search.part)
+  scene_is_sound(choice)
+  prove every at, name in names { labeled.has_hole(name, choice.min_hole_area) } by {
+    each_label_is_a_hole(choice, at + 1)
+  }
+
+  prove every name: HoleName {
+    if name.part == search.part and labeled.has_hole(name, choice.min_hole_area) { names.has(name) }
+  } by {
+    each_hole_has_a_label(choice, name.first)
+    prove names[choice.scene().label_at(name.first.x, name.first.y) - 1] == name
+  }
+
+  prove every later in 0..names.size {
+    every sooner in 0..later { names[sooner].is_before(names[later]) }
+  } by {
+    labels_are_in_reading_order(choice.scene(), sooner + 1, later + 1)
+  }
+
+  if choice.min_hole_area <= 1 { labels_count_the_holes(choice) }
+  one_more_part(
+    search.survey,
+    search.part,
+    choice.min_hole_area,
+    earlier,
+    holes[earlier.size..],
+    names,
+  )
+  prove identical(holes, earlier + holes[earlier.size..])
+}
+
+// A survey's list is the list of the caller's image.
+pub proof fn listing_is_right(
+  image: Image,
+  min_area: Int,
+  survey: Survey,
+  min_hole_area: Int,
+  holes: [Hole],
+) {
+  spec labeled = labeled_image(image, survey.connectivity, survey.labels())
+  spec parts = survey.labeling.count
+
+  require survey.is_sound(), survey.is_of(image, survey.connectivity, min_area)
+  require has_listed(survey, parts, min_hole_area, holes)
+
+  claim labeled.is_listing(parts, min_hole_area, holes)
+  claim min_hole_area > 1 or every label in 1..parts + 1 {
+    holes.count(hole => hole.part == label)
+      == shape_of(image, survey.labels(), label).holes(survey.connectivity)
+  }
+
+  if parts == 0 {
+    // An image with no pixels needn't have its bitmap's sides.
+    prove every list: HoleNames {
+      if survey.labeled_image().has_holes(0, min_hole_area, list.names) { list.names.size == 0 }
+    } by {
+      if list.names.size > 0 { prove list.names.has(list.names[0]) }
+    }
+
+    names_make_a_listing(labeled, 0, min_hole_area, holes, HoleNames { names: [] })
+  } else {
+    prove survey.runs.size > 0
+      and image.width == survey.bitmap.width
+      and image.height == survey.bitmap.height
+    whole.runs_are_the_foreground(image, survey.bitmap, survey.runs)
+    prove labeled.foreground == survey.labeled_image().foreground
+    prove labeled == survey.labeled_image()
+    prove every label in 1..parts + 1 {
+      shape_in(survey.scene(), label) == shape_of(image, survey.labels(), label)
+    }
+  }
+}
