@@ -6,9 +6,10 @@ must not panic
 
 part proofs/table
 
+import ./hole_rules { Answer, HoleNames, has_hole_count, labeled_image }
 import ./image { BadImage, Bitmap, Image, max_pixels }
 import ./labeling { Labeling, assign_labels, is_painted, no_label, paint, painting, region_areas }
-import ./listing { Hole, list_holes }
+import ./listing { Hole, list_holes, listing_is_right }
 import ./measure {
   Tally, are_tallies_of, center_is_right, edge_is_right, tally_blobs, spread_is_right,
 }
@@ -72,6 +73,20 @@ pub spec fn Blob.measures(self, shape: Shape, connectivity: Connectivity) -> Boo
     and @perimeter == shape.perimeter()
     and @holes == shape.holes(connectivity)
     and @touches_edge == shape.touches_edge()
+}
+
+// Whether labels and a table keep all of the rules that `find` claims for them.
+pub spec fn are_right_blobs(image: Image, options: Options, labels: [u32], table: [Blob]) -> Bool {
+  connectivity = rules.connectivity_meant(options.connectivity)
+  rules.are_right_labels(image, connectivity, options.min_area, labels, table.size)
+    and rules.areas_count_pixels(labels, table.map(blob => blob.area))
+    and are_right_parents(image, connectivity, labels, table.map(blob => blob.parent))
+    and every at, blob in table {
+      blob.measures(shape_of(image, labels, at + 1), connectivity)
+        and blob.elongation.is_finite()
+        and blob.elongation >= 1.0
+        and blob.parent <= at
+    }
 }
 
 // How many entries a call filled in each table.
@@ -149,6 +164,8 @@ export fn find(image: Image, options: Options, edit labels: [u32], edit table: [
     count > table.size and rules.has_blob_count(image, connectivity, min_area, count)
   }
 
+  claim never fails :out_of_holes(_)
+
   survey = take_survey(image, options, labels.size, table.size)
   write_output(survey, edit labels, edit table)
   proof output_is_right(image, options, survey, labels[..size], table[..survey.labeling.count])
@@ -168,11 +185,66 @@ export fn find_with_holes(
   edit table: [Blob],
   edit holes: [Hole],
 ) -> Counts fails Problem {
+  spec size = rules.pixel_count(image)
+  spec connectivity = rules.connectivity_meant(options.connectivity)
+  spec min_area = options.min_area
+
+  claim if succeeds {
+    are_right_blobs(image, options, labels[..size], table[..result.parts])
+  }
+
+  claim if succeeds {
+    labeled_image(image, connectivity, labels[..size])
+      .is_listing(result.parts, min_hole_area, holes[..result.holes])
+  }
+
+  // If no hole is too small, each blob has as many entries as it says that it has holes.
+  claim if succeeds and min_hole_area <= 1 {
+    every at, blob in table[..result.parts] {
+      holes[..result.holes].count(hole => hole.part == at + 1) == blob.holes
+    }
+  }
+
+  // It writes nothing else.
+  claim if succeeds {
+    labels[size..] == (old labels)[size..]
+      and identical(table[result.parts..], (old table)[result.parts..])
+      and identical(holes[result.holes..], (old holes)[result.holes..])
+  }
+
+  claim if fails {
+    labels == old labels and identical(table, old table) and identical(holes, old holes)
+  }
+
+  // It always returns or fails, if there's enough memory.
+  claim never panics
+  claim terminates
+
+  // It only refuses a call that it has to.
+  claim (fails :bad_image(_)) == not rules.is_readable(image)
+  claim if fails :bad_image(reason) { rules.has_fault(image, reason) }
+  claim (fails :bad_connectivity)
+    == (rules.is_readable(image) and options.connectivity is not 4 | 8)
+  claim if fails :labels_too_short { labels.size < size }
+  claim if fails :out_of_labels(count) {
+    count > table.size and rules.has_blob_count(image, connectivity, min_area, count)
+  }
+
+  // The other buffers were large enough, so no other reason applied.
+  claim if fails :out_of_holes(count) {
+    count > holes.size
+      and labels.size >= size
+      and has_hole_count(image, connectivity, min_area, table.size, min_hole_area, count)
+  }
+
   survey = take_survey(image, options, labels.size, table.size)
   listed = list_holes(survey, min_hole_area)
+  proof listing_is_right(image, min_area, survey, min_hole_area, listed)
+  proof hole_count_is_right(image, min_area, survey, table.size, min_hole_area, listed)
   if listed.size > holes.size { fail :out_of_holes(listed.size) }
 
   write_output_with_holes(survey, listed, edit labels, edit table, edit holes)
+  proof output_is_right(image, options, survey, labels[..size], table[..survey.labeling.count])
   Counts { parts: survey.labeling.count, holes: listed.size }
 }
 
@@ -198,6 +270,8 @@ fn take_survey(image: Image, options: Options, label_room: Size, table_room: Siz
   claim if fails :out_of_labels(count) {
     count > table_room and rules.has_blob_count(image, connectivity, min_area, count)
   }
+
+  claim never fails :out_of_holes(_)
 
   bitmap = Bitmap.of(image) catch reason { fail :bad_image(reason) }
   neighbors = Connectivity.of(options.connectivity) else fail :bad_connectivity
@@ -248,6 +322,14 @@ fn write_output_with_holes(
   edit table: [Blob],
   edit holes: [Hole],
 ) {
+  spec size = survey.bitmap.width * survey.bitmap.height
+  spec count = survey.labeling.count
+
+  proved require survey.is_sound(), size <= labels.size, count <= table.size
+  proved require listed.size <= holes.size
+  claim is_written(survey, labels[..size], table[..count])
+  claim labels[size..] == (old labels)[size..] and identical(table[count..], (old table)[count..])
+  claim identical(holes, listed + (old holes)[listed.size..])
   claim never allocates
 
   write_output(survey, edit labels, edit table)

@@ -6,7 +6,7 @@
 import ./image { Image }
 import ./listing { Hole }
 import ./regions { Connectivity }
-import ./rules { is_foreground, pixel_count }
+import ./rules { are_right_labels, is_foreground, pixel_count }
 import ./shapes { Point, Shape }
 
 // An image and its labels. Each list has an item for each pixel, in reading order.
@@ -76,5 +76,27 @@ pub spec fn LabeledImage.is_listing(self, parts: Int, min_hole_area: Int, holes:
     @has_holes(parts, min_hole_area, list.names)
       and list.names.size == holes.size
       and every at, hole in holes { @is_entry(hole, list.names[at]) }
+  }
+}
+
+// The labels of an image, the number of its parts, and the names of the holes to list.
+pub spec data Answer { labels: List<u32>, parts: Int, names: List<HoleName> }
+
+// Whether an image has `count` holes to list, and no more than `max_parts` parts.
+pub spec fn has_hole_count(
+  image: Image,
+  connectivity: Connectivity,
+  min_area: Int,
+  max_parts: Int,
+  min_hole_area: Int,
+  count: Int,
+) -> Bool {
+  opaque
+  any answer: Answer {
+    are_right_labels(image, connectivity, min_area, answer.labels, answer.parts)
+      and answer.parts <= max_parts
+      and labeled_image(image, connectivity, answer.labels)
+        .has_holes(answer.parts, min_hole_area, answer.names)
+      and answer.names.size == count
   }
 }

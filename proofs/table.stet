@@ -145,16 +145,7 @@ proof fn output_is_right(
   require survey.is_sound(), survey.is_of(image, connectivity, options.min_area)
   require is_written(survey, labels, table)
 
-  claim rules.are_right_labels(image, connectivity, options.min_area, labels, table.size)
-  claim rules.areas_count_pixels(labels, table.map(blob => blob.area))
-  claim every at, blob in table {
-    blob.measures(shape_of(image, labels, at + 1), connectivity)
-      and blob.elongation.is_finite()
-      and blob.elongation >= 1.0
-      and blob.parent <= at
-  }
-
-  claim are_right_parents(image, connectivity, labels, table.map(blob => blob.parent))
+  claim are_right_blobs(image, options, labels, table)
 
   whole.areas_count_painted_labels(
     survey.bitmap.width,
@@ -165,4 +156,33 @@ proof fn output_is_right(
     table.map(blob => blob.area),
   )
   table_is_right(image, survey.scene(), labels, survey.tallies, survey.parents, table)
+}
+
+proof fn hole_count_is_right(
+  image: Image,
+  min_area: Int,
+  survey: Survey,
+  max_parts: Int,
+  min_hole_area: Int,
+  holes: [Hole],
+) {
+  spec labeled = labeled_image(image, survey.connectivity, survey.labels())
+  spec parts = survey.labeling.count
+
+  require survey.is_of(image, survey.connectivity, min_area), parts <= max_parts
+  require labeled.is_listing(parts, min_hole_area, holes)
+
+  claim has_hole_count(image, survey.connectivity, min_area, max_parts, min_hole_area, holes.size)
+
+  prove every list: HoleNames {
+    if labeled.has_holes(parts, min_hole_area, list.names) {
+      has_hole_count(
+        image, survey.connectivity, min_area, max_parts, min_hole_area, list.names.size,
+      )
+    }
+  } by {
+    answer = Answer { labels: survey.labels(), parts, names: list.names }
+    prove labeled_image(image, survey.connectivity, answer.labels)
+      .has_holes(answer.parts, min_hole_area, answer.names)
+  }
 }
