@@ -8,14 +8,13 @@ part proofs/table
 
 import ./hole_rules { Answer, HoleNames, has_hole_count, labeled_image }
 import ./image { BadImage, Bitmap, Image, max_pixels }
-import ./labeling { Labeling, assign_labels, is_painted, no_label, paint, painting, region_areas }
+import ./labeling { assign_labels, no_label, paint, painting, region_areas }
 import ./listing { Hole, list_holes, listing_is_right }
 import ./measure {
   Tally, are_tallies_of, center_is_right, edge_is_right, tally_blobs, spread_is_right,
 }
 import ./nesting { find_parents }
 import ./proofs/holes { contacts_count_holes }
-import ./proofs/layout { are_laid_out }
 import ./proofs/limits { elongation_is_sound }
 import ./proofs/outline { sides_add_up }
 import ./proofs/parents {
@@ -24,9 +23,9 @@ import ./proofs/parents {
 }
 import ./proofs/scene { Scene, owners_of, scene_of, shape_has_a_start }
 import ./proofs/whole
-import ./regions { Connectivity, Regions, find_regions }
+import ./regions { Connectivity, find_regions }
 import ./rules
-import ./runs { Run, find_runs }
+import ./runs { find_runs }
 import ./shapes { Shape, are_right_parents, shape_of }
 import ./survey { Survey }
 

@@ -9,7 +9,7 @@ import ./labeling { Labeling, no_label }
 import ./proofs/layout { are_laid_out, first_pixel }
 import ./proofs/points { run_over }
 import ./proofs/scene { owners_of }
-import ./proofs/totals { along, over_runs }
+import ./proofs/totals { over_runs }
 import ./runs { Run, are_in_order }
 
 // Each count is the one before it, plus that run's size.
@@ -42,11 +42,8 @@ pub fn foreground_before(runs: [Run]) -> List<u32> {
 
   var before = List.filled(runs.size, u32(0))
   for at in 1..runs.size {
-    invariant before.size == runs.size
     invariant runs.is_empty() or before[at - 1] == runs[..at - 1].sum(run => run.size())
-    invariant runs.is_empty() or are_running_totals(before[..at], runs[..at])
 
-    prove runs[..at].sum(run => run.size()) <= runs.sum(run => run.size())
     before[at] = before[at - 1] + u32(runs[at - 1].size())
   }
 
@@ -81,8 +78,6 @@ pub fn count_covered(
 
   var covered = List.filled(listed.count, 0)
   for at, wall in interior.left_walls {
-    invariant covered.size == listed.count
-    invariant every count in covered { 0 <= count <= at * ((1 << 32) - 1) }
     invariant every index, count in covered {
       count == over_runs(
         owners,

@@ -98,7 +98,6 @@ pub fn find_interior(walls: [Run], connectivity: Connectivity) -> Interior {
 
   var hole_areas = region_areas(spans, spaces)
   for at, span in spans {
-    invariant hole_areas.size == spaces.count
     invariant every space, area in hole_areas {
       area
         == if has_leak(walls, spans, spaces, background.reach(), space, at) {
@@ -124,8 +123,6 @@ fn find_spans(walls: [Run]) -> (List<Run>, List<u32>) {
   spans.reserve(walls.size)
   left_walls.reserve(walls.size)
   for at in 1..walls.size {
-    invariant are_spans_of(spans, left_walls, walls, at) and spans.size < at
-
     (left, right) = (walls[at - 1], walls[at])
     if left.y != right.y { continue }
     spans.push(Run { y: left.y, start: left.end, end: right.start })

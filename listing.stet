@@ -18,7 +18,7 @@ import ./measure {
 import ./proofs/alike { has_what_passes, measurements_are_alike, totals_agree, totals_are_alike }
 import ./proofs/choice {
   Choice, each_hole_has_a_label, each_label_is_a_hole, labels_are_in_reading_order,
-  labels_count_the_holes, scene_is_sound, spans_are_in_the_image,
+  labels_count_the_holes, scene_is_sound,
 }
 import ./proofs/holes { contacts_count_holes, what_is_shut_in_is_in_a_hole }
 import ./proofs/layout { are_laid_out, run_at }
@@ -32,7 +32,7 @@ import ./proofs/sweep { Sweep }
 import ./proofs/totals { along, is_made_of, over_runs, total_from_runs }
 import ./proofs/whole
 import ./regions { Connectivity }
-import ./runs { Run, are_in_order }
+import ./runs { Run }
 import ./shapes { Point, Shape, shape_of }
 import ./survey { Survey }
 
@@ -85,6 +85,7 @@ pub fn list_holes(survey: Survey, min_hole_area: Int) -> List<Hole> {
   var holes = List<Hole>()
   proof nothing_is_listed_at_first(survey, min_hole_area)
   for at, own_runs in runs_around_holes(survey) {
+    // The list is complete for the parts so far.
     invariant has_listed(survey, at, min_hole_area, holes)
 
     if own_runs.is_empty() {
@@ -107,7 +108,6 @@ fn runs_around_holes(survey: Survey) -> List<List<u32>> {
 
   var of_part = List.filled(survey.labeling.count, List<u32>())
   for at, region in survey.regions.of_run {
-    invariant of_part.size == survey.labeling.count
     invariant every index, own_runs in of_part { are_own_runs(survey, index + 1, own_runs, at) }
 
     label = survey.labeling.of_region[region]

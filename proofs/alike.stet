@@ -20,24 +20,13 @@ pub proof fn totals_agree(shape: Shape, one: fn(Int, Int) -> Int, other: fn(Int,
   }
 
   claim shape.total(one) == shape.total(other)
-
-  prove every y in 0..shape.height { shape.row_total(y, one) == shape.row_total(y, other) }
-}
-
-proof fn same_pixel(one: Shape, other: Shape, point: Point) {
-  require are_alike(one, other)
-  claim one.has(point.x, point.y) == other.has(point.x, point.y)
 }
 
 pub proof fn totals_are_alike(one: Shape, other: Shape, value: fn(Int, Int) -> Int) {
   require are_alike(one, other)
   claim one.total(value) == other.total(value)
 
-  prove every y in 0..one.height { one.row_total(y, value) == other.row_total(y, value) } by {
-    prove every x in 0..one.width { one.has(x, y) == other.has(x, y) } by {
-      same_pixel(one, other, Point { x, y })
-    }
-  }
+  prove every y in 0..one.height { one.row_total(y, value) == other.row_total(y, value) }
 }
 
 pub proof fn measurements_are_alike(one: Shape, other: Shape, spread: Spread) {
@@ -57,14 +46,6 @@ pub proof fn measurements_are_alike(one: Shape, other: Shape, spread: Spread) {
   spread_from_totals(other)
 
   totals_are_alike(one, other, (x, y) => one.open_sides(x, y))
-  prove every y in 0..one.height {
-    every x in 0..one.width { one.open_sides(x, y) == other.open_sides(x, y) }
-  } by {
-    same_pixel(one, other, Point { x: x - 1, y })
-    same_pixel(one, other, Point { x: x + 1, y })
-    same_pixel(one, other, Point { x, y: y - 1 })
-    same_pixel(one, other, Point { x, y: y + 1 })
-  }
 
   totals_agree(other, (x, y) => one.open_sides(x, y), (x, y) => other.open_sides(x, y))
 }
@@ -75,6 +56,5 @@ pub proof fn has_what_passes(shape: Shape, test: fn(Int, Int) -> Bool, x: Int, y
   if is_in_image(shape, Point { x, y }) {
     pixel = y * shape.width + x
     prove 0 <= pixel < shape.width * shape.height
-    prove pixel % shape.width == x and pixel / shape.width == y
   }
 }

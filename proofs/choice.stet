@@ -5,16 +5,14 @@ import ../labeling { Labeling }
 import ../nesting { background_connectivity }
 import ../regions { appears_before }
 import ../runs { Run, are_in_order }
-import ../shapes { Point, Shape }
+import ../shapes { Point }
 import ./alike { are_alike, has_what_passes }
 import ./areas { area_of }
 import ./holes { count_points, counts_agree, one_point_fewer }
 import ./plan { Plan, holes_are_what_is_shut_in, walks_fill_a_hole }
-import ./parents { shape_in, shape_is_shown }
-import ./points { run_over }
-import ./scene { Scene, owners_of, shape_has_a_start, starts_at }
-import ./totals { is_made_of, total_by_runs, total_of_runs }
-import ./walks { is_in_image }
+import ./parents { shape_in }
+import ./scene { Scene, owners_of, shape_has_a_start }
+import ./totals { total_by_runs, total_of_runs }
 
 // A plan, and the labels of the holes that were chosen from it.
 pub spec data Choice { plan: Plan, min_hole_area: Int, listed: Labeling }
@@ -43,28 +41,12 @@ pub spec fn Choice.scene(self) -> Scene {
   }
 }
 
-pub proof fn spans_are_in_the_image(plan: Plan) {
-  require plan.is_sound()
-  claim are_in_order(plan.interior.spans)
-    and plan.interior.spaces.number_each_of(plan.interior.spans)
-  claim plan.interior.hole_areas.size == plan.interior.spaces.count
-  claim every span in plan.interior.spans {
-    span.end <= plan.shape.width and span.y < plan.shape.height
-  }
-
-  prove every at, span in plan.interior.spans {
-    span.end <= plan.walls[plan.interior.left_walls[at] + 1].start
-  }
-}
-
 pub proof fn scene_is_sound(choice: Choice) {
   require choice.is_sound()
   claim choice.scene().is_sound()
-
-  spans_are_in_the_image(choice.plan)
 }
 
-pub proof fn hole_is_a_space(plan: Plan, point: Point) {
+proof fn hole_is_a_space(plan: Plan, point: Point) {
   spec hole = plan.hole_at(point)
 
   require plan.is_sound(), plan.is_hole(plan.space_at(point))
@@ -73,7 +55,6 @@ pub proof fn hole_is_a_space(plan: Plan, point: Point) {
   claim every other: Point {
     hole.has(other.x, other.y) == (plan.space_at(other) == plan.space_at(point))
   } by {
-    spans_are_in_the_image(plan)
     walks_fill_a_hole(plan, point, other)
     has_what_passes(
       plan.shape,
@@ -85,25 +66,7 @@ pub proof fn hole_is_a_space(plan: Plan, point: Point) {
 }
 
 // Marks the spans of one space with 1, and the others with 0.
-pub spec fn marks_of(of_run: [u32], space: Int) -> List<u32> {
-  of_run.map(each => u32(each == space))
-}
-
-pub proof fn hole_is_made_of_spans(plan: Plan, point: Point) {
-  spec marks = marks_of(plan.interior.spaces.of_run, plan.space_at(point))
-
-  require plan.is_sound(), plan.is_hole(plan.space_at(point))
-
-  claim is_made_of(plan.hole_at(point), plan.interior.spans, marks)
-
-  spans_are_in_the_image(plan)
-  hole_is_a_space(plan, point)
-  prove every y in 0..plan.shape.height {
-    every x in 0..plan.shape.width {
-      plan.hole_at(point).has(x, y) == (plan.space_at(Point { x, y }) == plan.space_at(point))
-    }
-  }
-}
+spec fn marks_of(of_run: [u32], space: Int) -> List<u32> { of_run.map(each => u32(each == space)) }
 
 proof fn area_is_a_total(runs: [Run], of_run: [u32], space: Int, limit: Int) {
   require are_in_order(runs), of_run.size == runs.size, 0 <= limit <= runs.size
@@ -122,9 +85,7 @@ proof fn hole_has_its_area(plan: Plan, point: Point) {
   claim plan.hole_at(point).area() == plan.interior.hole_areas[space]
 
   Interior { spans, spaces, .. } = plan.interior
-  spans_are_in_the_image(plan)
   hole_is_a_space(plan, point)
-  hole_is_made_of_spans(plan, point)
   total_by_runs(plan.hole_at(point), spans, marks_of(spaces.of_run, space), (_, _) => 1)
   area_is_a_total(spans, spaces.of_run, space, spans.size)
 }
@@ -152,8 +113,6 @@ proof fn shape_has_its_label(scene: Scene, label: Int) {
   claim every point: Point {
     shape_in(scene, label).has(point.x, point.y) == (scene.label_at(point.x, point.y) == label)
   }
-
-  shape_is_shown(scene, label)
 }
 
 // Whether a point is the first of a hole that's large enough to be listed.
@@ -171,8 +130,6 @@ pub proof fn each_label_is_a_hole(choice: Choice, label: Int) {
   claim choice.should_list(first) and scene.label_at(first.x, first.y) == label
   claim are_alike(shape_in(scene, label), choice.plan.hole_at(first))
 
-  scene_is_sound(choice)
-  shape_is_shown(scene, label)
   shape_has_its_label(scene, label)
   shape_has_a_start(scene, shape_in(scene, label))
   walks_follow_labels(choice, first)
@@ -189,9 +146,7 @@ pub proof fn each_hole_has_a_label(choice: Choice, first: Point) {
 
   holes_are_what_is_shut_in(choice.plan, first)
   hole_has_its_area(choice.plan, first)
-  walks_follow_labels(choice, first)
   each_label_is_a_hole(choice, label)
-  walks_follow_labels(choice, choice.scene().first_pixel(label))
 }
 
 pub proof fn labels_are_in_reading_order(scene: Scene, earlier: Int, later: Int) {
@@ -200,12 +155,9 @@ pub proof fn labels_are_in_reading_order(scene: Scene, earlier: Int, later: Int)
 
   owners = owners_of(scene.regions, scene.labeling)
   region_of_earlier = scene.labeling.of_region.find_where(label => label == earlier) else -1
-  region_of_later = scene.labeling.of_region.find_where(label => label == later) else -1
-  prove appears_before(scene.regions.of_run, region_of_later, scene.runs.size)
 
   at = owners.find_where(owner => owner == later) else -1
   prove appears_before(scene.regions.of_run, region_of_earlier, at)
-  prove owners.find_where(owner => owner == earlier) is some(first) and first < at
 }
 
 // The last of the points that have a label, in reading order.
@@ -225,11 +177,6 @@ proof fn label_has_an_end(scene: Scene, label: Int) {
   claim every later: Point {
     if last.is_before(later) { scene.label_at(later.x, later.y) != label }
   }
-
-  region = scene.labeling.of_region.find_where(given => given == label) else -1
-  prove appears_before(scene.regions.of_run, region, scene.runs.size)
-  at = owners_of(scene.regions, scene.labeling).find_last_where(owner => owner == label) else -1
-  prove run_over(scene.runs, scene.runs[at].end - 1, scene.runs[at].y) == at
 }
 
 // Whether a point is the last of a hole whose label is from 1 to `limit`.

@@ -36,6 +36,8 @@ pub proof fn totals_count_what_is_between(before: [u32], runs: [Run], left: Int,
   (y, start, previous) = (runs[left].y, runs[left].end, runs[right - 1])
   if right - 1 > left {
     totals_count_what_is_between(before, runs, left, right - 1)
+
+    // The last run between them is all foreground, and the gap after it has none.
     along_a_stretch(runs, y, start, previous.start, previous.end, true)
   }
 

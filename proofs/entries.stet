@@ -51,8 +51,6 @@ proof fn spans_are_laid_out(plan: Plan, width: Int, height: Int) {
   require plan.is_sound(), plan.shape.width == width, plan.shape.height == height
   claim are_laid_out(plan.interior.spans, width, width * height)
   claim every span in plan.interior.spans { span.end <= width and span.y < height }
-
-  spans_are_in_the_image(plan)
 }
 
 // What was found in the search of one part.
@@ -92,13 +90,11 @@ proof fn inside_is_made_of_spans(plan: Plan) {
     marks_by_area(interior.spaces, interior.hole_areas),
   )
 
-  spans_are_in_the_image(plan)
   prove every y in 0..plan.shape.height {
     every x in 0..plan.shape.width {
       inside_of(plan).has(x, y) == plan.is_hole(plan.space_at(Point { x, y }))
     }
   } by {
-    has_what_passes(plan.shape, (i, j) => plan.shape.shuts_in(plan.connectivity, i, j), x, y)
     holes_are_what_is_shut_in(plan, Point { x, y })
   }
 }
@@ -143,7 +139,6 @@ proof fn filled_mass_is_right(search: Search, all_holes: Mass, filled: Mass) {
 
   scene = search.survey.scene()
   shape_is_shown(scene, search.part)
-  shape_is_made_of_runs(scene, plan.shape)
   mass_is_right(own, plan.shape, scene.runs, owners_of(scene.regions, scene.labeling))
   inside_is_made_of_spans(plan)
   mass_is_right(all_holes, inside_of(plan), plan.interior.spans, marks)
@@ -222,7 +217,6 @@ proof fn cover_is_right(search: Search, before: [u32], label: Int) {
   )
   each_label_is_a_hole(choice, label)
   totals_are_alike(shape, hole, (x, y) => Int(run_over(runs, x, y) >= 0))
-  shape_is_shown(survey.scene(), search.part)
   foreground_is_in_runs(survey, hole)
 }
 
@@ -248,9 +242,7 @@ proof fn tally_is_of_its_hole(choice: Choice, tallies: [Tally], at: Int) {
 
   scene = choice.scene()
   (shape, owners) = (shape_in(scene, at + 1), owners_of(scene.regions, scene.labeling))
-  scene_is_sound(choice)
   shape_is_shown(scene, at + 1)
-  shape_is_made_of_runs(scene, shape)
   mass_is_right(tallies[at].mass(), shape, scene.runs, owners)
   spread_is_right(tallies[at], shape, scene.runs, owners)
   sides_add_up(scene, shape)

@@ -15,8 +15,6 @@ pub spec fn has_listed(survey: Survey, parts: Int, min_hole_area: Int, holes: [H
 
 proof fn nothing_is_listed_at_first(survey: Survey, min_hole_area: Int) {
   claim has_listed(survey, 0, min_hole_area, [])
-
-  names_make_a_listing(survey.labeled_image(), 0, min_hole_area, [], HoleNames { names: [] })
 }
 
 spec fn are_entries(labeled: LabeledImage, holes: [Hole], names: [HoleName]) -> Bool {
@@ -99,18 +97,12 @@ proof fn solid_part_adds_nothing(survey: Survey, part: Int, min_hole_area: Int, 
   claim has_listed(survey, part, min_hole_area, holes)
 
   (scene, shape) = (survey.scene(), shape_in(survey.scene(), part))
-  part_is_its_shape(survey, part)
   shape_is_shown(scene, part)
   shape_has_a_start(scene, shape)
   contacts_count_holes(scene, shape)
-  prove survey.tallies[part - 1].holes() <= 0 by {
-    owners = owners_of(survey.regions, survey.labeling)
-    first = scene.first_pixel(part)
-    prove owners[run_over(survey.runs, first.x, first.y)] == part
-  }
+  prove survey.tallies[part - 1].holes() <= 0
 
   prove shape.holes(survey.connectivity) == survey.tallies[part - 1].holes()
-  prove shape.holes(survey.connectivity) == 0
   prove every name: HoleName {
     if name.part == part { not survey.labeled_image().has_hole(name, min_hole_area) }
   } by {
@@ -135,8 +127,6 @@ proof fn part_is_listed(search: Search, earlier: [Hole], holes: [Hole]) {
   claim has_listed(search.survey, search.part, choice.min_hole_area, holes)
 
   names = range_list(0, choice.listed.count).map(index => search.name(index + 1))
-  part_is_its_shape(search.survey, search.part)
-  scene_is_sound(choice)
   prove every at, name in names { labeled.has_hole(name, choice.min_hole_area) } by {
     each_label_is_a_hole(choice, at + 1)
   }
@@ -163,7 +153,6 @@ proof fn part_is_listed(search: Search, earlier: [Hole], holes: [Hole]) {
     holes[earlier.size..],
     names,
   )
-  prove identical(holes, earlier + holes[earlier.size..])
 }
 
 // A survey's list is the list of the caller's image.
@@ -190,18 +179,10 @@ pub proof fn listing_is_right(
     // An image with no pixels needn't have its bitmap's sides.
     prove every list: HoleNames {
       if survey.labeled_image().has_holes(0, min_hole_area, list.names) { list.names.size == 0 }
-    } by {
-      if list.names.size > 0 { prove list.names.has(list.names[0]) }
     }
-
-    names_make_a_listing(labeled, 0, min_hole_area, holes, HoleNames { names: [] })
   } else {
-    prove survey.runs.size > 0
-      and image.width == survey.bitmap.width
-      and image.height == survey.bitmap.height
     whole.runs_are_the_foreground(image, survey.bitmap, survey.runs)
     prove labeled.foreground == survey.labeled_image().foreground
-    prove labeled == survey.labeled_image()
     prove every label in 1..parts + 1 {
       shape_in(survey.scene(), label) == shape_of(image, survey.labels(), label)
     }

@@ -64,20 +64,6 @@ proof fn spans_fill_the_rows(plan: Plan, point: Point) {
   require plan.is_sound()
   claim (plan.space_at(point) >= 0)
     == (plan.is_between_walls(point) and not plan.shape.has(point.x, point.y))
-
-  (walls, interior) = (plan.walls, plan.interior)
-  at = run_over(interior.spans, point.x, point.y)
-  if at >= 0 {
-    left = interior.left_walls[at]
-    prove walls[left].y == point.y and walls[left].end <= point.x < walls[left + 1].start
-    prove run_over(walls, point.x, point.y) < 0
-  } else if plan.is_between_walls(point) and not plan.shape.has(point.x, point.y) {
-    right = walls.find_where(wall => wall.y == point.y and wall.end > point.x) else -1
-    prove right >= 1 and walls[right].start > point.x
-    prove walls[right - 1].y == point.y and walls[right - 1].end <= point.x
-    span = interior.left_walls.find_where(left => left == right - 1) else -1
-    prove interior.spans[span].covers(point.x, point.y)
-  }
 }
 
 // A walk can leave the image along a row that's clear. `step` is -1 to go left, or 1 to go right.
@@ -109,19 +95,8 @@ proof fn beyond_the_walls_is_open(plan: Plan, point: Point) {
   require plan.is_sound(), not plan.is_between_walls(point)
   claim not plan.shape.has(point.x, point.y) and plan.escapes(point)
 
-  prove every x in 0..plan.shape.width {
-    plan.shape.has(x, point.y) == (run_over(plan.walls, x, point.y) >= 0)
-  } by {
-    walls_are_the_shape(plan, Point { x, y: point.y })
-  }
-
   is_past_one = any wall in plan.walls { wall.y == point.y and wall.start <= point.x }
   along_a_clear_row(plan, point, if is_past_one { 1 } else { -1 })
-}
-
-proof fn walls_are_the_shape(plan: Plan, point: Point) {
-  require plan.is_sound()
-  claim plan.shape.has(point.x, point.y) == (run_over(plan.walls, point.x, point.y) >= 0)
 }
 
 // All of a space can walk to the same places.
@@ -141,7 +116,6 @@ proof fn a_space_is_joined(plan: Plan, one: Point, other: Point, to: Point) {
     }
   } by {
     spans_fill_the_rows(plan, a)
-    spans_fill_the_rows(plan, b)
     a_step_changes_nothing(shape, plan.connectivity, a, b, to)
   }
 
@@ -177,7 +151,6 @@ proof fn out_through_a_leak(plan: Plan, at: Int, y: Int, point: Point) {
   }
 
   prove run_over(plan.interior.spans, inside.x, inside.y) == at
-  spans_fill_the_rows(plan, inside)
   beyond_the_walls_is_open(plan, outside)
   a_step_changes_nothing(plan.shape, plan.connectivity, inside, outside, Point { x: -1, y: -1 })
   a_space_is_joined(plan, point, inside, Point { x: -1, y: -1 })
@@ -204,17 +177,11 @@ proof fn no_step_leaves_a_hole(plan: Plan, from: Point, to: Point) {
   require plan.shape.can_step(plan.connectivity, from, to)
   claim plan.space_at(to) == plan.space_at(from)
 
-  Interior { spans, spaces, left_walls, .. } = plan.interior
+  Interior { spans, spaces, .. } = plan.interior
   (at, reach) = (run_over(spans, from.x, from.y), 1 - plan.connectivity.reach())
-  prove not is_leak(plan.walls, spans[at], reach)
-  prove plan.is_between_walls(to) by {
-    if to.y == from.y {
-      prove plan.walls[left_walls[at]].start <= to.x < plan.walls[left_walls[at] + 1].end
-    } else {
-      prove is_within(plan.walls, to.y, spans[at].start - reach, spans[at].end + reach)
-    }
-  }
 
+  // The span doesn't leak, so the step lands between walls, where there's another span.
+  prove not is_leak(plan.walls, spans[at], reach)
   spans_fill_the_rows(plan, to)
   a_step_stays_in_a_region(spans, spaces, reach, from.x, from.y, to.x, to.y)
 }
@@ -260,6 +227,7 @@ pub proof fn walks_fill_a_hole(plan: Plan, from: Point, to: Point) {
         }
       }
     } by {
+      // A step can neither leave the hole nor, taken backward, enter it.
       if plan.space_at(a) == space { no_step_leaves_a_hole(plan, a, b) }
       if plan.space_at(b) == space { no_step_leaves_a_hole(plan, b, a) }
     }
