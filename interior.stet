@@ -86,9 +86,9 @@ pub spec fn Interior.is_of(self, walls: [Run], connectivity: Connectivity) -> Bo
 }
 
 pub fn find_interior(walls: [Run], connectivity: Connectivity) -> Interior {
-  proved require are_in_order(walls), 0 < walls.size <= max_pixels
+  proved require are_in_order(walls), walls.size <= max_pixels
   claim result.is_of(walls, connectivity)
-  claim result.spaces.count <= result.spans.size < walls.size
+  claim result.spaces.count <= result.spans.size <= max(walls.size - 1, 0)
   claim every at, contact in result.spaces.contacts { contact.pixels <= result.spans[at].size() }
 
   background = background_connectivity(connectivity)
@@ -116,8 +116,9 @@ pub fn find_interior(walls: [Run], connectivity: Connectivity) -> Interior {
 
 // Returns the spans in reading order, and the index of each one's left wall.
 fn find_spans(walls: [Run]) -> (List<Run>, List<u32>) {
-  proved require are_in_order(walls), 0 < walls.size <= max_pixels
-  claim are_spans_of(result.0, result.1, walls, walls.size) and result.0.size < walls.size
+  proved require are_in_order(walls), walls.size <= max_pixels
+  claim are_spans_of(result.0, result.1, walls, walls.size)
+    and result.0.size <= max(walls.size - 1, 0)
 
   var spans = List<Run>(), left_walls = List<u32>()
   spans.reserve(walls.size)
@@ -150,9 +151,11 @@ spec fn Extent.is_of(self, walls: [Run], y: Int, limit: Int) -> Bool {
 }
 
 fn find_outline(walls: [Run]) -> Outline {
-  proved require are_in_order(walls), walls.size > 0
+  proved require are_in_order(walls)
   claim every wall in walls { 0 <= wall.y - result.top < result.rows.size }
   claim every down, row in result.rows { row.is_of(walls, result.top + down, walls.size) }
+
+  if walls.is_empty() { return Outline { top: 0, rows: [] } }
 
   (top, bottom) = (walls[0].y, walls[walls.size - 1].y)
   var rows = List.filled(Int(bottom - top) + 1, Extent { start: 0, end: 0 })

@@ -42,3 +42,5 @@ test "a space leaks at a corner only if the part's corners don't touch" {
 test "a solid part has no spaces" {
   expect interior_of(each("#", "##\n##"), :eight).hole_areas == []
 }
+
+test "no walls make no spaces" { expect interior_of(".", :eight).hole_areas == [] }
