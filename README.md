@@ -2,7 +2,7 @@
 A library for C programs that counts and measures the parts in a black-and-white image. One call
 labels the connected regions, discards specks, and fills a table with each part's area, center,
 perimeter, tilt, elongation and holes, the part that it lies inside, and whether it touches the
-image's edge.
+image's edge. A second call does the same, and also measures each hole.
 
 ## Using it
 Put this in count.c.
@@ -42,7 +42,7 @@ cc -O2 -iquote out count.c out/libblobs.a -pthread -o count
 2: area 3, holes 0, tilt 90, elongation 3.0
 ```
 out/blobs.h explains each field and each refusal. hosts/c/inspect.c is a fuller caller, which draws
-a tray and prints its parts.
+a tray and prints its parts and their holes.
 
 - A pixel is a byte, and any but 0 is foreground. An image may have up to 2^31 - 1 of them.
 - With a connectivity of 4, pixels touch if they share a side. With 8, they also touch at a corner.
@@ -60,20 +60,89 @@ a tray and prints its parts.
 - Give `blobs_TRY` a newly zeroed `blobs_Heap` for each call. Once a call has stopped, its heap
   refuses every later one. With NULL for the heap, a call that stops leaks its scratch memory.
 
-On one core of a recent x86-64 server, hosts/c/bench.c gives these times:
+## Checking a washer's bore
+`blobs_find_with_holes` fills the labels and the parts' table just as `blobs_find` does, and also a
+table of holes. Put this in bore.c, and build it as you did count.c.
+```c
+#include <stdio.h>
+#include "blobs.h"
 
-| Image | 1920 x 1080 | 5472 x 3648 |
-|-|-:|-:|
-| A tray of washers | 1 ms | 15 ms |
-| Noise, or a checkerboard | 50 ms | 500 ms |
+enum { SIDE = 121 };
+static uint8_t pixels[SIDE * SIDE];
+static uint32_t labels[SIDE * SIDE];
+
+static int square(int x, int y) { return x * x + y * y; }
+
+int main(void) {
+  // This washer's bore is 3 pixels to the right. It has a pinhole, and a speck lies in the bore.
+  for (int at = 0; at < SIDE * SIDE; at++) {
+    int x = at % SIDE, y = at / SIDE;
+    pixels[at] = square(x - 60, y - 60) < 50 * 50 && square(x - 63, y - 60) >= 20 * 20;
+  }
+  pixels[60 * SIDE + 20] = 0;
+  pixels[60 * SIDE + 63] = 1;
+
+  blobs_Blob parts[10];
+  blobs_Hole holes[10];
+  blobs_Image image = {.pixels = {pixels, sizeof pixels}, .width = SIDE, .height = SIDE, .stride = SIDE};
+  blobs_Options options = {.connectivity = 8, .min_area = 20};
+  int64_t min_hole_area = 20;  // This leaves pinholes off the list.
+  blobs_CountsOrProblem found = blobs_find_with_holes(
+    &image, &options, min_hole_area, (blobs_MutableU32Slice){labels, SIDE * SIDE},
+    (blobs_MutableBlobSlice){parts, 10}, (blobs_MutableHoleSlice){holes, 10});
+  if (found.kind == blobs_CountsOrProblem_failed) return 1;  // found.failed says why.
+
+  // Go by the parts, so that a washer with no bore is noticed too.
+  for (int label = 1, next = 0; label <= found.ok.parts; label++) {
+    int first = next;
+    while (next < found.ok.holes && (int)holes[next].part == label) next++;
+    if (next - first != 1) {
+      printf("%d: has %d bores\n", label, next - first);
+      continue;
+    }
+
+    blobs_Hole bore = holes[first];
+    double x = bore.offset_x, y = bore.offset_y;
+    printf("%d: size %s, shape %s, place %s (%.1f, %.1f), %s\n", label,
+           1200 <= bore.area && bore.area <= 1300 ? "good" : "bad",
+           bore.elongation < 1.05 ? "good" : "bad",
+           x * x + y * y <= 1 ? "good" : "bad", x, y,
+           bore.covered < bore.area / 100 ? "clear" : "blocked");
+  }
+}
+```
+```text
+1: size good, shape good, place bad (3.0, 0.0), clear
+```
+- A hole's pixels are all of those in the space, whatever lies there. `covered` says how many are
+  foreground. Debris that touches the part is more of the part, so it makes the hole smaller instead.
+- Its area, center, perimeter, tilt and elongation are what a part made of those pixels would read.
+  The elongation shows an oval, but a square reads 1 too, so compare the perimeter with a good bore's.
+- The offset is from the center that the part would have with all of its holes filled, listed or
+  not. The part's own center won't serve, since it moves away from the bore.
+- A hole is listed if it has at least `min_hole_area` pixels, so 1 or less lists them all. Holes are
+  in the order of their parts' labels, and then of their own first pixels.
+- If their table is too small, the call fails with `out_of_holes` and the number of entries it needs.
+
+## Time and memory
+On one core of a recent x86-64 server, hosts/c/bench.c gives these times, with every hole listed:
+
+| Image | 1920 x 1080 | with holes | 5472 x 3648 | with holes |
+|-|-:|-:|-:|-:|
+| A tray of washers | 1 ms | 1.5 ms | 20 ms | 23 ms |
+| Squares within squares | 11 ms | 18 ms | 200 ms | 370 ms |
+| Noise | 55 ms | 115 ms | 500 ms | 1200 ms |
+| A checkerboard | 60 ms | 320 ms | 600 ms | 3300 ms |
 
 Scratch memory grows with the number of blobs, and of stretches of foreground in the rows. That's
 little for a tray. A 1920 x 1080 checkerboard takes 50 MB as one blob, and 130 MB as a million.
-If any part has a hole, each row takes another 24 bytes, even if it's empty.
+If any part has a hole, each row takes another 24 bytes, even if it's empty. Listing the
+checkerboard's million holes takes 220 MB in all, or 80 MB if they're too small to be listed.
 
 ## What's proved
-These are claims on `find` in blobs.stet, for every image and any options. rules.stet and
-shapes.stet say what their words mean in terms of pixels, and proofs/ has the arguments.
+These are claims on `find` and `find_with_holes` in blobs.stet, for every image and any options.
+rules.stet, shapes.stet and hole_rules.stet say what their words mean in terms of pixels, and proofs/
+has the arguments.
 - Every call returns, if there's enough memory. No index is out of range, and no sum overflows.
 - Two kept pixels share a label exactly when a path of touching foreground pixels joins them.
 - Labels run in reading order from 1 to the count that's returned, without gaps.
@@ -91,18 +160,32 @@ shapes.stet say what their words mean in terms of pixels, and proofs/ has the ar
   - It touches the edge exactly when one of them is in the first or last row or column.
 - A part has a parent exactly when some kept part shuts it in, and the parent is the innermost that
   does. It's earlier in the table, so following parents outward always comes to an end.
-- A call that's refused leaves the labels and the table untouched. One that succeeds leaves the
+- A call that's refused leaves the labels and the tables untouched. One that succeeds leaves the
   spare entries at their ends untouched.
 - A call is only refused if its image is malformed or too large, its connectivity is neither 4 nor
-  8, its label buffer is too short, or there are more blobs than the table holds. The reason that it
-  gives is true, and so is the number of blobs that comes with `out_of_labels`.
-- A bad image is always refused as one. Failing that, so is a bad connectivity.
+  8, its label buffer is too short, or there are more blobs or holes to list than their table holds.
+  The reason that it gives is true, and so is the number that comes with `out_of_labels` or
+  `out_of_holes`.
+- A bad image is always refused as one. Failing that, so is a bad connectivity. `out_of_holes` is
+  only given if no other reason applies, and never by `find`.
+
+These are about the list of holes, for any `min_hole_area`.
+- It has one entry for each hole of a kept part that has at least `min_hole_area` pixels, and no
+  others. They're in the order of their parts' labels, and then of their own first pixels.
+- With a `min_hole_area` of 1 or less, each part has exactly as many entries as its `holes` says.
+- An entry doesn't depend on `min_hole_area`, and all of its measurements but `covered` come from
+  its part's own pixels, whatever else is on the tray.
+  - Its area, center, perimeter, tilt and elongation are those of all the pixels in the hole, by the
+    same definitions as a part's, to the last bit.
+  - Its offset is its center minus that of its part with every hole filled. That's an exact fraction
+    until its top and bottom become doubles to be divided.
+- `covered` is the number of its pixels that are foreground.
 
 The proofs stop at the C boundary. They take it that the caller gives its buffers' true sizes, and
 that nothing else changes them during the call.
 
 ## What's checked at run time
-Each call first checks that neither output overlaps another buffer. If one does, it stops as
+Each call first checks that no output overlaps another buffer. If one does, it stops as
 "Using it" says.
 
 ## What's only tested
@@ -112,9 +195,13 @@ Each call first checks that neither output overlaps another buffer. If one does,
 - That the elongation is the ratio of standard deviations that the header describes, to within
   0.01%. It's also compared with exact answers for the longest lines and thin slanted bands that
   fit in an image, where rounding does the most harm (measure.tests).
-- That running out of memory leaves the labels and the table untouched. The compiler checks that
-  `write_output` never allocates, but not that it comes last and is the only code that writes.
-  hosts/c/tests.c fails each allocation in turn, and tries a range of heap limits, on images with
-  and without holes, specks and nested parts.
+- That rounding leaves a hole's offset within 0.001 of a pixel, and that it's the same wherever its
+  part lies.
+- That time and memory grow in step with the image. hosts/c/tests.c gives 1001 nested rings a limit
+  of 5 seconds, and they take about half of one. Memory was measured by hand.
+- That running out of memory leaves the labels and the tables untouched. The compiler checks that
+  `write_output` and `write_output_with_holes` never allocate, but not that they come last and are
+  the only code that writes. hosts/c/tests.c fails each allocation in turn, and tries a range of heap
+  limits, on images with and without holes, specks and nested parts.
 - The built library, from C: its check at run time, that no option stops a call on its way in, and
   several threads at once (test/hosts.sh), and the largest images (slow/largest.sh).

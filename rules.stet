@@ -1,5 +1,5 @@
-// The spec's rules, in terms of the caller's own pixels, for the claims on `find`. None of this is
-// compiled. A pixel is named by its place in reading order, which is also its index in `labels`.
+// The spec's rules, in terms of the caller's own pixels, for the claims on the two calls. None of
+// this is compiled. A pixel is named by its place in reading order, which is its index in `labels`.
 
 import ./image { BadImage, Image }
 import ./regions { Connectivity }
