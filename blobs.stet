@@ -13,7 +13,7 @@ import ./listing { Hole, list_holes, listing_is_right }
 import ./measure {
   Tally, are_tallies_of, center_is_right, edge_is_right, tally_blobs, spread_is_right,
 }
-import ./nesting { find_parents }
+import ./nesting { find_nesting }
 import ./proofs/holes { contacts_count_holes }
 import ./proofs/limits { elongation_is_sound }
 import ./proofs/outline { sides_add_up }
@@ -61,6 +61,9 @@ pub data Blob {
   parent: u32,
   // Whether it has a pixel in the first or last row or column, and so may be cut off.
   touches_edge: Bool,
+  // The area that it would have if it were solid: its own pixels, and all of those in its holes,
+  // whatever lies there. It equals `area` if there are no holes, and is greater if there are any.
+  filled_area: Int,
 }
 
 // Whether a table entry has the measurements of a shape.
@@ -288,14 +291,23 @@ fn take_survey(image: Image, options: Options, label_room: Size, table_room: Siz
 
   // Joining up the background takes as long as the foreground did, and without a hole it's
   // needless.
-  parents = if tallies.any(tally => tally.holes() > 0) {
-    find_parents(bitmap, runs, regions, labeling, neighbors)
+  (parents, filled_areas) = if tallies.any(tally => tally.holes() > 0) {
+    find_nesting(bitmap, runs, regions, labeling, neighbors)
   } else {
     proof nothing_is_enclosed(scene, tallies)
-    List.filled(labeling.count, no_label)
+    (List.filled(labeling.count, no_label), tallies.map(tally => tally.area))
   }
 
-  Survey { bitmap, connectivity: neighbors, runs, regions, labeling, tallies, parents }
+  Survey {
+    bitmap,
+    connectivity: neighbors,
+    runs,
+    regions,
+    labeling,
+    tallies,
+    parents,
+    filled_areas,
+  }
 }
 
 // Nothing may allocate once this has begun, or running out of memory would stop a call that has
@@ -309,9 +321,9 @@ fn write_output(survey: Survey, edit labels: [u32], edit table: [Blob]) {
   claim labels[size..] == (old labels)[size..] and identical(table[count..], (old table)[count..])
   claim never allocates
 
-  Survey { bitmap, runs, regions, labeling, tallies, parents, .. } = survey
+  Survey { bitmap, runs, regions, labeling, tallies, parents, filled_areas, .. } = survey
   paint(edit labels[..bitmap.width * bitmap.height], bitmap.width, runs, regions, labeling)
-  for at, tally in tallies { table[at] = describe(tally, parents[at]) }
+  for at, tally in tallies { table[at] = describe(tally, parents[at], filled_areas[at]) }
 }
 
 fn write_output_with_holes(
@@ -335,7 +347,7 @@ fn write_output_with_holes(
   holes[..listed.size].copy_from(listed)
 }
 
-fn describe(tally: Tally, parent: u32) -> Blob {
+fn describe(tally: Tally, parent: u32, filled_area: Int) -> Blob {
   spread = tally.spread()
   Blob {
     area: tally.area,
@@ -347,5 +359,6 @@ fn describe(tally: Tally, parent: u32) -> Blob {
     holes: tally.holes(),
     parent,
     touches_edge: tally.touches_edge,
+    filled_area,
   }
 }

@@ -231,14 +231,15 @@ fn expect_like_model(drawing: Drawing, options: Options) {
   expect found.labels == model.labels(drawing, regions)
   expect found.blobs.map(blob => blob.parent) == model.parents(regions, do_corners_touch)
   for at, region in regions {
-    blob = found.blobs[at]
+    (blob, holes) = (found.blobs[at], model.holes(region, do_corners_touch))
     expect blob.area == region.size
     expect (blob.center_x, blob.center_y) == model.center(region)
     expect -90.0 <= blob.tilt <= 90.0 and model.is_long_axis(region, blob.tilt)
     expect blob.elongation >= 1.0 and is_close(blob.elongation, model.elongation(region))
     expect blob.perimeter == model.perimeter(region)
-    expect blob.holes == model.holes(region, do_corners_touch).size
+    expect blob.holes == holes.size
     expect blob.touches_edge == model.touches_edge(region, drawing)
+    expect blob.filled_area == model.filled_area(region, holes)
   }
 }
 

@@ -12,6 +12,9 @@ pub fn drawn(text: Str) -> Drawing {
   Drawing { pixels, width: rows[0].size, height: rows.size }
 }
 
+// A slash parts the rows.
+pub fn picture(rows: Str) -> Drawing { drawn(rows.replace("/", "\n")) }
+
 // The picture whose pixels are the bits of a number.
 pub fn from_bits(bits: Int, width: Int, height: Int) -> Drawing {
   Drawing { pixels: List.filled_by(width * height, at => u8((bits >> at) & 1)), width, height }

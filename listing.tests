@@ -1,7 +1,7 @@
 // Tests the list of holes, through the call that a user makes.
 
 import ./blobs { Blob, Counts, Options, find, find_with_holes }
-import ./drawing { Drawing, drawn, from_bits, noise, rings }
+import ./drawing { Drawing, from_bits, noise, picture, rings }
 import ./model
 import ./stale { stale_blob, stale_hole, stale_label }
 
@@ -29,9 +29,6 @@ fn found_in(drawing: Drawing, options: Options = eight, min_hole_area: Int = 1) 
   output.holes.truncate(counts.holes)
   output
 }
-
-// A slash parts the rows.
-fn picture(rows: Str) -> Drawing { drawn(rows.replace("/", "\n")) }
 
 fn Hole.center(self) -> (F64, F64) { (@center_x, @center_y) }
 

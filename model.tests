@@ -95,6 +95,10 @@ pub fn holes(region: Set<Point>, do_corners_touch: Bool) -> List<Set<Point>> {
   copy pieces(around, not do_corners_touch)[1..]
 }
 
+pub fn filled_area(region: Set<Point>, all_holes: [Set<Point>]) -> Int {
+  region.size + all_holes.sum(hole => hole.size)
+}
+
 // A hole's center, minus that of its region with every hole filled.
 pub fn offset(hole: Set<Point>, region: Set<Point>, all_holes: [Set<Point>]) -> (F64, F64) {
   var filled = copy region

@@ -1,8 +1,9 @@
-// Finds which blobs lie in others' holes.
+// Finds which blobs lie in others' holes, and how large each would be with its holes filled.
 //
 // The gaps between runs are joined into spaces, just as runs are joined into regions. A frame of
 // background around the image makes all that's outside into one space, and every other is a hole.
 
+import ./filling { find_filled_areas }
 import ./image { Bitmap, max_pixels }
 import ./labeling { Labeling, next_label_is_given, no_label }
 import ./proofs/gaps { are_gaps_of, gap_start, holes_follow_runs, is_between, lie_between }
@@ -15,18 +16,20 @@ import ./proofs/spaces { Tray }
 import ./regions { Connectivity, Regions, are_first_met, find_regions }
 import ./runs { Run, are_in_order }
 
-// Returns, for each blob in order, the label of the innermost blob that shuts it in, or `no_label`.
-pub fn find_parents(
+// Returns the blobs' parents and their filled areas, in order. A parent is the label of the
+// innermost blob that shuts another in, or `no_label`.
+pub fn find_nesting(
   bitmap: Bitmap,
   runs: [Run],
   regions: Regions,
   labeling: Labeling,
   connectivity: Connectivity,
-) -> List<u32> {
+) -> (List<u32>, List<Int>) {
   spec scene = scene_of(bitmap, connectivity, runs, regions, labeling)
   proved require scene.is_sound(), runs.size <= max_pixels
-  claim result.size == labeling.count and are_parents(scene, result)
-  claim every at, parent in result { parent <= at }
+  claim result.0.size == labeling.count and are_parents(scene, result.0)
+  claim every at, parent in result.0 { parent <= at }
+  claim result.1.size == labeling.count
 
   gaps = find_gaps(bitmap, runs)
   spaces = find_regions(gaps, background_connectivity(connectivity))
@@ -83,7 +86,7 @@ pub fn find_parents(
     }
   }
 
-  parents
+  (parents, find_filled_areas(runs, regions, labeling, spaces, around_space))
 }
 
 // Where foreground joins across a corner, background can't, and the other way around.

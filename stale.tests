@@ -15,6 +15,7 @@ pub const stale_blob = Blob {
   holes: -1,
   parent: stale_label,
   touches_edge: true,
+  filled_area: -1,
 }
 
 pub const stale_hole = Hole {

@@ -12,7 +12,7 @@ import ./rules { are_right_labels }
 import ./regions { Connectivity, Regions }
 import ./runs { Run, cover_foreground }
 
-// There's a tally and a parent for each label, in order.
+// There's a tally, a parent and a filled area for each label, in order.
 pub data Survey {
   bitmap: Bitmap,
   connectivity: Connectivity,
@@ -21,6 +21,7 @@ pub data Survey {
   labeling: Labeling,
   tallies: List<Tally>,
   parents: List<u32>,
+  filled_areas: List<Int>,
 }
 
 pub spec fn Survey.scene(self) -> Scene {
@@ -52,6 +53,7 @@ pub spec fn Survey.is_sound(self) -> Bool {
       label == no_label
         or @tallies[label - 1].area == area_of(@runs, @regions.of_run, region, @runs.size)
     })
+    and @filled_areas.size == @labeling.count
     and @parents.size == @labeling.count
     and are_parents(@scene(), @parents)
     and every at, parent in @parents { parent <= at }

@@ -27,8 +27,9 @@ proof fn entry_is_right(
   tallies: [Tally],
   at: Int,
   parent: u32,
+  filled_area: Int,
 ) {
-  spec blob = describe(tallies[at], parent)
+  spec blob = describe(tallies[at], parent, filled_area)
 
   require scene.is_sound(), is_painting_of(labels, image, scene)
   require is_tallied(scene, tallies), 0 <= at < tallies.size
@@ -104,19 +105,25 @@ proof fn table_is_right(
   labels: [u32],
   tallies: [Tally],
   parents: [u32],
+  filled_areas: [Int],
   table: [Blob],
 ) {
   require scene.is_sound(), table.is_empty() or is_painting_of(labels, image, scene)
   require is_tallied(scene, tallies), are_parents(scene, parents)
-  require parents.size == tallies.size, table.size == tallies.size
+  require parents.size == tallies.size,
+    filled_areas.size == tallies.size,
+    table.size == tallies.size
   require scene.width * scene.height <= max_pixels
-  require every at, blob in table { identical(blob, describe(tallies[at], parents[at])) }
+  require every at, blob in table {
+    identical(blob, describe(tallies[at], parents[at], filled_areas[at]))
+  }
+
   claim every at, blob in table {
     blob.measures(shape_of(image, labels, at + 1), scene.connectivity)
       and blob.elongation.is_finite()
       and blob.elongation >= 1.0
   } by {
-    entry_is_right(image, scene, labels, tallies, at, parents[at])
+    entry_is_right(image, scene, labels, tallies, at, parents[at], filled_areas[at])
   }
 
   claim are_right_parents(image, scene.connectivity, labels, table.map(blob => blob.parent))
@@ -128,8 +135,9 @@ spec fn is_written(survey: Survey, labels: [u32], table: [Blob]) -> Bool {
   labels == survey.labels()
     and table.size == survey.tallies.size
     and table.size == survey.parents.size
+    and table.size == survey.filled_areas.size
     and every at, blob in table {
-      identical(blob, describe(survey.tallies[at], survey.parents[at]))
+      identical(blob, describe(survey.tallies[at], survey.parents[at], survey.filled_areas[at]))
     }
 }
 
@@ -155,7 +163,15 @@ proof fn output_is_right(
     labels,
     table.map(blob => blob.area),
   )
-  table_is_right(image, survey.scene(), labels, survey.tallies, survey.parents, table)
+  table_is_right(
+    image,
+    survey.scene(),
+    labels,
+    survey.tallies,
+    survey.parents,
+    survey.filled_areas,
+    table,
+  )
 }
 
 proof fn hole_count_is_right(
