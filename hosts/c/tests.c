@@ -1,6 +1,7 @@
 // Tests the built library from C: its buffers, its refusals, and frames of a camera's size.
 #include <math.h>
 #include <pthread.h>
+#include <stddef.h>
 #include <stdio.h>
 #include <stdlib.h>
 #include <string.h>
@@ -116,6 +117,9 @@ _Static_assert(blobs_Problem_bad_image == 0 && blobs_Problem_labels_too_short ==
                  && blobs_Problem_out_of_holes == 4,
                "a new reason goes last");
 
+// Callers may fill in an entry by position.
+_Static_assert(offsetof(blobs_Blob, filled_area) > offsetof(blobs_Blob, touches_edge), "a new field goes last");
+
 static void test_connectivity_is_a_plain_number(void) {
   Frame frame = blank_frame(2, 2, 2);
   frame.pixels[0] = frame.pixels[3] = 1;
@@ -207,6 +211,7 @@ static void test_checkerboard(void) {
   blobs_Blob board = frame.table.data[0];
   EXPECT(board.area == SQUARES && board.perimeter == 4 * SQUARES && board.touches_edge);
   EXPECT(board.holes == (WIDTH - 2) * (HEIGHT - 2) / 2);
+  EXPECT(board.filled_area == SQUARES + board.holes);
   EXPECT(board.center_x == (WIDTH - 1) / 2.0 && board.center_y == (HEIGHT - 1) / 2.0);
   free_frame(frame);
 }
@@ -225,6 +230,7 @@ static void test_deep_nesting(void) {
     blobs_Blob ring = frame.table.data[at];
     EXPECT(ring.parent == at && ring.holes == (at < RINGS - 1) && ring.touches_edge == (at == 0));
     EXPECT(ring.center_x == MIDDLE && ring.center_y == MIDDLE && ring.tilt == 0);
+    EXPECT(ring.filled_area == (SIDE - 4 * at) * (SIDE - 4 * at));
   }
   free_frame(frame);
 }
@@ -236,6 +242,7 @@ static void test_solid(int64_t width, int64_t height) {
   EXPECT(count_blobs(frame, EIGHT) == 1 && frame.labels.data[width * height - 1] == 1);
   blobs_Blob part = frame.table.data[0];
   EXPECT(part.area == width * height && part.perimeter == 2 * (width + height) && part.holes == 0);
+  EXPECT(part.filled_area == width * height);
   EXPECT(fabs(part.center_x - (width - 1) / 2.0) < 1e-6 && fabs(part.center_y - (height - 1) / 2.0) < 1e-6);
   EXPECT(part.tilt == (height > width ? 90 : 0));
   EXPECT(is_close(part.elongation, fmax(width, height) / fmin(width, height)));
@@ -250,6 +257,7 @@ static void test_solid(int64_t width, int64_t height) {
     cut.table = (blobs_MutableBlobSlice){both, 2};
     EXPECT(count_blobs(cut, EIGHT) == 2 && frame.labels.data[island] == 2);
     EXPECT(both[0].holes == 1 && both[1].parent == 1 && both[1].center_x == width - 3);
+    EXPECT(both[0].filled_area == width * height && both[1].filled_area == 1);
   }
   free_frame(frame);
 }
@@ -343,6 +351,7 @@ static void test_widest_hole(int64_t width, int64_t height) {
   EXPECT(hole.area == (width - 3) * (height - 2) && hole.perimeter == 2 * (width + height - 5));
   EXPECT(fabs(hole.center_x - width / 2.0) < 1e-6 && fabs(hole.center_y - (height - 1) / 2.0) < 1e-6);
   EXPECT(fabs(hole.offset_x - 0.5) < 1e-6 && hole.offset_y == 0 && hole.covered == 0);
+  EXPECT(frame.table.data[0].filled_area == width * height);
   free_frame(frame);
 }
 
@@ -367,6 +376,7 @@ static void test_holes_that_nest_deeply(void) {
     EXPECT(hole.part == at + 1u && hole.area == side * side && hole.perimeter == 4 * side);
     EXPECT(hole.center_x == MIDDLE && hole.center_y == MIDDLE && hole.offset_x == 0 && hole.offset_y == 0);
     EXPECT(hole.covered == covered);
+    EXPECT(frame.table.data[at].filled_area == (side + 2) * (side + 2));
     covered += frame.table.data[at].area;
   }
 
