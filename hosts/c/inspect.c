@@ -46,11 +46,12 @@ static void print_tray(void) {
 }
 
 static void print_parts(int64_t count) {
-  printf("\n%" PRId64 " parts\nlabel  area      x      y  perimeter   tilt  elongation  holes\n", count);
+  printf("\n%" PRId64 " parts\n", count);
+  puts("label  area      x      y  perimeter   tilt  elongation  holes  filled area");
   for (int at = 0; at < count; at++) {
     blobs_Blob part = parts[at];
-    printf("%5d %5" PRId64 " %6.1f %6.1f %10" PRId64 " %6.1f %11.2f %6" PRId64, at + 1, part.area,
-           part.center_x, part.center_y, part.perimeter, part.tilt, part.elongation, part.holes);
+    printf("%5d %5" PRId64 " %6.1f %6.1f %10" PRId64 " %6.1f %11.2f %6" PRId64 " %12" PRId64, at + 1, part.area,
+           part.center_x, part.center_y, part.perimeter, part.tilt, part.elongation, part.holes, part.filled_area);
     if (part.parent != blobs_no_label) printf("  inside %" PRIu32, part.parent);
     puts(part.touches_edge ? "  at the edge" : "");
   }

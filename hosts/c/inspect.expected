@@ -26,11 +26,11 @@
 .........................................................444............
 
 4 parts
-label  area      x      y  perimeter   tilt  elongation  holes
-    1   197   13.0   12.0        164   74.1        1.00      1
-    2   116   42.0    9.0         88   24.9        6.58      0
-    3    60   14.0   13.0         48    0.0        1.00      1  inside 1
-    4    76   64.1   18.7         62  -40.1        4.78      0  at the edge
+label  area      x      y  perimeter   tilt  elongation  holes  filled area
+    1   197   13.0   12.0        164   74.1        1.00      1          421
+    2   116   42.0    9.0         88   24.9        6.58      0          116
+    3    60   14.0   13.0         48    0.0        1.00      1           69  inside 1
+    4    76   64.1   18.7         62  -40.1        4.78      0           76  at the edge
 
 2 holes
  part  area      x      y  perimeter   tilt  elongation  offset x  offset y  covered
