@@ -6,6 +6,7 @@ must not panic
 
 part proofs/table
 
+import ./filling { are_filled_areas, filled_area_in }
 import ./hole_rules { Answer, HoleNames, has_hole_count, labeled_image }
 import ./image { BadImage, Bitmap, Image, max_pixels }
 import ./labeling { assign_labels, no_label, paint, painting, region_areas }
@@ -22,6 +23,7 @@ import ./proofs/parents {
   one_pixel_encloses_all, shape_in, shape_is_shown,
 }
 import ./proofs/scene { Scene, owners_of, scene_of, shape_has_a_start }
+import ./proofs/solid { each_hole_adds_a_pixel, no_holes_nothing_to_fill }
 import ./proofs/whole
 import ./regions { Connectivity, find_regions }
 import ./rules
@@ -75,6 +77,12 @@ pub spec fn Blob.measures(self, shape: Shape, connectivity: Connectivity) -> Boo
     and @perimeter == shape.perimeter()
     and @holes == shape.holes(connectivity)
     and @touches_edge == shape.touches_edge()
+    and @filled_area == shape.filled(connectivity).area()
+}
+
+// Whether filling never shrinks a blob, and leaves it the same size just when it has no holes.
+pub spec fn Blob.grows_by_its_holes(self) -> Bool {
+  @filled_area >= @area and (@filled_area == @area) == (@holes == 0)
 }
 
 // Whether labels and a table keep all of the rules that `find` claims for them.
@@ -87,6 +95,7 @@ pub spec fn are_right_blobs(image: Image, options: Options, labels: [u32], table
       blob.measures(shape_of(image, labels, at + 1), connectivity)
         and blob.elongation.is_finite()
         and blob.elongation >= 1.0
+        and blob.grows_by_its_holes()
         and blob.parent <= at
     }
 }
@@ -134,6 +143,10 @@ export fn find(image: Image, options: Options, edit labels: [u32], edit table: [
 
   claim if succeeds {
     every blob in table[..result] { blob.elongation.is_finite() and blob.elongation >= 1.0 }
+  }
+
+  claim if succeeds {
+    every blob in table[..result] { blob.grows_by_its_holes() }
   }
 
   claim if succeeds {
@@ -295,6 +308,7 @@ fn take_survey(image: Image, options: Options, label_room: Size, table_room: Siz
     find_nesting(bitmap, runs, regions, labeling, neighbors)
   } else {
     proof nothing_is_enclosed(scene, tallies)
+    proof nothing_is_filled(scene, tallies)
     (List.filled(labeling.count, no_label), tallies.map(tally => tally.area))
   }
 

@@ -4,9 +4,21 @@
 // where one does, with the outside beyond. So its area is the total of those ends, less the total
 // of those starts. What lies in a hole is never visited, so nesting adds no work.
 
+part proofs/filling
+
+import ./image { max_pixels }
 import ./labeling { Labeling, no_label }
+import ./proofs/gaps { gap_is_in_row }
+import ./proofs/outline { run_is_of_its_shape }
+import ./proofs/parents { is_around_space, is_shut_in, shape_in, shape_is_shown, wall_is_innermost }
+import ./proofs/points { run_over }
+import ./proofs/scene { Scene, owners_of, shape_is_made_of_runs }
+import ./proofs/solid { end_less_start, ends_add_up, ends_along_a_run }
+import ./proofs/spaces { Tray }
+import ./proofs/totals { along, over_runs, total_from_runs }
 import ./regions { Regions }
 import ./runs { Run }
+import ./shapes { Point }
 
 // Returns a filled area for each label, in order. `spaces` joins up the gaps between the runs, and
 // `around_space` has the label of the innermost blob around each space.
@@ -17,8 +29,17 @@ pub fn find_filled_areas(
   spaces: Regions,
   around_space: [u32],
 ) -> List<Int> {
+  proved require labeling.is_in_order(), labeling.of_region.size == regions.count
+  proved require regions.number_each_of(runs), runs.size <= max_pixels
+  proved require every at, run in runs { at + run.y + 2 < spaces.of_run.size }
+  proved require every space in spaces.of_run { space < around_space.size }
+  claim are_totals_of_ends(result, runs, regions, labeling, spaces, around_space, runs.size)
+
   var areas = List.filled(labeling.count, 0)
   for at, run in runs {
+    invariant are_totals_of_ends(areas, runs, regions, labeling, spaces, around_space, at)
+    invariant every area in areas { -at * ((1 << 32) - 1) <= area <= at * ((1 << 32) - 1) }
+
     label = labeling.of_region[regions.of_run[at]]
     if label == no_label { continue }
 

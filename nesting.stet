@@ -3,7 +3,7 @@
 // The gaps between runs are joined into spaces, just as runs are joined into regions. A frame of
 // background around the image makes all that's outside into one space, and every other is a hole.
 
-import ./filling { find_filled_areas }
+import ./filling { are_filled_areas, filled_areas_are_right, find_filled_areas }
 import ./image { Bitmap, max_pixels }
 import ./labeling { Labeling, next_label_is_given, no_label }
 import ./proofs/gaps { are_gaps_of, gap_start, holes_follow_runs, is_between, lie_between }
@@ -29,7 +29,7 @@ pub fn find_nesting(
   proved require scene.is_sound(), runs.size <= max_pixels
   claim result.0.size == labeling.count and are_parents(scene, result.0)
   claim every at, parent in result.0 { parent <= at }
-  claim result.1.size == labeling.count
+  claim are_filled_areas(scene, result.1)
 
   gaps = find_gaps(bitmap, runs)
   spaces = find_regions(gaps, background_connectivity(connectivity))
@@ -86,7 +86,9 @@ pub fn find_nesting(
     }
   }
 
-  (parents, find_filled_areas(runs, regions, labeling, spaces, around_space))
+  filled_areas = find_filled_areas(runs, regions, labeling, spaces, around_space)
+  proof filled_areas_are_right(tray, around_space, filled_areas)
+  (parents, filled_areas)
 }
 
 // Where foreground joins across a corner, background can't, and the other way around.

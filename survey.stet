@@ -1,5 +1,6 @@
 // What a call finds out about an image before it writes anything.
 
+import ./filling { are_filled_areas }
 import ./hole_rules { LabeledImage }
 import ./image { Bitmap, Image, max_pixels }
 import ./labeling { Labeling, no_label, painting }
@@ -53,7 +54,7 @@ pub spec fn Survey.is_sound(self) -> Bool {
       label == no_label
         or @tallies[label - 1].area == area_of(@runs, @regions.of_run, region, @runs.size)
     })
-    and @filled_areas.size == @labeling.count
+    and are_filled_areas(@scene(), @filled_areas)
     and @parents.size == @labeling.count
     and are_parents(@scene(), @parents)
     and every at, parent in @parents { parent <= at }

@@ -5,7 +5,7 @@ import ../labeling { painting }
 import ../shapes { Point, Shape }
 import ./holes { what_is_shut_in_is_in_a_hole }
 import ./points { a_region_keeps, is_step, run_over }
-import ./scene { Scene, painted_shape_is_shown }
+import ./scene { Scene, painted_shape_is_shown, shape_has_a_start }
 import ./spaces { Tray, space_or_region, wall_shuts_in_space }
 import ./sweep { Sweep }
 import ./walks { a_step_changes_nothing, standing_still, the_outside_is_open }
@@ -297,6 +297,45 @@ pub proof fn one_pixel_encloses_all(scene: Scene, outer: Int, inner: Int, pixel:
     }
   } by {
     all_of_a_region(scene, outer, pixel, point)
+  }
+}
+
+// A shape starts before any that it encloses, so no two enclose each other.
+proof fn outer_starts_first(scene: Scene, outer: Int, inner: Int) {
+  require scene.is_sound(), 1 <= outer <= scene.labeling.count, 1 <= inner <= scene.labeling.count
+  require shape_in(scene, outer).encloses(scene.connectivity, shape_in(scene, inner))
+  claim scene.first_pixel(outer).is_before(scene.first_pixel(inner))
+
+  shape_is_shown(scene, outer)
+  shape_is_shown(scene, inner)
+  shape_has_a_start(scene, shape_in(scene, outer))
+  shape_has_a_start(scene, shape_in(scene, inner))
+  prove is_shut_in(scene, outer, scene.first_pixel(inner))
+  if not scene.first_pixel(outer).is_before(scene.first_pixel(inner)) {
+    clear_to_the_left(scene, shape_in(scene, outer), scene.first_pixel(inner))
+  }
+}
+
+// A shape shuts in a space that's beside one of its pixels just when it's the innermost around it.
+pub proof fn wall_is_innermost(tray: Tray, wall: Int, pixel: Point, beside: Point, around: Int) {
+  spec scene = tray.scene
+
+  require tray.is_sound(), 1 <= wall <= scene.labeling.count
+  require scene.label_at(pixel.x, pixel.y) == wall
+  require beside.y == pixel.y, (beside.x - pixel.x).abs() == 1
+  require is_around_space(tray, around, tray.space_at(beside))
+
+  claim is_shut_in(scene, wall, beside) == (around == wall)
+
+  prove 0 <= around <= scene.labeling.count and is_innermost(scene, around, beside)
+  if around != wall and is_shut_in(scene, wall, beside) {
+    // The other shape would shut in the wall too, and so each would enclose the other.
+    shape_is_shown(scene, around)
+    corner = Point { x: -1, y: -1 }
+    a_step_changes_nothing(shape_in(scene, around), scene.connectivity, beside, pixel, corner)
+    one_pixel_encloses_all(scene, around, wall, pixel)
+    outer_starts_first(scene, around, wall)
+    outer_starts_first(scene, wall, around)
   }
 }
 

@@ -26,17 +26,17 @@ proof fn entry_is_right(
   labels: [u32],
   tallies: [Tally],
   at: Int,
-  parent: u32,
-  filled_area: Int,
+  blob: Blob,
 ) {
-  spec blob = describe(tallies[at], parent, filled_area)
-
   require scene.is_sound(), is_painting_of(labels, image, scene)
   require is_tallied(scene, tallies), 0 <= at < tallies.size
+  require identical(blob, describe(tallies[at], blob.parent, blob.filled_area))
+  require blob.filled_area == filled_area_in(scene, at + 1)
   require scene.width * scene.height <= max_pixels
 
   claim blob.measures(shape_of(image, labels, at + 1), scene.connectivity)
   claim blob.elongation.is_finite() and blob.elongation >= 1.0
+  claim blob.grows_by_its_holes()
 
   (shape, owners) = (shape_in(scene, at + 1), owners_of(scene.regions, scene.labeling))
   prove shape == shape_of(image, labels, at + 1)
@@ -48,6 +48,8 @@ proof fn entry_is_right(
   sides_add_up(scene, shape)
   contacts_count_holes(scene, shape)
   edge_is_right(shape, scene.runs, owners)
+  each_hole_adds_a_pixel(shape, scene.connectivity)
+  if blob.holes == 0 { no_holes_nothing_to_fill(shape, scene.connectivity) }
 }
 
 proof fn nothing_is_enclosed(scene: Scene, tallies: [Tally]) {
@@ -65,6 +67,18 @@ proof fn nothing_is_enclosed(scene: Scene, tallies: [Tally]) {
 
   prove every region in 0..scene.regions.count { is_around_region(scene, 0, region) } by {
     no_holes_no_parents(scene, region)
+  }
+}
+
+proof fn nothing_is_filled(scene: Scene, tallies: [Tally]) {
+  require scene.is_sound(), is_tallied(scene, tallies)
+  require every tally in tallies { tally.holes() <= 0 }
+  claim every at, tally in tallies { tally.area == filled_area_in(scene, at + 1) } by {
+    shape = shape_in(scene, at + 1)
+    shape_is_shown(scene, at + 1)
+    spread_is_right(tally, shape, scene.runs, owners_of(scene.regions, scene.labeling))
+    contacts_count_holes(scene, shape)
+    no_holes_nothing_to_fill(shape, scene.connectivity)
   }
 }
 
@@ -99,36 +113,24 @@ proof fn parents_are_right(image: Image, scene: Scene, labels: [u32], parents: [
   }
 }
 
-proof fn table_is_right(
-  image: Image,
-  scene: Scene,
-  labels: [u32],
-  tallies: [Tally],
-  parents: [u32],
-  filled_areas: [Int],
-  table: [Blob],
-) {
-  require scene.is_sound(), table.is_empty() or is_painting_of(labels, image, scene)
-  require is_tallied(scene, tallies), are_parents(scene, parents)
-  require parents.size == tallies.size,
-    filled_areas.size == tallies.size,
-    table.size == tallies.size
-  require scene.width * scene.height <= max_pixels
-  require every at, blob in table {
-    identical(blob, describe(tallies[at], parents[at], filled_areas[at]))
-  }
+proof fn table_is_right(image: Image, survey: Survey, labels: [u32], table: [Blob]) {
+  spec scene = survey.scene()
+
+  require survey.is_sound(), is_written(survey, labels, table)
+  require table.is_empty() or is_painting_of(labels, image, scene)
 
   claim every at, blob in table {
     blob.measures(shape_of(image, labels, at + 1), scene.connectivity)
       and blob.elongation.is_finite()
       and blob.elongation >= 1.0
+      and blob.grows_by_its_holes()
   } by {
-    entry_is_right(image, scene, labels, tallies, at, parents[at], filled_areas[at])
+    entry_is_right(image, scene, labels, survey.tallies, at, blob)
   }
 
   claim are_right_parents(image, scene.connectivity, labels, table.map(blob => blob.parent))
 
-  if not table.is_empty() { parents_are_right(image, scene, labels, parents) }
+  if not table.is_empty() { parents_are_right(image, scene, labels, survey.parents) }
 }
 
 spec fn is_written(survey: Survey, labels: [u32], table: [Blob]) -> Bool {
@@ -163,15 +165,7 @@ proof fn output_is_right(
     labels,
     table.map(blob => blob.area),
   )
-  table_is_right(
-    image,
-    survey.scene(),
-    labels,
-    survey.tallies,
-    survey.parents,
-    survey.filled_areas,
-    table,
-  )
+  table_is_right(image, survey, labels, table)
 }
 
 proof fn hole_count_is_right(
