@@ -10,7 +10,7 @@ import ./image { max_pixels }
 import ./labeling { Labeling, no_label }
 import ./proofs/gaps { gap_is_in_row }
 import ./proofs/outline { run_is_of_its_shape }
-import ./proofs/parents { is_around_space, is_shut_in, shape_in, shape_is_shown, wall_is_innermost }
+import ./proofs/parents { is_around_space, shape_in, shape_is_shown, wall_is_innermost }
 import ./proofs/points { run_over }
 import ./proofs/scene { Scene, owners_of, shape_is_made_of_runs }
 import ./proofs/solid { end_less_start, ends_add_up, ends_along_a_run }
@@ -37,14 +37,16 @@ pub fn find_filled_areas(
 
   var areas = List.filled(labeling.count, 0)
   for at, run in runs {
+    // A total may be negative until its blob's row is done.
     invariant are_totals_of_ends(areas, runs, regions, labeling, spaces, around_space, at)
-    invariant every area in areas { -at * ((1 << 32) - 1) <= area <= at * ((1 << 32) - 1) }
 
     label = labeling.of_region[regions.of_run[at]]
     if label == no_label { continue }
 
     // Each row has one more gap than it has runs, and the frame's top comes before them all.
     gap_before = at + run.y + 1
+
+    // An end that faces one of the blob's own holes isn't an end of the solid blob.
     if around_space[spaces.of_run[gap_before]] != label { areas[label - 1] -= run.start }
     if around_space[spaces.of_run[gap_before + 1]] != label { areas[label - 1] += run.end }
   }

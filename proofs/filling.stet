@@ -58,8 +58,6 @@ proof fn gaps_are_beside_their_run(tray: Tray, at: Int) {
   Scene { runs, width, height, .. } = tray.scene
   gap_is_in_row(tray.gaps, runs, width, height, at, run.y + 1)
   gap_is_in_row(tray.gaps, runs, width, height, at + 1, run.y + 1)
-  prove run_over(tray.gaps, run.start, run.y + 1) == at + run.y + 1
-  prove run_over(tray.gaps, run.end + 1, run.y + 1) == at + run.y + 2
 }
 
 spec fn are_around_spaces(tray: Tray, around_space: [u32]) -> Bool {
@@ -81,7 +79,6 @@ proof fn ends_are_right(tray: Tray, around_space: [u32], label: Int, at: Int) {
   (first, last) = (Point { x: run.start, y: run.y }, Point { x: run.end - 1, y: run.y })
   (left, right) = (Point { x: run.start - 1, y: run.y }, Point { x: run.end, y: run.y })
   gaps_are_beside_their_run(tray, at)
-  prove run_over(scene.runs, first.x, first.y) == at and run_over(scene.runs, last.x, last.y) == at
   wall_is_innermost(tray, label, first, left, around_space[tray.space_at(left)])
   wall_is_innermost(tray, label, last, right, around_space[tray.space_at(right)])
   shape_is_shown(scene, label)

@@ -307,10 +307,8 @@ proof fn outer_starts_first(scene: Scene, outer: Int, inner: Int) {
   claim scene.first_pixel(outer).is_before(scene.first_pixel(inner))
 
   shape_is_shown(scene, outer)
-  shape_is_shown(scene, inner)
   shape_has_a_start(scene, shape_in(scene, outer))
   shape_has_a_start(scene, shape_in(scene, inner))
-  prove is_shut_in(scene, outer, scene.first_pixel(inner))
   if not scene.first_pixel(outer).is_before(scene.first_pixel(inner)) {
     clear_to_the_left(scene, shape_in(scene, outer), scene.first_pixel(inner))
   }
@@ -327,7 +325,6 @@ pub proof fn wall_is_innermost(tray: Tray, wall: Int, pixel: Point, beside: Poin
 
   claim is_shut_in(scene, wall, beside) == (around == wall)
 
-  prove 0 <= around <= scene.labeling.count and is_innermost(scene, around, beside)
   if around != wall and is_shut_in(scene, wall, beside) {
     // The other shape would shut in the wall too, and so each would enclose the other.
     shape_is_shown(scene, around)

@@ -3,24 +3,18 @@
 import ../regions { Connectivity }
 import ../runs { Run }
 import ../shapes { Point, Shape }
-import ./alike { has_what_passes, totals_are_alike }
+import ./alike { totals_are_alike }
 import ./holes { what_is_shut_in_is_in_a_hole }
 import ./outline { is_a_run_of }
 import ./sweep { Sweep }
 import ./totals { along }
 import ./walks { a_step_changes_nothing, is_in_image, standing_still, the_outside_is_open }
 
-proof fn filling_keeps_the_image(shape: Shape, connectivity: Connectivity) {
-  spec filled = shape.filled(connectivity)
-  claim filled.width == shape.width and filled.height == shape.height
-}
-
 // This holds beyond the image too, where nothing is shut in.
 proof fn what_is_filled(shape: Shape, connectivity: Connectivity, x: Int, y: Int) {
   claim shape.filled(connectivity).has(x, y)
     == (shape.has(x, y) or shape.shuts_in(connectivity, x, y))
 
-  has_what_passes(shape, (i, j) => shape.has(i, j) or shape.shuts_in(connectivity, i, j), x, y)
   if not is_in_image(shape, Point { x, y }) {
     corner = Point { x: -1, y: -1 }
     the_outside_is_open(shape, connectivity, Point { x, y }, corner)
@@ -52,7 +46,6 @@ proof fn ends_add_up_in_a_row(shape: Shape, connectivity: Connectivity, limit: I
     prove every x in last.x - 1..last.x + 2 {
       if shape.shuts_in(connectivity, last.x, y) { filled.has(x, y) }
     } by {
-      what_is_filled(shape, connectivity, x, y)
       if not shape.has(x, y) {
         a_step_changes_nothing(shape, connectivity, last, Point { x, y }, corner)
       }
@@ -67,7 +60,6 @@ pub proof fn ends_add_up(shape: Shape, connectivity: Connectivity) {
 
   claim filled.area() == shape.total((x, y) => end_less_start(filled, x, y))
 
-  filling_keeps_the_image(shape, connectivity)
   prove every y in 0..shape.height {
     filled.row_total(y, (_, _) => 1) == shape.row_total(y, (i, j) => end_less_start(filled, i, j))
   } by {
@@ -85,9 +77,10 @@ pub proof fn ends_along_a_run(shape: Shape, connectivity: Connectivity, runs: [R
     == (if shape.shuts_in(connectivity, run.end, run.y) { 0 } else { Int(run.end) })
       - (if shape.shuts_in(connectivity, run.start - 1, run.y) { 0 } else { Int(run.start) })
 
-  what_is_filled(shape, connectivity, run.start - 1, run.y)
-  what_is_filled(shape, connectivity, run.end, run.y)
-  prove every x in run.start..run.end { filled.has(x, run.y) } by {
+  // The shape has neither pixel beside the run, so those are only filled if they're shut in.
+  prove every x in run.start - 1..run.end + 1 {
+    filled.has(x, run.y) == (run.start <= x < run.end or shape.shuts_in(connectivity, x, run.y))
+  } by {
     what_is_filled(shape, connectivity, x, run.y)
   }
 
@@ -109,7 +102,6 @@ pub proof fn no_holes_nothing_to_fill(shape: Shape, connectivity: Connectivity) 
   claim shape.filled(connectivity).area() == shape.area()
 
   filled = shape.filled(connectivity)
-  filling_keeps_the_image(shape, connectivity)
   prove every point: Point { filled.has(point.x, point.y) == shape.has(point.x, point.y) } by {
     what_is_filled(shape, connectivity, point.x, point.y)
     what_is_shut_in_is_in_a_hole(Sweep { shape, connectivity }, point)
@@ -124,7 +116,6 @@ pub proof fn each_hole_adds_a_pixel(shape: Shape, connectivity: Connectivity) {
   claim shape.filled(connectivity).area() >= shape.area() + shape.holes(connectivity)
 
   filled = shape.filled(connectivity)
-  filling_keeps_the_image(shape, connectivity)
   prove every y in 0..shape.height {
     filled.row_total(y, (_, _) => 1)
       >= shape.row_total(y, (_, _) => 1)
