@@ -1,8 +1,8 @@
 # blobs
 A library for C programs that counts and measures the parts in a black-and-white image. One call
-labels the connected regions, discards specks, and fills a table with each part's area, center,
-perimeter, tilt, elongation and holes, the part that it lies inside, and whether it touches the
-image's edge. A second call does the same, and also measures each hole.
+labels the connected regions, discards specks, and fills a table with each part's area, filled area,
+center, perimeter, tilt, elongation and holes, the part that it lies inside, and whether it touches
+the image's edge. A second call does the same, and also measures each hole.
 
 ## Using it
 Put this in count.c.
@@ -59,6 +59,22 @@ a tray and prints its parts and their holes.
   hosts/c/tests.c does. A call that stops has written nothing.
 - Give `blobs_TRY` a newly zeroed `blobs_Heap` for each call. Once a call has stopped, its heap
   refuses every later one. With NULL for the heap, a call that stops leaks its scratch memory.
+
+## Sorting washers by size
+A part's `filled_area` is the area that it would have if it were solid. A round part is then a disc,
+so this gives its outside diameter, in pixels. Include math.h, and link with `-lm`.
+```c
+double diameter = 2 * sqrt(blob.filled_area / M_PI);
+```
+| Washer | `area` | `filled_area` | `diameter` |
+|-|-:|-:|-:|
+| Thin, and 100 pixels across | 5016 | 7825 | 99.8 |
+| Thick, and 82 pixels across | 5000 | 5249 | 81.8 |
+
+- Every hole is filled, whatever lies in it. So pinholes don't change the figure, and nor does a speck
+  or a smaller washer in the bore.
+- A bay isn't filled. So a washer that's cracked right through reads too small, as does one that the
+  image's edge cuts off. Check `touches_edge`, and that it has a bore, as the next section shows.
 
 ## Checking a washer's bore
 `blobs_find_with_holes` fills the labels and the parts' table just as `blobs_find` does, and also a
@@ -135,7 +151,7 @@ On one core of a recent x86-64 server, hosts/c/bench.c gives these times, with e
 | A checkerboard | 60 ms | 320 ms | 600 ms | 3300 ms |
 
 Scratch memory grows with the number of blobs, and of stretches of foreground in the rows. That's
-little for a tray. A 1920 x 1080 checkerboard takes 50 MB as one blob, and 130 MB as a million.
+little for a tray. A 1920 x 1080 checkerboard takes 50 MB as one blob, and 140 MB as a million.
 If any part has a hole, each row takes another 24 bytes, even if it's empty. Listing the
 checkerboard's million holes takes 220 MB in all, or 80 MB if they're too small to be listed.
 
@@ -157,7 +173,9 @@ has the arguments.
     is lost in rounding.
   - The perimeter is the number of their sides that have no more of the part beyond them.
   - The holes are the separate spaces from which there's no way out without crossing the part.
-  - It touches the edge exactly when one of them is in the first or last row or column.
+  - The filled area is the number of pixels that are in the part or in one of those spaces. It's
+    never less than the area, and the two are equal exactly when the part has no holes.
+  - The part touches the edge exactly when one of its pixels is in the first or last row or column.
 - A part has a parent exactly when some kept part shuts it in, and the parent is the innermost that
   does. It's earlier in the table, so following parents outward always comes to an end.
 - A call that's refused leaves the labels and the tables untouched. One that succeeds leaves the
