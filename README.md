@@ -156,24 +156,20 @@ If any part has a hole, each row takes another 24 bytes, even if it's empty. Lis
 checkerboard's million holes takes 220 MB in all, or 80 MB if they're too small to be listed.
 
 ## What's proved
-These are claims on `find` and `find_with_holes` in blobs.stet, for every image and any options.
-rules.stet, shapes.stet and hole_rules.stet say what their words mean in terms of pixels, and proofs/
-has the arguments.
+These hold for both calls, with every image and any options.
 - Every call returns, if there's enough memory. No index is out of range, and no sum overflows.
 - Two kept pixels share a label exactly when a path of touching foreground pixels joins them.
 - Labels run in reading order from 1 to the count that's returned, without gaps.
 - A pixel is kept exactly when it's foreground and its region has at least `min_area` pixels.
 - Each area is the number of pixels with its label, and the areas add up to the kept pixel count.
-- Each other measurement comes from the part's own pixels, whatever else is on the tray.
-  - The center is their mean. The totals are exact until they become doubles to be divided.
-  - The tilt is the usual formula for a long axis, applied to how far they lie from each other. So
-    it's the same, to the last bit, wherever the part lies.
-  - The elongation is worked out from their number and from how far they lie from each other. So it
-    too is the same, to the last bit, wherever the part lies. It's finite and at least 1, whatever
-    is lost in rounding.
-  - The perimeter is the number of their sides that have no more of the part beyond them.
+- Each other measurement comes from the part's own pixels. Nothing else on the tray changes it,
+  unless it touches the part, since things that touch are one part.
+  - The center is the mean of the pixels' positions. Only the final division is rounded.
+  - The tilt and the elongation are the same, to the last bit, wherever the part lies. The
+    elongation is finite and at least 1. That they give the true angle and ratio is only tested.
+  - The perimeter is the number of pixel sides on the part's outline, including those around holes.
   - The holes are the separate spaces from which there's no way out without crossing the part.
-  - The filled area is the number of pixels that are in the part or in one of those spaces. It's
+  - The filled area is the number of pixels in the part and in its holes, whatever lies there. It's
     never less than the area, and the two are equal exactly when the part has no holes.
   - The part touches the edge exactly when one of its pixels is in the first or last row or column.
 - A part has a parent exactly when some kept part shuts it in, and the parent is the innermost that
@@ -184,23 +180,27 @@ has the arguments.
   8, its label buffer is too short, or there are more blobs or holes to list than their table holds.
   The reason that it gives is true, and so is the number that comes with `out_of_labels` or
   `out_of_holes`.
-- A bad image is always refused as one. Failing that, so is a bad connectivity. `out_of_holes` is
-  only given if no other reason applies, and never by `find`.
+- If several reasons apply, a bad image is reported first, a bad connectivity next, and
+  `out_of_holes` last. `blobs_find` never gives `out_of_holes`.
 
-These are about the list of holes, for any `min_hole_area`.
-- It has one entry for each hole of a kept part that has at least `min_hole_area` pixels, and no
-  others. They're in the order of their parts' labels, and then of their own first pixels.
+These hold for the list of holes, with any `min_hole_area`.
+- It has one entry for each hole of at least `min_hole_area` pixels in a kept part, and no others.
+  They're in the order of their parts' labels, and then of their own first pixels.
 - With a `min_hole_area` of 1 or less, each part has exactly as many entries as its `holes` says.
 - An entry doesn't depend on `min_hole_area`, and all of its measurements but `covered` come from
-  its part's own pixels, whatever else is on the tray.
-  - Its area, center, perimeter, tilt and elongation are those of all the pixels in the hole, by the
-    same definitions as a part's, to the last bit.
-  - Its offset is its center minus that of its part with every hole filled. That's an exact fraction
-    until its top and bottom become doubles to be divided.
-- `covered` is the number of its pixels that are foreground.
+  its part's own pixels.
+  - Its area, center, perimeter, tilt and elongation are what a part made of all the hole's pixels
+    would read, to the last bit.
+  - Its offset is its center minus that of its part with every hole filled. Only the final division
+    is rounded.
+- `covered` is the number of the hole's pixels that are foreground. Debris that touches the part is
+  more of the part, so it isn't counted.
 
-The proofs stop at the C boundary. They take it that the caller gives its buffers' true sizes, and
-that nothing else changes them during the call.
+The proofs stop at the C boundary. They assume that the caller gives its buffers' true sizes, that
+the buffers don't overlap, and that nothing else changes them during the call.
+
+The claims are on `find` and `find_with_holes` in blobs.stet. rules.stet, shapes.stet and
+hole_rules.stet say what their words mean in terms of pixels, and proofs/ has the arguments.
 
 ## What's checked at run time
 Each call first checks that no output overlaps another buffer. If one does, it stops as
@@ -215,6 +215,7 @@ Each call first checks that no output overlaps another buffer. If one does, it s
   fit in an image, where rounding does the most harm (measure.tests).
 - That rounding leaves a hole's offset within 0.001 of a pixel, and that it's the same wherever its
   part lies.
+- That a short label buffer is reported before a short table of parts.
 - That time and memory grow in step with the image. hosts/c/tests.c gives 1001 nested rings a limit
   of 5 seconds, and they take about half of one. Memory was measured by hand.
 - That running out of memory leaves the labels and the tables untouched. The compiler checks that
