@@ -31,3 +31,8 @@ check_program() {
 
 check_program "Using it" count
 check_program "Checking a washer's bore" bore
+
+# This includes README.md's checks, and gives them other pictures.
+cc -O2 -Wall -Wextra -Werror -iquote . -iquote out ../../hosts/c/verdicts.c \
+  out/libblobs.a -pthread -lm -o verdicts
+./verdicts

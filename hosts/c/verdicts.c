@@ -1,0 +1,144 @@
+// Tests the verdicts of README.md's washer checks. test/readme.sh copies those out, unchanged, to
+// the files that are included here.
+#include <fnmatch.h>
+#include <math.h>
+#include <stdio.h>
+#include <stdlib.h>
+#include <string.h>
+#include "blobs.h"
+
+#define APPEND(text, ...) snprintf(text + strlen(text), sizeof text - strlen(text), __VA_ARGS__)
+
+enum { MAX_PIXELS = 250 * 250, MAX_TEXT = 1000 };
+
+static const char GOOD_WASHER[] = "1: size good, shape good, place good (0.0, 0.0), clear\n";
+
+static uint8_t tray_pixels[MAX_PIXELS];
+static uint32_t tray_labels[MAX_PIXELS];
+static blobs_Image tray;
+
+// Gives a value to each pixel whose x and y meet the condition.
+#define PAINT(value, condition) \
+  for (int y = 0; y < tray.height; y++) \
+    for (int x = 0; x < tray.width; x++) \
+      if (condition) tray_pixels[y * tray.width + x] = value
+
+static void blank_tray(int width, int height) {
+  if (width * height > MAX_PIXELS) abort();
+  memset(tray_pixels, 0, width * height);
+  tray = (blobs_Image){.pixels = {tray_pixels, width * height}, .width = width, .height = height, .stride = width};
+}
+
+static void paint_disc(int value, double center_x, double center_y, double radius) {
+  PAINT(value, pow(x - center_x, 2) + pow(y - center_y, 2) < pow(radius, 2));
+}
+
+static void paint_box(int value, int left, int top, int width, int height) {
+  PAINT(value, left <= x && x < left + width && top <= y && y < top + height);
+}
+
+// Starts a new tray, with a washer at (60, 60).
+static void lone_washer(double radius, double bore_radius) {
+  blank_tray(121, 121);
+  paint_disc(1, 60, 60, radius);
+  paint_disc(0, 60, 60, bore_radius);
+}
+
+// Makes bore.c's call, with the tray in place of its own picture.
+static blobs_CountsOrProblem find_on_tray(
+    const blobs_Image *image, const blobs_Options *options, int64_t min_hole_area,
+    blobs_MutableU32Slice labels, blobs_MutableBlobSlice parts, blobs_MutableHoleSlice holes) {
+  image = &tray;
+  labels = (blobs_MutableU32Slice){tray_labels, MAX_PIXELS};
+  return blobs_find_with_holes(image, options, min_hole_area, labels, parts, holes);
+}
+
+// What the latest check said.
+static char verdict[MAX_TEXT];
+
+// Only a function that's still called main may leave out its last return.
+#pragma GCC diagnostic push
+#pragma GCC diagnostic ignored "-Wreturn-type"
+#define main bore_main
+#define blobs_find_with_holes find_on_tray
+#undef printf
+#define printf(...) APPEND(verdict, __VA_ARGS__)
+#include "bore.c"
+#undef printf
+#undef blobs_find_with_holes
+#undef main
+#pragma GCC diagnostic pop
+
+// Whether this is all that bore.c prints for the tray. A star stands for any text.
+static bool bore_check_says(const char *pattern) {
+  verdict[0] = '\0';
+  bore_main();
+  return fnmatch(pattern, verdict, 0) == 0;
+}
+
+static int verdict_count, wrong_count;
+
+// Counts every wrong verdict, and shows each test's first.
+#define EXPECT(condition) expect(condition, __func__, __LINE__)
+
+static void expect(bool is_right, const char *test, int line) {
+  static const char *last_shown;
+  verdict_count++;
+  if (is_right) return;
+
+  wrong_count++;
+  if (test != last_shown) printf("FAILED %s, at line %d, with:\n%s", test, line, verdict);
+  last_shown = test;
+}
+
+static void test_a_washer_needs_just_one_bore(void) {
+  lone_washer(50, 20);
+  EXPECT(bore_check_says(GOOD_WASHER));
+
+  // A hole of 19 pixels is a pinhole, and one of 20 is a bore.
+  paint_box(0, 51, 30, 19, 1);
+  EXPECT(bore_check_says(GOOD_WASHER));
+  paint_box(0, 51, 30, 20, 1);
+  EXPECT(bore_check_says("1: has 2 bores\n"));
+
+  lone_washer(50, 0);
+  EXPECT(bore_check_says("1: has 0 bores\n"));
+}
+
+static void test_a_good_size_is_from_1200_to_1300(void) {
+  for (int area = 1190; area <= 1310; area++) {
+    lone_washer(50, 0);
+    paint_box(0, 43, 43, 35, area / 35);
+    paint_box(0, 43, 43 + area / 35, area % 35, 1);
+    EXPECT(bore_check_says(area < 1200 || area > 1300 ? "1: size bad, *" : "1: size good, *"));
+  }
+}
+
+static void test_an_oval_bore_has_a_bad_shape(void) {
+  lone_washer(50, 0);
+  PAINT(0, hypot((x - 60) / 21.0, (y - 60) / 19.0) < 1);
+  EXPECT(bore_check_says("1: size good, shape bad, place good (0.0, 0.0), clear\n"));
+}
+
+static void test_a_good_place_is_within_a_pixel(void) {
+  for (int down = -3; down <= 3; down++) {
+    for (int right = -3; right <= 3; right++) {
+      lone_washer(50, 0);
+      paint_disc(0, 60 + right, 60 + down, 20);
+      char expected[MAX_TEXT] = "";
+      APPEND(expected, "1: size good, shape good, place %s (%d.0, %d.0), clear\n",
+             abs(right) + abs(down) > 1 ? "bad" : "good", right, down);
+      EXPECT(bore_check_says(expected));
+    }
+  }
+}
+
+int main(void) {
+  test_a_washer_needs_just_one_bore();
+  test_a_good_size_is_from_1200_to_1300();
+  test_an_oval_bore_has_a_bad_shape();
+  test_a_good_place_is_within_a_pixel();
+
+  printf("%d of %d verdicts were wrong.\n", wrong_count, verdict_count);
+  return wrong_count > 0;
+}
