@@ -62,9 +62,11 @@ a tray and prints its parts and their holes.
 
 ## Sorting washers by size
 A part's `filled_area` is the area that it would have if it were solid. A round part is then a disc,
-so this gives its outside diameter, in pixels. Include math.h, and link with `-lm`.
+so this gives its outside diameter, in pixels. Find the parts and count each one's `bores` as bore.c
+does in the next section. Include math.h, and link with `-lm`.
 ```c
 double diameter = 2 * sqrt(blob.filled_area / M_PI);
+bool can_sort = !blob.touches_edge && bores == 1;
 ```
 | Washer | `area` | `filled_area` | `diameter` |
 |-|-:|-:|-:|
@@ -74,7 +76,7 @@ double diameter = 2 * sqrt(blob.filled_area / M_PI);
 - Every hole is filled, whatever lies in it. So pinholes don't change the figure, and nor does a speck
   or a smaller washer in the bore.
 - A bay isn't filled. So a washer that's cracked right through reads too small, as does one that the
-  image's edge cuts off. Check `touches_edge`, and that it has a bore, as the next section shows.
+  image's edge cuts off. That's why `can_sort` checks the edge and the bore.
 
 ## Checking a washer's bore
 `blobs_find_with_holes` fills the labels and the parts' table just as `blobs_find` does, and also a

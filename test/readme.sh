@@ -33,6 +33,7 @@ check_program "Using it" count
 check_program "Checking a washer's bore" bore
 
 # This includes README.md's checks, and gives them other pictures.
+block "Sorting washers by size" c > sorting.c
 cc -O2 -Wall -Wextra -Werror -iquote . -iquote out ../../hosts/c/verdicts.c \
   out/libblobs.a -pthread -lm -o verdicts
 ./verdicts

@@ -9,7 +9,7 @@
 
 #define APPEND(text, ...) snprintf(text + strlen(text), sizeof text - strlen(text), __VA_ARGS__)
 
-enum { MAX_PIXELS = 250 * 250, MAX_TEXT = 1000 };
+enum { MAX_PIXELS = 250 * 250, MAX_TEXT = 1000, NOT_SORTED = -1 };
 
 static const char GOOD_WASHER[] = "1: size good, shape good, place good (0.0, 0.0), clear\n";
 
@@ -44,13 +44,20 @@ static void lone_washer(double radius, double bore_radius) {
   paint_disc(0, 60, 60, bore_radius);
 }
 
+// What bore.c's latest call found.
+static blobs_Counts found_counts;
+static blobs_Blob first_part;
+
 // Makes bore.c's call, with the tray in place of its own picture.
 static blobs_CountsOrProblem find_on_tray(
     const blobs_Image *image, const blobs_Options *options, int64_t min_hole_area,
     blobs_MutableU32Slice labels, blobs_MutableBlobSlice parts, blobs_MutableHoleSlice holes) {
   image = &tray;
   labels = (blobs_MutableU32Slice){tray_labels, MAX_PIXELS};
-  return blobs_find_with_holes(image, options, min_hole_area, labels, parts, holes);
+  blobs_CountsOrProblem found = blobs_find_with_holes(image, options, min_hole_area, labels, parts, holes);
+  found_counts = found.kind == blobs_CountsOrProblem_ok ? found.ok : (blobs_Counts){0};
+  if (found_counts.parts > 0) first_part = parts.data[0];
+  return found;
 }
 
 // What the latest check said.
@@ -74,6 +81,23 @@ static bool bore_check_says(const char *pattern) {
   verdict[0] = '\0';
   bore_main();
   return fnmatch(pattern, verdict, 0) == 0;
+}
+
+// The diameter by which README.md sorts the tray's only part. It's NOT_SORTED if the part is turned
+// away, and NAN if there isn't just one.
+static double sorted_diameter(void) {
+  if (!bore_check_says("1: *") || found_counts.parts != 1) return NAN;
+
+  blobs_Blob blob = first_part;
+  int bores = found_counts.holes;
+#include "sorting.c"
+  snprintf(verdict, sizeof verdict, "%.1f across, elongation %.2f, %s\n", diameter, blob.elongation,
+           can_sort ? "sorted" : "not sorted");
+  return can_sort ? diameter : NOT_SORTED;
+}
+
+static bool sorting_says(const char *expected) {
+  return !isnan(sorted_diameter()) && strcmp(verdict, expected) == 0;
 }
 
 static int verdict_count, wrong_count;
@@ -133,11 +157,32 @@ static void test_a_good_place_is_within_a_pixel(void) {
   }
 }
 
+static void test_a_washer_is_sorted_by_its_diameter(void) {
+  lone_washer(50, 30);
+  EXPECT(sorting_says("99.8 across, elongation 1.00, sorted\n"));
+  lone_washer(41, 9);
+  EXPECT(sorting_says("81.8 across, elongation 1.00, sorted\n"));
+
+  for (double radius = 10; radius <= 60; radius += 0.25) {
+    lone_washer(radius, radius / 2);
+    EXPECT(fabs(sorted_diameter() - 2 * radius) < 1);
+  }
+}
+
+static void test_a_part_with_no_bore_or_at_the_edge_is_not_sorted(void) {
+  lone_washer(50, 0);
+  EXPECT(sorted_diameter() == NOT_SORTED);
+  lone_washer(61, 20);
+  EXPECT(sorted_diameter() == NOT_SORTED);
+}
+
 int main(void) {
   test_a_washer_needs_just_one_bore();
   test_a_good_size_is_from_1200_to_1300();
   test_an_oval_bore_has_a_bad_shape();
   test_a_good_place_is_within_a_pixel();
+  test_a_washer_is_sorted_by_its_diameter();
+  test_a_part_with_no_bore_or_at_the_edge_is_not_sorted();
 
   printf("%d of %d verdicts were wrong.\n", wrong_count, verdict_count);
   return wrong_count > 0;
