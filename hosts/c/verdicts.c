@@ -176,6 +176,12 @@ static void test_a_part_with_no_bore_or_at_the_edge_is_not_sorted(void) {
   EXPECT(sorted_diameter() == NOT_SORTED);
 }
 
+static void test_a_diagonal_crack_leaves_no_bore(void) {
+  lone_washer(50, 20);
+  PAINT(0, x == y && x > 60);
+  EXPECT(bore_check_says("1: has 0 bores\n"));
+}
+
 int main(void) {
   test_a_washer_needs_just_one_bore();
   test_a_good_size_is_from_1200_to_1300();
@@ -183,6 +189,7 @@ int main(void) {
   test_a_good_place_is_within_a_pixel();
   test_a_washer_is_sorted_by_its_diameter();
   test_a_part_with_no_bore_or_at_the_edge_is_not_sorted();
+  test_a_diagonal_crack_leaves_no_bore();
 
   printf("%d of %d verdicts were wrong.\n", wrong_count, verdict_count);
   return wrong_count > 0;
