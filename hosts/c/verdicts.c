@@ -37,11 +37,28 @@ static void paint_box(int value, int left, int top, int width, int height) {
   PAINT(value, left <= x && x < left + width && top <= y && y < top + height);
 }
 
+// How far a pixel is from (60, 60), in a given direction.
+static double along(double degrees, int x, int y) {
+  return (x - 60) * cos(degrees * M_PI / 180) + (y - 60) * sin(degrees * M_PI / 180);
+}
+
+// Paints a straight band, between two distances from (60, 60) in a given direction.
+static void paint_band(int value, double degrees, double from, double to, double width) {
+  PAINT(value, fabs(along(degrees + 90, x, y)) < width / 2
+                 && from <= along(degrees, x, y) && along(degrees, x, y) < to);
+}
+
 // Starts a new tray, with a washer at (60, 60).
 static void lone_washer(double radius, double bore_radius) {
   blank_tray(121, 121);
   paint_disc(1, 60, 60, radius);
   paint_disc(0, 60, 60, bore_radius);
+}
+
+// This gives the same numbers in every run, and on every machine.
+static int random_between(int least, int most) {
+  static unsigned short state[3] = {1, 2, 3};
+  return least + nrand48(state) % (most - least + 1);
 }
 
 // What bore.c's latest call found.
@@ -182,6 +199,30 @@ static void test_a_diagonal_crack_leaves_no_bore(void) {
   EXPECT(bore_check_says("1: has 0 bores\n"));
 }
 
+static void test_a_straight_crack_shows_at_any_angle(void) {
+  for (int degrees = 0; degrees < 360; degrees++) {
+    lone_washer(50, 20);
+    paint_band(0, degrees, 0, INFINITY, 1);
+    EXPECT(bore_check_says("1: has 0 bores\n"));
+    EXPECT(sorted_diameter() == NOT_SORTED);
+  }
+}
+
+// Each step of the crack is to a side or a corner, and away from the center.
+static void test_a_crooked_crack_shows_in_any_washer(void) {
+  for (int round = 0; round < 500; round++) {
+    lone_washer(random_between(30, 55), random_between(5, 25));
+    int right = random_between(0, 1) ? 1 : -1, down = random_between(0, 1) ? 1 : -1;
+    for (int x = 60, y = 60; hypot(x - 60, y - 60) < 60;) {
+      tray_pixels[y * tray.width + x] = 0;
+      x += right * random_between(0, 1);
+      y += down * random_between(0, 1);
+    }
+    EXPECT(sorted_diameter() == NOT_SORTED);
+    EXPECT(bore_check_says("1: has 0 bores\n"));
+  }
+}
+
 int main(void) {
   test_a_washer_needs_just_one_bore();
   test_a_good_size_is_from_1200_to_1300();
@@ -190,6 +231,8 @@ int main(void) {
   test_a_washer_is_sorted_by_its_diameter();
   test_a_part_with_no_bore_or_at_the_edge_is_not_sorted();
   test_a_diagonal_crack_leaves_no_bore();
+  test_a_straight_crack_shows_at_any_angle();
+  test_a_crooked_crack_shows_in_any_washer();
 
   printf("%d of %d verdicts were wrong.\n", wrong_count, verdict_count);
   return wrong_count > 0;
