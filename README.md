@@ -77,6 +77,8 @@ bool can_sort = !blob.touches_edge && bores == 1;
   or a smaller washer in the bore.
 - A bay isn't filled. So a washer that's cracked right through reads too small, as does one that the
   image's edge cuts off. That's why `can_sort` checks the edge and the bore.
+- Use a connectivity of 4, so that a crack one pixel wide opens the bore at any angle. With 8, the
+  sides of a slanted crack still touch at their corners, and the washer reads as a whole one.
 
 ## Checking a washer's bore
 `blobs_find_with_holes` fills the labels and the parts' table just as `blobs_find` does, and also a
@@ -103,7 +105,7 @@ int main(void) {
   blobs_Blob parts[10];
   blobs_Hole holes[10];
   blobs_Image image = {.pixels = {pixels, sizeof pixels}, .width = SIDE, .height = SIDE, .stride = SIDE};
-  blobs_Options options = {.connectivity = 8, .min_area = 20};
+  blobs_Options options = {.connectivity = 4, .min_area = 20};  // With 8, a thin crack can hide.
   int64_t min_hole_area = 20;  // This leaves pinholes off the list.
   blobs_CountsOrProblem found = blobs_find_with_holes(
     &image, &options, min_hole_area, (blobs_MutableU32Slice){labels, SIDE * SIDE},
