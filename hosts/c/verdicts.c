@@ -223,6 +223,21 @@ static void test_a_crooked_crack_shows_in_any_washer(void) {
   }
 }
 
+static void test_a_washer_at_the_edge_gets_no_verdict(void) {
+  struct { int x, bore_x; const char *expected; } cases[] = {
+    {39, 42, "1: at the edge\n"},
+    {10, 10, "1: at the edge\n"},
+    {49, 49, "1: at the edge\n"},
+    {50, 50, GOOD_WASHER},
+  };
+  for (size_t at = 0; at < sizeof cases / sizeof *cases; at++) {
+    blank_tray(121, 121);
+    paint_disc(1, cases[at].x, 60, 50);
+    paint_disc(0, cases[at].bore_x, 60, 20);
+    EXPECT(bore_check_says(cases[at].expected));
+  }
+}
+
 int main(void) {
   test_a_washer_needs_just_one_bore();
   test_a_good_size_is_from_1200_to_1300();
@@ -233,6 +248,7 @@ int main(void) {
   test_a_diagonal_crack_leaves_no_bore();
   test_a_straight_crack_shows_at_any_angle();
   test_a_crooked_crack_shows_in_any_washer();
+  test_a_washer_at_the_edge_gets_no_verdict();
 
   printf("%d of %d verdicts were wrong.\n", wrong_count, verdict_count);
   return wrong_count > 0;
