@@ -238,6 +238,32 @@ static void test_a_washer_at_the_edge_gets_no_verdict(void) {
   }
 }
 
+// Three washers lie one below another. Each has up to two bores, and may be cut off by an edge.
+static void test_each_part_is_at_the_edge_or_gets_its_own_verdict(void) {
+  for (int round = 0; round < 500; round++) {
+    blank_tray(121, 341);
+    char expected[MAX_TEXT] = "";
+    int rows[] = {random_between(40, 60), 170, random_between(280, 300)};
+    for (int label = 1; label <= 3; label++) {
+      int x = random_between(35, 85), y = rows[label - 1];
+      int bores = random_between(0, 2), offset = random_between(0, 3);
+      paint_disc(1, x, y, 50);
+      if (bores >= 1) paint_disc(0, x + offset, y, 20);
+      if (bores == 2) paint_disc(0, x, y + 32, 4);
+
+      if (x < 50 || y < 50 || x + 50 >= tray.width || y + 50 >= tray.height) {
+        APPEND(expected, "%d: at the edge\n", label);
+      } else if (bores != 1) {
+        APPEND(expected, "%d: has %d bores\n", label, bores);
+      } else {
+        APPEND(expected, "%d: size good, shape good, place %s (%d.0, 0.0), clear\n", label,
+               offset > 1 ? "bad" : "good", offset);
+      }
+    }
+    EXPECT(bore_check_says(expected));
+  }
+}
+
 int main(void) {
   test_a_washer_needs_just_one_bore();
   test_a_good_size_is_from_1200_to_1300();
@@ -249,6 +275,7 @@ int main(void) {
   test_a_straight_crack_shows_at_any_angle();
   test_a_crooked_crack_shows_in_any_washer();
   test_a_washer_at_the_edge_gets_no_verdict();
+  test_each_part_is_at_the_edge_or_gets_its_own_verdict();
 
   printf("%d of %d verdicts were wrong.\n", wrong_count, verdict_count);
   return wrong_count > 0;
