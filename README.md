@@ -116,6 +116,10 @@ int main(void) {
   for (int label = 1, next = 0; label <= found.ok.parts; label++) {
     int first = next;
     while (next < found.ok.holes && (int)holes[next].part == label) next++;
+    if (parts[label - 1].touches_edge) {
+      printf("%d: at the edge\n", label);
+      continue;
+    }
     if (next - first != 1) {
       printf("%d: has %d bores\n", label, next - first);
       continue;
@@ -140,6 +144,8 @@ int main(void) {
   The elongation shows an oval, but a square reads 1 too, so compare the perimeter with a good bore's.
 - The offset is from the center that the part would have with all of its holes filled, listed or
   not. The part's own center won't serve, since it moves away from the bore.
+- The image's edge spoils an offset, because cutting a part off moves its center. A bore that's 3
+  pixels off can read 0.4. So bore.c gives no verdict on a part that touches the edge.
 - A hole is listed if it has at least `min_hole_area` pixels, so 1 or less lists them all. Holes are
   in the order of their parts' labels, and then of their own first pixels.
 - If their table is too small, the call fails with `out_of_holes` and the number of entries it needs.
