@@ -264,6 +264,30 @@ static void test_each_part_is_at_the_edge_or_gets_its_own_verdict(void) {
   }
 }
 
+static void test_a_wire_from_the_wall_spoils_the_shape(void) {
+  lone_washer(50, 20);
+  PAINT(1, y == 60 && 41 <= x && x <= 47);
+  EXPECT(bore_check_says("1: size good, shape good, place good (0.1, 0.0), clear\n"));  // A short burr.
+  PAINT(1, y == 60 && 41 <= x && x <= 48);
+  EXPECT(bore_check_says("1: size good, shape bad, place good (0.1, 0.0), clear\n"));
+  PAINT(1, y == 60 && 41 <= x && x <= 75);
+  EXPECT(bore_check_says("1: size good, shape bad, place good (0.1, 0.0), clear\n"));
+}
+
+static void washer_with_square_bore(double degrees) {
+  lone_washer(50, 0);
+  paint_band(0, degrees, -17.5, 17.5, 35);
+}
+
+static void test_a_square_bore_is_caught_at_some_angles(void) {
+  washer_with_square_bore(0);
+  EXPECT(bore_check_says("1: size good, shape bad, place good (0.0, 0.0), clear\n"));
+  washer_with_square_bore(45);
+  EXPECT(bore_check_says("1: size good, shape bad, place good (0.0, 0.0), clear\n"));
+  washer_with_square_bore(7);
+  EXPECT(bore_check_says(GOOD_WASHER));  // Its perimeter is a round bore's.
+}
+
 int main(void) {
   test_a_washer_needs_just_one_bore();
   test_a_good_size_is_from_1200_to_1300();
@@ -276,6 +300,8 @@ int main(void) {
   test_a_crooked_crack_shows_in_any_washer();
   test_a_washer_at_the_edge_gets_no_verdict();
   test_each_part_is_at_the_edge_or_gets_its_own_verdict();
+  test_a_wire_from_the_wall_spoils_the_shape();
+  test_a_square_bore_is_caught_at_some_angles();
 
   printf("%d of %d verdicts were wrong.\n", wrong_count, verdict_count);
   return wrong_count > 0;
