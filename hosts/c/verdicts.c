@@ -288,6 +288,40 @@ static void test_a_square_bore_is_caught_at_some_angles(void) {
   EXPECT(bore_check_says(GOOD_WASHER));  // Its perimeter is a round bore's.
 }
 
+// A level rectangle's perimeter and elongation are known from its sides, so these try both sides of
+// each limit.
+static void test_a_good_shape_is_not_long_and_has_a_round_bores_perimeter(void) {
+  for (int width = 30; width <= 50; width++) {
+    for (int height = 30; height <= 50; height++) {
+      lone_washer(50, 0);
+      paint_box(0, 35, 35, width, height);
+      bool is_long = 20 * width >= 21 * height || 20 * height >= 21 * width;
+      bool is_good = !is_long && 75 <= width + height && width + height <= 85;
+      EXPECT(bore_check_says(is_good ? "1: *, shape good, *" : "1: *, shape bad, *"));
+    }
+  }
+}
+
+static void test_a_round_bore_of_a_good_size_has_a_good_shape(void) {
+  for (int round = 0; round < 500; round++) {
+    double x = 60 + random_between(0, 99) / 100.0, y = 60 + random_between(0, 99) / 100.0;
+    lone_washer(50, 0);
+    paint_disc(0, x, y, sqrt(random_between(1200, 1300) / M_PI));
+    EXPECT(bore_check_says("1: *, shape good, *"));
+  }
+}
+
+// A thin slanted wire is only joined at its corners, so it covers the bore and leaves its shape alone.
+static void test_no_wire_from_the_wall_past_the_center_passes(void) {
+  for (int degrees = 0; degrees < 360; degrees++) {
+    for (int width = 1; width <= 3; width++) {
+      lone_washer(50, 20);
+      paint_band(1, degrees, -random_between(1, 17), 25, width);
+      EXPECT(bore_check_says("1: *, shape bad, *") || bore_check_says("1: *, blocked\n*"));
+    }
+  }
+}
+
 int main(void) {
   test_a_washer_needs_just_one_bore();
   test_a_good_size_is_from_1200_to_1300();
@@ -302,6 +336,9 @@ int main(void) {
   test_each_part_is_at_the_edge_or_gets_its_own_verdict();
   test_a_wire_from_the_wall_spoils_the_shape();
   test_a_square_bore_is_caught_at_some_angles();
+  test_a_good_shape_is_not_long_and_has_a_round_bores_perimeter();
+  test_a_round_bore_of_a_good_size_has_a_good_shape();
+  test_no_wire_from_the_wall_past_the_center_passes();
 
   printf("%d of %d verdicts were wrong.\n", wrong_count, verdict_count);
   return wrong_count > 0;
