@@ -129,7 +129,7 @@ int main(void) {
     double x = bore.offset_x, y = bore.offset_y;
     printf("%d: size %s, shape %s, place %s (%.1f, %.1f), %s\n", label,
            1200 <= bore.area && bore.area <= 1300 ? "good" : "bad",
-           bore.elongation < 1.05 ? "good" : "bad",
+           bore.elongation < 1.05 && 150 <= bore.perimeter && bore.perimeter <= 170 ? "good" : "bad",
            x * x + y * y <= 1 ? "good" : "bad", x, y,
            bore.covered < bore.area / 100 ? "clear" : "blocked");
   }
@@ -141,7 +141,12 @@ int main(void) {
 - A hole's pixels are all of those in the space, whatever lies there. `covered` says how many are
   foreground. Debris that touches the part is more of the part, so it makes the hole smaller instead.
 - Its area, center, perimeter, tilt and elongation are what a part made of those pixels would read.
-  The elongation shows an oval, but a square reads 1 too, so compare the perimeter with a good bore's.
+- The elongation shows an oval, but not a square, or a wire that touches the wall. So a good shape
+  also has a perimeter from 150 to 170. Round bores of a good size read 156 to 164.
+- That rule has its limit. A short burr still passes, such as a level one of 7 pixels. So does a
+  square at some angles: one of 35 x 35 reads 140 when level and 196 at 45 degrees, but 156 at 7.
+- With a connectivity of 4, a slanted wire that's one pixel wide falls into loose pieces. They count
+  in `covered` and not in the shape, so in this bore such a wire can pass until it's halfway across.
 - The offset is from the center that the part would have with all of its holes filled, listed or
   not. The part's own center won't serve, since it moves away from the bore.
 - The image's edge spoils an offset, because cutting a part off moves its center. A bore that's 3
