@@ -322,6 +322,15 @@ static void test_no_wire_from_the_wall_past_the_center_passes(void) {
   }
 }
 
+static void test_a_washer_with_a_disc_against_it_is_not_sorted(void) {
+  blank_tray(170, 121);
+  paint_disc(1, 60, 60, 41);
+  paint_disc(0, 60, 60, 9);
+  EXPECT(sorting_says("81.8 across, elongation 1.00, sorted\n"));
+  paint_disc(1, 128, 60, 28);
+  EXPECT(sorting_says("99.0 across, elongation 1.96, not sorted\n"));
+}
+
 int main(void) {
   test_a_washer_needs_just_one_bore();
   test_a_good_size_is_from_1200_to_1300();
@@ -339,6 +348,7 @@ int main(void) {
   test_a_good_shape_is_not_long_and_has_a_round_bores_perimeter();
   test_a_round_bore_of_a_good_size_has_a_good_shape();
   test_no_wire_from_the_wall_past_the_center_passes();
+  test_a_washer_with_a_disc_against_it_is_not_sorted();
 
   printf("%d of %d verdicts were wrong.\n", wrong_count, verdict_count);
   return wrong_count > 0;
