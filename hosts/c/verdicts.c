@@ -331,6 +331,39 @@ static void test_a_washer_with_a_disc_against_it_is_not_sorted(void) {
   EXPECT(sorting_says("99.0 across, elongation 1.96, not sorted\n"));
 }
 
+// The washer is 82 across. A disc, a pin or another washer, of any size, lies against it.
+static void test_a_neighbor_never_puts_a_sorted_washer_a_pixel_out(void) {
+  enum { DISC, PIN, WASHER };
+  for (int round = 0; round < 1000; round++) {
+    blank_tray(250, 250);
+    paint_disc(1, 125, 125, 41);
+    paint_disc(0, 125, 125, 9);
+
+    int kind = random_between(DISC, WASHER), radius = random_between(2, 41);
+    double angle = random_between(0, 359) * M_PI / 180, right = cos(angle), down = sin(angle);
+    if (kind == PIN) {
+      for (int out = 40; out < 40 + 2 * radius; out += 2) paint_disc(1, 125 + out * right, 125 + out * down, 3);
+    } else {
+      double x = 125 + (39 + radius) * right, y = 125 + (39 + radius) * down;
+      paint_disc(1, x, y, radius);
+      if (kind == WASHER) paint_disc(0, x, y, radius / 3);
+    }
+
+    double diameter = sorted_diameter();
+    EXPECT(diameter == NOT_SORTED || fabs(diameter - 82) < 1);
+  }
+}
+
+static void test_a_sorted_part_has_an_elongation_under_1_05(void) {
+  for (double radius = 45; radius <= 55; radius += 0.02) {
+    blank_tray(121, 121);
+    PAINT(1, hypot((x - 60) / radius, (y - 60) / 50.0) < 1);
+    paint_disc(0, 60, 60, 9);
+    bool is_sorted = sorted_diameter() > 0;
+    EXPECT(is_sorted == (first_part.elongation < 1.05));
+  }
+}
+
 int main(void) {
   test_a_washer_needs_just_one_bore();
   test_a_good_size_is_from_1200_to_1300();
@@ -349,6 +382,8 @@ int main(void) {
   test_a_round_bore_of_a_good_size_has_a_good_shape();
   test_no_wire_from_the_wall_past_the_center_passes();
   test_a_washer_with_a_disc_against_it_is_not_sorted();
+  test_a_neighbor_never_puts_a_sorted_washer_a_pixel_out();
+  test_a_sorted_part_has_an_elongation_under_1_05();
 
   printf("%d of %d verdicts were wrong.\n", wrong_count, verdict_count);
   return wrong_count > 0;
