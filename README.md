@@ -66,7 +66,7 @@ so this gives its outside diameter, in pixels. Find the parts and count each one
 does in the next section. Include math.h, and link with `-lm`.
 ```c
 double diameter = 2 * sqrt(blob.filled_area / M_PI);
-bool can_sort = !blob.touches_edge && bores == 1;
+bool can_sort = !blob.touches_edge && bores == 1 && blob.elongation < 1.05;
 ```
 | Washer | `area` | `filled_area` | `diameter` |
 |-|-:|-:|-:|
@@ -79,6 +79,8 @@ bool can_sort = !blob.touches_edge && bores == 1;
   image's edge cuts off. That's why `can_sort` checks the edge and the bore.
 - Use a connectivity of 4, so that a crack one pixel wide opens the bore at any angle. With 8, the
   sides of a slanted crack still touch at their corners, and the washer reads as a whole one.
+- Parts that touch are one part, which reads too large. That's why `can_sort` checks the elongation.
+  Something small that touches a washer can still get by, and so can parts spaced evenly around it.
 
 ## Checking a washer's bore
 `blobs_find_with_holes` fills the labels and the parts' table just as `blobs_find` does, and also a
