@@ -364,6 +364,21 @@ static void test_a_sorted_part_has_an_elongation_under_1_05(void) {
   }
 }
 
+static void test_a_small_bore_is_clear_until_something_lies_in_it(void) {
+  lone_washer(50, 5);
+  EXPECT(bore_check_says("1: size bad, shape bad, place good (0.0, 0.0), clear\n"));
+  PAINT(1, x == 60 && y == 60);
+  EXPECT(bore_check_says("1: size bad, shape bad, place good (0.0, 0.0), blocked\n"));
+}
+
+static void test_it_takes_13_pixels_to_block_1245(void) {
+  lone_washer(50, 20);
+  PAINT(1, y == 60 && 55 <= x && x <= 66);
+  EXPECT(bore_check_says(GOOD_WASHER));
+  PAINT(1, y == 60 && 55 <= x && x <= 67);
+  EXPECT(bore_check_says("1: size good, shape good, place good (0.0, 0.0), blocked\n"));
+}
+
 int main(void) {
   test_a_washer_needs_just_one_bore();
   test_a_good_size_is_from_1200_to_1300();
@@ -384,6 +399,8 @@ int main(void) {
   test_a_washer_with_a_disc_against_it_is_not_sorted();
   test_a_neighbor_never_puts_a_sorted_washer_a_pixel_out();
   test_a_sorted_part_has_an_elongation_under_1_05();
+  test_a_small_bore_is_clear_until_something_lies_in_it();
+  test_it_takes_13_pixels_to_block_1245();
 
   printf("%d of %d verdicts were wrong.\n", wrong_count, verdict_count);
   return wrong_count > 0;
