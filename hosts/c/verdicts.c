@@ -379,6 +379,20 @@ static void test_it_takes_13_pixels_to_block_1245(void) {
   EXPECT(bore_check_says("1: size good, shape good, place good (0.0, 0.0), blocked\n"));
 }
 
+static void test_a_bore_is_clear_just_when_under_1_percent_is_covered(void) {
+  for (int side = 5; side <= 60; side++) {
+    lone_washer(50, 0);
+    paint_box(0, 30, 30, side, side);
+
+    // Each speck is one pixel, and touches neither the wall nor another speck.
+    for (int covered = 0, per_row = (side - 1) / 2; covered < side - 1; covered++) {
+      double percent = 100.0 * covered / (side * side);
+      EXPECT(bore_check_says(percent < 1 ? "1: *, clear\n" : "1: *, blocked\n"));
+      paint_box(1, 31 + covered % per_row * 2, 31 + covered / per_row * 2, 1, 1);
+    }
+  }
+}
+
 int main(void) {
   test_a_washer_needs_just_one_bore();
   test_a_good_size_is_from_1200_to_1300();
@@ -401,6 +415,7 @@ int main(void) {
   test_a_sorted_part_has_an_elongation_under_1_05();
   test_a_small_bore_is_clear_until_something_lies_in_it();
   test_it_takes_13_pixels_to_block_1245();
+  test_a_bore_is_clear_just_when_under_1_percent_is_covered();
 
   printf("%d of %d verdicts were wrong.\n", wrong_count, verdict_count);
   return wrong_count > 0;
