@@ -133,7 +133,7 @@ int main(void) {
            1200 <= bore.area && bore.area <= 1300 ? "good" : "bad",
            bore.elongation < 1.05 && 150 <= bore.perimeter && bore.perimeter <= 170 ? "good" : "bad",
            x * x + y * y <= 1 ? "good" : "bad", x, y,
-           bore.covered < bore.area / 100 ? "clear" : "blocked");
+           100 * bore.covered < bore.area ? "clear" : "blocked");
   }
 }
 ```
@@ -142,6 +142,7 @@ int main(void) {
 ```
 - A hole's pixels are all of those in the space, whatever lies there. `covered` says how many are
   foreground. Debris that touches the part is more of the part, so it makes the hole smaller instead.
+  bore.c calls a bore of any size clear exactly when less than 1% of its pixels are covered.
 - Its area, center, perimeter, tilt and elongation are what a part made of those pixels would read.
 - The elongation shows an oval, but not a square, or a wire that touches the wall. So a good shape
   also has a perimeter from 150 to 170. Round bores of a good size read 156 to 164.
