@@ -55,7 +55,7 @@ static void lone_washer(double radius, double bore_radius) {
   paint_disc(0, 60, 60, bore_radius);
 }
 
-// This gives the same numbers in every run, and on every machine.
+// This gives the same numbers in every run.
 static int random_between(int least, int most) {
   static unsigned short state[3] = {1, 2, 3};
   return least + nrand48(state) % (most - least + 1);
@@ -64,6 +64,7 @@ static int random_between(int least, int most) {
 // What bore.c's latest call found.
 static blobs_Counts found_counts;
 static blobs_Blob first_part;
+static blobs_Hole first_hole;
 
 // Makes bore.c's call, with the tray in place of its own picture.
 static blobs_CountsOrProblem find_on_tray(
@@ -74,6 +75,7 @@ static blobs_CountsOrProblem find_on_tray(
   blobs_CountsOrProblem found = blobs_find_with_holes(image, options, min_hole_area, labels, parts, holes);
   found_counts = found.kind == blobs_CountsOrProblem_ok ? found.ok : (blobs_Counts){0};
   if (found_counts.parts > 0) first_part = parts.data[0];
+  if (found_counts.holes > 0) first_hole = holes.data[0];
   return found;
 }
 
@@ -146,6 +148,14 @@ static void test_a_washer_needs_just_one_bore(void) {
   EXPECT(bore_check_says("1: has 0 bores\n"));
 }
 
+static void test_debris_of_20_pixels_is_a_part(void) {
+  lone_washer(50, 20);
+  paint_box(1, 5, 115, 19, 1);
+  EXPECT(bore_check_says(GOOD_WASHER));
+  paint_box(1, 5, 115, 20, 1);
+  EXPECT(bore_check_says("1: *, clear\n2: has 0 bores\n"));
+}
+
 static void test_a_good_size_is_from_1200_to_1300(void) {
   for (int area = 1190; area <= 1310; area++) {
     lone_washer(50, 0);
@@ -186,8 +196,11 @@ static void test_a_washer_is_sorted_by_its_diameter(void) {
   }
 }
 
-static void test_a_part_with_no_bore_or_at_the_edge_is_not_sorted(void) {
+static void test_a_sorted_part_has_one_bore_and_is_clear_of_the_edge(void) {
   lone_washer(50, 0);
+  EXPECT(sorted_diameter() == NOT_SORTED);
+  paint_disc(0, 45, 60, 4);
+  paint_disc(0, 75, 60, 4);
   EXPECT(sorted_diameter() == NOT_SORTED);
   lone_washer(61, 20);
   EXPECT(sorted_diameter() == NOT_SORTED);
@@ -268,10 +281,15 @@ static void test_a_wire_from_the_wall_spoils_the_shape(void) {
   lone_washer(50, 20);
   PAINT(1, y == 60 && 41 <= x && x <= 47);
   EXPECT(bore_check_says("1: size good, shape good, place good (0.1, 0.0), clear\n"));  // A short burr.
+  EXPECT(first_hole.perimeter == 170);
+
   PAINT(1, y == 60 && 41 <= x && x <= 48);
   EXPECT(bore_check_says("1: size good, shape bad, place good (0.1, 0.0), clear\n"));
+  EXPECT(first_hole.perimeter == 172);
+
   PAINT(1, y == 60 && 41 <= x && x <= 75);
   EXPECT(bore_check_says("1: size good, shape bad, place good (0.1, 0.0), clear\n"));
+  EXPECT(first_hole.perimeter == 226);
 }
 
 static void washer_with_square_bore(double degrees) {
@@ -282,10 +300,15 @@ static void washer_with_square_bore(double degrees) {
 static void test_a_square_bore_is_caught_at_some_angles(void) {
   washer_with_square_bore(0);
   EXPECT(bore_check_says("1: size good, shape bad, place good (0.0, 0.0), clear\n"));
+  EXPECT(first_hole.perimeter == 140);
+
   washer_with_square_bore(45);
   EXPECT(bore_check_says("1: size good, shape bad, place good (0.0, 0.0), clear\n"));
+  EXPECT(first_hole.perimeter == 196);
+
   washer_with_square_bore(7);
-  EXPECT(bore_check_says(GOOD_WASHER));  // Its perimeter is a round bore's.
+  EXPECT(bore_check_says(GOOD_WASHER));
+  EXPECT(first_hole.perimeter == 156);  // So is a round bore's.
 }
 
 // A level rectangle's perimeter and elongation are known from its sides, so these try both sides of
@@ -308,6 +331,7 @@ static void test_a_round_bore_of_a_good_size_has_a_good_shape(void) {
     lone_washer(50, 0);
     paint_disc(0, x, y, sqrt(random_between(1200, 1300) / M_PI));
     EXPECT(bore_check_says("1: *, shape good, *"));
+    if (strstr(verdict, "size good")) EXPECT(156 <= first_hole.perimeter && first_hole.perimeter <= 164);
   }
 }
 
@@ -362,6 +386,12 @@ static void test_a_sorted_part_has_an_elongation_under_1_05(void) {
     bool is_sorted = sorted_diameter() > 0;
     EXPECT(is_sorted == (first_part.elongation < 1.05));
   }
+
+  // The part and its hole both have sides of 21 to 20.
+  blank_tray(121, 121);
+  paint_box(1, 10, 10, 63, 60);
+  paint_box(0, 31, 30, 21, 20);
+  EXPECT(sorted_diameter() == NOT_SORTED);
 }
 
 static void test_a_small_bore_is_clear_until_something_lies_in_it(void) {
@@ -395,11 +425,12 @@ static void test_a_bore_is_clear_just_when_under_1_percent_is_covered(void) {
 
 int main(void) {
   test_a_washer_needs_just_one_bore();
+  test_debris_of_20_pixels_is_a_part();
   test_a_good_size_is_from_1200_to_1300();
   test_an_oval_bore_has_a_bad_shape();
   test_a_good_place_is_within_a_pixel();
   test_a_washer_is_sorted_by_its_diameter();
-  test_a_part_with_no_bore_or_at_the_edge_is_not_sorted();
+  test_a_sorted_part_has_one_bore_and_is_clear_of_the_edge();
   test_a_diagonal_crack_leaves_no_bore();
   test_a_straight_crack_shows_at_any_angle();
   test_a_crooked_crack_shows_in_any_washer();
