@@ -1,12 +1,7 @@
 # Notes
 
 ## Open questions about the spec
-- **Does `filled_area` count foreground that lies in a part's hole?** Its ticket asks for "the area
-  that the part would have if it were solid", but also for "its own pixels, plus the background
-  pixels that it shuts in". Those differ when a speck or another part lies in a hole. Counting only
-  background would break rule 6, and a washer with debris in its bore would be sorted as a smaller
-  one. So the whole hole is counted, whatever lies in it. To get the other figure, list every hole,
-  and subtract the `covered` of each of the part's own.
+None.
 
 ## Rules that must always hold
 1. **One part, one label.** Two kept pixels share a label exactly when a path of touching
@@ -33,12 +28,16 @@
 13. **Time and memory grow in step with the image,** however deeply parts are nested.
 14. **A part's filled area is never less than its area,** and the two are equal exactly when it has
     no holes.
+15. **README.md's programs, exactly as they're printed there, build and print what it says.**
+16. **README.md's washer checks give the verdicts that its rules call for,** since callers copy them.
+    An edit to README.md that breaks one doesn't go unnoticed.
 
 ## Other rules that a user would notice
 - A region of exactly `min_area` pixels is kept, so a `min_area` of 1 or less keeps everything.
 - `min_area` goes by `area` and not `filled_area`, so a thin ring is a speck however much it surrounds.
 - A part's filled area is its own pixels, and all of those in each hole that its `holes` counts, even
-  a pinhole, listed or not. A bay isn't filled, and nor is a space that opens onto the image's edge.
+  a pinhole, listed or not, and whatever lies in it. A bay isn't filled, and nor is a space that
+  opens onto the image's edge.
 - A new field comes last in its entry, so that a caller only has to be compiled again.
 - There's one label for each entry of the table. Specks use up none, however many there are.
 - Only foreground is ever discarded, so a pinhole is a hole, whatever `min_area` is.

@@ -242,3 +242,6 @@ Each call first checks that no output overlaps another buffer. If one does, it s
   limits, on images with and without holes, specks and nested parts.
 - The built library, from C: its check at run time, that no option stops a call on its way in, and
   several threads at once (test/hosts.sh), and the largest images (slow/largest.sh).
+- The code on this page. test/readme.sh builds both programs as they're printed, and checks their
+  output. hosts/c/verdicts.c then gives the bore check and the sorting checks other pictures: good
+  washers, cracked and cut-off ones, parts that touch, and bores that are misshapen or covered.
