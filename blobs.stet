@@ -70,11 +70,7 @@ pub data Blob {
 
 // Whether a table entry has the measurements of a shape.
 pub spec fn Blob.measures(self, shape: Shape, connectivity: Connectivity) -> Bool {
-  identical(@center_x, shape.center_x())
-    and identical(@center_y, shape.center_y())
-    and identical(@tilt, shape.tilt())
-    and shape.has_elongation(@elongation)
-    and @perimeter == shape.perimeter()
+  shape.has_measurements(@area, @center_x, @center_y, @tilt, @elongation, @perimeter)
     and @holes == shape.holes(connectivity)
     and @touches_edge == shape.touches_edge()
     and @filled_area == shape.filled(connectivity).area()
@@ -85,7 +81,8 @@ pub spec fn Blob.grows_by_its_holes(self) -> Bool {
   @filled_area >= @area and (@filled_area == @area) == (@holes == 0)
 }
 
-// Whether labels and a table keep all of the rules that `find` claims for them.
+// Whether labels and a table are what both calls promise. A parent comes earlier in the table, so
+// following parents outward always comes to an end.
 pub spec fn are_right_blobs(image: Image, options: Options, labels: [u32], table: [Blob]) -> Bool {
   connectivity = rules.connectivity_meant(options.connectivity)
   rules.are_right_labels(image, connectivity, options.min_area, labels, table.size)
@@ -93,8 +90,6 @@ pub spec fn are_right_blobs(image: Image, options: Options, labels: [u32], table
     and are_right_parents(image, connectivity, labels, table.map(blob => blob.parent))
     and every at, blob in table {
       blob.measures(shape_of(image, labels, at + 1), connectivity)
-        and blob.elongation.is_finite()
-        and blob.elongation >= 1.0
         and blob.grows_by_its_holes()
         and blob.parent <= at
     }
@@ -128,34 +123,7 @@ export fn find(image: Image, options: Options, edit labels: [u32], edit table: [
   spec min_area = options.min_area
 
   claim if succeeds {
-    rules.are_right_labels(image, connectivity, min_area, labels[..size], result)
-  }
-
-  claim if succeeds {
-    rules.areas_count_pixels(labels[..size], table[..result].map(blob => blob.area))
-  }
-
-  claim if succeeds {
-    every at, blob in table[..result] {
-      blob.measures(shape_of(image, labels[..size], at + 1), connectivity)
-    }
-  }
-
-  claim if succeeds {
-    every blob in table[..result] { blob.elongation.is_finite() and blob.elongation >= 1.0 }
-  }
-
-  claim if succeeds {
-    every blob in table[..result] { blob.grows_by_its_holes() }
-  }
-
-  claim if succeeds {
-    are_right_parents(image, connectivity, labels[..size], table[..result].map(blob => blob.parent))
-  }
-
-  // A parent comes earlier in the table, so following parents outward always comes to an end.
-  claim if succeeds {
-    every at, blob in table[..result] { blob.parent <= at }
+    are_right_blobs(image, options, labels[..size], table[..result])
   }
 
   // It writes nothing else.

@@ -59,14 +59,7 @@ pub data Hole {
 pub spec fn Hole.measures(self, part: Shape, connectivity: Connectivity, point: Point) -> Bool {
   opaque
   hole = part.hole_at(connectivity, point)
-  @area == hole.area()
-    and identical(@center_x, hole.center_x())
-    and identical(@center_y, hole.center_y())
-    and identical(@tilt, hole.tilt())
-    and hole.has_elongation(@elongation)
-    and @elongation.is_finite()
-    and @elongation >= 1.0
-    and @perimeter == hole.perimeter()
+  hole.has_measurements(@area, @center_x, @center_y, @tilt, @elongation, @perimeter)
     and identical(@offset_x, hole.mean_less(part.filled(connectivity), (x, _) => x))
     and identical(@offset_y, hole.mean_less(part.filled(connectivity), (_, y) => y))
 }

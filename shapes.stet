@@ -79,6 +79,26 @@ pub spec fn Shape.open_sides(self, x: Int, y: Int) -> Int {
 
 pub spec fn Shape.perimeter(self) -> Int { @total((x, y) => @open_sides(x, y)) }
 
+// Whether these are right for the shape. They're the six measurements that blobs and holes share.
+pub spec fn Shape.has_measurements(
+  self,
+  area: Int,
+  center_x: F64,
+  center_y: F64,
+  tilt: F64,
+  elongation: F64,
+  perimeter: Int,
+) -> Bool {
+  area == @area()
+    and identical(center_x, @center_x())
+    and identical(center_y, @center_y())
+    and identical(tilt, @tilt())
+    and @has_elongation(elongation)
+    and elongation.is_finite()
+    and elongation >= 1.0
+    and perimeter == @perimeter()
+}
+
 pub spec fn Shape.touches_edge(self) -> Bool {
   any y in 0..@height {
     any x in 0..@width {

@@ -35,7 +35,6 @@ proof fn entry_is_right(
   require scene.width * scene.height <= max_pixels
 
   claim blob.measures(shape_of(image, labels, at + 1), scene.connectivity)
-  claim blob.elongation.is_finite() and blob.elongation >= 1.0
   claim blob.grows_by_its_holes()
 
   (shape, owners) = (shape_in(scene, at + 1), owners_of(scene.regions, scene.labeling))
@@ -120,10 +119,7 @@ proof fn table_is_right(image: Image, survey: Survey, labels: [u32], table: [Blo
   require table.is_empty() or is_painting_of(labels, image, scene)
 
   claim every at, blob in table {
-    blob.measures(shape_of(image, labels, at + 1), scene.connectivity)
-      and blob.elongation.is_finite()
-      and blob.elongation >= 1.0
-      and blob.grows_by_its_holes()
+    blob.measures(shape_of(image, labels, at + 1), scene.connectivity) and blob.grows_by_its_holes()
   } by {
     entry_is_right(image, scene, labels, survey.tallies, at, blob)
   }
