@@ -198,8 +198,8 @@ These hold for both calls, with every image and any options.
   8, its label buffer is too short, or there are more blobs or holes to list than their table holds.
   The reason that it gives is true, and so is the number that comes with `out_of_labels` or
   `out_of_holes`.
-- If several reasons apply, a bad image is reported first, a bad connectivity next, and
-  `out_of_holes` last. `blobs_find` never gives `out_of_holes`.
+- If several reasons apply, it gives the first in that order. `blobs_find` never gives
+  `out_of_holes`.
 
 These hold for the list of holes, with any `min_hole_area`.
 - It has one entry for each hole of at least `min_hole_area` pixels in a kept part, and no others.
@@ -233,7 +233,6 @@ Each call first checks that no output overlaps another buffer. If one does, it s
   fit in an image, where rounding does the most harm (measure.tests).
 - That rounding leaves a hole's offset within 0.001 of a pixel, and that it's the same wherever its
   part lies.
-- That a short label buffer is reported before a short table of parts.
 - That time and memory grow in step with the image. hosts/c/tests.c gives 1001 nested rings a limit
   of 5 seconds, and they take about half of one. Memory was measured by hand.
 - That running out of memory leaves the labels and the tables untouched. The compiler checks that

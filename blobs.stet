@@ -6,6 +6,7 @@ must not panic
 
 part proofs/table
 
+import ./arguments { Options, Problem }
 import ./filling { are_filled_areas, filled_area_in }
 import ./hole_rules { Answer, HoleNames, has_hole_count, labeled_image }
 import ./image { BadImage, Bitmap, Image, max_pixels }
@@ -30,14 +31,6 @@ import ./rules
 import ./runs { find_runs }
 import ./shapes { Shape, are_right_parents, shape_of }
 import ./survey { Survey }
-
-pub data Options {
-  // With 4, pixels touch if they share a side. With 8, they touch if they share a side or a corner.
-  // Any other number is refused.
-  connectivity: Int,
-  // A region with fewer pixels than this is a speck, and is discarded.
-  min_area: Int,
-}
 
 // A region that was kept.
 pub data Blob {
@@ -98,19 +91,6 @@ pub spec fn are_right_blobs(image: Image, options: Options, labels: [u32], table
 // How many entries a call filled in each table.
 pub data Counts { parts: Int, holes: Int }
 
-// Why a call was refused. The image is checked first, then the connectivity, and then the buffers,
-// in the order in which they're passed.
-pub type Problem =
-  | bad_image(BadImage)
-  // `labels` has fewer than width * height entries.
-  | labels_too_short
-  // There are more blobs than `table` has entries. This is how many there are.
-  | out_of_labels(Int)
-  // The connectivity is neither 4 nor 8.
-  | bad_connectivity
-  // There are more holes to list than `holes` has entries. This is how many there are.
-  | out_of_holes(Int)
-
 // Finds the blobs in an image, and returns how many there are.
 //
 // The label of pixel (x, y) goes in `labels[y * width + x]`. Blobs have labels from 1, in the order
@@ -119,8 +99,6 @@ pub type Problem =
 export fn find(image: Image, options: Options, edit labels: [u32], edit table: [Blob]) -> Size
     fails Problem {
   spec size = rules.pixel_count(image)
-  spec connectivity = rules.connectivity_meant(options.connectivity)
-  spec min_area = options.min_area
 
   claim if succeeds {
     are_right_blobs(image, options, labels[..size], table[..result])
@@ -137,17 +115,11 @@ export fn find(image: Image, options: Options, edit labels: [u32], edit table: [
   claim never panics
   claim terminates
 
-  // It only refuses a call that it has to.
-  claim (fails :bad_image(_)) == not rules.is_readable(image)
-  claim if fails :bad_image(reason) { rules.has_fault(image, reason) }
-  claim (fails :bad_connectivity)
-    == (rules.is_readable(image) and options.connectivity is not 4 | 8)
-  claim if fails :labels_too_short { labels.size < size }
-  claim if fails :out_of_labels(count) {
-    count > table.size and rules.has_blob_count(image, connectivity, min_area, count)
+  // It refuses a call just when it has to, and gives the first reason that applies.
+  claim if succeeds { rules.are_valid(image, options) }
+  claim if fails problem {
+    rules.is_right_refusal(image, options, labels.size, table.size, problem)
   }
-
-  claim never fails :out_of_holes(_)
 
   survey = take_survey(image, options, labels.size, table.size)
   write_output(survey, edit labels, edit table)
@@ -203,17 +175,12 @@ export fn find_with_holes(
   claim never panics
   claim terminates
 
-  // It only refuses a call that it has to.
-  claim (fails :bad_image(_)) == not rules.is_readable(image)
-  claim if fails :bad_image(reason) { rules.has_fault(image, reason) }
-  claim (fails :bad_connectivity)
-    == (rules.is_readable(image) and options.connectivity is not 4 | 8)
-  claim if fails :labels_too_short { labels.size < size }
-  claim if fails :out_of_labels(count) {
-    count > table.size and rules.has_blob_count(image, connectivity, min_area, count)
+  // It refuses a call just when it has to, and gives the first reason that applies.
+  claim if succeeds or fails :out_of_holes(_) { rules.are_valid(image, options) }
+  claim if fails problem and problem is not :out_of_holes(_) {
+    rules.is_right_refusal(image, options, labels.size, table.size, problem)
   }
 
-  // The other buffers were large enough, so no other reason applied.
   claim if fails :out_of_holes(count) {
     count > holes.size
       and labels.size >= size
@@ -245,16 +212,10 @@ fn take_survey(image: Image, options: Options, label_room: Size, table_room: Siz
     rules.pixel_count(image) <= label_room and result.labeling.count <= table_room
   }
 
-  claim (fails :bad_image(_)) == not rules.is_readable(image)
-  claim if fails :bad_image(reason) { rules.has_fault(image, reason) }
-  claim (fails :bad_connectivity)
-    == (rules.is_readable(image) and options.connectivity is not 4 | 8)
-  claim if fails :labels_too_short { label_room < rules.pixel_count(image) }
-  claim if fails :out_of_labels(count) {
-    count > table_room and rules.has_blob_count(image, connectivity, min_area, count)
+  claim if succeeds { rules.are_valid(image, options) }
+  claim if fails problem {
+    rules.is_right_refusal(image, options, label_room, table_room, problem)
   }
-
-  claim never fails :out_of_holes(_)
 
   bitmap = Bitmap.of(image) catch reason { fail :bad_image(reason) }
   neighbors = Connectivity.of(options.connectivity) else fail :bad_connectivity

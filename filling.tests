@@ -1,6 +1,7 @@
 // Tests the filled area, through the calls that a user makes.
 
-import ./blobs { Blob, Options, find, find_with_holes }
+import ./arguments { Options }
+import ./blobs { Blob, find, find_with_holes }
 import ./drawing { Drawing, picture }
 import ./stale { stale_blob, stale_hole, stale_label }
 

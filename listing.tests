@@ -1,6 +1,7 @@
 // Tests the list of holes, through the call that a user makes.
 
-import ./blobs { Blob, Counts, Options, find, find_with_holes }
+import ./arguments { Options }
+import ./blobs { Blob, Counts, find, find_with_holes }
 import ./drawing { Drawing, from_bits, noise, picture, rings }
 import ./model
 import ./stale { stale_blob, stale_hole, stale_label }

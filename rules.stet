@@ -1,6 +1,7 @@
 // The spec's rules, in terms of the caller's own pixels, for the claims on the two calls. None of
 // this is compiled. A pixel is named by its place in reading order, which is its index in `labels`.
 
+import ./arguments { Options, Problem }
 import ./image { BadImage, Image }
 import ./regions { Connectivity }
 
@@ -145,4 +146,29 @@ pub spec fn has_fault(image: Image, reason: BadImage) -> Bool {
     :too_large => pixel_count(image) >= 1 << 31
     :pixels_too_short => image.pixels.size < (image.height - 1) * image.stride + image.width
   }
+}
+
+// Whether a call with this image and these options succeeds, if its buffers are large enough.
+pub spec fn are_valid(image: Image, options: Options) -> Bool {
+  is_readable(image) and options.connectivity is 4 | 8
+}
+
+// Whether a problem is the first that applies to a call whose `labels` and `table` have this many
+// entries. It's never `out_of_holes`, which only `find_with_holes` can give.
+pub spec fn is_right_refusal(
+  image: Image,
+  options: Options,
+  label_room: Int,
+  table_room: Int,
+  problem: Problem,
+) -> Bool {
+  if not is_readable(image) {
+    return problem is :bad_image(reason) and has_fault(image, reason)
+  }
+
+  if options.connectivity is not 4 | 8 { return problem is :bad_connectivity }
+  if label_room < pixel_count(image) { return problem is :labels_too_short }
+  problem is :out_of_labels(count)
+    and count > table_room
+    and has_blob_count(image, connectivity_meant(options.connectivity), options.min_area, count)
 }
