@@ -7,30 +7,26 @@ must not panic
 part proofs/table
 
 import ./arguments { Options, Problem }
-import ./filling { are_filled_areas, filled_area_in }
+import ./filling { filled_area_in }
 import ./hole_rules { Answer, HoleNames, has_hole_count, labeled_image }
-import ./image { BadImage, Bitmap, Image, max_pixels }
-import ./labeling { assign_labels, no_label, paint, painting, region_areas }
+import ./image { Image, max_pixels }
+import ./labeling { paint, painting }
 import ./listing { Hole, list_holes, listing_is_right }
-import ./measure {
-  Tally, are_tallies_of, center_is_right, edge_is_right, tally_blobs, spread_is_right,
-}
-import ./nesting { find_nesting }
+import ./measure { Tally, center_is_right, edge_is_right, spread_is_right }
 import ./proofs/holes { contacts_count_holes }
 import ./proofs/limits { elongation_is_sound }
 import ./proofs/outline { sides_add_up }
 import ./proofs/parents {
-  are_parents, is_around_region, is_innermost, is_shut_in, no_holes_no_parents,
-  one_pixel_encloses_all, shape_in, shape_is_shown,
+  are_parents, is_around_region, is_innermost, is_shut_in, one_pixel_encloses_all, shape_in,
+  shape_is_shown,
 }
-import ./proofs/scene { Scene, owners_of, scene_of, shape_has_a_start }
+import ./proofs/scene { Scene, owners_of, shape_has_a_start }
 import ./proofs/solid { each_hole_adds_a_pixel, no_holes_nothing_to_fill }
 import ./proofs/whole
-import ./regions { Connectivity, find_regions }
+import ./regions { Connectivity }
 import ./rules
-import ./runs { find_runs }
 import ./shapes { Shape, are_right_parents, shape_of }
-import ./survey { Survey }
+import ./survey { Survey, is_tallied, take_survey }
 
 // A region that was kept.
 pub data Blob {
@@ -196,61 +192,6 @@ export fn find_with_holes(
   write_output_with_holes(survey, listed, edit labels, edit table, edit holes)
   proof output_is_right(image, options, survey, labels[..size], table[..survey.labeling.count])
   Counts { parts: survey.labeling.count, holes: listed.size }
-}
-
-// Checks a call's arguments, and works out all that goes in its labels and its table.
-fn take_survey(image: Image, options: Options, label_room: Size, table_room: Size) -> Survey
-    fails Problem {
-  spec connectivity = rules.connectivity_meant(options.connectivity)
-  spec min_area = options.min_area
-
-  claim if succeeds {
-    result.is_sound() and result.is_of(image, connectivity, min_area)
-  }
-
-  claim if succeeds {
-    rules.pixel_count(image) <= label_room and result.labeling.count <= table_room
-  }
-
-  claim if succeeds { rules.are_valid(image, options) }
-  claim if fails problem {
-    rules.is_right_refusal(image, options, label_room, table_room, problem)
-  }
-
-  bitmap = Bitmap.of(image) catch reason { fail :bad_image(reason) }
-  neighbors = Connectivity.of(options.connectivity) else fail :bad_connectivity
-  if label_room < bitmap.width * bitmap.height { fail :labels_too_short }
-
-  runs = find_runs(bitmap)
-  proof whole.runs_are_the_foreground(image, bitmap, runs)
-  regions = find_regions(runs, neighbors)
-  labeling = assign_labels(region_areas(runs, regions), options.min_area)
-  proof whole.labeling_is_right(image, connectivity, min_area, runs, regions, labeling)
-  if labeling.count > table_room { fail :out_of_labels(labeling.count) }
-
-  spec scene = scene_of(bitmap, connectivity, runs, regions, labeling)
-  tallies = tally_blobs(bitmap, runs, regions, labeling)
-
-  // Joining up the background takes as long as the foreground did, and without a hole it's
-  // needless.
-  (parents, filled_areas) = if tallies.any(tally => tally.holes() > 0) {
-    find_nesting(bitmap, runs, regions, labeling, neighbors)
-  } else {
-    proof nothing_is_enclosed(scene, tallies)
-    proof nothing_is_filled(scene, tallies)
-    (List.filled(labeling.count, no_label), tallies.map(tally => tally.area))
-  }
-
-  Survey {
-    bitmap,
-    connectivity: neighbors,
-    runs,
-    regions,
-    labeling,
-    tallies,
-    parents,
-    filled_areas,
-  }
 }
 
 // Nothing may allocate once this has begun, or running out of memory would stop a call that has

@@ -1,4 +1,5 @@
 import ./drawing { Drawing, drawn, from_bits, noise, rings }
+import ./labeling { no_label }
 import ./model
 import ./stale { stale_blob, stale_label }
 

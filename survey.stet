@@ -1,17 +1,26 @@
-// What a call finds out about an image before it writes anything.
+// Checks a call's arguments, and finds out all about its blobs before anything is written.
 
-import ./filling { are_filled_areas }
+part proofs/survey
+
+import ./arguments { Options, Problem }
+import ./filling { are_filled_areas, filled_area_in }
 import ./hole_rules { LabeledImage }
 import ./image { Bitmap, Image, max_pixels }
-import ./labeling { Labeling, no_label, painting }
-import ./measure { Tally, are_tallies_of }
+import ./labeling { Labeling, assign_labels, no_label, painting, region_areas }
+import ./measure { Tally, are_tallies_of, spread_is_right, tally_blobs }
+import ./nesting { find_nesting }
 import ./proofs/areas { area_of }
+import ./proofs/holes { contacts_count_holes }
 import ./proofs/layout { are_laid_out, run_at }
-import ./proofs/parents { are_parents }
-import ./proofs/scene { Scene, scene_of }
-import ./rules { are_right_labels }
-import ./regions { Connectivity, Regions }
-import ./runs { Run, cover_foreground }
+import ./proofs/parents {
+  are_parents, is_around_region, no_holes_no_parents, shape_in, shape_is_shown,
+}
+import ./proofs/scene { Scene, owners_of, scene_of }
+import ./proofs/solid { no_holes_nothing_to_fill }
+import ./proofs/whole
+import ./regions { Connectivity, Regions, find_regions }
+import ./rules
+import ./runs { Run, cover_foreground, find_runs }
 
 // There's a tally, a parent and a filled area for each label, in order.
 pub data Survey {
@@ -64,5 +73,60 @@ pub spec fn Survey.is_of(self, image: Image, connectivity: Connectivity, min_are
   @bitmap.is_of(image)
     and @connectivity == connectivity
     and cover_foreground(@runs, @bitmap)
-    and are_right_labels(image, connectivity, min_area, @labels(), @labeling.count)
+    and rules.are_right_labels(image, connectivity, min_area, @labels(), @labeling.count)
+}
+
+// Checks a call's arguments, and works out all that goes in its labels and its table.
+pub fn take_survey(image: Image, options: Options, label_room: Size, table_room: Size) -> Survey
+    fails Problem {
+  spec connectivity = rules.connectivity_meant(options.connectivity)
+  spec min_area = options.min_area
+
+  claim if succeeds {
+    result.is_sound() and result.is_of(image, connectivity, min_area)
+  }
+
+  claim if succeeds {
+    rules.pixel_count(image) <= label_room and result.labeling.count <= table_room
+  }
+
+  claim if succeeds { rules.are_valid(image, options) }
+  claim if fails problem {
+    rules.is_right_refusal(image, options, label_room, table_room, problem)
+  }
+
+  bitmap = Bitmap.of(image) catch reason { fail :bad_image(reason) }
+  neighbors = Connectivity.of(options.connectivity) else fail :bad_connectivity
+  if label_room < bitmap.width * bitmap.height { fail :labels_too_short }
+
+  runs = find_runs(bitmap)
+  proof whole.runs_are_the_foreground(image, bitmap, runs)
+  regions = find_regions(runs, neighbors)
+  labeling = assign_labels(region_areas(runs, regions), options.min_area)
+  proof whole.labeling_is_right(image, connectivity, min_area, runs, regions, labeling)
+  if labeling.count > table_room { fail :out_of_labels(labeling.count) }
+
+  spec scene = scene_of(bitmap, connectivity, runs, regions, labeling)
+  tallies = tally_blobs(bitmap, runs, regions, labeling)
+
+  // Joining up the background takes as long as the foreground did, and without a hole it's
+  // needless.
+  (parents, filled_areas) = if tallies.any(tally => tally.holes() > 0) {
+    find_nesting(bitmap, runs, regions, labeling, neighbors)
+  } else {
+    proof nothing_is_enclosed(scene, tallies)
+    proof nothing_is_filled(scene, tallies)
+    (List.filled(labeling.count, no_label), tallies.map(tally => tally.area))
+  }
+
+  Survey {
+    bitmap,
+    connectivity: neighbors,
+    runs,
+    regions,
+    labeling,
+    tallies,
+    parents,
+    filled_areas,
+  }
 }

@@ -2,12 +2,6 @@
 
 part of blobs
 
-spec fn is_tallied(scene: Scene, tallies: [Tally]) -> Bool {
-  Scene { width, height, runs, regions, labeling, .. } = scene
-  tallies.size == labeling.count
-    and are_tallies_of(tallies, width, height, runs, regions, labeling, runs.size)
-}
-
 spec fn is_painting_of(labels: [u32], image: Image, scene: Scene) -> Bool {
   image.width == scene.width
     and image.height == scene.height
@@ -49,36 +43,6 @@ proof fn entry_is_right(
   edge_is_right(shape, scene.runs, owners)
   each_hole_adds_a_pixel(shape, scene.connectivity)
   if blob.holes == 0 { no_holes_nothing_to_fill(shape, scene.connectivity) }
-}
-
-proof fn nothing_is_enclosed(scene: Scene, tallies: [Tally]) {
-  require scene.is_sound(),
-    is_tallied(scene, tallies),
-    every tally in tallies { tally.holes() <= 0 }
-  claim every region in 0..scene.regions.count { is_around_region(scene, 0, region) }
-
-  prove every label in 1..scene.labeling.count + 1 {
-    shape_in(scene, label).holes(scene.connectivity) <= 0
-  } by {
-    shape_is_shown(scene, label)
-    contacts_count_holes(scene, shape_in(scene, label))
-  }
-
-  prove every region in 0..scene.regions.count { is_around_region(scene, 0, region) } by {
-    no_holes_no_parents(scene, region)
-  }
-}
-
-proof fn nothing_is_filled(scene: Scene, tallies: [Tally]) {
-  require scene.is_sound(), is_tallied(scene, tallies)
-  require every tally in tallies { tally.holes() <= 0 }
-  claim every at, tally in tallies { tally.area == filled_area_in(scene, at + 1) } by {
-    shape = shape_in(scene, at + 1)
-    shape_is_shown(scene, at + 1)
-    spread_is_right(tally, shape, scene.runs, owners_of(scene.regions, scene.labeling))
-    contacts_count_holes(scene, shape)
-    no_holes_nothing_to_fill(shape, scene.connectivity)
-  }
 }
 
 proof fn parents_are_right(image: Image, scene: Scene, labels: [u32], parents: [u32]) {
