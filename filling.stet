@@ -11,7 +11,6 @@ import ./labeling { Labeling, no_label }
 import ./proofs/gaps { gap_is_in_row }
 import ./proofs/outline { run_is_of_its_shape }
 import ./proofs/parents { is_around_space, shape_in, shape_is_shown, wall_is_innermost }
-import ./proofs/points { run_over }
 import ./proofs/scene { Scene, owners_of, shape_is_made_of_runs }
 import ./proofs/solid { end_less_start, ends_add_up, ends_along_a_run }
 import ./proofs/spaces { Tray }

@@ -1,8 +1,9 @@
 // Tests the filled area, through the calls that a user makes.
 
 import ./arguments { Options }
-import ./blobs { Blob, find, find_with_holes }
+import ./blobs { find, find_with_holes }
 import ./drawing { Drawing, picture }
+import ./output { Blob }
 import ./stale { stale_blob, stale_hole, stale_label }
 
 const eight = Options { connectivity: 8, min_area: 1 }

@@ -6,7 +6,7 @@ import ./cover {
   are_rising, are_running_totals, count_covered, cover_of, foreground_before, runs_fit_the_image,
   totals_count_what_is_between,
 }
-import ./hole_rules { HoleName, HoleNames, LabeledImage, labeled_image }
+import ./hole_rules { Answer, HoleName, HoleNames, LabeledImage, has_hole_count, labeled_image }
 import ./image { Image, max_pixels }
 import ./interior { find_interior }
 import ./labeling { assign_labels, no_label }

@@ -1,9 +1,10 @@
 // Tests the list of holes, through the call that a user makes.
 
 import ./arguments { Options }
-import ./blobs { Blob, Counts, find, find_with_holes }
+import ./blobs { Counts, find, find_with_holes }
 import ./drawing { Drawing, from_bits, noise, picture, rings }
 import ./model
+import ./output { Blob }
 import ./stale { stale_blob, stale_hole, stale_label }
 
 const eight = Options { connectivity: 8, min_area: 1 }

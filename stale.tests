@@ -1,7 +1,7 @@
 // What the buffers hold before a call.
 
-import ./blobs { Blob }
 import ./listing { Hole }
+import ./output { Blob }
 
 pub const stale_label: u32 = 999_999
 

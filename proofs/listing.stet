@@ -188,3 +188,33 @@ pub proof fn listing_is_right(
     }
   }
 }
+
+// The number that comes with `out_of_holes` is the size of that list.
+pub proof fn hole_count_is_right(
+  image: Image,
+  min_area: Int,
+  survey: Survey,
+  max_parts: Int,
+  min_hole_area: Int,
+  holes: [Hole],
+) {
+  spec labeled = labeled_image(image, survey.connectivity, survey.labels())
+  spec parts = survey.labeling.count
+
+  require survey.is_of(image, survey.connectivity, min_area), parts <= max_parts
+  require labeled.is_listing(parts, min_hole_area, holes)
+
+  claim has_hole_count(image, survey.connectivity, min_area, max_parts, min_hole_area, holes.size)
+
+  prove every list: HoleNames {
+    if labeled.has_holes(parts, min_hole_area, list.names) {
+      has_hole_count(
+        image, survey.connectivity, min_area, max_parts, min_hole_area, list.names.size,
+      )
+    }
+  } by {
+    answer = Answer { labels: survey.labels(), parts, names: list.names }
+    prove labeled_image(image, survey.connectivity, answer.labels)
+      .has_holes(answer.parts, min_hole_area, answer.names)
+  }
+}

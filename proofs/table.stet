@@ -1,6 +1,6 @@
 // Gets the claims about the table from what each stage claims.
 
-part of blobs
+part of output
 
 spec fn is_painting_of(labels: [u32], image: Image, scene: Scene) -> Bool {
   image.width == scene.width
@@ -103,7 +103,7 @@ spec fn is_written(survey: Survey, labels: [u32], table: [Blob]) -> Bool {
     }
 }
 
-proof fn output_is_right(
+pub proof fn output_is_right(
   image: Image,
   options: Options,
   survey: Survey,
@@ -126,33 +126,4 @@ proof fn output_is_right(
     table.map(blob => blob.area),
   )
   table_is_right(image, survey, labels, table)
-}
-
-proof fn hole_count_is_right(
-  image: Image,
-  min_area: Int,
-  survey: Survey,
-  max_parts: Int,
-  min_hole_area: Int,
-  holes: [Hole],
-) {
-  spec labeled = labeled_image(image, survey.connectivity, survey.labels())
-  spec parts = survey.labeling.count
-
-  require survey.is_of(image, survey.connectivity, min_area), parts <= max_parts
-  require labeled.is_listing(parts, min_hole_area, holes)
-
-  claim has_hole_count(image, survey.connectivity, min_area, max_parts, min_hole_area, holes.size)
-
-  prove every list: HoleNames {
-    if labeled.has_holes(parts, min_hole_area, list.names) {
-      has_hole_count(
-        image, survey.connectivity, min_area, max_parts, min_hole_area, list.names.size,
-      )
-    }
-  } by {
-    answer = Answer { labels: survey.labels(), parts, names: list.names }
-    prove labeled_image(image, survey.connectivity, answer.labels)
-      .has_holes(answer.parts, min_hole_area, answer.names)
-  }
 }
