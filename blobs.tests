@@ -1,4 +1,4 @@
-import ./drawing { Drawing, drawn, from_bits, noise, rings }
+import ./drawing { Drawing, Height, Percent, from_bits, noise, picture, rings }
 import ./labeling { no_label }
 import ./model
 import ./stale { stale_blob, stale_label }
@@ -16,17 +16,17 @@ fn found_in(image: Image, options: Options) -> Found {
 }
 
 fn found_in_text(text: Str, options: Options = keep_all) -> Found {
-  drawing = drawn(text)
+  drawing = picture(text)
   found_in(drawing.image(), options)
 }
 
 test "specks are erased, and leave no gap in the labels" {
-  picture = """
+  rows = """
     #..##
     ....#
     ##...
     """
-  found = found_in_text(picture, Options { ..keep_all, min_area: 2 })
+  found = found_in_text(rows, Options { ..keep_all, min_area: 2 })
   expect found.labels == [0, 0, 0, 1, 1, 0, 0, 0, 0, 1, 2, 2, 0, 0, 0]
   expect found.blobs.map(blob => blob.area) == [3, 2]
 }
@@ -37,14 +37,14 @@ test "a row's padding isn't part of the image" {
 }
 
 test "running out of labels changes nothing, and says how many are needed" {
-  drawing = drawn("#.#.#")
+  drawing = picture("#.#.#")
   var labels = [stale_label; 5], table = [stale_blob; 2]
   expect find(drawing.image(), keep_all, edit labels, edit table) fails :out_of_labels(3)
   expect labels == [stale_label; 5] and table == [stale_blob; 2]
 }
 
 test "specks, and arms that meet later, use up no labels" {
-  drawing = drawn("""
+  drawing = picture("""
     #.#.#.#.#
     #####....
     """)
@@ -53,7 +53,7 @@ test "specks, and arms that meet later, use up no labels" {
 }
 
 test "spare entries are left alone" {
-  drawing = drawn("#.")
+  drawing = picture("#.")
   var labels = [stale_label; 3], table = [stale_blob; 2]
   expect find(drawing.image(), keep_all, edit labels, edit table) == 1
   expect labels == [1, 0, stale_label] and table[1] == stale_blob
@@ -99,46 +99,46 @@ test "the center is the mean of the pixels' positions" {
 
 test "tilt runs clockwise from level" {
   expect only_blob("###").tilt == 0.0
-  expect only_blob("#.\n.#").tilt == 45.0
-  expect only_blob("#\n#").tilt == 90.0
-  expect only_blob(".#\n#.").tilt == -45.0
+  expect only_blob("#. .#").tilt == 45.0
+  expect only_blob("# #").tilt == 90.0
+  expect only_blob(".# #.").tilt == -45.0
 }
 
 test "a part with no long axis has no tilt" {
-  expect only_blob(each("#", "##\n##", ".#.\n###\n.#.")).tilt == 0.0
+  expect only_blob(each("#", "## ##", ".#. ### .#.")).tilt == 0.0
 }
 
 // Whether an elongation is within 0.01% of the exact one.
 fn is_close(elongation: F64, exact: F64) -> Bool { elongation.is_near(exact, exact * 1e-4) }
 
 test "a solid rectangle's elongation is its long side over its short one" {
-  (level, upright) = (only_blob("######\n######"), only_blob("##\n".repeat(6)))
+  (level, upright) = (only_blob("###### ######"), only_blob("## ".repeat(6)))
   expect (level.elongation, level.tilt) == (3.0, 0.0)
   expect (upright.elongation, upright.tilt) == (3.0, 90.0)
-  expect only_blob(each("#", "##\n##")).elongation == 1.0
+  expect only_blob(each("#", "## ##")).elongation == 1.0
 }
 
 test "a slanted part's elongation is measured along its own axis" {
-  expect is_close(only_blob("#.\n.#").elongation, F64(7).sqrt())
-  expect is_close(only_blob("#.\n##").elongation, (15.0 / 7.0).sqrt())
+  expect is_close(only_blob("#. .#").elongation, F64(7).sqrt())
+  expect is_close(only_blob("#. ##").elongation, (15.0 / 7.0).sqrt())
 
-  (falling, rising) = (only_blob("#..\n.#.\n..#"), only_blob("..#\n.#.\n#.."))
+  (falling, rising) = (only_blob("#.. .#. ..#"), only_blob("..# .#. #.."))
   expect is_close(falling.elongation, F64(17).sqrt()) and falling.tilt == 45.0
   expect rising.elongation == falling.elongation and rising.tilt == -45.0
 }
 
 test "what lies in a part's hole doesn't change its elongation" {
-  picture = """
+  rows = """
     #######
     #.....#
     #.###.#
     #.....#
     #######
     """
-  [frame, bar] = found_in_text(picture).blobs else panic("the picture should have two blobs")
+  [frame, bar] = found_in_text(rows).blobs else panic("the picture should have two blobs")
   expect is_close(frame.elongation, (67.0 / 37.0).sqrt())
   expect (bar.elongation, bar.parent) == (3.0, 1)
-  expect only_blob(picture.replace(".###.", ".....")).elongation == frame.elongation
+  expect only_blob(rows.replace(".###.", ".....")).elongation == frame.elongation
 }
 
 test "a disc's elongation warns that its tilt means nothing" {
@@ -170,19 +170,18 @@ test "a wall holds at a corner only if corners touch" {
 }
 
 test "a bay that opens onto the image's edge isn't a hole" {
-  expect only_blob("#.#\n###").holes == 0
+  expect only_blob("#.# ###").holes == 0
 }
 
 test "each of the four edges is noticed" {
-  picture = """
+  rows = """
     ..#..
     .....
     #.#.#
     .....
     ..#..
     """
-  expect found_in_text(picture).blobs.map(blob => blob.touches_edge)
-    == [true, true, false, true, true]
+  expect found_in_text(rows).blobs.map(blob => blob.touches_edge) == [true, true, false, true, true]
 }
 
 fn parents_in(text: Str, options: Options = keep_all) -> List<u32> {
@@ -190,7 +189,7 @@ fn parents_in(text: Str, options: Options = keep_all) -> List<u32> {
 }
 
 test "a part's parent is the innermost one around it" {
-  picture = """
+  rows = """
     ###########..
     #.........#..
     #.#####.#.#.#
@@ -201,17 +200,17 @@ test "a part's parent is the innermost one around it" {
     #.........#..
     ###########..
     """
-  expect parents_in(picture) == [0, 1, 1, 0, 2, 1]
+  expect parents_in(rows) == [0, 1, 1, 0, 2, 1]
 }
 
 test "a part in another's bay isn't inside it, whichever way the bay opens" {
-  picture = """
+  rows = """
     #...#.#####.###
     #.#.#.#...#.#.#
     #...#.#.#.#.###
     #####.#...#....
     """
-  expect parents_in(picture) == [0, 0, 0, 0, 0]
+  expect parents_in(rows) == [0, 0, 0, 0, 0]
 }
 
 test "a ring that's a speck isn't a parent, and what's in it belongs to the part further out" {
@@ -251,9 +250,7 @@ test "every image of 12 pixels agrees with the model" {
 }
 
 type FourOrEight = Int where it is 4 | 8
-type Percent = Int where 0 <= it <= 100
 type Width = Int where 1 <= it <= 140
-type Height = Int where 1 <= it <= 12
 
 test "noise agrees with the model" (
   seed: u64,

@@ -5,20 +5,38 @@ import ./image { Image }
 
 pub data Drawing { pixels: List<u8>, width: Int, height: Int }
 
-// Reads rows of text, in which a dot is background.
-pub fn drawn(text: Str) -> Drawing {
-  rows = text.lines()
+// A dot is background. White space parts the rows, so they can share a line or have one each.
+pub fn picture(text: Str) -> Drawing {
+  rows = text.words().list()
   pixels = rows.join("").bytes.map(byte => u8(byte != '.'))
   Drawing { pixels, width: rows[0].size, height: rows.size }
 }
 
-// A slash parts the rows.
-pub fn picture(rows: Str) -> Drawing { drawn(rows.replace("/", "\n")) }
+pub const two_slots = picture("######## #.#...## ########")
+pub const three_holes = picture("###.### #.#.#.# ###.### #.#.... ###....")
+pub const ring_in_ring = picture("####### #.....# #.###.# #.#.#.# #.###.# #.....# #######")
+pub const outer_ring_alone = picture("####### #.....# #.....# #.....# #.....# #.....# #######")
+
+// A washer at (60, 60), on a tray of 121 x 121. Its bore is at (`bore_x`, 60).
+pub fn washer(radius: Int, bore_radius: Int, bore_x: Int = 60) -> Drawing {
+  pixels = List.filled_by(121 * 121, at => {
+    (x, y) = (at % 121, at / 121)
+    u8(is_in_disc(x - 60, y - 60, radius) and not is_in_disc(x - bore_x, y - 60, bore_radius))
+  })
+
+  Drawing { pixels, width: 121, height: 121 }
+}
+
+fn is_in_disc(x: Int, y: Int, radius: Int) -> Bool { x * x + y * y < radius * radius }
 
 // The picture whose pixels are the bits of a number.
 pub fn from_bits(bits: Int, width: Int, height: Int) -> Drawing {
   Drawing { pixels: List.filled_by(width * height, at => u8((bits >> at) & 1)), width, height }
 }
+
+// These are for the tests that generate noise. Each sets its own limit on the width.
+pub type Height = Int where 1 <= it <= 12
+pub type Percent = Int where 0 <= it <= 100
 
 // Random pixels, of which about `percent` in 100 are foreground.
 pub fn noise(seed: u64, width: Int, height: Int, percent: Int) -> Drawing {

@@ -2,7 +2,9 @@
 
 import ./arguments { Options }
 import ./blobs { find, find_with_holes }
-import ./drawing { Drawing, picture }
+import ./drawing {
+  Drawing, outer_ring_alone, picture, ring_in_ring, three_holes, two_slots, washer,
+}
 import ./output { Blob }
 import ./stale { stale_blob, stale_hole, stale_label }
 
@@ -22,66 +24,55 @@ fn parts_in(drawing: Drawing, options: Options = eight, min_hole_area: Int = 1) 
 
 fn areas_of(parts: [Blob]) -> List<(Int, Int)> { parts.map(blob => (blob.area, blob.filled_area)) }
 
-const ring_and_bar = "###.#/#.#.#/###.#"
+const ring_and_bar = picture("###.# #.#.# ###.#")
 
 test "a ring is filled, and a solid part stays as it is" {
-  expect areas_of(parts_in(picture(ring_and_bar))) == [(8, 9), (3, 3)]
+  expect areas_of(parts_in(ring_and_bar)) == [(8, 9), (3, 3)]
 }
 
 test "a thin ring is a speck however much it surrounds" {
-  expect parts_in(picture(ring_and_bar), Options { ..eight, min_area: 9 }) == []
+  expect parts_in(ring_and_bar, Options { ..eight, min_area: 9 }) == []
 }
 
 test "a hole is filled whether or not it's listed" {
-  expect areas_of(parts_in(picture("########/#.#...##/########"), eight, each(1, 3, 4)))
-    == [(20, 24)]
+  expect areas_of(parts_in(two_slots, eight, each(1, 3, 4))) == [(20, 24)]
 }
 
 test "each part is filled with its own holes" {
-  expect areas_of(parts_in(picture("###.###/#.#.#.#/###.###/#.#..../###....")))
-    == [(13, 15), (8, 9)]
+  expect areas_of(parts_in(three_holes)) == [(13, 15), (8, 9)]
 }
 
 test "a wall that's joined at corners is only filled if corners touch" {
-  expect areas_of(parts_in(picture(".#./#.#/.#."))) == [(4, 5)]
-  expect areas_of(parts_in(picture(".#./#.#/.#."), four)) == List.filled(4, (1, 1))
+  expect areas_of(parts_in(picture(".#. #.# .#."))) == [(4, 5)]
+  expect areas_of(parts_in(picture(".#. #.# .#."), four)) == List.filled(4, (1, 1))
 }
 
 test "holes that meet at a corner are filled with either connectivity" {
-  expect areas_of(parts_in(picture("####/#.##/##.#/####"), each(four, eight))) == [(14, 16)]
+  expect areas_of(parts_in(picture("#### #.## ##.# ####"), each(four, eight))) == [(14, 16)]
 }
 
 test "a bay isn't filled, and nor is a space that opens onto the image's edge" {
-  expect areas_of(parts_in(picture("###/#../###"))) == [(7, 7)]
+  expect areas_of(parts_in(picture("### #.. ###"))) == [(7, 7)]
 
-  beside_a_hole = each("#####/#.#.#/###.#", "#####/#.#.#/###.#/.....")
+  beside_a_hole = each("##### #.#.# ###.#", "##### #.#.# ###.# .....")
   expect areas_of(parts_in(picture(beside_a_hole))) == [(12, 13)]
 }
 
 test "what lies in a part's hole doesn't change its filled area" {
-  ring_in_ring = picture("#######/#.....#/#.###.#/#.#.#.#/#.###.#/#.....#/#######")
   expect areas_of(parts_in(ring_in_ring)) == [(24, 49), (8, 9)]
 
   // The inner ring is first a speck, and then gone.
   expect areas_of(parts_in(ring_in_ring, Options { ..eight, min_area: 9 })) == [(24, 49)]
-  expect areas_of(parts_in(picture("#######/" + "#.....#/".repeat(5) + "#######"))) == [(24, 49)]
-}
-
-fn washer(inner: Int, outer: Int) -> Drawing {
-  pixels = List.filled_by(121 * 121, at => {
-    u8(inner * inner <= (at % 121 - 60).pow(2) + (at / 121 - 60).pow(2) < outer * outer)
-  })
-
-  Drawing { pixels, width: 121, height: 121 }
+  expect areas_of(parts_in(outer_ring_alone)) == [(24, 49)]
 }
 
 test "washers of much the same area are told apart by their filled areas" {
-  expect areas_of(parts_in(washer(30, 50))) == [(5016, 7825)]
-  expect areas_of(parts_in(washer(9, 41))) == [(5000, 5249)]
+  expect areas_of(parts_in(washer(50, 30))) == [(5016, 7825)]
+  expect areas_of(parts_in(washer(41, 9))) == [(5000, 5249)]
 }
 
 test "pinholes don't change a washer's filled area" {
-  var pitted = washer(30, 50)
+  var pitted = washer(50, 30)
   for (x, y) in [(20, 60), (60, 100)] { pitted.pixels[y * 121 + x] = 0 }
   expect parts_in(pitted).map(blob => (blob.area, blob.holes, blob.filled_area))
     == [(5014, 3, 7825)]

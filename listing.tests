@@ -2,7 +2,10 @@
 
 import ./arguments { Options }
 import ./blobs { Counts, find, find_with_holes }
-import ./drawing { Drawing, from_bits, noise, picture, rings }
+import ./drawing {
+  Drawing, Height, Percent, from_bits, noise, outer_ring_alone, picture, ring_in_ring, rings,
+  three_holes, two_slots, washer,
+}
 import ./model
 import ./output { Blob }
 import ./stale { stale_blob, stale_hole, stale_label }
@@ -36,12 +39,8 @@ fn Hole.center(self) -> (F64, F64) { (@center_x, @center_y) }
 
 fn Hole.offset(self) -> (F64, F64) { (@offset_x, @offset_y) }
 
-const two_slots = "########/#.#...##/########"
-const three_holes = "###.###/#.#.#.#/###.###/#.#..../###...."
-const ring_in_ring = "#######/#.....#/#.###.#/#.#.#.#/#.###.#/#.....#/#######"
-
 test "each of a part's holes is measured" {
-  found = found_in(picture(two_slots))
+  found = found_in(two_slots)
   expect found.parts.map(blob => (blob.area, blob.holes)) == [(20, 2)]
 
   dot = Hole {
@@ -64,79 +63,79 @@ test "each of a part's holes is measured" {
 test "a small hole is left off the list, and nothing else changes" {
   (min_hole_area, missing) =
     each((Int.min_value(), 0), (0, 0), (2, 1), (3, 1), (4, 2), (Int.max_value(), 2))
-  whole = found_in(picture(two_slots))
-  found = found_in(picture(two_slots), eight, min_hole_area)
+  whole = found_in(two_slots)
+  found = found_in(two_slots, eight, min_hole_area)
   expect found == Output { ..whole, holes: whole.holes[missing..] }
 }
 
 test "a table of no entries will do when there's nothing to list" {
-  drawing = picture(two_slots)
+  drawing = two_slots
   var output = stale_output(drawing, 1, 0)
   expect output.fill(drawing, eight, each(4, Int.max_value())) == Counts { parts: 1, holes: 0 }
 }
 
 test "holes are listed by part, and then in reading order" {
-  expect found_in(picture(three_holes)).holes.map(hole => (hole.part, hole.area, hole.center()))
+  expect found_in(three_holes).holes.map(hole => (hole.part, hole.area, hole.center()))
     == [(1, 1, (1.0, 1.0)), (1, 1, (1.0, 3.0)), (2, 1, (5.0, 1.0))]
 }
 
 test "a hole's offset is from the center of its own part" {
-  expect found_in(picture(three_holes)).holes.map(hole => hole.offset())
+  expect found_in(three_holes).holes.map(hole => hole.offset())
     == [(0.0, -1.0), (0.0, 1.0), (0.0, 0.0)]
-  expect found_in(picture("####/#.##/##.#/####")).holes.map(hole => hole.offset())
+  expect found_in(picture("#### #.## ##.# ####")).holes.map(hole => hole.offset())
     == [(-0.5, -0.5), (0.5, 0.5)]
 }
 
 test "a bay isn't filled to find a part's center" {
   // Filled, the part has 13 pixels, whose x add up to 24, and whose y to 12.
-  [hole] = found_in(picture("#####/#.#.#/###.#")).holes else panic("there should be one hole")
+  [hole] = found_in(picture("##### #.#.# ###.#")).holes else panic("there should be one hole")
   expect hole.offset() == (-11.0 / 13.0, 1.0 / 13.0)
 }
 
 test "running out of holes changes nothing, and says how many are needed" {
-  drawing = picture(three_holes)
+  drawing = three_holes
   var output = stale_output(drawing, 2, 2)
   expect output.fill(drawing, eight) fails :out_of_holes(3)
   expect output == stale_output(drawing, 2, 2)
 }
 
 test "any other refusal comes before running out of holes" {
-  drawing = picture(three_holes)
+  drawing = three_holes
   var output = stale_output(drawing, 1, 0)
   expect output.fill(drawing, eight) fails :out_of_labels(2)
   expect output.fill(drawing, Options { ..eight, connectivity: 6 }) fails :bad_connectivity
   expect output.fill(Drawing { ..drawing, width: -1 }, eight) fails :bad_image(:bad_shape)
-  expect output.fill(picture("{three_holes}/......."), eight) fails :labels_too_short
+  taller = Drawing { ..drawing, pixels: drawing.pixels + List.filled(7, u8(0)), height: 6 }
+  expect output.fill(taller, eight) fails :labels_too_short
   expect output == stale_output(drawing, 1, 0)
 }
 
 test "spare entries of the holes' table are left alone" {
-  (drawing, spare) = (picture(three_holes), each(0, 2))
+  (drawing, spare) = (three_holes, each(0, 2))
   var output = stale_output(drawing, 2, 3 + spare)
   expect output.fill(drawing, eight) == Counts { parts: 2, holes: 3 }
   expect output.holes == found_in(drawing).holes + List.filled(spare, stale_hole)
 }
 
 test "a hole takes in whatever lies in it" {
-  [outer, inner] = found_in(picture(ring_in_ring)).holes else panic("there should be two holes")
+  [outer, inner] = found_in(ring_in_ring).holes else panic("there should be two holes")
   expect (outer.part, outer.area, outer.center()) == (1, 25, (3.0, 3.0))
   expect (outer.perimeter, outer.elongation, outer.offset()) == (20, 1.0, (0.0, 0.0))
   expect (inner.part, inner.area, inner.center()) == (2, 1, (3.0, 3.0))
   expect (outer.covered, inner.covered) == (8, 0)
 
   // The inner ring is first a speck, and then gone.
-  expect found_in(picture(ring_in_ring), Options { ..eight, min_area: 9 }).holes == [outer]
-  expect found_in(picture("#######/" + "#.....#/".repeat(5) + "#######")).holes
-    == [Hole { ..outer, covered: 0 }]
+  expect found_in(ring_in_ring, Options { ..eight, min_area: 9 }).holes == [outer]
+  expect found_in(outer_ring_alone).holes == [Hole { ..outer, covered: 0 }]
 }
 
 test "a part keeps its parent in a hole that isn't listed" {
-  found = found_in(picture(ring_in_ring), eight, 26)
+  found = found_in(ring_in_ring, eight, 26)
   expect found.holes == [] and found.parts[1].parent == 1
 }
 
 test "holes join at a corner only if the part's corners don't touch" {
-  drawing = picture("####/#.##/##.#/####")
+  drawing = picture("#### #.## ##.# ####")
   expect found_in(drawing).holes.map(hole => hole.area) == [1, 1]
 
   [hole] = found_in(drawing, four).holes else panic("there should be one hole")
@@ -145,28 +144,23 @@ test "holes join at a corner only if the part's corners don't touch" {
 }
 
 test "a space that's open isn't listed" {
-  expect found_in(picture(".#./#.#/.#.")).holes.map(hole => hole.area) == [1]
-  expect found_in(picture(".#./#.#/.#."), four).holes == []
-  expect found_in(picture("###/#../###")).holes == []
+  expect found_in(picture(".#. #.# .#.")).holes.map(hole => hole.area) == [1]
+  expect found_in(picture(".#. #.# .#."), four).holes == []
+  expect found_in(picture("### #.. ###")).holes == []
   expect found_in(Drawing { pixels: [], width: 0, height: 0 }).holes == []
 }
 
 test "a washer's bore is found among pinholes, and reads the same with a speck in it" {
-  pixels = List.filled_by(121 * 121, at => {
-    (x, y) = (at % 121, at / 121)
-    u8((x - 60).pow(2) + (y - 60).pow(2) < 50 * 50 and (x - 63).pow(2) + (y - 60).pow(2) >= 20 * 20)
-  })
-
-  var washer = Drawing { pixels, width: 121, height: 121 }
-  clean = found_in(washer)
+  var drawing = washer(50, 20, bore_x: 63)
+  clean = found_in(drawing)
   expect clean.parts.map(blob => (blob.area, blob.center_x.to_fixed(2))) == [(6580, "59.43")]
   [bore] = clean.holes else panic("there should be one hole")
   expect (bore.area, bore.center(), bore.perimeter, bore.elongation)
     == (1245, (63.0, 60.0), 156, 1.0)
   expect (bore.offset(), bore.covered) == ((3.0, 0.0), 0)
 
-  for (x, y) in [(20, 60), (60, 100), (63, 60)] { washer.pixels[y * 121 + x] ^= 1 }
-  dusty = found_in(washer, Options { ..eight, min_area: 20 }, 20)
+  for (x, y) in [(20, 60), (60, 100), (63, 60)] { drawing.pixels[y * 121 + x] ^= 1 }
+  dusty = found_in(drawing, Options { ..eight, min_area: 20 }, 20)
   expect dusty.parts.map(blob => blob.holes) == [3]
   expect dusty.holes == [Hole { ..bore, covered: 1 }]
 }
@@ -223,9 +217,7 @@ test "the holes in every image of 12 pixels agree with the model" {
 }
 
 type FourOrEight = Int where it is 4 | 8
-type Percent = Int where 0 <= it <= 100
 type Width = Int where 1 <= it <= 70
-type Height = Int where 1 <= it <= 12
 
 test "the holes in noise agree with the model" (
   seed: u64,

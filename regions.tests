@@ -1,9 +1,9 @@
-import ./drawing { drawn }
+import ./drawing { picture }
 import ./image { Bitmap }
 import ./runs { find_runs }
 
 fn regions_of(text: Str, connectivity: Connectivity) -> Regions {
-  drawing = drawn(text)
+  drawing = picture(text)
   find_regions(find_runs(Bitmap.of(drawing.image())), connectivity)
 }
 
