@@ -1,46 +1,32 @@
+// Tests the labels, the parts' table and the refusals, through the calls that a user makes.
+
+import ./calls { FourOrEight, eight, found_in, found_in_image, four, stale_buffers }
 import ./drawing { Drawing, Height, Percent, from_bits, noise, picture, rings }
 import ./labeling { no_label }
 import ./model
 import ./stale { stale_blob, stale_label }
 
-const keep_all = Options { connectivity: 8, min_area: 0 }
-
-data Found { labels: List<u32>, blobs: List<Blob> }
-
-fn found_in(image: Image, options: Options) -> Found {
-  var labels = List.filled(image.width * image.height, stale_label)
-  var blobs = List.filled(labels.size, stale_blob)
-  count = find(image, options, edit labels, edit blobs)
-  blobs.truncate(count)
-  Found { labels, blobs }
-}
-
-fn found_in_text(text: Str, options: Options = keep_all) -> Found {
-  drawing = picture(text)
-  found_in(drawing.image(), options)
-}
-
 test "specks are erased, and leave no gap in the labels" {
-  rows = """
+  drawing = picture("""
     #..##
     ....#
     ##...
-    """
-  found = found_in_text(rows, Options { ..keep_all, min_area: 2 })
+    """)
+  found = found_in(drawing, Options { ..eight, min_area: 2 })
   expect found.labels == [0, 0, 0, 1, 1, 0, 0, 0, 0, 1, 2, 2, 0, 0, 0]
-  expect found.blobs.map(blob => blob.area) == [3, 2]
+  expect found.parts.map(blob => blob.area) == [3, 2]
 }
 
 test "a row's padding isn't part of the image" {
   image = Image { pixels: [1, 0, 9, 0, 0, 9, 0, 1], width: 2, height: 3, stride: 3 }
-  expect found_in(image, keep_all).labels == [1, 0, 0, 0, 0, 2]
+  expect found_in_image(image).labels == [1, 0, 0, 0, 0, 2]
 }
 
 test "running out of labels changes nothing, and says how many are needed" {
   drawing = picture("#.#.#")
-  var labels = [stale_label; 5], table = [stale_blob; 2]
-  expect find(drawing.image(), keep_all, edit labels, edit table) fails :out_of_labels(3)
-  expect labels == [stale_label; 5] and table == [stale_blob; 2]
+  var buffers = stale_buffers(labels: 5, parts: 2)
+  expect buffers.find(drawing.image()) fails :out_of_labels(3)
+  expect buffers == stale_buffers(labels: 5, parts: 2)
 }
 
 test "specks, and arms that meet later, use up no labels" {
@@ -48,24 +34,22 @@ test "specks, and arms that meet later, use up no labels" {
     #.#.#.#.#
     #####....
     """)
-  var labels = [stale_label; 18], table = [stale_blob; 1]
-  expect find(drawing.image(), Options { ..keep_all, min_area: 2 }, edit labels, edit table) == 1
+  var buffers = stale_buffers(labels: 18, parts: 1)
+  expect buffers.find(drawing.image(), Options { ..eight, min_area: 2 }) == 1
 }
 
 test "spare entries are left alone" {
   drawing = picture("#.")
-  var labels = [stale_label; 3], table = [stale_blob; 2]
-  expect find(drawing.image(), keep_all, edit labels, edit table) == 1
-  expect labels == [1, 0, stale_label] and table[1] == stale_blob
+  var buffers = stale_buffers(labels: 3, parts: 2)
+  expect buffers.find(drawing.image()) == 1
+  expect buffers.labels == [1, 0, stale_label] and buffers.parts[1] == stale_blob
 }
 
 test "a buffer that's too short is refused" {
   image = Image { pixels: [1, 1, 1, 1], width: 2, height: 2, stride: 2 }
-  var labels = [stale_label; 3], table = [stale_blob; 1]
-  expect find(image, keep_all, edit labels, edit table) fails :labels_too_short
-  expect find(Image { ..image, height: 3 }, keep_all, edit labels, edit table) fails :bad_image(
-    :pixels_too_short
-  )
+  var buffers = stale_buffers(labels: 3, parts: 1)
+  expect buffers.find(image) fails :labels_too_short
+  expect buffers.find(Image { ..image, height: 3 }) fails :bad_image(:pixels_too_short)
 }
 
 test "a bad connectivity is reported after a bad image, and before a short buffer" {
@@ -73,18 +57,18 @@ test "a bad connectivity is reported after a bad image, and before a short buffe
   image = Image { pixels: [1, 0, 0, 1], width: 2, height: 2, stride: 2 }
   empty = Image { pixels: [], width: 0, height: 0, stride: 0 }
   negative = Image { ..image, width: -1 }
-  var labels = [stale_label; 3], table = List<Blob>()
-  expect find(negative, options, edit labels, edit table) fails :bad_image(:bad_shape)
-  expect find(empty, options, edit labels, edit table) fails :bad_connectivity
-  expect find(image, options, edit labels, edit table) fails :bad_connectivity
+  var buffers = stale_buffers(labels: 3, parts: 0)
+  expect buffers.find(negative, options) fails :bad_image(:bad_shape)
+  expect buffers.find(empty, options) fails :bad_connectivity
+  expect buffers.find(image, options) fails :bad_connectivity
 }
 
 test "an image with no pixels has no blobs" {
-  expect found_in(Image { pixels: [], width: 0, height: 7, stride: 0 }, keep_all).blobs == []
+  expect found_in(Drawing { pixels: [], width: 0, height: 7 }).parts == []
 }
 
 fn only_blob(text: Str) -> Blob {
-  [blob] = found_in_text(text).blobs else panic("the picture should have one blob")
+  [blob] = found_in(picture(text)).parts else panic("the picture should have one blob")
   blob
 }
 
@@ -128,24 +112,24 @@ test "a slanted part's elongation is measured along its own axis" {
 }
 
 test "what lies in a part's hole doesn't change its elongation" {
-  rows = """
+  drawing = picture("""
     #######
     #.....#
     #.###.#
     #.....#
     #######
-    """
-  [frame, bar] = found_in_text(rows).blobs else panic("the picture should have two blobs")
+    """)
+  [frame, bar] = found_in(drawing).parts else panic("the picture should have two blobs")
   expect is_close(frame.elongation, (67.0 / 37.0).sqrt())
   expect (bar.elongation, bar.parent) == (3.0, 1)
-  expect only_blob(rows.replace(".###.", ".....")).elongation == frame.elongation
+  expect only_blob("####### #.....# #.....# #.....# #######").elongation == frame.elongation
 }
 
 test "a disc's elongation warns that its tilt means nothing" {
   pixels =
     List.filled_by(101 * 101, at => u8((F64(at % 101) - 50.3).hypot(F64(at / 101) - 50.1) < 40.0))
-  image = Image { pixels, width: 101, height: 101, stride: 101 }
-  [disc] = found_in(image, keep_all).blobs else panic("the picture should have one blob")
+  drawing = Drawing { pixels, width: 101, height: 101 }
+  [disc] = found_in(drawing).parts else panic("the picture should have one blob")
   expect (disc.area, disc.tilt.to_fixed(2), disc.elongation.to_fixed(4))
     == (5025, "-10.51", "1.0009")
 }
@@ -160,13 +144,13 @@ test "the perimeter goes around holes too" {
 }
 
 test "a wall holds at a corner only if corners touch" {
-  ring = """
+  ring = picture("""
     ##.
     #.#
     ###
-    """
-  expect found_in_text(ring).blobs[0].holes == 1
-  expect found_in_text(ring, Options { ..keep_all, connectivity: 4 }).blobs[0].holes == 0
+    """)
+  expect found_in(ring).parts[0].holes == 1
+  expect found_in(ring, four).parts[0].holes == 0
 }
 
 test "a bay that opens onto the image's edge isn't a hole" {
@@ -174,22 +158,18 @@ test "a bay that opens onto the image's edge isn't a hole" {
 }
 
 test "each of the four edges is noticed" {
-  rows = """
+  drawing = picture("""
     ..#..
     .....
     #.#.#
     .....
     ..#..
-    """
-  expect found_in_text(rows).blobs.map(blob => blob.touches_edge) == [true, true, false, true, true]
-}
-
-fn parents_in(text: Str, options: Options = keep_all) -> List<u32> {
-  found_in_text(text, options).blobs.map(blob => blob.parent)
+    """)
+  expect found_in(drawing).parts.map(blob => blob.touches_edge) == [true, true, false, true, true]
 }
 
 test "a part's parent is the innermost one around it" {
-  rows = """
+  drawing = picture("""
     ###########..
     #.........#..
     #.#####.#.#.#
@@ -199,39 +179,39 @@ test "a part's parent is the innermost one around it" {
     #.#####...#..
     #.........#..
     ###########..
-    """
-  expect parents_in(rows) == [0, 1, 1, 0, 2, 1]
+    """)
+  expect found_in(drawing).parts.map(blob => blob.parent) == [0, 1, 1, 0, 2, 1]
 }
 
 test "a part in another's bay isn't inside it, whichever way the bay opens" {
-  rows = """
+  drawing = picture("""
     #...#.#####.###
     #.#.#.#...#.#.#
     #...#.#.#.#.###
     #####.#...#....
-    """
-  expect parents_in(rows) == [0, 0, 0, 0, 0]
+    """)
+  expect found_in(drawing).parts.map(blob => blob.parent) == [0, 0, 0, 0, 0]
 }
 
 test "a ring that's a speck isn't a parent, and what's in it belongs to the part further out" {
   // These are squares within squares: a wall of 56 pixels, a wall of 40, and a block of 49.
   pixels =
     List.filled_by(15 * 15, at => u8(max((at % 15 - 7).abs(), (at / 15 - 7).abs()) is not 4 | 6))
-  image = Image { pixels, width: 15, height: 15, stride: 15 }
-  expect found_in(image, keep_all).blobs.map(blob => blob.parent) == [0, 1, 2]
+  drawing = Drawing { pixels, width: 15, height: 15 }
+  expect found_in(drawing).parts.map(blob => blob.parent) == [0, 1, 2]
 
-  blobs = found_in(image, Options { ..keep_all, min_area: 41 }).blobs
-  expect blobs.map(blob => (blob.area, blob.parent)) == [(56, 0), (49, 1)]
+  parts = found_in(drawing, Options { ..eight, min_area: 41 }).parts
+  expect parts.map(blob => (blob.area, blob.parent)) == [(56, 0), (49, 1)]
 }
 
-fn expect_like_model(drawing: Drawing, options: Options) {
-  found = found_in(drawing.image(), options)
+fn expect_parts_like_model(drawing: Drawing, options: Options) {
+  found = found_in(drawing, options)
   do_corners_touch = options.connectivity == 8
   regions = model.kept_regions(drawing, do_corners_touch, options.min_area)
   expect found.labels == model.labels(drawing, regions)
-  expect found.blobs.map(blob => blob.parent) == model.parents(regions, do_corners_touch)
+  expect found.parts.map(blob => blob.parent) == model.parents(regions, do_corners_touch)
   for at, region in regions {
-    (blob, holes) = (found.blobs[at], model.holes(region, do_corners_touch))
+    (blob, holes) = (found.parts[at], model.holes(region, do_corners_touch))
     expect blob.area == region.size
     expect (blob.center_x, blob.center_y) == model.center(region)
     expect -90.0 <= blob.tilt <= 90.0 and model.is_long_axis(region, blob.tilt)
@@ -246,10 +226,12 @@ fn expect_like_model(drawing: Drawing, options: Options) {
 test "every image of 12 pixels agrees with the model" {
   (width, height) = each((3, 4), (4, 3))
   options = Options { connectivity: each(4, 8), min_area: 0 }
-  for bits in 0..1 << 12 { expect_like_model(from_bits(bits, width, height), options) }
+  for bits in 0..1 << 12 {
+    expect_parts_like_model(from_bits(bits, width, height), options)
+  }
 }
 
-type FourOrEight = Int where it is 4 | 8
+// Some rows are longer than two of the blocks of 64 pixels in which they're read.
 type Width = Int where 1 <= it <= 140
 
 test "noise agrees with the model" (
@@ -260,13 +242,13 @@ test "noise agrees with the model" (
   connectivity: FourOrEight,
   min_area: Int,
 ) {
-  expect_like_model(noise(seed, width, height, percent), Options { connectivity, min_area })
+  expect_parts_like_model(noise(seed, width, height, percent), Options { connectivity, min_area })
 }
 
 // Regions are most tangled at about these densities, which generated numbers seldom have.
 test "tangled noise agrees with the model" (seed: u64) {
   for (connectivity, percent) in [(8, 42), (4, 60)] {
-    expect_like_model(noise(seed, 24, 20, percent), Options { connectivity, min_area: 3 })
+    expect_parts_like_model(noise(seed, 24, 20, percent), Options { connectivity, min_area: 3 })
   }
 }
 
@@ -274,14 +256,14 @@ test "tangled noise agrees with the model" (seed: u64) {
 test "nested rings agree with the model" (seed: u64, connectivity: FourOrEight) {
   drawing = rings(seed, 26, 22)
   for min_area in [0, 2, 60] {
-    expect_like_model(drawing, Options { connectivity, min_area })
+    expect_parts_like_model(drawing, Options { connectivity, min_area })
   }
 }
 
 test "the rings that are generated do nest, several deep" {
   deep = List.filled_by(20, seed => rings(u64(seed), 26, 22)).count(drawing => {
-    blobs = found_in(drawing.image(), keep_all).blobs
-    blobs.any(blob => blob.parent != no_label and blobs[blob.parent - 1].parent != no_label)
+    parts = found_in(drawing).parts
+    parts.any(blob => blob.parent != no_label and parts[blob.parent - 1].parent != no_label)
   })
 
   expect deep >= 4

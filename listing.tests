@@ -1,39 +1,15 @@
 // Tests the list of holes, through the call that a user makes.
 
 import ./arguments { Options }
-import ./blobs { Counts, find, find_with_holes }
+import ./blobs { Counts }
+import ./calls { Buffers, FourOrEight, eight, found_in, four, stale_buffers }
 import ./drawing {
   Drawing, Height, Percent, from_bits, noise, outer_ring_alone, picture, ring_in_ring, rings,
   three_holes, two_slots, washer,
 }
 import ./model
 import ./output { Blob }
-import ./stale { stale_blob, stale_hole, stale_label }
-
-const eight = Options { connectivity: 8, min_area: 1 }
-const four = Options { connectivity: 4, min_area: 1 }
-
-data Output { labels: List<u32>, parts: List<Blob>, holes: List<Hole> }
-
-fn stale_output(drawing: Drawing, parts: Int, holes: Int) -> Output {
-  Output {
-    labels: List.filled(drawing.pixels.size, stale_label),
-    parts: List.filled(parts, stale_blob),
-    holes: List.filled(holes, stale_hole),
-  }
-}
-
-fn Output.fill(edit self, drawing: Drawing, options: Options, min_hole_area: Int = 1) -> Counts {
-  find_with_holes(drawing.image(), options, min_hole_area, edit @labels, edit @parts, edit @holes)
-}
-
-fn found_in(drawing: Drawing, options: Options = eight, min_hole_area: Int = 1) -> Output {
-  var output = stale_output(drawing, drawing.pixels.size, drawing.pixels.size)
-  counts = output.fill(drawing, options, min_hole_area)
-  output.parts.truncate(counts.parts)
-  output.holes.truncate(counts.holes)
-  output
-}
+import ./stale { stale_hole }
 
 fn Hole.center(self) -> (F64, F64) { (@center_x, @center_y) }
 
@@ -65,13 +41,13 @@ test "a small hole is left off the list, and nothing else changes" {
     each((Int.min_value(), 0), (0, 0), (2, 1), (3, 1), (4, 2), (Int.max_value(), 2))
   whole = found_in(two_slots)
   found = found_in(two_slots, eight, min_hole_area)
-  expect found == Output { ..whole, holes: whole.holes[missing..] }
+  expect found == Buffers { ..whole, holes: whole.holes[missing..] }
 }
 
 test "a table of no entries will do when there's nothing to list" {
-  drawing = two_slots
-  var output = stale_output(drawing, 1, 0)
-  expect output.fill(drawing, eight, each(4, Int.max_value())) == Counts { parts: 1, holes: 0 }
+  var buffers = stale_buffers(labels: 24, parts: 1, holes: 0)
+  expect buffers.find_with_holes(two_slots.image(), eight, each(4, Int.max_value()))
+    == Counts { parts: 1, holes: 0 }
 }
 
 test "holes are listed by part, and then in reading order" {
@@ -93,28 +69,27 @@ test "a bay isn't filled to find a part's center" {
 }
 
 test "running out of holes changes nothing, and says how many are needed" {
-  drawing = three_holes
-  var output = stale_output(drawing, 2, 2)
-  expect output.fill(drawing, eight) fails :out_of_holes(3)
-  expect output == stale_output(drawing, 2, 2)
+  var buffers = stale_buffers(labels: 35, parts: 2, holes: 2)
+  expect buffers.find_with_holes(three_holes.image()) fails :out_of_holes(3)
+  expect buffers == stale_buffers(labels: 35, parts: 2, holes: 2)
 }
 
 test "any other refusal comes before running out of holes" {
-  drawing = three_holes
-  var output = stale_output(drawing, 1, 0)
-  expect output.fill(drawing, eight) fails :out_of_labels(2)
-  expect output.fill(drawing, Options { ..eight, connectivity: 6 }) fails :bad_connectivity
-  expect output.fill(Drawing { ..drawing, width: -1 }, eight) fails :bad_image(:bad_shape)
-  taller = Drawing { ..drawing, pixels: drawing.pixels + List.filled(7, u8(0)), height: 6 }
-  expect output.fill(taller, eight) fails :labels_too_short
-  expect output == stale_output(drawing, 1, 0)
+  image = three_holes.image()
+  taller = Drawing { ..three_holes, pixels: three_holes.pixels + List.filled(7, u8(0)), height: 6 }
+  var buffers = stale_buffers(labels: 35, parts: 1, holes: 0)
+  expect buffers.find_with_holes(image) fails :out_of_labels(2)
+  expect buffers.find_with_holes(image, Options { ..four, connectivity: 6 }) fails :bad_connectivity
+  expect buffers.find_with_holes(Image { ..image, width: -1 }) fails :bad_image(:bad_shape)
+  expect buffers.find_with_holes(taller.image()) fails :labels_too_short
+  expect buffers == stale_buffers(labels: 35, parts: 1, holes: 0)
 }
 
 test "spare entries of the holes' table are left alone" {
-  (drawing, spare) = (three_holes, each(0, 2))
-  var output = stale_output(drawing, 2, 3 + spare)
-  expect output.fill(drawing, eight) == Counts { parts: 2, holes: 3 }
-  expect output.holes == found_in(drawing).holes + List.filled(spare, stale_hole)
+  spare = each(0, 2)
+  var buffers = stale_buffers(labels: 35, parts: 2, holes: 3 + spare)
+  expect buffers.find_with_holes(three_holes.image()) == Counts { parts: 2, holes: 3 }
+  expect buffers.holes == found_in(three_holes).holes + List.filled(spare, stale_hole)
 }
 
 test "a hole takes in whatever lies in it" {
@@ -165,13 +140,6 @@ test "a washer's bore is found among pinholes, and reads the same with a speck i
   expect dusty.holes == [Hole { ..bore, covered: 1 }]
 }
 
-// What `find` gives, which is no holes.
-fn found_without_holes(drawing: Drawing, options: Options) -> Output {
-  var output = stale_output(drawing, drawing.pixels.size, 0)
-  output.parts.truncate(find(drawing.image(), options, edit output.labels, edit output.parts))
-  output
-}
-
 // The bits of the six measurements that a hole shares with a part.
 fn Hole.readings(self) -> (Int, Int, [u64; 4]) {
   (@area, @perimeter, [@center_x.bits(), @center_y.bits(), @tilt.bits(), @elongation.bits()])
@@ -181,11 +149,10 @@ fn Blob.readings(self) -> (Int, Int, [u64; 4]) {
   (@area, @perimeter, [@center_x.bits(), @center_y.bits(), @tilt.bits(), @elongation.bits()])
 }
 
-fn expect_like_model(drawing: Drawing, options: Options, min_hole_area: Int) {
+fn expect_holes_like_model(drawing: Drawing, options: Options, min_hole_area: Int) {
   found = found_in(drawing, options)
-  expect Output { ..found, holes: [] } == found_without_holes(drawing, options)
   expect found_in(drawing, options, min_hole_area)
-    == Output { ..found, holes: found.holes.filter(hole => hole.area >= min_hole_area) }
+    == Buffers { ..found, holes: found.holes.filter(hole => hole.area >= min_hole_area) }
 
   do_corners_touch = options.connectivity == 8
   var next = 0
@@ -199,8 +166,7 @@ fn expect_like_model(drawing: Drawing, options: Options, min_hole_area: Int) {
 
       (offset_x, offset_y) = model.offset(space, region, spaces)
       expect hole.offset_x.is_near(offset_x, 1e-9) and hole.offset_y.is_near(offset_y, 1e-9)
-      expect found_without_holes(model.alone(space, drawing), eight).parts
-          .map(blob => blob.readings())
+      expect found_in(model.alone(space, drawing)).parts.map(blob => blob.readings())
         == [hole.readings()]
     }
   }
@@ -212,11 +178,10 @@ test "the holes in every image of 12 pixels agree with the model" {
   (width, height) = each((3, 4), (4, 3))
   options = each(four, eight)
   for bits in 0..1 << 12 {
-    expect_like_model(from_bits(bits, width, height), options, 2)
+    expect_holes_like_model(from_bits(bits, width, height), options, 2)
   }
 }
 
-type FourOrEight = Int where it is 4 | 8
 type Width = Int where 1 <= it <= 70
 
 test "the holes in noise agree with the model" (
@@ -229,19 +194,19 @@ test "the holes in noise agree with the model" (
   min_hole_area: Int,
 ) {
   options = Options { connectivity, min_area }
-  expect_like_model(noise(seed, width, height, percent), options, min_hole_area)
+  expect_holes_like_model(noise(seed, width, height, percent), options, min_hole_area)
 }
 
 // Holes are most tangled at about these densities, which generated numbers seldom have.
 test "the holes in tangled noise agree with the model" (seed: u64) {
   for (connectivity, percent) in [(8, 48), (4, 66)] {
-    expect_like_model(noise(seed, 22, 18, percent), Options { connectivity, min_area: 3 }, 3)
+    expect_holes_like_model(noise(seed, 22, 18, percent), Options { connectivity, min_area: 3 }, 3)
   }
 }
 
 test "the holes in nested rings agree with the model" (seed: u64, connectivity: FourOrEight) {
   for min_area in [0, 60] {
-    expect_like_model(rings(seed, 26, 22), Options { connectivity, min_area }, 30)
+    expect_holes_like_model(rings(seed, 26, 22), Options { connectivity, min_area }, 30)
   }
 }
 
