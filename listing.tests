@@ -2,7 +2,7 @@
 
 import ./arguments { Options }
 import ./blobs { Counts }
-import ./calls { Buffers, FourOrEight, eight, found_in, four, stale_buffers }
+import ./calls { Buffers, FourOrEight, eight, found_in, found_in_image, four, stale_buffers }
 import ./drawing {
   Drawing, Height, Percent, from_bits, noise, outer_ring_alone, picture, ring_in_ring, rings,
   three_holes, two_slots, washer,
@@ -74,6 +74,18 @@ test "running out of holes changes nothing, and says how many are needed" {
   expect buffers == stale_buffers(labels: 35, parts: 2, holes: 2)
 }
 
+test "the number of holes that's needed counts only those to list" {
+  drawing = picture("########## #.#..#...# ##########")
+  var one = stale_buffers(labels: 30, parts: 1, holes: 1)
+  expect one.find_with_holes(drawing.image(), eight, 2) fails :out_of_holes(2)
+  expect one == stale_buffers(labels: 30, parts: 1, holes: 1)
+
+  var two = stale_buffers(labels: 30, parts: 1, holes: 2)
+  expect two.find_with_holes(drawing.image(), eight, 1) fails :out_of_holes(3)
+  expect two.find_with_holes(drawing.image(), eight, 2) == Counts { parts: 1, holes: 2 }
+  expect two.holes.map(hole => (hole.area, hole.offset())) == [(2, (-1.0, 0.0)), (3, (2.5, 0.0))]
+}
+
 test "any other refusal comes before running out of holes" {
   image = three_holes.image()
   taller = Drawing { ..three_holes, pixels: three_holes.pixels + List.filled(7, u8(0)), height: 6 }
@@ -104,6 +116,37 @@ test "a hole takes in whatever lies in it" {
   expect found_in(outer_ring_alone).holes == [Hole { ..outer, covered: 0 }]
 }
 
+test "a speck in a bay covers no hole" {
+  drawing = picture("""
+    #############
+    #...#...#...#
+    #...#.#.#.#.#
+    #...#...#...#
+    #####...#####
+    """)
+  found = found_in(drawing, Options { ..eight, min_area: 2 })
+  expect found.parts.map(blob => (blob.area, blob.filled_area)) == [(35, 53)]
+  expect found.holes.map(hole => (hole.area, hole.covered)) == [(9, 0), (9, 1)]
+}
+
+test "debris that meets the wall at a corner is more of the part only if corners touch" {
+  drawing = picture("""
+    #####
+    ##..#
+    #.#.#
+    #...#
+    #####
+    """)
+  joined = found_in(drawing, eight)
+  expect joined.parts.map(blob => (blob.area, blob.filled_area)) == [(18, 25)]
+  expect joined.holes.map(hole => (hole.area, hole.perimeter, hole.covered)) == [(7, 16, 0)]
+
+  loose = found_in(drawing, four)
+  expect loose.parts.map(blob => (blob.area, blob.filled_area, blob.parent))
+    == [(17, 25, 0), (1, 1, 1)]
+  expect loose.holes.map(hole => (hole.area, hole.perimeter, hole.covered)) == [(8, 12, 1)]
+}
+
 test "a part keeps its parent in a hole that isn't listed" {
   found = found_in(ring_in_ring, eight, 26)
   expect found.holes == [] and found.parts[1].parent == 1
@@ -123,6 +166,36 @@ test "a space that's open isn't listed" {
   expect found_in(picture(".#. #.# .#."), four).holes == []
   expect found_in(picture("### #.. ###")).holes == []
   expect found_in(Drawing { pixels: [], width: 0, height: 0 }).holes == []
+}
+
+test "two parts don't make a hole between them" {
+  drawing = picture("""
+    ####.
+    #...#
+    #.#.#
+    #...#
+    .####
+    """)
+  apart = found_in(drawing, four)
+  expect apart.parts.map(blob => (blob.area, blob.filled_area, blob.parent))
+    == [(7, 7, 0), (7, 7, 0), (1, 1, 0)]
+  expect apart.holes == []
+
+  joined = found_in(drawing, eight)
+  expect joined.parts.map(blob => (blob.area, blob.filled_area, blob.parent))
+    == [(14, 23, 0), (1, 1, 1)]
+  expect joined.holes.map(hole => (hole.area, hole.covered)) == [(9, 1)]
+}
+
+test "a row's padding doesn't shut a hole" {
+  drawing = picture("##### #.#.# #####")
+  expect found_in(drawing).parts.map(blob => (blob.area, blob.holes, blob.filled_area))
+    == [(13, 2, 15)]
+
+  found = found_in_image(Image { pixels: drawing.pixels[..14], width: 4, height: 3, stride: 5 })
+  expect found.parts.map(blob => (blob.area, blob.holes, blob.filled_area)) == [(10, 1, 11)]
+  expect found.holes.map(hole => (hole.center(), hole.offset()))
+    == [((1.0, 1.0), (-4.0 / 11.0, 0.0))]
 }
 
 test "a washer's bore is found among pinholes, and reads the same with a speck in it" {
