@@ -16,6 +16,8 @@
     } \
   } while (0)
 
+#define COUNT(array) (sizeof array / sizeof *array)
+
 // Buffers start out full of this byte, which makes no valid label, flag or number.
 enum { STALE = 0xAB };
 
@@ -31,25 +33,23 @@ typedef struct {
 } Frame;
 
 static void *filled(size_t size, int byte) {
+  if (size == 0) return NULL;
   void *memory = malloc(size);
   EXPECT(memory);
   return memset(memory, byte, size);
 }
 
-static Frame blank_frame(int64_t width, int64_t height, size_t table_size) {
+// The frame's tables have room for this many parts and holes.
+static Frame blank_frame(int64_t width, int64_t height, size_t parts, size_t holes) {
   size_t size = width * height;
   uint8_t *pixels = filled(size, 0);
   return (Frame){
     .pixels = pixels,
     .image = {.pixels = {pixels, size}, .width = width, .height = height, .stride = width},
     .labels = {filled(size * sizeof(uint32_t), STALE), size},
-    .table = {filled(table_size * sizeof(blobs_Blob), STALE), table_size},
+    .table = {filled(parts * sizeof(blobs_Blob), STALE), parts},
+    .holes = {filled(holes * sizeof(blobs_Hole), STALE), holes},
   };
-}
-
-static Frame with_holes(Frame frame, size_t size) {
-  frame.holes = (blobs_MutableHoleSlice){filled(size * sizeof(blobs_Hole), STALE), size};
-  return frame;
 }
 
 static void free_frame(Frame frame) {
@@ -66,48 +66,88 @@ static bool is_stale(const void *memory, size_t size) {
   return true;
 }
 
-static int64_t count_blobs(Frame frame, blobs_Options options) {
-  blobs_IntOrProblem found = blobs_find(&frame.image, &options, frame.labels, frame.table);
-  EXPECT(found.kind == blobs_IntOrProblem_ok);
-  return found.ok;
-}
-
-static blobs_CountsOrProblem find_holes(Frame frame, blobs_Options options, int64_t min_hole_area) {
-  return blobs_find_with_holes(&frame.image, &options, min_hole_area, frame.labels, frame.table, frame.holes);
-}
-
-static int64_t count_holes(Frame frame, blobs_Options options, int64_t min_hole_area) {
-  blobs_CountsOrProblem found = find_holes(frame, options, min_hole_area);
-  EXPECT(found.kind == blobs_CountsOrProblem_ok);
-  return found.ok.holes;
-}
-
-// Whether an elongation is within 0.01% of the exact one.
-static bool is_close(double elongation, double exact) { return fabs(elongation - exact) <= exact * 1e-4; }
-
 static bool is_untouched(Frame frame) {
   return is_stale(frame.labels.data, frame.labels.size * sizeof(uint32_t))
     && is_stale(frame.table.data, frame.table.size * sizeof(blobs_Blob))
     && is_stale(frame.holes.data, frame.holes.size * sizeof(blobs_Hole));
 }
 
-// Expects a refusal that leaves both buffers as they were.
-static blobs_Problem refusal(Frame frame, blobs_Options options) {
+// Either of the library's calls, so that one test can serve both.
+typedef blobs_CountsOrProblem Call(Frame frame, blobs_Options options, int64_t min_hole_area);
+
+static blobs_CountsOrProblem find(Frame frame, blobs_Options options, int64_t min_hole_area) {
+  (void)min_hole_area;
   blobs_IntOrProblem found = blobs_find(&frame.image, &options, frame.labels, frame.table);
-  EXPECT(found.kind == blobs_IntOrProblem_failed);
+  if (found.kind == blobs_IntOrProblem_failed) {
+    return (blobs_CountsOrProblem){.kind = blobs_CountsOrProblem_failed, .failed = found.failed};
+  }
+  EXPECT(found.kind == blobs_IntOrProblem_ok);
+  return (blobs_CountsOrProblem){.kind = blobs_CountsOrProblem_ok, .ok = {.parts = found.ok}};
+}
+
+static blobs_CountsOrProblem find_with_holes(Frame frame, blobs_Options options, int64_t min_hole_area) {
+  return blobs_find_with_holes(&frame.image, &options, min_hole_area, frame.labels, frame.table, frame.holes);
+}
+
+// Expects the call to succeed.
+static blobs_Counts counts(Call *call, Frame frame, blobs_Options options, int64_t min_hole_area) {
+  blobs_CountsOrProblem found = call(frame, options, min_hole_area);
+  EXPECT(found.kind == blobs_CountsOrProblem_ok);
+  return found.ok;
+}
+
+static int64_t count_blobs(Frame frame, blobs_Options options) { return counts(find, frame, options, 1).parts; }
+
+static int64_t count_holes(Frame frame, blobs_Options options, int64_t min_hole_area) {
+  return counts(find_with_holes, frame, options, min_hole_area).holes;
+}
+
+// Expects a refusal that leaves the labels and both tables as they were.
+static blobs_Problem refusal(Call *call, Frame frame, blobs_Options options) {
+  blobs_CountsOrProblem found = call(frame, options, 1);
+  EXPECT(found.kind == blobs_CountsOrProblem_failed);
   EXPECT(is_untouched(frame));
   return found.failed;
 }
 
-static void test_bad_arguments_are_refused(void) {
-  Frame frame = blank_frame(4, 3, 1), bad = frame;
+// Whether an elongation is within 0.01% of the exact one.
+static bool is_close(double elongation, double exact) { return fabs(elongation - exact) <= exact * 1e-4; }
+
+// A checkerboard has the most runs, regions and holes that an image can have.
+static void draw_checkerboard(Frame frame) {
+  int width = frame.image.width;
+  for (int at = 0; at < width * frame.image.height; at++) frame.pixels[at] = (at % width + at / width) % 2;
+}
+
+// Squares within squares nest as deeply as parts can. The outermost has this many pixels on a side,
+// which has to be odd. They're repeated to fill the frame, one pixel apart.
+static void draw_nested_squares(Frame frame, int side) {
+  int width = frame.image.width, middle = side / 2;
+  for (int at = 0; at < width * frame.image.height; at++) {
+    int across = abs(at % width % (side + 1) - middle), down = abs(at / width % (side + 1) - middle);
+    frame.pixels[at] = (middle - (across > down ? across : down)) % 2 == 0;
+  }
+}
+
+// Draws rows of text, in which # is foreground, in the image's last corner.
+static void draw_in_far_corner(Frame frame, const char *rows[], int height) {
+  int width = strlen(rows[0]);
+  int64_t stride = frame.image.stride;
+  uint8_t *corner = &frame.pixels[(frame.image.height - height) * stride + frame.image.width - width];
+  for (int y = 0; y < height; y++) {
+    for (int x = 0; x < width; x++) corner[y * stride + x] = rows[y][x] == '#';
+  }
+}
+
+static void test_bad_arguments_are_refused(Call *call) {
+  Frame frame = blank_frame(4, 3, 1, 0), bad = frame;
   bad.image.height = -3;
-  blobs_Problem problem = refusal(bad, EIGHT);
+  blobs_Problem problem = refusal(call, bad, EIGHT);
   EXPECT(problem.kind == blobs_Problem_bad_image && problem.bad_image == blobs_BadImage_bad_shape);
 
   bad = frame;
   bad.labels.size--;
-  EXPECT(refusal(bad, EIGHT).kind == blobs_Problem_labels_too_short);
+  EXPECT(refusal(call, bad, EIGHT).kind == blobs_Problem_labels_too_short);
   free_frame(frame);
 }
 
@@ -120,85 +160,86 @@ _Static_assert(blobs_Problem_bad_image == 0 && blobs_Problem_labels_too_short ==
 // Callers may fill in an entry by position.
 _Static_assert(offsetof(blobs_Blob, filled_area) > offsetof(blobs_Blob, touches_edge), "a new field goes last");
 
-static void test_connectivity_is_a_plain_number(void) {
-  Frame frame = blank_frame(2, 2, 2);
+static void test_connectivity_is_a_plain_number(Call *call) {
+  Frame frame = blank_frame(2, 2, 2, 0);
   frame.pixels[0] = frame.pixels[3] = 1;
 
   // The last two would be 8 in a narrower field.
   const int64_t wrong[] = {0, 1, 6, -4, 264, (INT64_C(1) << 32) + 8};
-  for (size_t at = 0; at < sizeof wrong / sizeof *wrong; at++) {
+  for (size_t at = 0; at < COUNT(wrong); at++) {
     blobs_Options options = {.connectivity = wrong[at], .min_area = 1};
-    EXPECT(refusal(frame, options).kind == blobs_Problem_bad_connectivity);
+    EXPECT(refusal(call, frame, options).kind == blobs_Problem_bad_connectivity);
   }
 
-  EXPECT(count_blobs(frame, (blobs_Options){.connectivity = 8, .min_area = 1}) == 1);
+  EXPECT(counts(call, frame, (blobs_Options){.connectivity = 8, .min_area = 1}, 1).parts == 1);
   EXPECT(frame.table.data[0].area == 2 && frame.table.data[0].tilt == 45);
   EXPECT(is_close(frame.table.data[0].elongation, sqrt(7)));
 
-  EXPECT(count_blobs(frame, (blobs_Options){.connectivity = 4, .min_area = 1}) == 2);
+  EXPECT(counts(call, frame, (blobs_Options){.connectivity = 4, .min_area = 1}, 1).parts == 2);
   EXPECT(memcmp(frame.labels.data, (uint32_t[]){1, 0, 0, 2}, 4 * sizeof(uint32_t)) == 0);
   EXPECT(frame.table.data[0].elongation == 1 && frame.table.data[1].elongation == 1);
   free_frame(frame);
 }
 
-static void expect_answer_or_refusal(blobs_Options options) {
-  Frame frame = blank_frame(2, 2, 2);
+static void expect_answer_or_refusal(Call *call, blobs_Options options) {
+  Frame frame = blank_frame(2, 2, 2, 0);
   frame.pixels[0] = frame.pixels[3] = 1;
   blobs_Heap heap = {0};
-  blobs_IntOrProblem found;
-  EXPECT(blobs_TRY(&heap, found = blobs_find(&frame.image, &options, frame.labels, frame.table)) == blobs_RETURNED);
-  EXPECT(found.kind == blobs_IntOrProblem_ok || is_untouched(frame));
+  blobs_CountsOrProblem found;
+  EXPECT(blobs_TRY(&heap, found = call(frame, options, 1)) == blobs_RETURNED);
+  EXPECT(found.kind == blobs_CountsOrProblem_ok || is_untouched(frame));
   free_frame(frame);
 }
 
 // Options may come from a file, so they may hold any bytes. Only C can make the ones that their
 // Stet types rule out. This goes by the struct's size, and so covers any option that's added.
-static void test_no_option_stops_the_call(void) {
+static void test_no_option_stops_the_call(Call *call) {
   for (size_t at = 0; at < sizeof(blobs_Options); at++) {
     for (int byte = 0; byte <= UINT8_MAX; byte++) {
       blobs_Options options = EIGHT;
       ((uint8_t *)&options)[at] = byte;
-      expect_answer_or_refusal(options);
+      expect_answer_or_refusal(call, options);
     }
   }
 }
 
-// No claim sees these arguments, since they're stopped before `find` begins.
-static void expect_stop(Frame frame, blobs_Options options) {
+// Expects `bad`, which is `frame` with one buffer laid over another, to stop the call. No claim sees
+// such arguments, since they're stopped on their way in.
+static void expect_stop(Call *call, Frame bad, Frame frame) {
   blobs_Heap heap = {0};
-  EXPECT(blobs_TRY(&heap, blobs_find(&frame.image, &options, frame.labels, frame.table)) == blobs_PANICKED);
+  EXPECT(blobs_TRY(&heap, call(bad, EIGHT, 1)) == blobs_PANICKED);
   EXPECT(is_untouched(frame));
 }
 
-static void test_a_mistake_in_the_caller_stops_the_call(void) {
-  Frame frame = blank_frame(8, 8, 1), bad = frame;
+static void test_a_mistake_in_the_caller_stops_the_call(Call *call) {
+  Frame frame = blank_frame(8, 8, 1, 0), bad = frame;
   bad.image.pixels.data = (const uint8_t *)frame.labels.data;
-  expect_stop(bad, EIGHT);
+  expect_stop(call, bad, frame);
 
   bad = frame;
   bad.table.data = (blobs_Blob *)frame.labels.data;
-  expect_stop(bad, EIGHT);
+  expect_stop(call, bad, frame);
   free_frame(frame);
 }
 
-static void test_null_buffers_count_without_labeling(void) {
-  Frame frame = blank_frame(5, 1, 1), no_table = frame;
+static void test_null_buffers_count_without_labeling(Call *call) {
+  Frame frame = blank_frame(5, 1, 1, 0), no_table = frame;
   frame.pixels[0] = frame.pixels[4] = 255;
   no_table.table = (blobs_MutableBlobSlice){NULL, 0};
-  blobs_Problem problem = refusal(no_table, EIGHT);
+  blobs_Problem problem = refusal(call, no_table, EIGHT);
   EXPECT(problem.kind == blobs_Problem_out_of_labels && problem.out_of_labels == 2);
-  EXPECT(count_blobs((Frame){0}, EIGHT) == 0);
+  blobs_Counts none = counts(call, (Frame){0}, EIGHT, 1);
+  EXPECT(none.parts == 0 && none.holes == 0);
   free_frame(frame);
 }
 
-// A checkerboard has the most runs, and the most regions, that an image can have.
 static void test_checkerboard(void) {
   enum { WIDTH = 1920, HEIGHT = 1080, SQUARES = WIDTH * HEIGHT / 2 };
-  Frame frame = blank_frame(WIDTH, HEIGHT, SQUARES), one_short = frame;
-  for (int at = 0; at < WIDTH * HEIGHT; at++) frame.pixels[at] = (at % WIDTH + at / WIDTH) % 2;
+  Frame frame = blank_frame(WIDTH, HEIGHT, SQUARES, 0), one_short = frame;
+  draw_checkerboard(frame);
 
   one_short.table.size--;
-  blobs_Problem problem = refusal(one_short, FOUR);
+  blobs_Problem problem = refusal(find, one_short, FOUR);
   EXPECT(problem.kind == blobs_Problem_out_of_labels && problem.out_of_labels == SQUARES);
 
   EXPECT(count_blobs(frame, FOUR) == SQUARES);
@@ -216,14 +257,10 @@ static void test_checkerboard(void) {
   free_frame(frame);
 }
 
-// Squares within squares nest as deeply as parts can.
 static void test_deep_nesting(void) {
   enum { RINGS = 500, MIDDLE = 2 * (RINGS - 1), SIDE = 2 * MIDDLE + 1 };
-  Frame frame = blank_frame(SIDE, SIDE, RINGS);
-  for (int at = 0; at < SIDE * SIDE; at++) {
-    int across = abs(at % SIDE - MIDDLE), down = abs(at / SIDE - MIDDLE);
-    frame.pixels[at] = (across > down ? across : down) % 2 == 0;
-  }
+  Frame frame = blank_frame(SIDE, SIDE, RINGS, 0);
+  draw_nested_squares(frame, SIDE);
 
   EXPECT(count_blobs(frame, FOUR) == RINGS);
   for (uint32_t at = 0; at < RINGS; at++) {
@@ -237,7 +274,7 @@ static void test_deep_nesting(void) {
 
 // One solid part fills the image, which makes its sums as large as they can be.
 static void test_solid(int64_t width, int64_t height) {
-  Frame frame = blank_frame(width, height, 1);
+  Frame frame = blank_frame(width, height, 1, 0);
   memset(frame.pixels, 1, width * height);
   EXPECT(count_blobs(frame, EIGHT) == 1 && frame.labels.data[width * height - 1] == 1);
   blobs_Blob part = frame.table.data[0];
@@ -263,7 +300,7 @@ static void test_solid(int64_t width, int64_t height) {
 }
 
 static void test_diagonal(int64_t side) {
-  Frame frame = blank_frame(side, side, 1);
+  Frame frame = blank_frame(side, side, 1, 0);
   for (int64_t at = 0; at < side; at++) frame.pixels[at * side + at] = 1;
   EXPECT(count_blobs(frame, EIGHT) == 1);
   EXPECT(is_close(frame.table.data[0].elongation, sqrt(2.0 * side * side - 1)));
@@ -273,9 +310,8 @@ static void test_diagonal(int64_t side) {
 // Draws a border around a bar in the image's last corner, and returns the border's elongation.
 static double elongation_in_far_corner(int64_t width, int64_t height) {
   const char *rows[] = {"#######", "#.....#", "#.###.#", "#.....#", "#######"};
-  Frame frame = blank_frame(width, height, 2);
-  uint8_t *corner = &frame.pixels[(height - 5) * width + width - 7];
-  for (int at = 0; at < 5 * 7; at++) corner[at / 7 * width + at % 7] = rows[at / 7][at % 7] == '#';
+  Frame frame = blank_frame(width, height, 2, 0);
+  draw_in_far_corner(frame, rows, COUNT(rows));
   EXPECT(count_blobs(frame, EIGHT) == 2);
   double elongation = frame.table.data[0].elongation;
   free_frame(frame);
@@ -289,20 +325,17 @@ static void test_elongation_is_the_same_anywhere(void) {
 // Draws a box around two holes, of 1 and 3 pixels, in the image's last corner.
 static Frame box_in_far_corner(int64_t width, int64_t height) {
   const char *rows[] = {"########", "#.#...##", "#######."};
-  Frame frame = with_holes(blank_frame(width, height, 1), 3);
-  uint8_t *corner = &frame.pixels[(height - 3) * width + width - 8];
-  for (int at = 0; at < 3 * 8; at++) corner[at / 8 * width + at % 8] = rows[at / 8][at % 8] == '#';
+  Frame frame = blank_frame(width, height, 1, 3);
+  draw_in_far_corner(frame, rows, COUNT(rows));
   return frame;
 }
 
 static void test_a_short_table_of_holes_is_refused(void) {
   Frame frame = box_in_far_corner(8, 3), no_table = frame;
   no_table.holes = (blobs_MutableHoleSlice){NULL, 0};
-  blobs_CountsOrProblem found = find_holes(no_table, EIGHT, 1);
-  EXPECT(found.kind == blobs_CountsOrProblem_failed && is_untouched(frame));
-  EXPECT(found.failed.kind == blobs_Problem_out_of_holes && found.failed.out_of_holes == 2);
+  blobs_Problem problem = refusal(find_with_holes, no_table, EIGHT);
+  EXPECT(problem.kind == blobs_Problem_out_of_holes && problem.out_of_holes == 2);
   EXPECT(count_holes(no_table, EIGHT, 4) == 0);
-  EXPECT(count_holes((Frame){0}, EIGHT, 1) == 0);
 
   EXPECT(count_holes(frame, EIGHT, 1) == 2 && is_stale(&frame.holes.data[2], sizeof(blobs_Hole)));
   free_frame(frame);
@@ -319,13 +352,12 @@ static void test_no_min_hole_area_stops_the_call(void) {
 }
 
 static void test_a_table_of_holes_that_overlaps_stops_the_call(void) {
-  Frame frame = with_holes(blank_frame(16, 16, 2), 1);
+  Frame frame = blank_frame(16, 16, 2, 1);
   void *others[] = {frame.pixels, frame.labels.data, frame.table.data};
-  for (size_t at = 0; at < sizeof others / sizeof *others; at++) {
+  for (size_t at = 0; at < COUNT(others); at++) {
     Frame bad = frame;
     bad.holes.data = others[at];
-    blobs_Heap heap = {0};
-    EXPECT(blobs_TRY(&heap, find_holes(bad, EIGHT, 1)) == blobs_PANICKED && is_untouched(frame));
+    expect_stop(find_with_holes, bad, frame);
   }
   free_frame(frame);
 }
@@ -343,7 +375,7 @@ static void test_offsets_are_the_same_anywhere(int64_t width, int64_t height) {
 
 // A border of one pixel, but two on the left, is around a hole whose sums are as large as can be.
 static void test_widest_hole(int64_t width, int64_t height) {
-  Frame frame = with_holes(blank_frame(width, height, 1), 1);
+  Frame frame = blank_frame(width, height, 1, 1);
   memset(frame.pixels, 1, width * height);
   for (int64_t y = 1; y < height - 1; y++) memset(&frame.pixels[y * width + 2], 0, width - 3);
   EXPECT(count_holes(frame, EIGHT, 1) == 1);
@@ -358,16 +390,13 @@ static void test_widest_hole(int64_t width, int64_t height) {
 // Each hole has all the later rings in it, so the holes' areas add up to 334 times the image's.
 static void test_holes_that_nest_deeply(void) {
   enum { RINGS = 1001, MIDDLE = 2001, SIDE = 2 * MIDDLE + 1 };
-  Frame frame = with_holes(blank_frame(SIDE, SIDE, RINGS), RINGS);
-  for (int at = 0; at < SIDE * SIDE; at++) {
-    int across = abs(at % SIDE - MIDDLE), down = abs(at / SIDE - MIDDLE);
-    frame.pixels[at] = (MIDDLE - (across > down ? across : down)) % 2 == 0;
-  }
+  Frame frame = blank_frame(SIDE, SIDE, RINGS, RINGS);
+  draw_nested_squares(frame, SIDE);
 
   clock_t start = clock();
-  blobs_CountsOrProblem found = find_holes(frame, EIGHT, 1);
+  blobs_Counts found = counts(find_with_holes, frame, EIGHT, 1);
   EXPECT(clock() - start < 5 * CLOCKS_PER_SEC);
-  EXPECT(found.kind == blobs_CountsOrProblem_ok && found.ok.parts == RINGS && found.ok.holes == RINGS);
+  EXPECT(found.parts == RINGS && found.holes == RINGS);
 
   int64_t covered = 0;
   for (int at = RINGS - 1; at >= 0; at--) {
@@ -385,11 +414,10 @@ static void test_holes_that_nest_deeply(void) {
   free_frame(frame);
 }
 
-// A checkerboard also has the most holes that an image can have.
 static void test_holes_of_a_checkerboard(void) {
   enum { WIDTH = 1920, HEIGHT = 1080, HOLES = (WIDTH - 2) * (HEIGHT - 2) / 2 };
-  Frame frame = with_holes(blank_frame(WIDTH, HEIGHT, 1), HOLES);
-  for (int at = 0; at < WIDTH * HEIGHT; at++) frame.pixels[at] = (at % WIDTH + at / WIDTH) % 2;
+  Frame frame = blank_frame(WIDTH, HEIGHT, 1, HOLES);
+  draw_checkerboard(frame);
   EXPECT(count_holes(frame, EIGHT, 1) == HOLES);
 
   const blobs_Hole *next = frame.holes.data;
@@ -402,18 +430,18 @@ static void test_holes_of_a_checkerboard(void) {
 }
 
 static void test_running_out_of_memory_can_be_survived(void) {
-  Frame frame = blank_frame(1000, 1000, 1000);
+  Frame frame = blank_frame(1000, 1000, 1000, 0);
   for (int at = 0; at < 1000 * 1000; at += 2) frame.pixels[at] = 1;
   blobs_Heap heap = {.limit = 1 << 20};
-  EXPECT(blobs_TRY(&heap, blobs_find(&frame.image, &EIGHT, frame.labels, frame.table)) == blobs_OUT_OF_MEMORY);
+  EXPECT(blobs_TRY(&heap, find(frame, EIGHT, 1)) == blobs_OUT_OF_MEMORY);
   EXPECT(is_untouched(frame));
 
   // That heap makes no more calls, even small ones, until it's zeroed.
-  Frame small = blank_frame(1, 1, 1);
-  EXPECT(blobs_TRY(&heap, blobs_find(&small.image, &EIGHT, small.labels, small.table)) == blobs_HEAP_LOST);
+  Frame small = blank_frame(1, 1, 1, 0);
+  EXPECT(blobs_TRY(&heap, find(small, EIGHT, 1)) == blobs_HEAP_LOST);
   EXPECT(is_untouched(small));
   heap = (blobs_Heap){0};
-  EXPECT(blobs_TRY(&heap, blobs_find(&small.image, &EIGHT, small.labels, small.table)) == blobs_RETURNED);
+  EXPECT(blobs_TRY(&heap, find(small, EIGHT, 1)) == blobs_RETURNED);
   free_frame(small);
 
   EXPECT(count_blobs(frame, EIGHT) == 500);
@@ -430,59 +458,58 @@ static void *resize(void *block, size_t size) { return has_memory() ? realloc(bl
 
 static const blobs_Allocator RATIONED = {allocate, allocate_zeros, resize, free};
 
-// Lists the holes too, if the frame has a table for them.
-static void find_all(Frame frame, blobs_Options options) {
-  if (frame.holes.data) count_holes(frame, options, 1);
-  else count_blobs(frame, options);
+// Each target is a ring around a ring, with a single pixel in the middle. Some are at the edge.
+static void draw_targets(Frame frame) { draw_nested_squares(frame, 9); }
+
+// A call to make with too little memory, on a square picture.
+typedef struct {
+  Call *call;
+  void (*draw)(Frame frame);
+  int side;
+  blobs_Options options;
+} Shortage;
+
+// If corners touch, a checkerboard has holes, and so goes through every stage. If they don't, it
+// has none, and the search for parents is skipped. With a `min_area` of 2, a target's middle is a
+// speck. Listing takes several blocks for each part, and each is failed in turn, so its sides are less.
+static const Shortage SHORTAGES[] = {
+  {find, draw_checkerboard, 200, {.connectivity = 4, .min_area = 0}},
+  {find, draw_checkerboard, 200, {.connectivity = 8, .min_area = 0}},
+  {find, draw_targets, 200, {.connectivity = 8, .min_area = 2}},
+  {find_with_holes, draw_checkerboard, 80, {.connectivity = 8, .min_area = 0}},
+  {find_with_holes, draw_targets, 80, {.connectivity = 8, .min_area = 2}},
+};
+
+static Frame frame_for(Shortage shortage) {
+  int side = shortage.side;
+  Frame frame = blank_frame(side, side, side * side / 2, side * side / 2);
+  shortage.draw(frame);
+  return frame;
 }
 
 // Returns whether the call had enough memory. If it didn't, it mustn't have written anything.
-static bool try_to_find(Frame frame, blobs_Options options, blobs_Heap heap) {
-  blobs_TryStatus status = blobs_TRY(&heap, find_all(frame, options));
+static bool try_to_find(Shortage shortage, Frame frame, blobs_Heap heap) {
+  blobs_TryStatus status = blobs_TRY(&heap, counts(shortage.call, frame, shortage.options, 1));
   if (status == blobs_RETURNED) return true;
   EXPECT(status == blobs_OUT_OF_MEMORY && is_untouched(frame));
   return false;
 }
 
-// If corners touch, a checkerboard has holes, and so goes through every stage. If they don't, it
-// has none, and the search for parents is skipped.
-static bool checkerboard(int x, int y) { return (x + y) % 2; }
-
-// Rings lie in one another, some of them at the edge, with a single pixel in the middle.
-static bool targets(int x, int y) {
-  int across = abs(x % 10 - 4), down = abs(y % 10 - 4);
-  return (across > down ? across : down) % 2 == 0;
-}
-
-// In a target, the middle is a speck, and the smaller ring is kept.
-static const blobs_Options NO_SPECKS = {.connectivity = 8, .min_area = 2};
-
-typedef bool Picture(int x, int y);
-
-static Frame frame_of(Picture *picture, int side) {
-  Frame frame = blank_frame(side, side, side * side / 2);
-  for (int at = 0; at < side * side; at++) frame.pixels[at] = picture(at % side, at / side);
-  return frame;
-}
-
-static Frame small_frame(Picture *picture) { return frame_of(picture, 200); }
-
-// Each part that has a hole takes several blocks, and each block is a call, so this is smaller.
-static Frame small_frame_with_holes(Picture *picture) { return with_holes(frame_of(picture, 80), 80 * 80 / 2); }
-
-static void test_whichever_allocation_fails_nothing_is_written(Frame frame, blobs_Options options) {
+static void test_whichever_allocation_fails_nothing_is_written(Shortage shortage) {
+  Frame frame = frame_for(shortage);
   int blocks = 0;
   do blocks_left = blocks++;
-  while (!try_to_find(frame, options, (blobs_Heap){0}));
+  while (!try_to_find(shortage, frame, (blobs_Heap){0}));
   blocks_left = -1;
   EXPECT(blocks > 5 && frame.labels.data[1] == 1);
   free_frame(frame);
 }
 
-static void test_whatever_the_heap_limit_nothing_is_written(Frame frame, blobs_Options options) {
+static void test_whatever_the_heap_limit_nothing_is_written(Shortage shortage) {
   enum { STEP = 16 << 10 };
+  Frame frame = frame_for(shortage);
   size_t limit = STEP;
-  while (!try_to_find(frame, options, (blobs_Heap){.limit = limit})) limit += STEP;
+  while (!try_to_find(shortage, frame, (blobs_Heap){.limit = limit})) limit += STEP;
   EXPECT(limit > 5 * STEP && frame.labels.data[1] == 1);
   free_frame(frame);
 }
@@ -490,7 +517,7 @@ static void test_whatever_the_heap_limit_nothing_is_written(Frame frame, blobs_O
 static void *count_stripes(void *spacing) {
   enum { WIDTH = 600, HEIGHT = 200 };
   int step = *(int *)spacing;
-  Frame frame = blank_frame(WIDTH, HEIGHT, WIDTH);
+  Frame frame = blank_frame(WIDTH, HEIGHT, WIDTH, 0);
   for (int at = 0; at < WIDTH * HEIGHT; at += step) frame.pixels[at] = 1;
   for (int round = 0; round < 20; round++) EXPECT(count_blobs(frame, EIGHT) == WIDTH / step);
   free_frame(frame);
@@ -500,7 +527,7 @@ static void *count_stripes(void *spacing) {
 static void *count_meshes(void *spacing) {
   enum { SIDE = 241 };
   int step = *(int *)spacing, across = (SIDE - 1) / step;
-  Frame frame = with_holes(blank_frame(SIDE, SIDE, 1), SIDE * SIDE / 4);
+  Frame frame = blank_frame(SIDE, SIDE, 1, SIDE * SIDE / 4);
   for (int at = 0; at < SIDE * SIDE; at++) frame.pixels[at] = at % SIDE % step == 0 || at / SIDE % step == 0;
   for (int round = 0; round < 20; round++) {
     EXPECT(count_holes(frame, EIGHT, (step - 1) * (step - 1)) == across * across);
@@ -531,11 +558,15 @@ int main(int argc, char **argv) {
     test_offsets_are_the_same_anywhere(blobs_max_pixels / 3, 3);
   }
 
-  test_bad_arguments_are_refused();
-  test_no_option_stops_the_call();
-  test_connectivity_is_a_plain_number();
-  test_a_mistake_in_the_caller_stops_the_call();
-  test_null_buffers_count_without_labeling();
+  Call *calls[] = {find, find_with_holes};
+  for (size_t at = 0; at < COUNT(calls); at++) {
+    test_bad_arguments_are_refused(calls[at]);
+    test_connectivity_is_a_plain_number(calls[at]);
+    test_null_buffers_count_without_labeling(calls[at]);
+    test_no_option_stops_the_call(calls[at]);
+    test_a_mistake_in_the_caller_stops_the_call(calls[at]);
+  }
+
   test_checkerboard();
   test_deep_nesting();
   test_solid(5472, 3648);
@@ -551,16 +582,11 @@ int main(int argc, char **argv) {
   test_holes_that_nest_deeply();
   test_holes_of_a_checkerboard();
   test_running_out_of_memory_can_be_survived();
-  test_whichever_allocation_fails_nothing_is_written(small_frame(checkerboard), FOUR);
-  test_whichever_allocation_fails_nothing_is_written(small_frame(checkerboard), EIGHT);
-  test_whichever_allocation_fails_nothing_is_written(small_frame(targets), NO_SPECKS);
-  test_whichever_allocation_fails_nothing_is_written(small_frame_with_holes(checkerboard), EIGHT);
-  test_whichever_allocation_fails_nothing_is_written(small_frame_with_holes(targets), NO_SPECKS);
-  test_whatever_the_heap_limit_nothing_is_written(small_frame(checkerboard), FOUR);
-  test_whatever_the_heap_limit_nothing_is_written(small_frame(checkerboard), EIGHT);
-  test_whatever_the_heap_limit_nothing_is_written(small_frame(targets), NO_SPECKS);
-  test_whatever_the_heap_limit_nothing_is_written(small_frame_with_holes(checkerboard), EIGHT);
-  test_whatever_the_heap_limit_nothing_is_written(small_frame_with_holes(targets), NO_SPECKS);
+  for (size_t at = 0; at < COUNT(SHORTAGES); at++) {
+    test_whichever_allocation_fails_nothing_is_written(SHORTAGES[at]);
+    test_whatever_the_heap_limit_nothing_is_written(SHORTAGES[at]);
+  }
+
   test_several_cameras_at_once(count_stripes);
   test_several_cameras_at_once(count_meshes);
   puts("The C tests passed.");
