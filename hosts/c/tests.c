@@ -24,6 +24,8 @@ enum { STALE = 0xAB };
 static const blobs_Options FOUR = {.connectivity = 4, .min_area = 0};
 static const blobs_Options EIGHT = {.connectivity = 8, .min_area = 0};
 
+// ---- Frames, calls and pictures ----
+
 typedef struct {
   uint8_t *pixels;
   blobs_Image image;
@@ -139,6 +141,27 @@ static void draw_in_far_corner(Frame frame, const char *rows[], int height) {
   }
 }
 
+// Draws a box around two holes, of 1 and 3 pixels, in the image's last corner.
+static Frame box_in_far_corner(int64_t width, int64_t height) {
+  const char *rows[] = {"########", "#.#...##", "#######."};
+  Frame frame = blank_frame(width, height, 1, 3);
+  draw_in_far_corner(frame, rows, COUNT(rows));
+  return frame;
+}
+
+// ---- The header ----
+
+// Callers may have logged or stored these numbers.
+_Static_assert(blobs_Problem_bad_image == 0 && blobs_Problem_labels_too_short == 1
+                 && blobs_Problem_out_of_labels == 2 && blobs_Problem_bad_connectivity == 3
+                 && blobs_Problem_out_of_holes == 4,
+               "a new reason goes last");
+
+// Callers may fill in an entry by position.
+_Static_assert(offsetof(blobs_Blob, filled_area) > offsetof(blobs_Blob, touches_edge), "a new field goes last");
+
+// ---- Refusals ----
+
 static void test_bad_arguments_are_refused(Call *call) {
   Frame frame = blank_frame(4, 3, 1, 0), bad = frame;
   bad.image.height = -3;
@@ -150,15 +173,6 @@ static void test_bad_arguments_are_refused(Call *call) {
   EXPECT(refusal(call, bad, EIGHT).kind == blobs_Problem_labels_too_short);
   free_frame(frame);
 }
-
-// Callers may have logged or stored these numbers.
-_Static_assert(blobs_Problem_bad_image == 0 && blobs_Problem_labels_too_short == 1
-                 && blobs_Problem_out_of_labels == 2 && blobs_Problem_bad_connectivity == 3
-                 && blobs_Problem_out_of_holes == 4,
-               "a new reason goes last");
-
-// Callers may fill in an entry by position.
-_Static_assert(offsetof(blobs_Blob, filled_area) > offsetof(blobs_Blob, touches_edge), "a new field goes last");
 
 static void test_connectivity_is_a_plain_number(Call *call) {
   Frame frame = blank_frame(2, 2, 2, 0);
@@ -180,6 +194,30 @@ static void test_connectivity_is_a_plain_number(Call *call) {
   EXPECT(frame.table.data[0].elongation == 1 && frame.table.data[1].elongation == 1);
   free_frame(frame);
 }
+
+static void test_null_buffers_count_without_labeling(Call *call) {
+  Frame frame = blank_frame(5, 1, 1, 0), no_table = frame;
+  frame.pixels[0] = frame.pixels[4] = 255;
+  no_table.table = (blobs_MutableBlobSlice){NULL, 0};
+  blobs_Problem problem = refusal(call, no_table, EIGHT);
+  EXPECT(problem.kind == blobs_Problem_out_of_labels && problem.out_of_labels == 2);
+  blobs_Counts none = counts(call, (Frame){0}, EIGHT, 1);
+  EXPECT(none.parts == 0 && none.holes == 0);
+  free_frame(frame);
+}
+
+static void test_a_short_table_of_holes_is_refused(void) {
+  Frame frame = box_in_far_corner(8, 3), no_table = frame;
+  no_table.holes = (blobs_MutableHoleSlice){NULL, 0};
+  blobs_Problem problem = refusal(find_with_holes, no_table, EIGHT);
+  EXPECT(problem.kind == blobs_Problem_out_of_holes && problem.out_of_holes == 2);
+  EXPECT(count_holes(no_table, EIGHT, 4) == 0);
+
+  EXPECT(count_holes(frame, EIGHT, 1) == 2 && is_stale(&frame.holes.data[2], sizeof(blobs_Hole)));
+  free_frame(frame);
+}
+
+// ---- What stops a call, and what mustn't ----
 
 static void expect_answer_or_refusal(Call *call, blobs_Options options) {
   Frame frame = blank_frame(2, 2, 2, 0);
@@ -203,6 +241,16 @@ static void test_no_option_stops_the_call(Call *call) {
   }
 }
 
+static void test_no_min_hole_area_stops_the_call(void) {
+  Frame frame = box_in_far_corner(8, 3);
+  EXPECT(count_holes(frame, EIGHT, INT64_MIN) == 2 && count_holes(frame, EIGHT, INT64_MAX) == 0);
+  for (int bit = 2; bit < 63; bit++) {
+    EXPECT(count_holes(frame, EIGHT, INT64_C(1) << bit) == 0);
+    EXPECT(count_holes(frame, EIGHT, 3 - (INT64_C(1) << bit)) == 2);
+  }
+  free_frame(frame);
+}
+
 // Expects `bad`, which is `frame` with one buffer laid over another, to stop the call. No claim sees
 // such arguments, since they're stopped on their way in.
 static void expect_stop(Call *call, Frame bad, Frame frame) {
@@ -222,16 +270,18 @@ static void test_a_mistake_in_the_caller_stops_the_call(Call *call) {
   free_frame(frame);
 }
 
-static void test_null_buffers_count_without_labeling(Call *call) {
-  Frame frame = blank_frame(5, 1, 1, 0), no_table = frame;
-  frame.pixels[0] = frame.pixels[4] = 255;
-  no_table.table = (blobs_MutableBlobSlice){NULL, 0};
-  blobs_Problem problem = refusal(call, no_table, EIGHT);
-  EXPECT(problem.kind == blobs_Problem_out_of_labels && problem.out_of_labels == 2);
-  blobs_Counts none = counts(call, (Frame){0}, EIGHT, 1);
-  EXPECT(none.parts == 0 && none.holes == 0);
+static void test_a_table_of_holes_that_overlaps_stops_the_call(void) {
+  Frame frame = blank_frame(16, 16, 2, 1);
+  void *others[] = {frame.pixels, frame.labels.data, frame.table.data};
+  for (size_t at = 0; at < COUNT(others); at++) {
+    Frame bad = frame;
+    bad.holes.data = others[at];
+    expect_stop(find_with_holes, bad, frame);
+  }
   free_frame(frame);
 }
+
+// ---- Large images ----
 
 static void test_checkerboard(void) {
   enum { WIDTH = 1920, HEIGHT = 1080, SQUARES = WIDTH * HEIGHT / 2 };
@@ -257,6 +307,21 @@ static void test_checkerboard(void) {
   free_frame(frame);
 }
 
+static void test_holes_of_a_checkerboard(void) {
+  enum { WIDTH = 1920, HEIGHT = 1080, HOLES = (WIDTH - 2) * (HEIGHT - 2) / 2 };
+  Frame frame = blank_frame(WIDTH, HEIGHT, 1, HOLES);
+  draw_checkerboard(frame);
+  EXPECT(count_holes(frame, EIGHT, 1) == HOLES);
+
+  const blobs_Hole *next = frame.holes.data;
+  for (int y = 1; y < HEIGHT - 1; y++) {
+    for (int x = 2 - y % 2; x < WIDTH - 1; x += 2, next++) {
+      EXPECT(next->area == 1 && next->center_x == x && next->center_y == y);
+    }
+  }
+  free_frame(frame);
+}
+
 static void test_deep_nesting(void) {
   enum { RINGS = 500, MIDDLE = 2 * (RINGS - 1), SIDE = 2 * MIDDLE + 1 };
   Frame frame = blank_frame(SIDE, SIDE, RINGS, 0);
@@ -269,6 +334,33 @@ static void test_deep_nesting(void) {
     EXPECT(ring.center_x == MIDDLE && ring.center_y == MIDDLE && ring.tilt == 0);
     EXPECT(ring.filled_area == (SIDE - 4 * at) * (SIDE - 4 * at));
   }
+  free_frame(frame);
+}
+
+// Each hole has all the later rings in it, so the holes' areas add up to 334 times the image's.
+static void test_holes_that_nest_deeply(void) {
+  enum { RINGS = 1001, MIDDLE = 2001, SIDE = 2 * MIDDLE + 1 };
+  Frame frame = blank_frame(SIDE, SIDE, RINGS, RINGS);
+  draw_nested_squares(frame, SIDE);
+
+  clock_t start = clock();
+  blobs_Counts found = counts(find_with_holes, frame, EIGHT, 1);
+  EXPECT(clock() - start < 5 * CLOCKS_PER_SEC);
+  EXPECT(found.parts == RINGS && found.holes == RINGS);
+
+  int64_t covered = 0;
+  for (int at = RINGS - 1; at >= 0; at--) {
+    blobs_Hole hole = frame.holes.data[at];
+    int64_t side = SIDE - 2 - 4 * at;
+    EXPECT(hole.part == at + 1u && hole.area == side * side && hole.perimeter == 4 * side);
+    EXPECT(hole.center_x == MIDDLE && hole.center_y == MIDDLE && hole.offset_x == 0 && hole.offset_y == 0);
+    EXPECT(hole.covered == covered);
+    EXPECT(frame.table.data[at].filled_area == (side + 2) * (side + 2));
+    covered += frame.table.data[at].area;
+  }
+
+  blobs_Hole first = frame.holes.data[0];
+  EXPECT(first.area == 16008001 && first.perimeter == 16004 && first.covered == 8000000);
   free_frame(frame);
 }
 
@@ -307,6 +399,20 @@ static void test_diagonal(int64_t side) {
   free_frame(frame);
 }
 
+// A border of one pixel, but two on the left, is around a hole whose sums are as large as can be.
+static void test_widest_hole(int64_t width, int64_t height) {
+  Frame frame = blank_frame(width, height, 1, 1);
+  memset(frame.pixels, 1, width * height);
+  for (int64_t y = 1; y < height - 1; y++) memset(&frame.pixels[y * width + 2], 0, width - 3);
+  EXPECT(count_holes(frame, EIGHT, 1) == 1);
+  blobs_Hole hole = frame.holes.data[0];
+  EXPECT(hole.area == (width - 3) * (height - 2) && hole.perimeter == 2 * (width + height - 5));
+  EXPECT(fabs(hole.center_x - width / 2.0) < 1e-6 && fabs(hole.center_y - (height - 1) / 2.0) < 1e-6);
+  EXPECT(fabs(hole.offset_x - 0.5) < 1e-6 && hole.offset_y == 0 && hole.covered == 0);
+  EXPECT(frame.table.data[0].filled_area == width * height);
+  free_frame(frame);
+}
+
 // Draws a border around a bar in the image's last corner, and returns the border's elongation.
 static double elongation_in_far_corner(int64_t width, int64_t height) {
   const char *rows[] = {"#######", "#.....#", "#.###.#", "#.....#", "#######"};
@@ -322,46 +428,6 @@ static void test_elongation_is_the_same_anywhere(void) {
   EXPECT(elongation_in_far_corner(5472, 3648) == elongation_in_far_corner(7, 5));
 }
 
-// Draws a box around two holes, of 1 and 3 pixels, in the image's last corner.
-static Frame box_in_far_corner(int64_t width, int64_t height) {
-  const char *rows[] = {"########", "#.#...##", "#######."};
-  Frame frame = blank_frame(width, height, 1, 3);
-  draw_in_far_corner(frame, rows, COUNT(rows));
-  return frame;
-}
-
-static void test_a_short_table_of_holes_is_refused(void) {
-  Frame frame = box_in_far_corner(8, 3), no_table = frame;
-  no_table.holes = (blobs_MutableHoleSlice){NULL, 0};
-  blobs_Problem problem = refusal(find_with_holes, no_table, EIGHT);
-  EXPECT(problem.kind == blobs_Problem_out_of_holes && problem.out_of_holes == 2);
-  EXPECT(count_holes(no_table, EIGHT, 4) == 0);
-
-  EXPECT(count_holes(frame, EIGHT, 1) == 2 && is_stale(&frame.holes.data[2], sizeof(blobs_Hole)));
-  free_frame(frame);
-}
-
-static void test_no_min_hole_area_stops_the_call(void) {
-  Frame frame = box_in_far_corner(8, 3);
-  EXPECT(count_holes(frame, EIGHT, INT64_MIN) == 2 && count_holes(frame, EIGHT, INT64_MAX) == 0);
-  for (int bit = 2; bit < 63; bit++) {
-    EXPECT(count_holes(frame, EIGHT, INT64_C(1) << bit) == 0);
-    EXPECT(count_holes(frame, EIGHT, 3 - (INT64_C(1) << bit)) == 2);
-  }
-  free_frame(frame);
-}
-
-static void test_a_table_of_holes_that_overlaps_stops_the_call(void) {
-  Frame frame = blank_frame(16, 16, 2, 1);
-  void *others[] = {frame.pixels, frame.labels.data, frame.table.data};
-  for (size_t at = 0; at < COUNT(others); at++) {
-    Frame bad = frame;
-    bad.holes.data = others[at];
-    expect_stop(find_with_holes, bad, frame);
-  }
-  free_frame(frame);
-}
-
 static void test_offsets_are_the_same_anywhere(int64_t width, int64_t height) {
   Frame near = box_in_far_corner(8, 3), far = box_in_far_corner(width, height);
   EXPECT(count_holes(near, EIGHT, 1) == 2 && count_holes(far, EIGHT, 1) == 2);
@@ -373,61 +439,7 @@ static void test_offsets_are_the_same_anywhere(int64_t width, int64_t height) {
   free_frame(far);
 }
 
-// A border of one pixel, but two on the left, is around a hole whose sums are as large as can be.
-static void test_widest_hole(int64_t width, int64_t height) {
-  Frame frame = blank_frame(width, height, 1, 1);
-  memset(frame.pixels, 1, width * height);
-  for (int64_t y = 1; y < height - 1; y++) memset(&frame.pixels[y * width + 2], 0, width - 3);
-  EXPECT(count_holes(frame, EIGHT, 1) == 1);
-  blobs_Hole hole = frame.holes.data[0];
-  EXPECT(hole.area == (width - 3) * (height - 2) && hole.perimeter == 2 * (width + height - 5));
-  EXPECT(fabs(hole.center_x - width / 2.0) < 1e-6 && fabs(hole.center_y - (height - 1) / 2.0) < 1e-6);
-  EXPECT(fabs(hole.offset_x - 0.5) < 1e-6 && hole.offset_y == 0 && hole.covered == 0);
-  EXPECT(frame.table.data[0].filled_area == width * height);
-  free_frame(frame);
-}
-
-// Each hole has all the later rings in it, so the holes' areas add up to 334 times the image's.
-static void test_holes_that_nest_deeply(void) {
-  enum { RINGS = 1001, MIDDLE = 2001, SIDE = 2 * MIDDLE + 1 };
-  Frame frame = blank_frame(SIDE, SIDE, RINGS, RINGS);
-  draw_nested_squares(frame, SIDE);
-
-  clock_t start = clock();
-  blobs_Counts found = counts(find_with_holes, frame, EIGHT, 1);
-  EXPECT(clock() - start < 5 * CLOCKS_PER_SEC);
-  EXPECT(found.parts == RINGS && found.holes == RINGS);
-
-  int64_t covered = 0;
-  for (int at = RINGS - 1; at >= 0; at--) {
-    blobs_Hole hole = frame.holes.data[at];
-    int64_t side = SIDE - 2 - 4 * at;
-    EXPECT(hole.part == at + 1u && hole.area == side * side && hole.perimeter == 4 * side);
-    EXPECT(hole.center_x == MIDDLE && hole.center_y == MIDDLE && hole.offset_x == 0 && hole.offset_y == 0);
-    EXPECT(hole.covered == covered);
-    EXPECT(frame.table.data[at].filled_area == (side + 2) * (side + 2));
-    covered += frame.table.data[at].area;
-  }
-
-  blobs_Hole first = frame.holes.data[0];
-  EXPECT(first.area == 16008001 && first.perimeter == 16004 && first.covered == 8000000);
-  free_frame(frame);
-}
-
-static void test_holes_of_a_checkerboard(void) {
-  enum { WIDTH = 1920, HEIGHT = 1080, HOLES = (WIDTH - 2) * (HEIGHT - 2) / 2 };
-  Frame frame = blank_frame(WIDTH, HEIGHT, 1, HOLES);
-  draw_checkerboard(frame);
-  EXPECT(count_holes(frame, EIGHT, 1) == HOLES);
-
-  const blobs_Hole *next = frame.holes.data;
-  for (int y = 1; y < HEIGHT - 1; y++) {
-    for (int x = 2 - y % 2; x < WIDTH - 1; x += 2, next++) {
-      EXPECT(next->area == 1 && next->center_x == x && next->center_y == y);
-    }
-  }
-  free_frame(frame);
-}
+// ---- Running out of memory ----
 
 static void test_running_out_of_memory_can_be_survived(void) {
   Frame frame = blank_frame(1000, 1000, 1000, 0);
@@ -514,6 +526,8 @@ static void test_whatever_the_heap_limit_nothing_is_written(Shortage shortage) {
   free_frame(frame);
 }
 
+// ---- Several threads at once ----
+
 static void *count_stripes(void *spacing) {
   enum { WIDTH = 600, HEIGHT = 200 };
   int step = *(int *)spacing;
@@ -563,24 +577,28 @@ int main(int argc, char **argv) {
     test_bad_arguments_are_refused(calls[at]);
     test_connectivity_is_a_plain_number(calls[at]);
     test_null_buffers_count_without_labeling(calls[at]);
+  }
+  test_a_short_table_of_holes_is_refused();
+
+  for (size_t at = 0; at < COUNT(calls); at++) {
     test_no_option_stops_the_call(calls[at]);
     test_a_mistake_in_the_caller_stops_the_call(calls[at]);
   }
+  test_no_min_hole_area_stops_the_call();
+  test_a_table_of_holes_that_overlaps_stops_the_call();
 
   test_checkerboard();
+  test_holes_of_a_checkerboard();
   test_deep_nesting();
+  test_holes_that_nest_deeply();
   test_solid(5472, 3648);
   test_solid(1, 10000000);
   test_solid(10000000, 1);
   test_diagonal(3000);
-  test_elongation_is_the_same_anywhere();
-  test_a_short_table_of_holes_is_refused();
-  test_no_min_hole_area_stops_the_call();
-  test_a_table_of_holes_that_overlaps_stops_the_call();
-  test_offsets_are_the_same_anywhere(5472, 3648);
   test_widest_hole(5472, 3648);
-  test_holes_that_nest_deeply();
-  test_holes_of_a_checkerboard();
+  test_elongation_is_the_same_anywhere();
+  test_offsets_are_the_same_anywhere(5472, 3648);
+
   test_running_out_of_memory_can_be_survived();
   for (size_t at = 0; at < COUNT(SHORTAGES); at++) {
     test_whichever_allocation_fails_nothing_is_written(SHORTAGES[at]);

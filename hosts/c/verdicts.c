@@ -134,6 +134,8 @@ static void expect(bool is_right, const char *test, int line) {
   last_shown = test;
 }
 
+// ---- Parts and their bores ----
+
 static void test_a_washer_needs_just_one_bore(void) {
   lone_washer(50, 20);
   EXPECT(bore_check_says(GOOD_WASHER));
@@ -156,55 +158,7 @@ static void test_debris_of_20_pixels_is_a_part(void) {
   EXPECT(bore_check_says("1: *, clear\n2: has 0 bores\n"));
 }
 
-static void test_a_good_size_is_from_1200_to_1300(void) {
-  for (int area = 1190; area <= 1310; area++) {
-    lone_washer(50, 0);
-    paint_box(0, 43, 43, 35, area / 35);
-    paint_box(0, 43, 43 + area / 35, area % 35, 1);
-    EXPECT(bore_check_says(area < 1200 || area > 1300 ? "1: size bad, *" : "1: size good, *"));
-  }
-}
-
-static void test_an_oval_bore_has_a_bad_shape(void) {
-  lone_washer(50, 0);
-  PAINT(0, hypot((x - 60) / 21.0, (y - 60) / 19.0) < 1);
-  EXPECT(bore_check_says("1: size good, shape bad, place good (0.0, 0.0), clear\n"));
-}
-
-static void test_a_good_place_is_within_a_pixel(void) {
-  for (int down = -3; down <= 3; down++) {
-    for (int right = -3; right <= 3; right++) {
-      lone_washer(50, 0);
-      paint_disc(0, 60 + right, 60 + down, 20);
-      char expected[MAX_TEXT] = "";
-      APPEND(expected, "1: size good, shape good, place %s (%d.0, %d.0), clear\n",
-             abs(right) + abs(down) > 1 ? "bad" : "good", right, down);
-      EXPECT(bore_check_says(expected));
-    }
-  }
-}
-
-static void test_a_washer_is_sorted_by_its_diameter(void) {
-  lone_washer(50, 30);
-  EXPECT(sorting_says("99.8 across, elongation 1.00, sorted\n"));
-  lone_washer(41, 9);
-  EXPECT(sorting_says("81.8 across, elongation 1.00, sorted\n"));
-
-  for (double radius = 10; radius <= 60; radius += 0.25) {
-    lone_washer(radius, radius / 2);
-    EXPECT(fabs(sorted_diameter() - 2 * radius) < 1);
-  }
-}
-
-static void test_a_sorted_part_has_one_bore_and_is_clear_of_the_edge(void) {
-  lone_washer(50, 0);
-  EXPECT(sorted_diameter() == NOT_SORTED);
-  paint_disc(0, 45, 60, 4);
-  paint_disc(0, 75, 60, 4);
-  EXPECT(sorted_diameter() == NOT_SORTED);
-  lone_washer(61, 20);
-  EXPECT(sorted_diameter() == NOT_SORTED);
-}
+// ---- Cracks ----
 
 static void test_a_diagonal_crack_leaves_no_bore(void) {
   lone_washer(50, 20);
@@ -235,6 +189,8 @@ static void test_a_crooked_crack_shows_in_any_washer(void) {
     EXPECT(bore_check_says("1: has 0 bores\n"));
   }
 }
+
+// ---- The image's edge ----
 
 static void test_a_washer_at_the_edge_gets_no_verdict(void) {
   struct { int x, bore_x; const char *expected; } cases[] = {
@@ -275,6 +231,38 @@ static void test_each_part_is_at_the_edge_or_gets_its_own_verdict(void) {
     }
     EXPECT(bore_check_says(expected));
   }
+}
+
+// ---- A bore's size and place ----
+
+static void test_a_good_size_is_from_1200_to_1300(void) {
+  for (int area = 1190; area <= 1310; area++) {
+    lone_washer(50, 0);
+    paint_box(0, 43, 43, 35, area / 35);
+    paint_box(0, 43, 43 + area / 35, area % 35, 1);
+    EXPECT(bore_check_says(area < 1200 || area > 1300 ? "1: size bad, *" : "1: size good, *"));
+  }
+}
+
+static void test_a_good_place_is_within_a_pixel(void) {
+  for (int down = -3; down <= 3; down++) {
+    for (int right = -3; right <= 3; right++) {
+      lone_washer(50, 0);
+      paint_disc(0, 60 + right, 60 + down, 20);
+      char expected[MAX_TEXT] = "";
+      APPEND(expected, "1: size good, shape good, place %s (%d.0, %d.0), clear\n",
+             abs(right) + abs(down) > 1 ? "bad" : "good", right, down);
+      EXPECT(bore_check_says(expected));
+    }
+  }
+}
+
+// ---- A bore's shape ----
+
+static void test_an_oval_bore_has_a_bad_shape(void) {
+  lone_washer(50, 0);
+  PAINT(0, hypot((x - 60) / 21.0, (y - 60) / 19.0) < 1);
+  EXPECT(bore_check_says("1: size good, shape bad, place good (0.0, 0.0), clear\n"));
 }
 
 static void test_a_wire_from_the_wall_spoils_the_shape(void) {
@@ -346,6 +334,77 @@ static void test_no_wire_from_the_wall_past_the_center_passes(void) {
   }
 }
 
+// ---- What lies in a bore ----
+
+static void test_a_small_bore_is_clear_until_something_lies_in_it(void) {
+  lone_washer(50, 5);
+  EXPECT(bore_check_says("1: size bad, shape bad, place good (0.0, 0.0), clear\n"));
+  PAINT(1, x == 60 && y == 60);
+  EXPECT(bore_check_says("1: size bad, shape bad, place good (0.0, 0.0), blocked\n"));
+}
+
+static void test_it_takes_13_pixels_to_block_1245(void) {
+  lone_washer(50, 20);
+  PAINT(1, y == 60 && 55 <= x && x <= 66);
+  EXPECT(bore_check_says(GOOD_WASHER));
+  PAINT(1, y == 60 && 55 <= x && x <= 67);
+  EXPECT(bore_check_says("1: size good, shape good, place good (0.0, 0.0), blocked\n"));
+}
+
+static void test_a_bore_is_clear_just_when_under_1_percent_is_covered(void) {
+  for (int side = 5; side <= 60; side++) {
+    lone_washer(50, 0);
+    paint_box(0, 30, 30, side, side);
+
+    // Each speck is one pixel, and touches neither the wall nor another speck.
+    for (int covered = 0, per_row = (side - 1) / 2; covered < side - 1; covered++) {
+      double percent = 100.0 * covered / (side * side);
+      EXPECT(bore_check_says(percent < 1 ? "1: *, clear\n" : "1: *, blocked\n"));
+      paint_box(1, 31 + covered % per_row * 2, 31 + covered / per_row * 2, 1, 1);
+    }
+  }
+}
+
+// ---- Sorting by size ----
+
+static void test_a_washer_is_sorted_by_its_diameter(void) {
+  lone_washer(50, 30);
+  EXPECT(sorting_says("99.8 across, elongation 1.00, sorted\n"));
+  lone_washer(41, 9);
+  EXPECT(sorting_says("81.8 across, elongation 1.00, sorted\n"));
+
+  for (double radius = 10; radius <= 60; radius += 0.25) {
+    lone_washer(radius, radius / 2);
+    EXPECT(fabs(sorted_diameter() - 2 * radius) < 1);
+  }
+}
+
+static void test_a_sorted_part_has_one_bore_and_is_clear_of_the_edge(void) {
+  lone_washer(50, 0);
+  EXPECT(sorted_diameter() == NOT_SORTED);
+  paint_disc(0, 45, 60, 4);
+  paint_disc(0, 75, 60, 4);
+  EXPECT(sorted_diameter() == NOT_SORTED);
+  lone_washer(61, 20);
+  EXPECT(sorted_diameter() == NOT_SORTED);
+}
+
+static void test_a_sorted_part_has_an_elongation_under_1_05(void) {
+  for (double radius = 45; radius <= 55; radius += 0.02) {
+    blank_tray(121, 121);
+    PAINT(1, hypot((x - 60) / radius, (y - 60) / 50.0) < 1);
+    paint_disc(0, 60, 60, 9);
+    bool is_sorted = sorted_diameter() > 0;
+    EXPECT(is_sorted == (first_part.elongation < 1.05));
+  }
+
+  // The part and its hole both have sides of 21 to 20.
+  blank_tray(121, 121);
+  paint_box(1, 10, 10, 63, 60);
+  paint_box(0, 31, 30, 21, 20);
+  EXPECT(sorted_diameter() == NOT_SORTED);
+}
+
 static void test_a_washer_with_a_disc_against_it_is_not_sorted(void) {
   blank_tray(170, 121);
   paint_disc(1, 60, 60, 41);
@@ -378,75 +437,36 @@ static void test_a_neighbor_never_puts_a_sorted_washer_a_pixel_out(void) {
   }
 }
 
-static void test_a_sorted_part_has_an_elongation_under_1_05(void) {
-  for (double radius = 45; radius <= 55; radius += 0.02) {
-    blank_tray(121, 121);
-    PAINT(1, hypot((x - 60) / radius, (y - 60) / 50.0) < 1);
-    paint_disc(0, 60, 60, 9);
-    bool is_sorted = sorted_diameter() > 0;
-    EXPECT(is_sorted == (first_part.elongation < 1.05));
-  }
-
-  // The part and its hole both have sides of 21 to 20.
-  blank_tray(121, 121);
-  paint_box(1, 10, 10, 63, 60);
-  paint_box(0, 31, 30, 21, 20);
-  EXPECT(sorted_diameter() == NOT_SORTED);
-}
-
-static void test_a_small_bore_is_clear_until_something_lies_in_it(void) {
-  lone_washer(50, 5);
-  EXPECT(bore_check_says("1: size bad, shape bad, place good (0.0, 0.0), clear\n"));
-  PAINT(1, x == 60 && y == 60);
-  EXPECT(bore_check_says("1: size bad, shape bad, place good (0.0, 0.0), blocked\n"));
-}
-
-static void test_it_takes_13_pixels_to_block_1245(void) {
-  lone_washer(50, 20);
-  PAINT(1, y == 60 && 55 <= x && x <= 66);
-  EXPECT(bore_check_says(GOOD_WASHER));
-  PAINT(1, y == 60 && 55 <= x && x <= 67);
-  EXPECT(bore_check_says("1: size good, shape good, place good (0.0, 0.0), blocked\n"));
-}
-
-static void test_a_bore_is_clear_just_when_under_1_percent_is_covered(void) {
-  for (int side = 5; side <= 60; side++) {
-    lone_washer(50, 0);
-    paint_box(0, 30, 30, side, side);
-
-    // Each speck is one pixel, and touches neither the wall nor another speck.
-    for (int covered = 0, per_row = (side - 1) / 2; covered < side - 1; covered++) {
-      double percent = 100.0 * covered / (side * side);
-      EXPECT(bore_check_says(percent < 1 ? "1: *, clear\n" : "1: *, blocked\n"));
-      paint_box(1, 31 + covered % per_row * 2, 31 + covered / per_row * 2, 1, 1);
-    }
-  }
-}
-
 int main(void) {
   test_a_washer_needs_just_one_bore();
   test_debris_of_20_pixels_is_a_part();
-  test_a_good_size_is_from_1200_to_1300();
-  test_an_oval_bore_has_a_bad_shape();
-  test_a_good_place_is_within_a_pixel();
-  test_a_washer_is_sorted_by_its_diameter();
-  test_a_sorted_part_has_one_bore_and_is_clear_of_the_edge();
+
   test_a_diagonal_crack_leaves_no_bore();
   test_a_straight_crack_shows_at_any_angle();
   test_a_crooked_crack_shows_in_any_washer();
+
   test_a_washer_at_the_edge_gets_no_verdict();
   test_each_part_is_at_the_edge_or_gets_its_own_verdict();
+
+  test_a_good_size_is_from_1200_to_1300();
+  test_a_good_place_is_within_a_pixel();
+
+  test_an_oval_bore_has_a_bad_shape();
   test_a_wire_from_the_wall_spoils_the_shape();
   test_a_square_bore_is_caught_at_some_angles();
   test_a_good_shape_is_not_long_and_has_a_round_bores_perimeter();
   test_a_round_bore_of_a_good_size_has_a_good_shape();
   test_no_wire_from_the_wall_past_the_center_passes();
-  test_a_washer_with_a_disc_against_it_is_not_sorted();
-  test_a_neighbor_never_puts_a_sorted_washer_a_pixel_out();
-  test_a_sorted_part_has_an_elongation_under_1_05();
+
   test_a_small_bore_is_clear_until_something_lies_in_it();
   test_it_takes_13_pixels_to_block_1245();
   test_a_bore_is_clear_just_when_under_1_percent_is_covered();
+
+  test_a_washer_is_sorted_by_its_diameter();
+  test_a_sorted_part_has_one_bore_and_is_clear_of_the_edge();
+  test_a_sorted_part_has_an_elongation_under_1_05();
+  test_a_washer_with_a_disc_against_it_is_not_sorted();
+  test_a_neighbor_never_puts_a_sorted_washer_a_pixel_out();
 
   printf("%d of %d verdicts were wrong.\n", wrong_count, verdict_count);
   return wrong_count > 0;
