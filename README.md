@@ -135,6 +135,7 @@ int main(void) {
            x * x + y * y <= 1 ? "good" : "bad", x, y,
            100 * bore.covered < bore.area ? "clear" : "blocked");
   }
+  return 0;
 }
 ```
 ```text

@@ -82,9 +82,6 @@ static blobs_CountsOrProblem find_on_tray(
 // What the latest check said.
 static char verdict[MAX_TEXT];
 
-// Only a function that's still called main may leave out its last return.
-#pragma GCC diagnostic push
-#pragma GCC diagnostic ignored "-Wreturn-type"
 #define main bore_main
 #define blobs_find_with_holes find_on_tray
 #undef printf
@@ -93,14 +90,14 @@ static char verdict[MAX_TEXT];
 #undef printf
 #undef blobs_find_with_holes
 #undef main
-#pragma GCC diagnostic pop
 
-// Whether this is all that bore.c prints for the tray. A star stands for any text.
-static bool bore_check_says(const char *pattern) {
+// Whether bore.c returns this status for the tray, and prints just this. A star stands for any text.
+static bool bore_check_gives(int status, const char *pattern) {
   verdict[0] = '\0';
-  bore_main();
-  return fnmatch(pattern, verdict, 0) == 0;
+  return bore_main() == status && fnmatch(pattern, verdict, 0) == 0;
 }
+
+static bool bore_check_says(const char *pattern) { return bore_check_gives(0, pattern); }
 
 // The diameter by which README.md sorts the tray's only part. It's NOT_SORTED if the part is turned
 // away, and NAN if there isn't just one.
@@ -156,6 +153,21 @@ static void test_debris_of_20_pixels_is_a_part(void) {
   EXPECT(bore_check_says(GOOD_WASHER));
   paint_box(1, 5, 115, 20, 1);
   EXPECT(bore_check_says("1: *, clear\n2: has 0 bores\n"));
+}
+
+static void test_the_table_has_room_for_ten_parts(void) {
+  blank_tray(121, 121);
+  EXPECT(bore_check_gives(0, ""));
+
+  char expected[MAX_TEXT] = "";
+  for (int label = 1; label <= 10; label++) {
+    paint_box(1, 10 * label - 5, 10, 5, 5);
+    APPEND(expected, "%d: has 0 bores\n", label);
+  }
+  EXPECT(bore_check_gives(0, expected));
+
+  paint_box(1, 105, 10, 5, 5);
+  EXPECT(bore_check_gives(1, ""));
 }
 
 // ---- Cracks ----
@@ -365,6 +377,14 @@ static void test_a_bore_is_clear_just_when_under_1_percent_is_covered(void) {
   }
 }
 
+static void test_a_washer_in_a_bore_blocks_it_and_gets_its_own_verdict(void) {
+  lone_washer(50, 20);
+  paint_disc(1, 60, 60, 12);
+  paint_disc(0, 60, 60, 5);
+  EXPECT(bore_check_says("1: size good, shape good, place good (0.0, 0.0), blocked\n"
+                         "2: size bad, shape bad, place good (0.0, 0.0), clear\n"));
+}
+
 // ---- Sorting by size ----
 
 static void test_a_washer_is_sorted_by_its_diameter(void) {
@@ -440,6 +460,7 @@ static void test_a_neighbor_never_puts_a_sorted_washer_a_pixel_out(void) {
 int main(void) {
   test_a_washer_needs_just_one_bore();
   test_debris_of_20_pixels_is_a_part();
+  test_the_table_has_room_for_ten_parts();
 
   test_a_diagonal_crack_leaves_no_bore();
   test_a_straight_crack_shows_at_any_angle();
@@ -461,6 +482,7 @@ int main(void) {
   test_a_small_bore_is_clear_until_something_lies_in_it();
   test_it_takes_13_pixels_to_block_1245();
   test_a_bore_is_clear_just_when_under_1_percent_is_covered();
+  test_a_washer_in_a_bore_blocks_it_and_gets_its_own_verdict();
 
   test_a_washer_is_sorted_by_its_diameter();
   test_a_sorted_part_has_one_bore_and_is_clear_of_the_edge();
