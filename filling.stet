@@ -6,11 +6,12 @@
 
 part proofs/filling
 
+import ./background { gap_after, gap_before }
 import ./image { max_pixels }
 import ./labeling { Labeling, no_label }
 import ./proofs/gaps { gap_is_in_row }
 import ./proofs/outline { run_is_of_its_shape }
-import ./proofs/parents { is_around_space, shape_in, shape_is_shown, wall_is_innermost }
+import ./proofs/parents { are_around_spaces, shape_in, shape_is_shown, wall_is_innermost }
 import ./proofs/scene { Scene, owners_of, shape_is_made_of_runs }
 import ./proofs/solid { end_less_start, ends_add_up, ends_along_a_run }
 import ./proofs/spaces { Tray }
@@ -30,7 +31,7 @@ pub fn find_filled_areas(
 ) -> List<Int> {
   proved require labeling.is_in_order(), labeling.of_region.size == regions.count
   proved require regions.number_each_of(runs), runs.size <= max_pixels
-  proved require every at, run in runs { at + run.y + 2 < spaces.of_run.size }
+  proved require every at, run in runs { gap_after(run, at) < spaces.of_run.size }
   proved require every space in spaces.of_run { space < around_space.size }
   claim are_totals_of_ends(result, runs, regions, labeling, spaces, around_space, runs.size)
 
@@ -42,12 +43,9 @@ pub fn find_filled_areas(
     label = labeling.of_region[regions.of_run[at]]
     if label == no_label { continue }
 
-    // Each row has one more gap than it has runs, and the frame's top comes before them all.
-    gap_before = at + run.y + 1
-
     // An end that faces one of the blob's own holes isn't an end of the solid blob.
-    if around_space[spaces.of_run[gap_before]] != label { areas[label - 1] -= run.start }
-    if around_space[spaces.of_run[gap_before + 1]] != label { areas[label - 1] += run.end }
+    if around_space[spaces.of_run[gap_before(run, at)]] != label { areas[label - 1] -= run.start }
+    if around_space[spaces.of_run[gap_after(run, at)]] != label { areas[label - 1] += run.end }
   }
 
   areas

@@ -4,9 +4,9 @@
 // A span is the stretch of a row between one wall and the next. Spans are joined into spaces, just
 // as runs are joined into regions. A space is a hole unless it leaks, as a bay does.
 
+import ./background { background_connectivity }
 import ./image { max_pixels }
 import ./labeling { region_areas }
-import ./nesting { background_connectivity }
 import ./proofs/areas { area_of }
 import ./regions {
   Connectivity, Reach, Regions, are_contacts_of, are_numbered_in_order, find_regions,

@@ -3,7 +3,8 @@
 part proofs/survey
 
 import ./arguments { Options, Problem }
-import ./filling { are_filled_areas, filled_area_in }
+import ./background { find_background }
+import ./filling { are_filled_areas, filled_area_in, filled_areas_are_right, find_filled_areas }
 import ./hole_rules { LabeledImage }
 import ./image { Bitmap, Image, max_pixels }
 import ./labeling { Labeling, assign_labels, no_label, painting, region_areas }
@@ -17,6 +18,7 @@ import ./proofs/parents {
 }
 import ./proofs/scene { Scene, owners_of, scene_of }
 import ./proofs/solid { no_holes_nothing_to_fill }
+import ./proofs/spaces { Tray }
 import ./proofs/whole
 import ./regions { Connectivity, Regions, find_regions }
 import ./rules
@@ -97,6 +99,9 @@ pub fn take_survey(image: Image, options: Options, label_room: Size, table_room:
 
   bitmap = Bitmap.of(image) catch reason { fail :bad_image(reason) }
   neighbors = Connectivity.of(options.connectivity) else fail :bad_connectivity
+
+  // This is far quicker to prove here than among all that's known at the end.
+  prove rules.are_valid(image, options)
   if label_room < bitmap.width * bitmap.height { fail :labels_too_short }
 
   runs = find_runs(bitmap)
@@ -112,7 +117,11 @@ pub fn take_survey(image: Image, options: Options, label_room: Size, table_room:
   // Joining up the background takes as long as the foreground did, and without a hole it's
   // needless.
   (parents, filled_areas) = if tallies.any(tally => tally.holes() > 0) {
-    find_nesting(bitmap, runs, regions, labeling, neighbors)
+    background = find_background(bitmap, runs, neighbors)
+    nesting = find_nesting(bitmap, neighbors, runs, regions, labeling, background)
+    areas = find_filled_areas(runs, regions, labeling, background.spaces, nesting.around_space)
+    proof filled_areas_are_right(Tray { scene, background }, nesting.around_space, areas)
+    (nesting.parents, areas)
   } else {
     proof nothing_is_enclosed(scene, tallies)
     proof nothing_is_filled(scene, tallies)

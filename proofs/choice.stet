@@ -1,8 +1,8 @@
 // Shows that the spaces that get a label are the holes that should be listed, in the right order.
 
+import ../background { background_connectivity }
 import ../interior { Interior }
 import ../labeling { Labeling }
-import ../nesting { background_connectivity }
 import ../regions { appears_before }
 import ../runs { Run, are_in_order }
 import ../shapes { Point }

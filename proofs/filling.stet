@@ -22,8 +22,12 @@ spec fn is_around_gap(spaces: Regions, around_space: [u32], label: Int, gap: Int
 // What the run with this index adds to its blob's total.
 spec fn ends_of(runs: [Run], spaces: Regions, around_space: [u32], label: Int, at: Int) -> Int {
   run = runs.get(at) else return 0
-  (if is_around_gap(spaces, around_space, label, at + run.y + 2) { 0 } else { Int(run.end) })
-    - (if is_around_gap(spaces, around_space, label, at + run.y + 1) { 0 } else { Int(run.start) })
+  (if is_around_gap(spaces, around_space, label, gap_after(run, at)) { 0 } else { Int(run.end) })
+    - (if is_around_gap(spaces, around_space, label, gap_before(run, at)) {
+      0
+    } else {
+      Int(run.start)
+    })
 }
 
 // Each label has its total, as far as run `limit`.
@@ -52,17 +56,15 @@ proof fn gaps_are_beside_their_run(tray: Tray, at: Int) {
 
   require tray.is_sound(), 0 <= at < tray.scene.runs.size
 
-  claim tray.space_at(Point { x: run.start - 1, y: run.y }) == tray.spaces.of_run[at + run.y + 1]
-  claim tray.space_at(Point { x: run.end, y: run.y }) == tray.spaces.of_run[at + run.y + 2]
+  claim tray.space_at(Point { x: run.start - 1, y: run.y })
+    == tray.background.spaces.of_run[gap_before(run, at)]
+  claim tray.space_at(Point { x: run.end, y: run.y })
+    == tray.background.spaces.of_run[gap_after(run, at)]
 
+  // The run's row is one further down in the frame.
   Scene { runs, width, height, .. } = tray.scene
-  gap_is_in_row(tray.gaps, runs, width, height, at, run.y + 1)
-  gap_is_in_row(tray.gaps, runs, width, height, at + 1, run.y + 1)
-}
-
-spec fn are_around_spaces(tray: Tray, around_space: [u32]) -> Bool {
-  (every space in tray.spaces.of_run { space < around_space.size })
-    and every space, label in around_space { is_around_space(tray, label, space) }
+  gap_is_in_row(tray.background.gaps, runs, width, height, at, run.y + 1)
+  gap_is_in_row(tray.background.gaps, runs, width, height, at + 1, run.y + 1)
 }
 
 proof fn ends_are_right(tray: Tray, around_space: [u32], label: Int, at: Int) {
@@ -72,7 +74,7 @@ proof fn ends_are_right(tray: Tray, around_space: [u32], label: Int, at: Int) {
   require tray.is_sound(), are_around_spaces(tray, around_space), 1 <= label <= scene.labeling.count
   require 0 <= at < scene.runs.size, owners_of(scene.regions, scene.labeling)[at] == label
 
-  claim ends_of(scene.runs, tray.spaces, around_space, label, at)
+  claim ends_of(scene.runs, tray.background.spaces, around_space, label, at)
     == along(scene.runs[at], (x, y) => end_less_start(filled, x, y))
 
   (run, shape) = (scene.runs[at], shape_in(scene, label))
@@ -91,7 +93,8 @@ pub proof fn filled_areas_are_right(tray: Tray, around_space: [u32], areas: [Int
 
   require tray.is_sound(), are_around_spaces(tray, around_space)
   require are_totals_of_ends(
-    areas, scene.runs, scene.regions, scene.labeling, tray.spaces, around_space, scene.runs.size,
+    areas, scene.runs, scene.regions, scene.labeling, tray.background.spaces, around_space,
+    scene.runs.size,
   )
 
   claim are_filled_areas(scene, areas)
@@ -103,7 +106,7 @@ pub proof fn filled_areas_are_right(tray: Tray, around_space: [u32], areas: [Int
     shape_is_made_of_runs(scene, shape)
     prove every at, run in scene.runs {
       if owners[at] == index + 1 {
-        ends_of(scene.runs, tray.spaces, around_space, index + 1, at)
+        ends_of(scene.runs, tray.background.spaces, around_space, index + 1, at)
           == along(run, (x, y) => end_less_start(filled, x, y))
       }
     } by {
@@ -115,7 +118,7 @@ pub proof fn filled_areas_are_right(tray: Tray, around_space: [u32], areas: [Int
       scene.runs,
       owners,
       (x, y) => end_less_start(filled, x, y),
-      at => ends_of(scene.runs, tray.spaces, around_space, index + 1, at),
+      at => ends_of(scene.runs, tray.background.spaces, around_space, index + 1, at),
     )
     ends_add_up(shape, scene.connectivity)
   }

@@ -1,6 +1,7 @@
 // Shows which shape is the innermost one around each region and each space, given the one around
 // what's just left of its first point.
 
+import ../background { gap_after, gap_before }
 import ../labeling { painting }
 import ../shapes { Point, Shape }
 import ./holes { what_is_shut_in_is_in_a_hole }
@@ -51,6 +52,12 @@ pub spec fn is_around_space(tray: Tray, label: Int, space: Int) -> Bool {
   }
 }
 
+// There's a label for each space, and it's that of the innermost shape around it.
+pub spec fn are_around_spaces(tray: Tray, around_space: [u32]) -> Bool {
+  (every space in tray.background.spaces.of_run { space < around_space.size })
+    and every space, label in around_space { is_around_space(tray, label, space) }
+}
+
 spec fn escapes(scene: Scene, shape: Shape, point: Point) -> Bool {
   shape.can_walk(scene.connectivity, point, Point { x: -1, y: -1 })
 }
@@ -68,8 +75,8 @@ proof fn all_of_a_space(tray: Tray, label: Int, one: Point, other: Point) {
   shape_is_shown(scene, label)
   prove every a: Point {
     every b: Point {
-      if run_over(tray.gaps, a.x, a.y) >= 0
-          and run_over(tray.gaps, b.x, b.y) >= 0
+      if run_over(tray.background.gaps, a.x, a.y) >= 0
+          and run_over(tray.background.gaps, b.x, b.y) >= 0
           and is_step(reach, b.x - a.x, b.y - a.y) {
         escapes(scene, shape, in_image(a)) == escapes(scene, shape, in_image(b))
       }
@@ -84,8 +91,8 @@ proof fn all_of_a_space(tray: Tray, label: Int, one: Point, other: Point) {
   }
 
   a_region_keeps(
-    tray.gaps,
-    tray.spaces,
+    tray.background.gaps,
+    tray.background.spaces,
     reach,
     point => escapes(scene, shape, in_image(point)),
     Point { x: one.x + 1, y: one.y + 1 },
@@ -174,6 +181,9 @@ pub proof fn nothing_is_around_the_outside(tray: Tray) {
   claim is_around_space(tray, 0, 0)
 
   (scene, corner) = (tray.scene, Point { x: -1, y: -1 })
+
+  // The frame's corner is in the first gap, and so in the first space.
+  prove run_over(tray.background.gaps, 0, 0) == 0 and tray.space_at(corner) == 0
   prove every point: Point {
     every label in 1..scene.labeling.count + 1 {
       if tray.space_at(point) == 0 { not is_shut_in(scene, label, point) }
@@ -190,13 +200,17 @@ pub proof fn region_is_in_its_space(tray: Tray, at: Int, label: Int) {
 
   require tray.is_sound(), 0 <= at < scene.runs.size
   require every earlier in 0..at { scene.regions.of_run[earlier] != scene.regions.of_run[at] }
-  require is_around_space(tray, label, tray.spaces.of_run[at + scene.runs[at].y + 1])
+  require is_around_space(
+    tray,
+    label,
+    tray.background.spaces.of_run[gap_before(scene.runs[at], at)],
+  )
 
   claim is_around_region(scene, label, scene.regions.of_run[at])
 
   (run, region) = (scene.runs[at], scene.regions.of_run[at])
   (first, left) = (Point { x: run.start, y: run.y }, Point { x: run.start - 1, y: run.y })
-  prove run_over(tray.gaps, left.x + 1, left.y + 1) == at + run.y + 1
+  prove run_over(tray.background.gaps, left.x + 1, left.y + 1) == gap_before(run, at)
   space_or_region(tray, left)
   prove every point: Point {
     every other in 1..scene.labeling.count + 1 {
@@ -224,12 +238,15 @@ pub proof fn region_is_in_its_space(tray: Tray, at: Int, label: Int) {
 // wall and the space alike.
 proof fn wall_and_space(tray: Tray, at: Int, label: Int, point: Point) {
   spec scene = tray.scene
-  spec gap = at + scene.runs[at].y + 2
+  spec gap = gap_after(scene.runs[at], at)
   spec last = Point { x: scene.runs[at].end - 1, y: scene.runs[at].y }
 
   require tray.is_sound(), 0 <= at < scene.runs.size, 1 <= label <= scene.labeling.count
-  require every earlier in 0..gap { tray.spaces.of_run[earlier] != tray.spaces.of_run[gap] }
-  require tray.space_at(point) == tray.spaces.of_run[gap]
+  require every earlier in 0..gap {
+    tray.background.spaces.of_run[earlier] != tray.background.spaces.of_run[gap]
+  }
+
+  require tray.space_at(point) == tray.background.spaces.of_run[gap]
 
   claim is_shut_in(scene, label, point)
     == (label == scene.labeling.label_of(scene.regions.of_run[at])
@@ -250,16 +267,24 @@ proof fn wall_and_space(tray: Tray, at: Int, label: Int, point: Point) {
 // What's just left of a space's first gap is around it, unless that's a speck.
 pub proof fn space_is_in_its_wall(tray: Tray, at: Int, around_wall: Int) {
   spec scene = tray.scene
-  spec gap = at + scene.runs[at].y + 2
+  spec gap = gap_after(scene.runs[at], at)
   spec wall = scene.labeling.label_of(scene.regions.of_run[at])
 
   require tray.is_sound(), 0 <= at < scene.runs.size
-  require every earlier in 0..gap { tray.spaces.of_run[earlier] != tray.spaces.of_run[gap] }
+  require every earlier in 0..gap {
+    tray.background.spaces.of_run[earlier] != tray.background.spaces.of_run[gap]
+  }
+
   require is_around_region(scene, around_wall, scene.regions.of_run[at])
 
-  claim is_around_space(tray, if wall != 0 { wall } else { around_wall }, tray.spaces.of_run[gap])
+  claim is_around_space(
+    tray,
+    if wall != 0 { wall } else { around_wall },
+    tray.background.spaces.of_run[gap],
+  )
 
-  (label, space) = (if wall != 0 { Int(wall) } else { around_wall }, tray.spaces.of_run[gap])
+  (label, space) =
+    (if wall != 0 { Int(wall) } else { around_wall }, tray.background.spaces.of_run[gap])
   last = Point { x: scene.runs[at].end - 1, y: scene.runs[at].y }
   prove run_over(scene.runs, last.x, last.y) == at
   prove every point: Point {

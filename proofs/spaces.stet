@@ -4,27 +4,24 @@
 // odd at the space's first point and even at the image's corner, and no step that keeps clear of
 // the wall changes which it is.
 
-import ../regions { Regions, are_numbered_in_order }
-import ../runs { Run }
+import ../background { Background }
 import ../shapes { Point, Shape }
-import ./gaps { are_gaps_of, gaps_are_the_background }
+import ./gaps { gaps_are_the_background }
 import ./points { is_step, region_over }
 import ./scene { Scene }
 import ./walks { a_walk_keeps }
 
 // A scene, with its background joined up too.
-pub spec data Tray { scene: Scene, gaps: List<Run>, spaces: Regions }
+pub spec data Tray { scene: Scene, background: Background }
 
 pub spec fn Tray.is_sound(self) -> Bool {
   @scene.is_sound()
-    and are_gaps_of(@gaps, @scene.runs, @scene.width, @scene.height)
-    and @spaces.follow_touches(@gaps, 1 - @scene.connectivity.reach())
-    and are_numbered_in_order(@spaces.of_run, @spaces.count)
+    and @background.is_of(@scene.runs, @scene.width, @scene.height, @scene.connectivity)
 }
 
 // The space that has a point of the image or its frame, or else -1.
 pub spec fn Tray.space_at(self, point: Point) -> Int {
-  region_over(@gaps, @spaces, point.x + 1, point.y + 1)
+  region_over(@background.gaps, @background.spaces, point.x + 1, point.y + 1)
 }
 
 // Each point of the image and its frame is in a region or in a space.
@@ -37,7 +34,9 @@ pub proof fn space_or_region(tray: Tray, point: Point) {
   claim (tray.space_at(point) >= 0) == (is_in_frame and scene.region_at(point.x, point.y) < 0)
 
   if is_in_frame {
-    gaps_are_the_background(tray.gaps, scene.runs, scene.width, scene.height, point.x, point.y)
+    gaps_are_the_background(
+      tray.background.gaps, scene.runs, scene.width, scene.height, point.x, point.y,
+    )
   }
 }
 
