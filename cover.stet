@@ -56,17 +56,17 @@ pub fn count_covered(
   before: [u32],
   own_runs: [u32],
   interior: Interior,
-  listed: Labeling,
+  hole_labeling: Labeling,
 ) -> List<Int> {
-  spec owners = owners_of(interior.spaces, listed)
+  spec owners = owners_of(interior.spaces, hole_labeling)
 
   proved require are_rising(own_runs, before.size), before.is_sorted()
   proved require interior.spaces.number_each_of(interior.spans)
   proved require interior.left_walls.size == interior.spans.size <= max_pixels
   proved require every wall in interior.left_walls { wall + 1 < own_runs.size <= max_pixels }
-  proved require listed.is_in_order(), listed.of_region.size == interior.spaces.count
+  proved require hole_labeling.is_in_order(), hole_labeling.of_region.size == interior.spaces.count
   proved require before.size <= max_pixels
-  claim result.size == listed.count
+  claim result.size == hole_labeling.count
   claim every index, count in result {
     count == over_runs(
       owners,
@@ -76,7 +76,7 @@ pub fn count_covered(
     )
   }
 
-  var covered = List.filled(listed.count, 0)
+  var covered = List.filled(hole_labeling.count, 0)
   for at, wall in interior.left_walls {
     invariant every index, count in covered {
       count == over_runs(
@@ -87,7 +87,7 @@ pub fn count_covered(
       )
     }
 
-    label = listed.of_region[interior.spaces.of_run[at]]
+    label = hole_labeling.of_region[interior.spaces.of_run[at]]
     if label == no_label { continue }
 
     // A span has all the runs that come after its left wall, and before its right one.

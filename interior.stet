@@ -91,24 +91,25 @@ pub fn find_interior(walls: [Run], connectivity: Connectivity) -> Interior {
   claim result.spaces.count <= result.spans.size <= max(walls.size - 1, 0)
   claim every at, contact in result.spaces.contacts { contact.pixels <= result.spans[at].size() }
 
-  background = background_connectivity(connectivity)
+  space_connectivity = background_connectivity(connectivity)
+  reach = space_connectivity.reach()
   (spans, left_walls) = find_spans(walls)
-  spaces = find_regions(spans, background)
-  outline = find_outline(walls)
+  spaces = find_regions(spans, space_connectivity)
+  extents = find_extents(walls)
 
   var hole_areas = region_areas(spans, spaces)
   for at, span in spans {
     invariant every space, area in hole_areas {
       area
-        == if has_leak(walls, spans, spaces, background.reach(), space, at) {
+        == if has_leak(walls, spans, spaces, reach, space, at) {
           0
         } else {
           area_of(spans, spaces.of_run, space, spans.size)
         }
     }
 
-    prove outline.lets_out(span, background.reach()) == is_leak(walls, span, background.reach())
-    if outline.lets_out(span, background.reach()) { hole_areas[spaces.of_run[at]] = 0 }
+    prove extents.lets_out(span, reach) == is_leak(walls, span, reach)
+    if extents.lets_out(span, reach) { hole_areas[spaces.of_run[at]] = 0 }
   }
 
   Interior { spans, left_walls, spaces, hole_areas }
@@ -137,7 +138,7 @@ fn find_spans(walls: [Run]) -> (List<Run>, List<u32>) {
 data Extent { start: u32, end: u32 }
 
 // The extent of each of a part's rows, from row `top` down. All that's beyond them is outside it.
-data Outline { top: u32, rows: List<Extent> }
+data Extents { top: u32, rows: List<Extent> }
 
 // Whether a row's extent is right, going by the first `limit` walls.
 spec fn Extent.is_of(self, walls: [Run], y: Int, limit: Int) -> Bool {
@@ -150,12 +151,12 @@ spec fn Extent.is_of(self, walls: [Run], y: Int, limit: Int) -> Bool {
         and any at in 0..limit { walls[at].y == y and walls[at].end == @end }))
 }
 
-fn find_outline(walls: [Run]) -> Outline {
+fn find_extents(walls: [Run]) -> Extents {
   proved require are_in_order(walls)
   claim every wall in walls { 0 <= wall.y - result.top < result.rows.size }
   claim every down, row in result.rows { row.is_of(walls, result.top + down, walls.size) }
 
-  if walls.is_empty() { return Outline { top: 0, rows: [] } }
+  if walls.is_empty() { return Extents { top: 0, rows: [] } }
 
   (top, bottom) = (walls[0].y, walls[walls.size - 1].y)
   var rows = List.filled(Int(bottom - top) + 1, Extent { start: 0, end: 0 })
@@ -167,16 +168,16 @@ fn find_outline(walls: [Run]) -> Outline {
     row.end = wall.end
   }
 
-  Outline { top, rows }
+  Extents { top, rows }
 }
 
 // Whether a span touches what's outside, in the row above it or the row below.
-fn Outline.lets_out(self, span: Run, reach: Reach) -> Bool {
+fn Extents.lets_out(self, span: Run, reach: Reach) -> Bool {
   (start, end) = (Int(span.start) - reach, Int(span.end) + reach)
   not (@takes_in(Int(span.y) - 1, start, end) and @takes_in(Int(span.y) + 1, start, end))
 }
 
-fn Outline.takes_in(self, y: Int, start: Int, end: Int) -> Bool {
+fn Extents.takes_in(self, y: Int, start: Int, end: Int) -> Bool {
   proved require -1 <= y <= 1 << 32
 
   @rows.get(y - @top) is some(row) and row.start <= start and end <= row.end

@@ -139,12 +139,18 @@ fn add_holes(
   proof spans_are_laid_out(plan, survey.bitmap.width, survey.bitmap.height)
 
   // The holes are labeled and measured as if they were parts. A space of area 0 isn't a hole.
-  listed = assign_labels(interior.hole_areas, max(min_hole_area, 1))
-  tallies = tally_blobs(survey.bitmap, interior.spans, interior.spaces, listed)
-  covered = count_covered(before, own_runs, interior, listed)
+  hole_labeling = assign_labels(interior.hole_areas, max(min_hole_area, 1))
+  tallies = tally_blobs(survey.bitmap, interior.spans, interior.spaces, hole_labeling)
+  covered = count_covered(before, own_runs, interior, hole_labeling)
   all_holes = mass_of_regions(survey.bitmap, interior.spans, interior.spaces, interior.hole_areas)
   filled = survey.tallies[part - 1].mass().plus(all_holes)
-  spec search = Search { survey, part, own_runs, choice: Choice { plan, min_hole_area, listed } }
+  spec search = Search {
+    survey,
+    part,
+    own_runs,
+    choice: Choice { plan, min_hole_area, hole_labeling },
+  }
+
   proof filled_mass_is_right(search, all_holes, filled)
 
   spec earlier = holes
@@ -154,14 +160,14 @@ fn add_holes(
       survey.labeled_image().is_entry(holes[earlier.size + index], search.name(index + 1))
     }
 
-    proof entry_is_right(search, before, tallies, at, filled, covered[at])
-    holes.push(describe(part, tally, filled, covered[at]))
+    proof hole_entry_is_right(search, before, tallies, at, filled, covered[at])
+    holes.push(describe_hole(part, tally, filled, covered[at]))
   }
 
   proof part_is_listed(search, earlier, holes)
 }
 
-fn describe(part: u32, tally: Tally, filled: Mass, covered: Int) -> Hole {
+fn describe_hole(part: u32, tally: Tally, filled: Mass, covered: Int) -> Hole {
   spread = tally.spread()
   Hole {
     part,

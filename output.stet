@@ -92,7 +92,9 @@ pub fn write_output(survey: Survey, edit labels: [u32], edit table: [Blob]) {
 
   Survey { bitmap, runs, regions, labeling, tallies, parents, filled_areas, .. } = survey
   paint(edit labels[..bitmap.width * bitmap.height], bitmap.width, runs, regions, labeling)
-  for at, tally in tallies { table[at] = describe(tally, parents[at], filled_areas[at]) }
+  for at, tally in tallies {
+    table[at] = describe_blob(tally, parents[at], filled_areas[at])
+  }
 }
 
 pub fn write_output_with_holes(
@@ -116,7 +118,7 @@ pub fn write_output_with_holes(
   holes[..listed.size].copy_from(listed)
 }
 
-fn describe(tally: Tally, parent: u32, filled_area: Int) -> Blob {
+fn describe_blob(tally: Tally, parent: u32, filled_area: Int) -> Blob {
   spread = tally.spread()
   Blob {
     area: tally.area,

@@ -15,16 +15,16 @@ import ./scene { Scene, owners_of, shape_has_a_start }
 import ./totals { total_by_runs, total_of_runs }
 
 // A plan, and the labels of the holes that were chosen from it.
-pub spec data Choice { plan: Plan, min_hole_area: Int, listed: Labeling }
+pub spec data Choice { plan: Plan, min_hole_area: Int, hole_labeling: Labeling }
 
 pub spec fn Choice.is_sound(self) -> Bool {
   areas = @plan.interior.hole_areas
   @plan.is_sound()
     and @plan.shape.width >= 0
     and @plan.shape.height >= 0
-    and @listed.is_in_order()
-    and @listed.of_region.size == areas.size
-    and every space, label in @listed.of_region {
+    and @hole_labeling.is_in_order()
+    and @hole_labeling.of_region.size == areas.size
+    and every space, label in @hole_labeling.of_region {
       (label != 0) == (areas[space] >= max(@min_hole_area, 1))
     }
 }
@@ -37,7 +37,7 @@ pub spec fn Choice.scene(self) -> Scene {
     connectivity: background_connectivity(@plan.connectivity),
     runs: @plan.interior.spans,
     regions: @plan.interior.spaces,
-    labeling: @listed,
+    labeling: @hole_labeling,
   }
 }
 
@@ -125,7 +125,7 @@ pub proof fn each_label_is_a_hole(choice: Choice, label: Int) {
   spec scene = choice.scene()
   spec first = scene.first_pixel(label)
 
-  require choice.is_sound(), 1 <= label <= choice.listed.count
+  require choice.is_sound(), 1 <= label <= choice.hole_labeling.count
 
   claim choice.should_list(first) and scene.label_at(first.x, first.y) == label
   claim are_alike(shape_in(scene, label), choice.plan.hole_at(first))
@@ -142,7 +142,7 @@ pub proof fn each_hole_has_a_label(choice: Choice, first: Point) {
 
   require choice.is_sound(), choice.should_list(first)
 
-  claim 1 <= label <= choice.listed.count and choice.scene().first_pixel(label) == first
+  claim 1 <= label <= choice.hole_labeling.count and choice.scene().first_pixel(label) == first
 
   holes_are_what_is_shut_in(choice.plan, first)
   hole_has_its_area(choice.plan, first)
@@ -188,7 +188,7 @@ spec fn Choice.ends_one_of(self, limit: Int, point: Point) -> Bool {
 proof fn each_label_ends_once(choice: Choice, limit: Int) {
   spec shape = choice.plan.shape
 
-  require choice.is_sound(), 0 <= limit <= choice.listed.count
+  require choice.is_sound(), 0 <= limit <= choice.hole_labeling.count
   decreases limit
 
   claim count_points(shape, point => choice.ends_one_of(limit, point)) == limit
@@ -225,11 +225,11 @@ pub proof fn labels_count_the_holes(choice: Choice) {
 
   require choice.is_sound(), choice.min_hole_area <= 1
 
-  claim choice.listed.count == plan.shape.holes(plan.connectivity)
+  claim choice.hole_labeling.count == plan.shape.holes(plan.connectivity)
 
-  each_label_ends_once(choice, choice.listed.count)
+  each_label_ends_once(choice, choice.hole_labeling.count)
   prove every point: Point {
-    choice.ends_one_of(choice.listed.count, point)
+    choice.ends_one_of(choice.hole_labeling.count, point)
       == plan.shape.ends_a_hole(plan.connectivity, point.x, point.y)
   } by {
     holes_are_what_is_shut_in(plan, point)
@@ -237,7 +237,7 @@ pub proof fn labels_count_the_holes(choice: Choice) {
 
   counts_agree(
     plan.shape,
-    point => choice.ends_one_of(choice.listed.count, point),
+    point => choice.ends_one_of(choice.hole_labeling.count, point),
     point => plan.shape.ends_a_hole(plan.connectivity, point.x, point.y),
   )
 }

@@ -149,7 +149,7 @@ proof fn filled_mass_is_right(search: Search, all_holes: Mass, filled: Mass) {
 
 spec fn Search.cover_of(self, before: [u32], label: Int) -> Int {
   interior = @choice.plan.interior
-  owners = owners_of(interior.spaces, @choice.listed)
+  owners = owners_of(interior.spaces, @choice.hole_labeling)
   over_runs(
     owners,
     label,
@@ -186,7 +186,7 @@ proof fn cover_is_right(search: Search, before: [u32], label: Int) {
   spec hole = search.choice.plan.hole_at(search.name(label).first)
 
   require search.is_sound(), are_running_totals(before, search.survey.runs)
-  require 1 <= label <= search.choice.listed.count
+  require 1 <= label <= search.choice.hole_labeling.count
 
   claim search.cover_of(before, label) == search.survey.labeled_image().foreground_in(hole)
 
@@ -222,7 +222,7 @@ proof fn cover_is_right(search: Search, before: [u32], label: Int) {
 
 spec fn are_tallied(choice: Choice, tallies: [Tally]) -> Bool {
   scene = choice.scene()
-  tallies.size == choice.listed.count
+  tallies.size == choice.hole_labeling.count
     and are_tallies_of(
       tallies, scene.width, scene.height, scene.runs, scene.regions, scene.labeling,
       scene.runs.size,
@@ -258,7 +258,7 @@ proof fn offsets_are_right(mass: Mass, shape: Shape, other_mass: Mass, other: Sh
   claim identical(mass.offset_y(other_mass), shape.mean_less(other, (_, y) => y))
 }
 
-proof fn entry_is_right(
+proof fn hole_entry_is_right(
   search: Search,
   before: [u32],
   tallies: [Tally],
@@ -273,7 +273,7 @@ proof fn entry_is_right(
   require filled.is_of(plan.shape.filled(plan.connectivity))
   require covered == search.cover_of(before, at + 1), 0 <= covered < 1 << 63
 
-  spec entry = describe(search.part, tallies[at], filled, covered)
+  spec entry = describe_hole(search.part, tallies[at], filled, covered)
   claim search.survey.labeled_image().is_entry(entry, search.name(at + 1))
 
   part_is_its_shape(search.survey, search.part)

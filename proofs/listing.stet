@@ -118,15 +118,15 @@ proof fn part_is_listed(search: Search, earlier: [Hole], holes: [Hole]) {
 
   require search.is_sound(),
     has_listed(search.survey, search.part - 1, choice.min_hole_area, earlier)
-  require holes.size == earlier.size + choice.listed.count,
+  require holes.size == earlier.size + choice.hole_labeling.count,
     identical(holes[..earlier.size], earlier)
-  require every index in 0..choice.listed.count {
+  require every index in 0..choice.hole_labeling.count {
     labeled.is_entry(holes[earlier.size + index], search.name(index + 1))
   }
 
   claim has_listed(search.survey, search.part, choice.min_hole_area, holes)
 
-  names = range_list(0, choice.listed.count).map(index => search.name(index + 1))
+  names = range_list(0, choice.hole_labeling.count).map(index => search.name(index + 1))
   prove every at, name in names { labeled.has_hole(name, choice.min_hole_area) } by {
     each_label_is_a_hole(choice, at + 1)
   }

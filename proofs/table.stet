@@ -14,7 +14,7 @@ spec fn is_painting_of(labels: [u32], image: Image, scene: Scene) -> Bool {
     )
 }
 
-proof fn entry_is_right(
+proof fn blob_entry_is_right(
   image: Image,
   scene: Scene,
   labels: [u32],
@@ -24,7 +24,7 @@ proof fn entry_is_right(
 ) {
   require scene.is_sound(), is_painting_of(labels, image, scene)
   require is_tallied(scene, tallies), 0 <= at < tallies.size
-  require identical(blob, describe(tallies[at], blob.parent, blob.filled_area))
+  require identical(blob, describe_blob(tallies[at], blob.parent, blob.filled_area))
   require blob.filled_area == filled_area_in(scene, at + 1)
   require scene.width * scene.height <= max_pixels
 
@@ -85,7 +85,7 @@ proof fn table_is_right(image: Image, survey: Survey, labels: [u32], table: [Blo
   claim every at, blob in table {
     blob.measures(shape_of(image, labels, at + 1), scene.connectivity) and blob.grows_by_its_holes()
   } by {
-    entry_is_right(image, scene, labels, survey.tallies, at, blob)
+    blob_entry_is_right(image, scene, labels, survey.tallies, at, blob)
   }
 
   claim are_right_parents(image, scene.connectivity, labels, table.map(blob => blob.parent))
@@ -99,7 +99,10 @@ spec fn is_written(survey: Survey, labels: [u32], table: [Blob]) -> Bool {
     and table.size == survey.parents.size
     and table.size == survey.filled_areas.size
     and every at, blob in table {
-      identical(blob, describe(survey.tallies[at], survey.parents[at], survey.filled_areas[at]))
+      identical(
+        blob,
+        describe_blob(survey.tallies[at], survey.parents[at], survey.filled_areas[at]),
+      )
     }
 }
 

@@ -68,14 +68,14 @@ int main(int argc, char **argv) {
     printf("%-14s %8" PRId64 " blobs %9.2f ms", SCENES[scene].name, found.ok, (now_in_ms() - start) / calls);
 
     calls = 0;
-    blobs_CountsOrProblem listed;
+    blobs_CountsOrProblem with_holes;
     start = now_in_ms();
     do {
-      listed = blobs_find_with_holes(&image, &options, 1, labels, table, holes);
-      if (listed.kind != blobs_CountsOrProblem_ok) return 1;
+      with_holes = blobs_find_with_holes(&image, &options, 1, labels, table, holes);
+      if (with_holes.kind != blobs_CountsOrProblem_ok) return 1;
       calls++;
     } while (now_in_ms() - start < 300);
 
-    printf("   with %8" PRId64 " holes %9.2f ms\n", listed.ok.holes, (now_in_ms() - start) / calls);
+    printf("   with %8" PRId64 " holes %9.2f ms\n", with_holes.ok.holes, (now_in_ms() - start) / calls);
   }
 }
