@@ -8,7 +8,7 @@ import ./interior { Interior }
 import ./labeling { Labeling, no_label }
 import ./proofs/layout { are_laid_out, first_pixel }
 import ./proofs/points { run_over }
-import ./proofs/scene { owners_of }
+import ./proofs/foreground { owners_of }
 import ./proofs/totals { over_runs }
 import ./runs { Run, are_in_order }
 

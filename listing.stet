@@ -18,7 +18,7 @@ import ./measure {
 import ./proofs/alike { has_what_passes, measurements_are_alike, totals_agree, totals_are_alike }
 import ./proofs/choice {
   Choice, each_hole_has_a_label, each_label_is_a_hole, labels_are_in_reading_order,
-  labels_count_the_holes, scene_is_sound,
+  labels_count_the_holes, foreground_is_sound,
 }
 import ./proofs/holes { contacts_count_holes, what_is_shut_in_is_in_a_hole }
 import ./proofs/layout { are_laid_out, run_at }
@@ -27,7 +27,7 @@ import ./proofs/outline { sides_add_up }
 import ./proofs/parents { shape_in, shape_is_shown }
 import ./proofs/plan { Plan, are_walls_of, holes_are_what_is_shut_in }
 import ./proofs/points { run_over }
-import ./proofs/scene { owners_of, shape_has_a_start, shape_is_made_of_runs }
+import ./proofs/foreground { owners_of, shape_has_a_start, shape_is_made_of_runs }
 import ./proofs/sweep { Sweep }
 import ./proofs/totals { along, is_made_of, over_runs, total_from_runs }
 import ./proofs/whole
@@ -130,7 +130,7 @@ fn add_holes(
   proof own_runs_are_walls(survey, part, own_runs, walls)
   interior = find_interior(walls, survey.connectivity)
   spec plan = Plan {
-    shape: shape_in(survey.scene(), part),
+    shape: shape_in(survey.foreground(), part),
     connectivity: survey.connectivity,
     walls,
     interior,

@@ -8,8 +8,8 @@ import ./proofs/parents {
   are_around_spaces, are_parents, is_around_region, is_around_space, nothing_is_around_the_outside,
   region_is_in_its_space, space_is_in_its_wall,
 }
-import ./proofs/scene { scene_of }
-import ./proofs/spaces { Tray }
+import ./proofs/foreground { foreground_of }
+import ./proofs/spaces { Layers }
 import ./regions { Connectivity, Regions, are_first_met }
 import ./runs { Run }
 
@@ -30,13 +30,13 @@ pub fn find_nesting(
   labeling: Labeling,
   background: Background,
 ) -> Nesting {
-  spec scene = scene_of(bitmap, connectivity, runs, regions, labeling)
-  spec tray = Tray { scene, background }
+  spec foreground = foreground_of(bitmap, connectivity, runs, regions, labeling)
+  spec layers = Layers { foreground, background }
 
-  proved require tray.is_sound(), runs.size <= max_pixels
-  claim result.parents.size == labeling.count and are_parents(scene, result.parents)
+  proved require layers.is_sound(), runs.size <= max_pixels
+  claim result.parents.size == labeling.count and are_parents(foreground, result.parents)
   claim every at, parent in result.parents { parent <= at }
-  claim are_around_spaces(tray, result.around_space)
+  claim are_around_spaces(layers, result.around_space)
 
   spaces = background.spaces
   proof holes_follow_runs(
@@ -47,7 +47,7 @@ pub fn find_nesting(
     spaces,
     1 - connectivity.reach(),
   )
-  proof nothing_is_around_the_outside(tray)
+  proof nothing_is_around_the_outside(layers)
 
   // These have the innermost blob around each space and each region that's been met so far. Both
   // are numbered in reading order, so one is new if its number is the list's size.
@@ -64,11 +64,11 @@ pub fn find_nesting(
     invariant labeling.has_given(parents.size, around_region.size)
     invariant every label in around_space { label <= parents.size }
     invariant every label in around_region { label <= parents.size }
-    invariant every space, label in around_space { is_around_space(tray, label, space) }
-    invariant every region, label in around_region { is_around_region(scene, label, region) }
+    invariant every space, label in around_space { is_around_space(layers, label, space) }
+    invariant every region, label in around_region { is_around_region(foreground, label, region) }
 
     // Each parent was copied from `around_region`.
-    invariant are_parents(scene, parents)
+    invariant are_parents(foreground, parents)
 
     region = regions.of_run[at]
     label = labeling.of_region[region]
@@ -76,7 +76,7 @@ pub fn find_nesting(
 
     // What's just left of a region's first run is the space that it lies in.
     if region == around_region.size {
-      proof region_is_in_its_space(tray, at, around_space[spaces.of_run[gap_before(run, at)]])
+      proof region_is_in_its_space(layers, at, around_space[spaces.of_run[gap_before(run, at)]])
       proof next_label_is_given(labeling, parents.size, region)
       around_region.push(around_space[spaces.of_run[gap_before(run, at)]])
       if label != no_label { parents.push(around_region[region]) }
@@ -84,7 +84,7 @@ pub fn find_nesting(
 
     // What's just left of a hole's first gap is its wall. If that's a speck, look further out.
     if spaces.of_run[gap_after(run, at)] == around_space.size {
-      proof space_is_in_its_wall(tray, at, around_region[region])
+      proof space_is_in_its_wall(layers, at, around_region[region])
       around_space.push(if label != no_label { label } else { around_region[region] })
     }
   }

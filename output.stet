@@ -15,7 +15,7 @@ import ./proofs/parents {
   are_parents, is_around_region, is_innermost, is_shut_in, one_pixel_encloses_all, shape_in,
   shape_is_shown,
 }
-import ./proofs/scene { Scene, owners_of, shape_has_a_start }
+import ./proofs/foreground { Foreground, owners_of, shape_has_a_start }
 import ./proofs/solid { each_hole_adds_a_pixel, no_holes_nothing_to_fill }
 import ./proofs/whole
 import ./regions { Connectivity }

@@ -16,9 +16,9 @@ import ./proofs/layout { are_laid_out, run_at }
 import ./proofs/parents {
   are_parents, is_around_region, no_holes_no_parents, shape_in, shape_is_shown,
 }
-import ./proofs/scene { Scene, owners_of, scene_of }
+import ./proofs/foreground as foreground { Foreground, owners_of, foreground_of }
 import ./proofs/solid { no_holes_nothing_to_fill }
-import ./proofs/spaces { Tray }
+import ./proofs/spaces { Layers }
 import ./proofs/whole
 import ./regions { Connectivity, Regions, find_regions }
 import ./rules
@@ -36,8 +36,8 @@ pub data Survey {
   filled_areas: List<Int>,
 }
 
-pub spec fn Survey.scene(self) -> Scene {
-  scene_of(@bitmap, @connectivity, @runs, @regions, @labeling)
+pub spec fn Survey.foreground(self) -> Foreground {
+  foreground_of(@bitmap, @connectivity, @runs, @regions, @labeling)
 }
 
 // The labels that a call writes, or would write if its tables had room.
@@ -54,7 +54,7 @@ pub spec fn Survey.labeled_image(self) -> LabeledImage {
 
 // Whether each stage's findings follow from those before it.
 pub spec fn Survey.is_sound(self) -> Bool {
-  @scene().is_sound()
+  @foreground().is_sound()
     and @runs.size <= max_pixels
     and are_laid_out(@runs, @bitmap.width, @bitmap.width * @bitmap.height)
     and @tallies.size == @labeling.count
@@ -65,9 +65,9 @@ pub spec fn Survey.is_sound(self) -> Bool {
       label == no_label
         or @tallies[label - 1].area == area_of(@runs, @regions.of_run, region, @runs.size)
     })
-    and are_filled_areas(@scene(), @filled_areas)
+    and are_filled_areas(@foreground(), @filled_areas)
     and @parents.size == @labeling.count
-    and are_parents(@scene(), @parents)
+    and are_parents(@foreground(), @parents)
     and every at, parent in @parents { parent <= at }
 }
 
@@ -111,7 +111,7 @@ pub fn take_survey(image: Image, options: Options, label_room: Size, table_room:
   proof whole.labeling_is_right(image, connectivity, min_area, runs, regions, labeling)
   if labeling.count > table_room { fail :out_of_labels(labeling.count) }
 
-  spec scene = scene_of(bitmap, connectivity, runs, regions, labeling)
+  spec foreground = foreground_of(bitmap, connectivity, runs, regions, labeling)
   tallies = tally_blobs(bitmap, runs, regions, labeling)
 
   // Joining up the background takes as long as the foreground did, and without a hole it's
@@ -120,11 +120,11 @@ pub fn take_survey(image: Image, options: Options, label_room: Size, table_room:
     background = find_background(bitmap, runs, neighbors)
     nesting = find_nesting(bitmap, neighbors, runs, regions, labeling, background)
     areas = find_filled_areas(runs, regions, labeling, background.spaces, nesting.around_space)
-    proof filled_areas_are_right(Tray { scene, background }, nesting.around_space, areas)
+    proof filled_areas_are_right(Layers { foreground, background }, nesting.around_space, areas)
     (nesting.parents, areas)
   } else {
-    proof nothing_is_enclosed(scene, tallies)
-    proof nothing_is_filled(scene, tallies)
+    proof nothing_is_enclosed(foreground, tallies)
+    proof nothing_is_filled(foreground, tallies)
     (List.filled(labeling.count, no_label), tallies.map(tally => tally.area))
   }
 

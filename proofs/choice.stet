@@ -11,7 +11,7 @@ import ./areas { area_of }
 import ./holes { count_points, counts_agree, one_point_fewer }
 import ./plan { Plan, holes_are_what_is_shut_in, walks_fill_a_hole }
 import ./parents { shape_in }
-import ./scene { Scene, owners_of, shape_has_a_start }
+import ./foreground { Foreground, owners_of, shape_has_a_start }
 import ./totals { total_by_runs, total_of_runs }
 
 // A plan, and the labels of the holes that were chosen from it.
@@ -29,9 +29,9 @@ pub spec fn Choice.is_sound(self) -> Bool {
     }
 }
 
-// The scene in which the chosen holes are the parts.
-pub spec fn Choice.scene(self) -> Scene {
-  Scene {
+// The foreground that there would be if the chosen holes were the parts.
+pub spec fn Choice.foreground(self) -> Foreground {
+  Foreground {
     width: @plan.shape.width,
     height: @plan.shape.height,
     connectivity: background_connectivity(@plan.connectivity),
@@ -41,9 +41,9 @@ pub spec fn Choice.scene(self) -> Scene {
   }
 }
 
-pub proof fn scene_is_sound(choice: Choice) {
+pub proof fn foreground_is_sound(choice: Choice) {
   require choice.is_sound()
-  claim choice.scene().is_sound()
+  claim choice.foreground().is_sound()
 }
 
 proof fn hole_is_a_space(plan: Plan, point: Point) {
@@ -93,14 +93,14 @@ proof fn hole_has_its_area(plan: Plan, point: Point) {
 // From a point that has a label, a walk can reach just the points that have the same one.
 proof fn walks_follow_labels(choice: Choice, from: Point) {
   spec plan = choice.plan
-  spec label = choice.scene().label_at(from.x, from.y)
+  spec label = choice.foreground().label_at(from.x, from.y)
 
   require choice.is_sound(), label != 0
 
   claim plan.is_hole(plan.space_at(from)) and plan.shape.shuts_in(plan.connectivity, from.x, from.y)
   claim every to: Point {
     plan.shape.can_walk(plan.connectivity, from, to)
-      == (choice.scene().label_at(to.x, to.y) == label)
+      == (choice.foreground().label_at(to.x, to.y) == label)
   } by {
     walks_fill_a_hole(plan, from, to)
   }
@@ -108,10 +108,11 @@ proof fn walks_follow_labels(choice: Choice, from: Point) {
   holes_are_what_is_shut_in(plan, from)
 }
 
-proof fn shape_has_its_label(scene: Scene, label: Int) {
-  require scene.is_sound(), 1 <= label <= scene.labeling.count
+proof fn shape_has_its_label(foreground: Foreground, label: Int) {
+  require foreground.is_sound(), 1 <= label <= foreground.labeling.count
   claim every point: Point {
-    shape_in(scene, label).has(point.x, point.y) == (scene.label_at(point.x, point.y) == label)
+    shape_in(foreground, label).has(point.x, point.y)
+      == (foreground.label_at(point.x, point.y) == label)
   }
 }
 
@@ -122,67 +123,68 @@ pub spec fn Choice.should_list(self, first: Point) -> Bool {
 }
 
 pub proof fn each_label_is_a_hole(choice: Choice, label: Int) {
-  spec scene = choice.scene()
-  spec first = scene.first_pixel(label)
+  spec foreground = choice.foreground()
+  spec first = foreground.first_pixel(label)
 
   require choice.is_sound(), 1 <= label <= choice.hole_labeling.count
 
-  claim choice.should_list(first) and scene.label_at(first.x, first.y) == label
-  claim are_alike(shape_in(scene, label), choice.plan.hole_at(first))
+  claim choice.should_list(first) and foreground.label_at(first.x, first.y) == label
+  claim are_alike(shape_in(foreground, label), choice.plan.hole_at(first))
 
-  shape_has_its_label(scene, label)
-  shape_has_a_start(scene, shape_in(scene, label))
+  shape_has_its_label(foreground, label)
+  shape_has_a_start(foreground, shape_in(foreground, label))
   walks_follow_labels(choice, first)
   hole_is_a_space(choice.plan, first)
   hole_has_its_area(choice.plan, first)
 }
 
 pub proof fn each_hole_has_a_label(choice: Choice, first: Point) {
-  spec label = choice.scene().label_at(first.x, first.y)
+  spec label = choice.foreground().label_at(first.x, first.y)
 
   require choice.is_sound(), choice.should_list(first)
 
-  claim 1 <= label <= choice.hole_labeling.count and choice.scene().first_pixel(label) == first
+  claim 1 <= label <= choice.hole_labeling.count and choice.foreground().first_pixel(label) == first
 
   holes_are_what_is_shut_in(choice.plan, first)
   hole_has_its_area(choice.plan, first)
   each_label_is_a_hole(choice, label)
 }
 
-pub proof fn labels_are_in_reading_order(scene: Scene, earlier: Int, later: Int) {
-  require scene.is_sound(), 1 <= earlier < later <= scene.labeling.count
-  claim scene.first_pixel(earlier).is_before(scene.first_pixel(later))
+pub proof fn labels_are_in_reading_order(foreground: Foreground, earlier: Int, later: Int) {
+  require foreground.is_sound(), 1 <= earlier < later <= foreground.labeling.count
+  claim foreground.first_pixel(earlier).is_before(foreground.first_pixel(later))
 
-  owners = owners_of(scene.regions, scene.labeling)
-  region_of_earlier = scene.labeling.of_region.find_where(label => label == earlier) else -1
+  owners = owners_of(foreground.regions, foreground.labeling)
+  region_of_earlier = foreground.labeling.of_region.find_where(label => label == earlier) else -1
 
   at = owners.find_where(owner => owner == later) else -1
-  prove appears_before(scene.regions.of_run, region_of_earlier, at)
+  prove appears_before(foreground.regions.of_run, region_of_earlier, at)
 }
 
 // The last of the points that have a label, in reading order.
-spec fn last_pixel(scene: Scene, label: Int) -> Point {
+spec fn last_pixel(foreground: Foreground, label: Int) -> Point {
   opaque
-  at = owners_of(scene.regions, scene.labeling).find_last_where(owner => owner == label) else -1
-  run = scene.runs.get(at) else return Point { x: 0, y: 0 }
+  at = owners_of(foreground.regions, foreground.labeling).find_last_where(owner => owner == label)
+    else -1
+  run = foreground.runs.get(at) else return Point { x: 0, y: 0 }
   Point { x: run.end - 1, y: run.y }
 }
 
-proof fn label_has_an_end(scene: Scene, label: Int) {
-  spec last = last_pixel(scene, label)
+proof fn label_has_an_end(foreground: Foreground, label: Int) {
+  spec last = last_pixel(foreground, label)
 
-  require scene.is_sound(), 1 <= label <= scene.labeling.count
+  require foreground.is_sound(), 1 <= label <= foreground.labeling.count
 
-  claim scene.label_at(last.x, last.y) == label
+  claim foreground.label_at(last.x, last.y) == label
   claim every later: Point {
-    if last.is_before(later) { scene.label_at(later.x, later.y) != label }
+    if last.is_before(later) { foreground.label_at(later.x, later.y) != label }
   }
 }
 
 // Whether a point is the last of a hole whose label is from 1 to `limit`.
 spec fn Choice.ends_one_of(self, limit: Int, point: Point) -> Bool {
   @plan.shape.ends_a_hole(@plan.connectivity, point.x, point.y)
-    and 1 <= @scene().label_at(point.x, point.y) <= limit
+    and 1 <= @foreground().label_at(point.x, point.y) <= limit
 }
 
 proof fn each_label_ends_once(choice: Choice, limit: Int) {
@@ -196,12 +198,12 @@ proof fn each_label_ends_once(choice: Choice, limit: Int) {
   if limit == 0 {
     counts_agree(shape, point => choice.ends_one_of(limit, point), _ => false)
   } else {
-    last = last_pixel(choice.scene(), limit)
-    scene_is_sound(choice)
-    label_has_an_end(choice.scene(), limit)
+    last = last_pixel(choice.foreground(), limit)
+    foreground_is_sound(choice)
+    label_has_an_end(choice.foreground(), limit)
     walks_follow_labels(choice, last)
     prove every point: Point {
-      if choice.scene().label_at(point.x, point.y) == limit and point != last {
+      if choice.foreground().label_at(point.x, point.y) == limit and point != last {
         not shape.ends_a_hole(choice.plan.connectivity, point.x, point.y)
       }
     } by {

@@ -19,12 +19,12 @@ spec fn are_own_runs(survey: Survey, part: Int, own_runs: [u32], limit: Int) -> 
 }
 
 proof fn part_is_its_shape(survey: Survey, part: Int) {
-  claim survey.labeled_image().part(part) == shape_in(survey.scene(), part)
+  claim survey.labeled_image().part(part) == shape_in(survey.foreground(), part)
   claim survey.labeled_image().connectivity == survey.connectivity
 }
 
 proof fn own_runs_are_walls(survey: Survey, part: Int, own_runs: [u32], walls: [Run]) {
-  spec shape = shape_in(survey.scene(), part)
+  spec shape = shape_in(survey.foreground(), part)
 
   require survey.is_sound(), 1 <= part <= survey.labeling.count, not own_runs.is_empty()
   require are_own_runs(survey, part, own_runs, survey.runs.size), walls.size == own_runs.size
@@ -33,7 +33,7 @@ proof fn own_runs_are_walls(survey: Survey, part: Int, own_runs: [u32], walls: [
   claim are_walls_of(walls, shape)
   claim shape.width == survey.bitmap.width and shape.height == survey.bitmap.height
 
-  shape_is_shown(survey.scene(), part)
+  shape_is_shown(survey.foreground(), part)
   prove every point: Point {
     shape.has(point.x, point.y) == (run_over(walls, point.x, point.y) >= 0)
   } by {
@@ -61,7 +61,7 @@ spec fn Search.is_sound(self) -> Bool {
   @survey.is_sound()
     and @choice.is_sound()
     and 1 <= @part <= @survey.labeling.count
-    and plan.shape == shape_in(@survey.scene(), @part)
+    and plan.shape == shape_in(@survey.foreground(), @part)
     and plan.connectivity == @survey.connectivity
     and are_rising(@own_runs, @survey.runs.size)
     and plan.walls.size == @own_runs.size
@@ -70,7 +70,7 @@ spec fn Search.is_sound(self) -> Bool {
 
 // The name of the hole that was given a label.
 spec fn Search.name(self, label: Int) -> HoleName {
-  HoleName { part: @part, first: @choice.scene().first_pixel(label) }
+  HoleName { part: @part, first: @choice.foreground().first_pixel(label) }
 }
 
 // All that a shape shuts in.
@@ -137,9 +137,14 @@ proof fn filled_mass_is_right(search: Search, all_holes: Mass, filled: Mass) {
 
   claim filled.is_of(plan.shape.filled(plan.connectivity))
 
-  scene = search.survey.scene()
-  shape_is_shown(scene, search.part)
-  mass_is_right(own, plan.shape, scene.runs, owners_of(scene.regions, scene.labeling))
+  foreground = search.survey.foreground()
+  shape_is_shown(foreground, search.part)
+  mass_is_right(
+    own,
+    plan.shape,
+    foreground.runs,
+    owners_of(foreground.regions, foreground.labeling),
+  )
   inside_is_made_of_spans(plan)
   mass_is_right(all_holes, inside_of(plan), plan.interior.spans, marks)
   filling_adds_the_inside(plan, (_, _) => 1)
@@ -191,12 +196,13 @@ proof fn cover_is_right(search: Search, before: [u32], label: Int) {
   claim search.cover_of(before, label) == search.survey.labeled_image().foreground_in(hole)
 
   Search { survey, own_runs, choice, .. } = search
-  (scene, runs, left_walls) = (choice.scene(), survey.runs, choice.plan.interior.left_walls)
-  shape = shape_in(scene, label)
-  scene_is_sound(choice)
-  shape_is_shown(scene, label)
-  shape_is_made_of_runs(scene, shape)
-  prove every at, span in scene.runs {
+  (foreground, runs, left_walls) =
+    (choice.foreground(), survey.runs, choice.plan.interior.left_walls)
+  shape = shape_in(foreground, label)
+  foreground_is_sound(choice)
+  shape_is_shown(foreground, label)
+  shape_is_made_of_runs(foreground, shape)
+  prove every at, span in foreground.runs {
     cover_of(before, own_runs, left_walls, at)
       == along(span, (x, y) => Int(run_over(runs, x, y) >= 0))
   } by {
@@ -210,8 +216,8 @@ proof fn cover_is_right(search: Search, before: [u32], label: Int) {
 
   total_from_runs(
     shape,
-    scene.runs,
-    owners_of(scene.regions, scene.labeling),
+    foreground.runs,
+    owners_of(foreground.regions, foreground.labeling),
     (x, y) => Int(run_over(runs, x, y) >= 0),
     span => cover_of(before, own_runs, left_walls, span),
   )
@@ -221,16 +227,16 @@ proof fn cover_is_right(search: Search, before: [u32], label: Int) {
 }
 
 spec fn are_tallied(choice: Choice, tallies: [Tally]) -> Bool {
-  scene = choice.scene()
+  foreground = choice.foreground()
   tallies.size == choice.hole_labeling.count
     and are_tallies_of(
-      tallies, scene.width, scene.height, scene.runs, scene.regions, scene.labeling,
-      scene.runs.size,
+      tallies, foreground.width, foreground.height, foreground.runs, foreground.regions,
+      foreground.labeling, foreground.runs.size,
     )
 }
 
 proof fn tally_is_of_its_hole(choice: Choice, tallies: [Tally], at: Int) {
-  spec hole = choice.plan.hole_at(choice.scene().first_pixel(at + 1))
+  spec hole = choice.plan.hole_at(choice.foreground().first_pixel(at + 1))
 
   require choice.is_sound(), are_tallied(choice, tallies), 0 <= at < tallies.size
   require choice.plan.shape.width * choice.plan.shape.height <= max_pixels
@@ -240,14 +246,15 @@ proof fn tally_is_of_its_hole(choice: Choice, tallies: [Tally], at: Int) {
   claim hole.has_spread(spread) and identical(spread.tilt(), hole.tilt())
   claim spread.elongation().is_finite() and spread.elongation() >= 1.0
 
-  scene = choice.scene()
-  (shape, owners) = (shape_in(scene, at + 1), owners_of(scene.regions, scene.labeling))
-  shape_is_shown(scene, at + 1)
-  mass_is_right(tallies[at].mass(), shape, scene.runs, owners)
-  spread_is_right(tallies[at], shape, scene.runs, owners)
-  sides_add_up(scene, shape)
-  shape_has_a_start(scene, shape)
-  elongation_is_sound(shape, scene.first_pixel(at + 1), spread)
+  foreground = choice.foreground()
+  (shape, owners) =
+    (shape_in(foreground, at + 1), owners_of(foreground.regions, foreground.labeling))
+  shape_is_shown(foreground, at + 1)
+  mass_is_right(tallies[at].mass(), shape, foreground.runs, owners)
+  spread_is_right(tallies[at], shape, foreground.runs, owners)
+  sides_add_up(foreground, shape)
+  shape_has_a_start(foreground, shape)
+  elongation_is_sound(shape, foreground.first_pixel(at + 1), spread)
   each_label_is_a_hole(choice, at + 1)
   measurements_are_alike(shape, hole, spread)
 }
@@ -277,7 +284,7 @@ proof fn hole_entry_is_right(
   claim search.survey.labeled_image().is_entry(entry, search.name(at + 1))
 
   part_is_its_shape(search.survey, search.part)
-  shape_is_shown(search.survey.scene(), search.part)
+  shape_is_shown(search.survey.foreground(), search.part)
   tally_is_of_its_hole(search.choice, tallies, at)
   (hole, solid) = (plan.hole_at(search.name(at + 1).first), plan.shape.filled(plan.connectivity))
   offsets_are_right(tallies[at].mass(), hole, filled, solid)

@@ -2,14 +2,14 @@
 
 part of filling
 
-pub spec fn filled_area_in(scene: Scene, label: Int) -> Int {
+pub spec fn filled_area_in(foreground: Foreground, label: Int) -> Int {
   opaque
-  shape_in(scene, label).filled(scene.connectivity).area()
+  shape_in(foreground, label).filled(foreground.connectivity).area()
 }
 
-pub spec fn are_filled_areas(scene: Scene, areas: [Int]) -> Bool {
-  areas.size == scene.labeling.count
-    and every at, area in areas { area == filled_area_in(scene, at + 1) }
+pub spec fn are_filled_areas(foreground: Foreground, areas: [Int]) -> Bool {
+  areas.size == foreground.labeling.count
+    and every at, area in areas { area == filled_area_in(foreground, at + 1) }
 }
 
 // Whether a label is the one that's given for the space that has a gap.
@@ -51,75 +51,79 @@ pub spec fn are_totals_of_ends(
   }
 }
 
-proof fn gaps_are_beside_their_run(tray: Tray, at: Int) {
-  spec run = tray.scene.runs[at]
+proof fn gaps_are_beside_their_run(layers: Layers, at: Int) {
+  spec run = layers.foreground.runs[at]
 
-  require tray.is_sound(), 0 <= at < tray.scene.runs.size
+  require layers.is_sound(), 0 <= at < layers.foreground.runs.size
 
-  claim tray.space_at(Point { x: run.start - 1, y: run.y })
-    == tray.background.spaces.of_run[gap_before(run, at)]
-  claim tray.space_at(Point { x: run.end, y: run.y })
-    == tray.background.spaces.of_run[gap_after(run, at)]
+  claim layers.space_at(Point { x: run.start - 1, y: run.y })
+    == layers.background.spaces.of_run[gap_before(run, at)]
+  claim layers.space_at(Point { x: run.end, y: run.y })
+    == layers.background.spaces.of_run[gap_after(run, at)]
 
   // The run's row is one further down in the frame.
-  Scene { runs, width, height, .. } = tray.scene
-  gap_is_in_row(tray.background.gaps, runs, width, height, at, run.y + 1)
-  gap_is_in_row(tray.background.gaps, runs, width, height, at + 1, run.y + 1)
+  Foreground { runs, width, height, .. } = layers.foreground
+  gap_is_in_row(layers.background.gaps, runs, width, height, at, run.y + 1)
+  gap_is_in_row(layers.background.gaps, runs, width, height, at + 1, run.y + 1)
 }
 
-proof fn ends_are_right(tray: Tray, around_space: [u32], label: Int, at: Int) {
-  spec scene = tray.scene
-  spec filled = shape_in(scene, label).filled(scene.connectivity)
+proof fn ends_are_right(layers: Layers, around_space: [u32], label: Int, at: Int) {
+  spec foreground = layers.foreground
+  spec filled = shape_in(foreground, label).filled(foreground.connectivity)
 
-  require tray.is_sound(), are_around_spaces(tray, around_space), 1 <= label <= scene.labeling.count
-  require 0 <= at < scene.runs.size, owners_of(scene.regions, scene.labeling)[at] == label
+  require layers.is_sound(),
+    are_around_spaces(layers, around_space),
+    1 <= label <= foreground.labeling.count
+  require 0 <= at < foreground.runs.size,
+    owners_of(foreground.regions, foreground.labeling)[at] == label
 
-  claim ends_of(scene.runs, tray.background.spaces, around_space, label, at)
-    == along(scene.runs[at], (x, y) => end_less_start(filled, x, y))
+  claim ends_of(foreground.runs, layers.background.spaces, around_space, label, at)
+    == along(foreground.runs[at], (x, y) => end_less_start(filled, x, y))
 
-  (run, shape) = (scene.runs[at], shape_in(scene, label))
+  (run, shape) = (foreground.runs[at], shape_in(foreground, label))
   (first, last) = (Point { x: run.start, y: run.y }, Point { x: run.end - 1, y: run.y })
   (left, right) = (Point { x: run.start - 1, y: run.y }, Point { x: run.end, y: run.y })
-  gaps_are_beside_their_run(tray, at)
-  wall_is_innermost(tray, label, first, left, around_space[tray.space_at(left)])
-  wall_is_innermost(tray, label, last, right, around_space[tray.space_at(right)])
-  shape_is_shown(scene, label)
-  run_is_of_its_shape(scene, shape, at)
-  ends_along_a_run(shape, scene.connectivity, scene.runs, run)
+  gaps_are_beside_their_run(layers, at)
+  wall_is_innermost(layers, label, first, left, around_space[layers.space_at(left)])
+  wall_is_innermost(layers, label, last, right, around_space[layers.space_at(right)])
+  shape_is_shown(foreground, label)
+  run_is_of_its_shape(foreground, shape, at)
+  ends_along_a_run(shape, foreground.connectivity, foreground.runs, run)
 }
 
-pub proof fn filled_areas_are_right(tray: Tray, around_space: [u32], areas: [Int]) {
-  spec scene = tray.scene
+pub proof fn filled_areas_are_right(layers: Layers, around_space: [u32], areas: [Int]) {
+  spec foreground = layers.foreground
 
-  require tray.is_sound(), are_around_spaces(tray, around_space)
+  require layers.is_sound(), are_around_spaces(layers, around_space)
   require are_totals_of_ends(
-    areas, scene.runs, scene.regions, scene.labeling, tray.background.spaces, around_space,
-    scene.runs.size,
+    areas, foreground.runs, foreground.regions, foreground.labeling, layers.background.spaces,
+    around_space, foreground.runs.size,
   )
 
-  claim are_filled_areas(scene, areas)
+  claim are_filled_areas(foreground, areas)
 
-  prove every index, area in areas { area == filled_area_in(scene, index + 1) } by {
-    (shape, owners) = (shape_in(scene, index + 1), owners_of(scene.regions, scene.labeling))
-    filled = shape.filled(scene.connectivity)
-    shape_is_shown(scene, index + 1)
-    shape_is_made_of_runs(scene, shape)
-    prove every at, run in scene.runs {
+  prove every index, area in areas { area == filled_area_in(foreground, index + 1) } by {
+    (shape, owners) =
+      (shape_in(foreground, index + 1), owners_of(foreground.regions, foreground.labeling))
+    filled = shape.filled(foreground.connectivity)
+    shape_is_shown(foreground, index + 1)
+    shape_is_made_of_runs(foreground, shape)
+    prove every at, run in foreground.runs {
       if owners[at] == index + 1 {
-        ends_of(scene.runs, tray.background.spaces, around_space, index + 1, at)
+        ends_of(foreground.runs, layers.background.spaces, around_space, index + 1, at)
           == along(run, (x, y) => end_less_start(filled, x, y))
       }
     } by {
-      ends_are_right(tray, around_space, index + 1, at)
+      ends_are_right(layers, around_space, index + 1, at)
     }
 
     total_from_runs(
       shape,
-      scene.runs,
+      foreground.runs,
       owners,
       (x, y) => end_less_start(filled, x, y),
-      at => ends_of(scene.runs, tray.background.spaces, around_space, index + 1, at),
+      at => ends_of(foreground.runs, layers.background.spaces, around_space, index + 1, at),
     )
-    ends_add_up(shape, scene.connectivity)
+    ends_add_up(shape, foreground.connectivity)
   }
 }

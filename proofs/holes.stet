@@ -10,7 +10,7 @@ import ./contacts { begins_contact, is_contact_of }
 import ./outline { is_a_run_of, run_is_of_its_shape }
 import ./pairs { totals_add }
 import ./peaks { a_later_peak_parts_groups, is_peak, the_first_peak_parts_nothing }
-import ./scene { Scene, owners_of, shape_has_a_start, shape_is_made_of_runs, starts_at }
+import ./foreground { Foreground, owners_of, shape_has_a_start, shape_is_made_of_runs, starts_at }
 import ./sweep { Sweep, holes_are_groups, links_are_joined, name_is_in_group, name_is_later }
 import ./totals { along, over_runs, total_before, total_from_runs, total_wraps }
 import ./walks { is_in_image }
@@ -157,12 +157,14 @@ spec fn dip_count(sweep: Sweep) -> Int {
 
 // The sweep starts with a group for each dip, and has lost one for each later peak that it's
 // passed.
-proof fn count_groups(scene: Scene, sweep: Sweep, first: Point, x: Int, y: Int) {
+proof fn count_groups(foreground: Foreground, sweep: Sweep, first: Point, x: Int, y: Int) {
   spec shape = sweep.shape
   spec passed = shape.total((i, j) => Int(is_peak(sweep, i, j)))
     - total_before(shape, x + 1, y + 1, (i, j) => Int(is_peak(sweep, i, j)))
 
-  require scene.is_sound(), scene.shows(shape), sweep.connectivity == scene.connectivity
+  require foreground.is_sound(),
+    foreground.shows(shape),
+    sweep.connectivity == foreground.connectivity
   require sweep.is_stage(x, y), starts_at(shape, first), y < shape.height or x == -1
   decreases (sweep.shape.height - y, sweep.shape.width - x)
 
@@ -176,7 +178,7 @@ proof fn count_groups(scene: Scene, sweep: Sweep, first: Point, x: Int, y: Int) 
       point => is_dip(sweep, point.x, point.y),
     )
   } else if x == shape.width {
-    count_groups(scene, sweep, first, -1, y + 1)
+    count_groups(foreground, sweep, first, -1, y + 1)
     total_wraps(shape, y + 1, (i, j) => Int(is_peak(sweep, i, j)))
 
     counts_agree(
@@ -185,26 +187,28 @@ proof fn count_groups(scene: Scene, sweep: Sweep, first: Point, x: Int, y: Int) 
       point => names_a_group(sweep, -1, y + 1, point),
     )
   } else {
-    count_groups(scene, sweep, first, x + 1, y)
+    count_groups(foreground, sweep, first, x + 1, y)
     count_one_square(sweep, x, y)
     if first == Point { x: x + 1, y: y + 1 } {
       the_first_peak_parts_nothing(sweep, x, y)
     } else if is_peak(sweep, x + 1, y + 1) {
-      a_later_peak_parts_groups(scene, sweep, x, y, first)
+      a_later_peak_parts_groups(foreground, sweep, x, y, first)
     }
   }
 }
 
-proof fn holes_from_dips_and_peaks(scene: Scene, sweep: Sweep) {
+proof fn holes_from_dips_and_peaks(foreground: Foreground, sweep: Sweep) {
   spec shape = sweep.shape
 
-  require scene.is_sound(), scene.shows(shape), sweep.connectivity == scene.connectivity
+  require foreground.is_sound(),
+    foreground.shows(shape),
+    sweep.connectivity == foreground.connectivity
 
   claim shape.holes(sweep.connectivity)
     == dip_count(sweep) - shape.total((x, y) => Int(is_peak(sweep, x, y))) + 1
 
-  shape_has_a_start(scene, shape)
-  count_groups(scene, sweep, scene.first_pixel(shape.label), -1, -1)
+  shape_has_a_start(foreground, shape)
+  count_groups(foreground, sweep, foreground.first_pixel(shape.label), -1, -1)
   prove every point: Point {
     if is_in_image(shape, point) {
       names_a_group(sweep, -1, -1, point) == shape.ends_a_hole(sweep.connectivity, point.x, point.y)
@@ -259,31 +263,31 @@ pub spec fn one_less_contacts(contacts: [Contact], at: Int) -> Int {
   if contacts.get(at) is some(contact) { 1 - Int(contact.runs) } else { 0 }
 }
 
-pub proof fn contacts_count_holes(scene: Scene, shape: Shape) {
-  spec owners = owners_of(scene.regions, scene.labeling)
+pub proof fn contacts_count_holes(foreground: Foreground, shape: Shape) {
+  spec owners = owners_of(foreground.regions, foreground.labeling)
 
-  require scene.is_sound(), scene.shows(shape)
+  require foreground.is_sound(), foreground.shows(shape)
 
-  claim shape.holes(scene.connectivity)
+  claim shape.holes(foreground.connectivity)
     == 1 - over_runs(
       owners,
       shape.label,
-      scene.runs.size,
-      at => one_less_contacts(scene.regions.contacts, at),
+      foreground.runs.size,
+      at => one_less_contacts(foreground.regions.contacts, at),
     )
 
-  (runs, contacts) = (scene.runs, scene.regions.contacts)
-  sweep = Sweep { shape, connectivity: scene.connectivity }
-  shape_is_made_of_runs(scene, shape)
+  (runs, contacts) = (foreground.runs, foreground.regions.contacts)
+  sweep = Sweep { shape, connectivity: foreground.connectivity }
+  shape_is_made_of_runs(foreground, shape)
   prove every at, run in runs {
     if owners[at] == shape.label {
       one_less_contacts(contacts, at) == along(run, (x, y) => peak_less_dip(sweep, x, y))
     }
   } by {
     // Whatever the run touches above is more of the same shape.
-    run_is_of_its_shape(scene, shape, at)
+    run_is_of_its_shape(foreground, shape, at)
     peaks_along_a_run(sweep, runs, run, run.end)
-    unfold is_contact_of(contacts[at], runs, run, scene.connectivity.reach())
+    unfold is_contact_of(contacts[at], runs, run, foreground.connectivity.reach())
   }
 
   total_from_runs(
@@ -300,7 +304,7 @@ pub proof fn contacts_count_holes(scene: Scene, shape: Shape) {
     (x, y) => Int(is_peak(sweep, x, y)),
   )
   dips_from_below(sweep, shape.height)
-  holes_from_dips_and_peaks(scene, sweep)
+  holes_from_dips_and_peaks(foreground, sweep)
 }
 
 pub proof fn what_is_shut_in_is_in_a_hole(sweep: Sweep, point: Point) {

@@ -9,7 +9,7 @@ pub spec fn has_listed(survey: Survey, parts: Int, min_hole_area: Int, holes: [H
     and (every hole in holes { hole.part <= parts })
     and (min_hole_area > 1 or every label in 1..parts + 1 {
       holes.count(hole => hole.part == label)
-        == shape_in(survey.scene(), label).holes(survey.connectivity)
+        == shape_in(survey.foreground(), label).holes(survey.connectivity)
     })
 }
 
@@ -61,7 +61,7 @@ proof fn one_more_part(
   require part >= 1, has_listed(survey, part - 1, min_hole_area, earlier)
   require are_names_in(labeled, part, min_hole_area, names), are_entries(labeled, added, names)
   require min_hole_area > 1
-    or added.size == shape_in(survey.scene(), part).holes(survey.connectivity)
+    or added.size == shape_in(survey.foreground(), part).holes(survey.connectivity)
 
   claim has_listed(survey, part, min_hole_area, earlier + added)
 
@@ -96,10 +96,10 @@ proof fn solid_part_adds_nothing(survey: Survey, part: Int, min_hole_area: Int, 
   require has_listed(survey, part - 1, min_hole_area, holes)
   claim has_listed(survey, part, min_hole_area, holes)
 
-  (scene, shape) = (survey.scene(), shape_in(survey.scene(), part))
-  shape_is_shown(scene, part)
-  shape_has_a_start(scene, shape)
-  contacts_count_holes(scene, shape)
+  (foreground, shape) = (survey.foreground(), shape_in(survey.foreground(), part))
+  shape_is_shown(foreground, part)
+  shape_has_a_start(foreground, shape)
+  contacts_count_holes(foreground, shape)
   prove survey.tallies[part - 1].holes() <= 0
 
   prove shape.holes(survey.connectivity) == survey.tallies[part - 1].holes()
@@ -135,13 +135,13 @@ proof fn part_is_listed(search: Search, earlier: [Hole], holes: [Hole]) {
     if name.part == search.part and labeled.has_hole(name, choice.min_hole_area) { names.has(name) }
   } by {
     each_hole_has_a_label(choice, name.first)
-    prove names[choice.scene().label_at(name.first.x, name.first.y) - 1] == name
+    prove names[choice.foreground().label_at(name.first.x, name.first.y) - 1] == name
   }
 
   prove every later in 0..names.size {
     every sooner in 0..later { names[sooner].is_before(names[later]) }
   } by {
-    labels_are_in_reading_order(choice.scene(), sooner + 1, later + 1)
+    labels_are_in_reading_order(choice.foreground(), sooner + 1, later + 1)
   }
 
   if choice.min_hole_area <= 1 { labels_count_the_holes(choice) }
@@ -184,7 +184,7 @@ pub proof fn listing_is_right(
     whole.runs_are_the_foreground(image, survey.bitmap, survey.runs)
     prove labeled.foreground == survey.labeled_image().foreground
     prove every label in 1..parts + 1 {
-      shape_in(survey.scene(), label) == shape_of(image, survey.labels(), label)
+      shape_in(survey.foreground(), label) == shape_of(image, survey.labels(), label)
     }
   }
 }

@@ -6,7 +6,7 @@ import ../shapes { Shape }
 import ./contacts { is_contact_of }
 import ./pairs { totals_add }
 import ./points { run_over }
-import ./scene { Scene, owners_of, shape_is_made_of_runs }
+import ./foreground { Foreground, owners_of, shape_is_made_of_runs }
 import ./totals { along, over_runs, total_from_runs }
 
 // Whether a shape has all of a run and nothing beside it, and all that it touches above.
@@ -20,10 +20,10 @@ pub spec fn is_a_run_of(shape: Shape, runs: [Run], run: Run, reach: Int) -> Bool
     }
 }
 
-pub proof fn run_is_of_its_shape(scene: Scene, shape: Shape, at: Int) {
-  require scene.is_sound(), scene.shows(shape), 0 <= at < scene.runs.size
-  require owners_of(scene.regions, scene.labeling)[at] == shape.label
-  claim is_a_run_of(shape, scene.runs, scene.runs[at], scene.connectivity.reach())
+pub proof fn run_is_of_its_shape(foreground: Foreground, shape: Shape, at: Int) {
+  require foreground.is_sound(), foreground.shows(shape), 0 <= at < foreground.runs.size
+  require owners_of(foreground.regions, foreground.labeling)[at] == shape.label
+  claim is_a_run_of(shape, foreground.runs, foreground.runs[at], foreground.connectivity.reach())
 }
 
 // A run's ends, and twice the number of its pixels that are open above.
@@ -66,27 +66,28 @@ proof fn tops_match_bottoms(shape: Shape, limit: Int) {
   if limit > 0 { tops_match_bottoms(shape, limit - 1) }
 }
 
-pub proof fn sides_add_up(scene: Scene, shape: Shape) {
-  spec owners = owners_of(scene.regions, scene.labeling)
+pub proof fn sides_add_up(foreground: Foreground, shape: Shape) {
+  spec owners = owners_of(foreground.regions, foreground.labeling)
 
-  require scene.is_sound(), scene.shows(shape)
+  require foreground.is_sound(), foreground.shows(shape)
 
   claim shape.perimeter() == over_runs(
     owners,
     shape.label,
-    scene.runs.size,
-    at => sides_of(scene.runs, scene.regions.contacts, at),
+    foreground.runs.size,
+    at => sides_of(foreground.runs, foreground.regions.contacts, at),
   )
 
-  (runs, contacts, reach) = (scene.runs, scene.regions.contacts, scene.connectivity.reach())
-  shape_is_made_of_runs(scene, shape)
+  (runs, contacts, reach) =
+    (foreground.runs, foreground.regions.contacts, foreground.connectivity.reach())
+  shape_is_made_of_runs(foreground, shape)
   prove every at, run in runs {
     if owners[at] == shape.label {
       sides_of(runs, contacts, at) == along(run, (x, y) => upper_sides(shape, x, y))
     }
   } by {
     // Whatever the run touches above is more of the same shape.
-    run_is_of_its_shape(scene, shape, at)
+    run_is_of_its_shape(foreground, shape, at)
     sides_along_a_run(shape, runs, run, reach, run.end)
     unfold is_contact_of(contacts[at], runs, run, reach)
   }

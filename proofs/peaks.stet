@@ -4,7 +4,7 @@
 import ../shapes { Point }
 import ./crossing { groups_never_cross }
 import ./points { a_region_keeps, is_step }
-import ./scene { Scene, shape_is_a_region, starts_at }
+import ./foreground { Foreground, shape_is_a_region, starts_at }
 import ./sweep { Sweep, links_are_joined, name_is_later }
 
 // Whether a pixel touches none of the shape to its left, above it, or between those.
@@ -55,10 +55,18 @@ proof fn cut_off_for_good(sweep: Sweep, x: Int, y: Int, one: Point, other: Point
   }
 }
 
-pub proof fn a_later_peak_parts_groups(scene: Scene, sweep: Sweep, x: Int, y: Int, first: Point) {
+pub proof fn a_later_peak_parts_groups(
+  foreground: Foreground,
+  sweep: Sweep,
+  x: Int,
+  y: Int,
+  first: Point,
+) {
   spec d = Point { x: x + 1, y: y + 1 }
 
-  require scene.is_sound(), scene.shows(sweep.shape), sweep.connectivity == scene.connectivity
+  require foreground.is_sound(),
+    foreground.shows(sweep.shape),
+    sweep.connectivity == foreground.connectivity
   require sweep.is_stage(x, y), is_peak(sweep, d.x, d.y), sweep.has(first), first.is_before(d)
 
   claim sweep.group(x + 1, y, Point { x: x + 1, y }) != sweep.group(x + 1, y, Point { x, y: y + 1 })
@@ -69,7 +77,7 @@ pub proof fn a_later_peak_parts_groups(scene: Scene, sweep: Sweep, x: Int, y: In
       every b: Point {
         if sweep.has(a)
             and sweep.has(b)
-            and is_step(scene.connectivity.reach(), b.x - a.x, b.y - a.y) {
+            and is_step(foreground.connectivity.reach(), b.x - a.x, b.y - a.y) {
           (sweep.group(x + 1, y, a) == name) == (sweep.group(x + 1, y, b) == name)
         }
       }
@@ -79,11 +87,11 @@ pub proof fn a_later_peak_parts_groups(scene: Scene, sweep: Sweep, x: Int, y: In
     }
 
     // The shape is one region, so the group has its first pixel too, which is impossible.
-    shape_is_a_region(scene, sweep.shape, d)
+    shape_is_a_region(foreground, sweep.shape, d)
     a_region_keeps(
-      scene.runs,
-      scene.regions,
-      scene.connectivity.reach(),
+      foreground.runs,
+      foreground.regions,
+      foreground.connectivity.reach(),
       point => sweep.group(x + 1, y, point) == name,
       d,
       first,

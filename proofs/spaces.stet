@@ -8,49 +8,53 @@ import ../background { Background }
 import ../shapes { Point, Shape }
 import ./gaps { gaps_are_the_background }
 import ./points { is_step, region_over }
-import ./scene { Scene }
+import ./foreground { Foreground }
 import ./walks { a_walk_keeps }
 
-// A scene, with its background joined up too.
-pub spec data Tray { scene: Scene, background: Background }
+// Both layers of an image: the foreground with its regions, and the background with its spaces.
+pub spec data Layers { foreground: Foreground, background: Background }
 
-pub spec fn Tray.is_sound(self) -> Bool {
-  @scene.is_sound()
-    and @background.is_of(@scene.runs, @scene.width, @scene.height, @scene.connectivity)
+pub spec fn Layers.is_sound(self) -> Bool {
+  @foreground.is_sound()
+    and @background.is_of(
+      @foreground.runs, @foreground.width, @foreground.height, @foreground.connectivity,
+    )
 }
 
 // The space that has a point of the image or its frame, or else -1.
-pub spec fn Tray.space_at(self, point: Point) -> Int {
+pub spec fn Layers.space_at(self, point: Point) -> Int {
   region_over(@background.gaps, @background.spaces, point.x + 1, point.y + 1)
 }
 
 // Each point of the image and its frame is in a region or in a space.
-pub proof fn space_or_region(tray: Tray, point: Point) {
-  spec scene = tray.scene
-  spec is_in_frame = -1 <= point.x <= scene.width and -1 <= point.y <= scene.height
+pub proof fn space_or_region(layers: Layers, point: Point) {
+  spec foreground = layers.foreground
+  spec is_in_frame = -1 <= point.x <= foreground.width and -1 <= point.y <= foreground.height
 
-  require tray.is_sound()
+  require layers.is_sound()
 
-  claim (tray.space_at(point) >= 0) == (is_in_frame and scene.region_at(point.x, point.y) < 0)
+  claim (layers.space_at(point) >= 0)
+    == (is_in_frame and foreground.region_at(point.x, point.y) < 0)
 
   if is_in_frame {
     gaps_are_the_background(
-      tray.background.gaps, scene.runs, scene.width, scene.height, point.x, point.y,
+      layers.background.gaps, foreground.runs, foreground.width, foreground.height, point.x,
+      point.y,
     )
   }
 }
 
 // A space, and a shape that may be its wall.
-spec data Enclosure { tray: Tray, wall: Shape, space: Int }
+spec data Enclosure { layers: Layers, wall: Shape, space: Int }
 
 spec fn Enclosure.is_sound(self) -> Bool {
   opaque
-  @tray.is_sound() and @tray.scene.shows(@wall) and @space >= 0
+  @layers.is_sound() and @layers.foreground.shows(@wall) and @space >= 0
 }
 
 spec fn Enclosure.has(self, point: Point) -> Bool {
   opaque
-  @tray.space_at(point) == @space
+  @layers.space_at(point) == @space
 }
 
 spec fn Enclosure.is_wall(self, point: Point) -> Bool { @wall.has(point.x, point.y) }
@@ -70,12 +74,12 @@ spec fn Enclosure.is_odd(self, x: Int, y: Int) -> Bool {
 // Whether a point is background, in the image or its frame.
 spec fn Enclosure.is_clear(self, point: Point) -> Bool {
   opaque
-  @tray.space_at(point) >= 0
+  @layers.space_at(point) >= 0
 }
 
 // What touches the wall is either more of it, or background. Background that touches is one space.
 proof fn neighbors_agree(enclosure: Enclosure, one: Point, other: Point) {
-  spec reach = enclosure.tray.scene.connectivity.reach()
+  spec reach = enclosure.layers.foreground.connectivity.reach()
 
   require enclosure.is_sound()
 
@@ -91,7 +95,7 @@ proof fn neighbors_agree(enclosure: Enclosure, one: Point, other: Point) {
     enclosure.has(one) == enclosure.has(other)
   }
 
-  space_or_region(enclosure.tray, one)
+  space_or_region(enclosure.layers, one)
 }
 
 // The sides make closed loops, since an even number of them meet in each square of four points. And
@@ -106,7 +110,7 @@ proof fn sides_make_loops(enclosure: Enclosure, x: Int, y: Int) {
 
   claim (enclosure.is_side(a, b) != enclosure.is_side(b, d))
     == (enclosure.is_side(a, c) != enclosure.is_side(c, d))
-  claim if enclosure.tray.scene.connectivity is :four {
+  claim if enclosure.layers.foreground.connectivity is :four {
     (enclosure.is_wall(a)
         or enclosure.is_wall(d)
         or enclosure.is_side(a, b) == enclosure.is_side(b, d))
@@ -143,7 +147,8 @@ proof fn stepping_down(enclosure: Enclosure, x: Int, y: Int) {
 }
 
 proof fn a_step_keeps_oddness(enclosure: Enclosure, from: Point, to: Point) {
-  require enclosure.is_sound(), enclosure.wall.can_step(enclosure.tray.scene.connectivity, from, to)
+  require enclosure.is_sound(),
+    enclosure.wall.can_step(enclosure.layers.foreground.connectivity, from, to)
   claim enclosure.is_odd(from.x, from.y) == enclosure.is_odd(to.x, to.y)
 
   (x, y) = (min(from.x, to.x), min(from.y, to.y))
@@ -160,23 +165,23 @@ proof fn even_before_the_space(enclosure: Enclosure, x: Int, y: Int) {
 }
 
 // `first` is the first point that a space has in its row, and the wall is just left of it.
-pub proof fn wall_shuts_in_space(tray: Tray, wall: Shape, first: Point) {
-  require tray.is_sound(),
-    tray.scene.shows(wall),
-    tray.space_at(first) >= 0,
+pub proof fn wall_shuts_in_space(layers: Layers, wall: Shape, first: Point) {
+  require layers.is_sound(),
+    layers.foreground.shows(wall),
+    layers.space_at(first) >= 0,
     wall.has(first.x - 1, first.y)
   require every x in -1..first.x {
-    tray.space_at(Point { x, y: first.y }) != tray.space_at(first)
+    layers.space_at(Point { x, y: first.y }) != layers.space_at(first)
   }
 
-  claim wall.shuts_in(tray.scene.connectivity, first.x, first.y)
+  claim wall.shuts_in(layers.foreground.connectivity, first.x, first.y)
 
-  enclosure = Enclosure { tray, wall, space: tray.space_at(first) }
+  enclosure = Enclosure { layers, wall, space: layers.space_at(first) }
 
   even_before_the_space(enclosure, first.x - 1, first.y)
   prove every a: Point {
     every b: Point {
-      if wall.can_step(tray.scene.connectivity, a, b) {
+      if wall.can_step(layers.foreground.connectivity, a, b) {
         enclosure.is_odd(a.x, a.y) == enclosure.is_odd(b.x, b.y)
       }
     }
@@ -186,7 +191,7 @@ pub proof fn wall_shuts_in_space(tray: Tray, wall: Shape, first: Point) {
 
   a_walk_keeps(
     wall,
-    tray.scene.connectivity,
+    layers.foreground.connectivity,
     point => enclosure.is_odd(point.x, point.y),
     first,
     Point { x: -1, y: -1 },

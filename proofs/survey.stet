@@ -2,38 +2,43 @@
 
 part of survey
 
-pub spec fn is_tallied(scene: Scene, tallies: [Tally]) -> Bool {
-  Scene { width, height, runs, regions, labeling, .. } = scene
+pub spec fn is_tallied(foreground: Foreground, tallies: [Tally]) -> Bool {
+  Foreground { width, height, runs, regions, labeling, .. } = foreground
   tallies.size == labeling.count
     and are_tallies_of(tallies, width, height, runs, regions, labeling, runs.size)
 }
 
-proof fn nothing_is_enclosed(scene: Scene, tallies: [Tally]) {
-  require scene.is_sound(),
-    is_tallied(scene, tallies),
+proof fn nothing_is_enclosed(foreground: Foreground, tallies: [Tally]) {
+  require foreground.is_sound(),
+    is_tallied(foreground, tallies),
     every tally in tallies { tally.holes() <= 0 }
-  claim every region in 0..scene.regions.count { is_around_region(scene, 0, region) }
+  claim every region in 0..foreground.regions.count { is_around_region(foreground, 0, region) }
 
-  prove every label in 1..scene.labeling.count + 1 {
-    shape_in(scene, label).holes(scene.connectivity) <= 0
+  prove every label in 1..foreground.labeling.count + 1 {
+    shape_in(foreground, label).holes(foreground.connectivity) <= 0
   } by {
-    shape_is_shown(scene, label)
-    contacts_count_holes(scene, shape_in(scene, label))
+    shape_is_shown(foreground, label)
+    contacts_count_holes(foreground, shape_in(foreground, label))
   }
 
-  prove every region in 0..scene.regions.count { is_around_region(scene, 0, region) } by {
-    no_holes_no_parents(scene, region)
+  prove every region in 0..foreground.regions.count { is_around_region(foreground, 0, region) } by {
+    no_holes_no_parents(foreground, region)
   }
 }
 
-proof fn nothing_is_filled(scene: Scene, tallies: [Tally]) {
-  require scene.is_sound(), is_tallied(scene, tallies)
+proof fn nothing_is_filled(foreground: Foreground, tallies: [Tally]) {
+  require foreground.is_sound(), is_tallied(foreground, tallies)
   require every tally in tallies { tally.holes() <= 0 }
-  claim every at, tally in tallies { tally.area == filled_area_in(scene, at + 1) } by {
-    shape = shape_in(scene, at + 1)
-    shape_is_shown(scene, at + 1)
-    spread_is_right(tally, shape, scene.runs, owners_of(scene.regions, scene.labeling))
-    contacts_count_holes(scene, shape)
-    no_holes_nothing_to_fill(shape, scene.connectivity)
+  claim every at, tally in tallies { tally.area == filled_area_in(foreground, at + 1) } by {
+    shape = shape_in(foreground, at + 1)
+    shape_is_shown(foreground, at + 1)
+    spread_is_right(
+      tally,
+      shape,
+      foreground.runs,
+      owners_of(foreground.regions, foreground.labeling),
+    )
+    contacts_count_holes(foreground, shape)
+    no_holes_nothing_to_fill(shape, foreground.connectivity)
   }
 }
