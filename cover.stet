@@ -6,9 +6,9 @@ part proofs/cover
 import ./image { max_pixels }
 import ./interior { Interior }
 import ./labeling { Labeling, no_label }
+import ./proofs/foreground { owners_of }
 import ./proofs/layout { are_laid_out, first_pixel }
 import ./proofs/points { run_over }
-import ./proofs/foreground { owners_of }
 import ./proofs/totals { over_runs }
 import ./runs { Run, are_in_order }
 

@@ -9,10 +9,10 @@ part proofs/filling
 import ./background { gap_after, gap_before }
 import ./image { max_pixels }
 import ./labeling { Labeling, no_label }
+import ./proofs/foreground { Foreground, owners_of, shape_is_made_of_runs }
 import ./proofs/gaps { gap_is_in_row }
 import ./proofs/outline { run_is_of_its_shape }
 import ./proofs/parents { are_around_spaces, shape_in, shape_is_shown, wall_is_innermost }
-import ./proofs/foreground { Foreground, owners_of, shape_is_made_of_runs }
 import ./proofs/solid { end_less_start, ends_add_up, ends_along_a_run }
 import ./proofs/spaces { Layers }
 import ./proofs/totals { along, over_runs, total_from_runs }

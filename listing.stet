@@ -16,20 +16,20 @@ import ./measure {
   spread_is_right, tally_blobs,
 }
 import ./proofs/alike { has_what_passes, measurements_are_alike, totals_agree, totals_are_alike }
-import ./proofs/choice {
-  Choice, each_hole_has_a_label, each_label_is_a_hole, labels_are_in_reading_order,
-  labels_count_the_holes, foreground_is_sound,
+import ./proofs/chosen {
+  ChosenHoles, each_hole_has_a_label, each_label_is_a_hole, foreground_is_sound,
+  labels_are_in_reading_order, labels_count_the_holes,
 }
+import ./proofs/foreground { owners_of, shape_has_a_start, shape_is_made_of_runs }
 import ./proofs/holes { contacts_count_holes, what_is_shut_in_is_in_a_hole }
 import ./proofs/layout { are_laid_out, run_at }
 import ./proofs/limits { elongation_is_sound }
 import ./proofs/outline { sides_add_up }
 import ./proofs/parents { shape_in, shape_is_shown }
-import ./proofs/plan { Plan, are_walls_of, holes_are_what_is_shut_in }
 import ./proofs/points { run_over }
-import ./proofs/foreground { owners_of, shape_has_a_start, shape_is_made_of_runs }
 import ./proofs/sweep { Sweep }
 import ./proofs/totals { along, is_made_of, over_runs, total_from_runs }
+import ./proofs/walled { WalledShape, are_walls_of, holes_are_what_is_shut_in }
 import ./proofs/whole
 import ./regions { Connectivity }
 import ./runs { Run }
@@ -129,14 +129,14 @@ fn add_holes(
   walls = own_runs.map(at => survey.runs[at])
   proof own_runs_are_walls(survey, part, own_runs, walls)
   interior = find_interior(walls, survey.connectivity)
-  spec plan = Plan {
+  spec walled = WalledShape {
     shape: shape_in(survey.foreground(), part),
     connectivity: survey.connectivity,
     walls,
     interior,
   }
 
-  proof spans_are_laid_out(plan, survey.bitmap.width, survey.bitmap.height)
+  proof spans_are_laid_out(walled, survey.bitmap.width, survey.bitmap.height)
 
   // The holes are labeled and measured as if they were parts. A space of area 0 isn't a hole.
   hole_labeling = assign_labels(interior.hole_areas, max(min_hole_area, 1))
@@ -144,27 +144,22 @@ fn add_holes(
   covered = count_covered(before, own_runs, interior, hole_labeling)
   all_holes = mass_of_regions(survey.bitmap, interior.spans, interior.spaces, interior.hole_areas)
   filled = survey.tallies[part - 1].mass().plus(all_holes)
-  spec search = Search {
-    survey,
-    part,
-    own_runs,
-    choice: Choice { plan, min_hole_area, hole_labeling },
-  }
-
-  proof filled_mass_is_right(search, all_holes, filled)
+  spec chosen = ChosenHoles { walled, min_hole_area, hole_labeling }
+  spec part_holes = PartHoles { survey, part, own_runs, chosen }
+  proof filled_mass_is_right(part_holes, all_holes, filled)
 
   spec earlier = holes
   for at, tally in tallies {
     invariant holes.size == earlier.size + at and identical(holes[..earlier.size], earlier)
     invariant every index in 0..at {
-      survey.labeled_image().is_entry(holes[earlier.size + index], search.name(index + 1))
+      survey.labeled_image().is_entry(holes[earlier.size + index], part_holes.name(index + 1))
     }
 
-    proof hole_entry_is_right(search, before, tallies, at, filled, covered[at])
+    proof hole_entry_is_right(part_holes, before, tallies, at, filled, covered[at])
     holes.push(describe_hole(part, tally, filled, covered[at]))
   }
 
-  proof part_is_listed(search, earlier, holes)
+  proof part_is_listed(part_holes, earlier, holes)
 }
 
 fn describe_hole(part: u32, tally: Tally, filled: Mass, covered: Int) -> Hole {

@@ -6,11 +6,11 @@ import ./image { Bitmap, max_pixels }
 import ./labeling { Labeling, no_label }
 import ./mass { Mass }
 import ./proofs/areas { area_of }
+import ./proofs/foreground { owners_of }
 import ./proofs/holes { one_less_contacts }
 import ./proofs/layout { are_laid_out, end_pixel }
 import ./proofs/outline { sides_of }
 import ./proofs/pairs { spread_from_totals }
-import ./proofs/foreground { owners_of }
 import ./proofs/series { sums_of_a_range }
 import ./proofs/totals { along, is_made_of, over_runs, total_by_runs, total_of_runs }
 import ./regions { Contact, Regions }

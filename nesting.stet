@@ -3,12 +3,12 @@
 import ./background { Background, gap_after, gap_before }
 import ./image { Bitmap, max_pixels }
 import ./labeling { Labeling, next_label_is_given, no_label }
+import ./proofs/foreground { foreground_of }
 import ./proofs/gaps { holes_follow_runs }
 import ./proofs/parents {
   are_around_spaces, are_parents, is_around_region, is_around_space, nothing_is_around_the_outside,
   region_is_in_its_space, space_is_in_its_wall,
 }
-import ./proofs/foreground { foreground_of }
 import ./proofs/spaces { Layers }
 import ./regions { Connectivity, Regions, are_first_met }
 import ./runs { Run }

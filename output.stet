@@ -8,6 +8,7 @@ import ./image { Image, max_pixels }
 import ./labeling { paint, painting }
 import ./listing { Hole }
 import ./measure { Tally, center_is_right, edge_is_right, spread_is_right }
+import ./proofs/foreground { Foreground, owners_of, shape_has_a_start }
 import ./proofs/holes { contacts_count_holes }
 import ./proofs/limits { elongation_is_sound }
 import ./proofs/outline { sides_add_up }
@@ -15,7 +16,6 @@ import ./proofs/parents {
   are_parents, is_around_region, is_innermost, is_shut_in, one_pixel_encloses_all, shape_in,
   shape_is_shown,
 }
-import ./proofs/foreground { Foreground, owners_of, shape_has_a_start }
 import ./proofs/solid { each_hole_adds_a_pixel, no_holes_nothing_to_fill }
 import ./proofs/whole
 import ./regions { Connectivity }

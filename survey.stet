@@ -11,12 +11,12 @@ import ./labeling { Labeling, assign_labels, no_label, painting, region_areas }
 import ./measure { Tally, are_tallies_of, spread_is_right, tally_blobs }
 import ./nesting { find_nesting }
 import ./proofs/areas { area_of }
+import ./proofs/foreground as foreground { Foreground, foreground_of, owners_of }
 import ./proofs/holes { contacts_count_holes }
 import ./proofs/layout { are_laid_out, run_at }
 import ./proofs/parents {
   are_parents, is_around_region, no_holes_no_parents, shape_in, shape_is_shown,
 }
-import ./proofs/foreground as foreground { Foreground, owners_of, foreground_of }
 import ./proofs/solid { no_holes_nothing_to_fill }
 import ./proofs/spaces { Layers }
 import ./proofs/whole

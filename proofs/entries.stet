@@ -47,76 +47,76 @@ proof fn own_runs_are_walls(survey: Survey, part: Int, own_runs: [u32], walls: [
   }
 }
 
-proof fn spans_are_laid_out(plan: Plan, width: Int, height: Int) {
-  require plan.is_sound(), plan.shape.width == width, plan.shape.height == height
-  claim are_laid_out(plan.interior.spans, width, width * height)
-  claim every span in plan.interior.spans { span.end <= width and span.y < height }
+proof fn spans_are_laid_out(walled: WalledShape, width: Int, height: Int) {
+  require walled.is_sound(), walled.shape.width == width, walled.shape.height == height
+  claim are_laid_out(walled.interior.spans, width, width * height)
+  claim every span in walled.interior.spans { span.end <= width and span.y < height }
 }
 
-// What was found in the search of one part.
-spec data Search { survey: Survey, part: u32, own_runs: List<u32>, choice: Choice }
+// The holes that were chosen in one of a survey's parts. `own_runs` has the indexes of its walls.
+spec data PartHoles { survey: Survey, part: u32, own_runs: List<u32>, chosen: ChosenHoles }
 
-spec fn Search.is_sound(self) -> Bool {
-  plan = @choice.plan
+spec fn PartHoles.is_sound(self) -> Bool {
+  walled = @chosen.walled
   @survey.is_sound()
-    and @choice.is_sound()
+    and @chosen.is_sound()
     and 1 <= @part <= @survey.labeling.count
-    and plan.shape == shape_in(@survey.foreground(), @part)
-    and plan.connectivity == @survey.connectivity
+    and walled.shape == shape_in(@survey.foreground(), @part)
+    and walled.connectivity == @survey.connectivity
     and are_rising(@own_runs, @survey.runs.size)
-    and plan.walls.size == @own_runs.size
-    and every at, wall in plan.walls { wall == @survey.runs[@own_runs[at]] }
+    and walled.walls.size == @own_runs.size
+    and every at, wall in walled.walls { wall == @survey.runs[@own_runs[at]] }
 }
 
 // The name of the hole that was given a label.
-spec fn Search.name(self, label: Int) -> HoleName {
-  HoleName { part: @part, first: @choice.foreground().first_pixel(label) }
+spec fn PartHoles.name(self, label: Int) -> HoleName {
+  HoleName { part: @part, first: @chosen.foreground().first_pixel(label) }
 }
 
 // All that a shape shuts in.
-spec fn inside_of(plan: Plan) -> Shape {
+spec fn inside_of(walled: WalledShape) -> Shape {
   opaque
-  plan.shape.with_pixels((x, y) => plan.shape.shuts_in(plan.connectivity, x, y))
+  walled.shape.with_pixels((x, y) => walled.shape.shuts_in(walled.connectivity, x, y))
 }
 
-proof fn inside_is_made_of_spans(plan: Plan) {
-  spec interior = plan.interior
+proof fn inside_is_made_of_spans(walled: WalledShape) {
+  spec interior = walled.interior
 
-  require plan.is_sound()
+  require walled.is_sound()
 
   claim is_made_of(
-    inside_of(plan),
+    inside_of(walled),
     interior.spans,
     marks_by_area(interior.spaces, interior.hole_areas),
   )
 
-  prove every y in 0..plan.shape.height {
-    every x in 0..plan.shape.width {
-      inside_of(plan).has(x, y) == plan.is_hole(plan.space_at(Point { x, y }))
+  prove every y in 0..walled.shape.height {
+    every x in 0..walled.shape.width {
+      inside_of(walled).has(x, y) == walled.is_hole(walled.space_at(Point { x, y }))
     }
   } by {
-    holes_are_what_is_shut_in(plan, Point { x, y })
+    holes_are_what_is_shut_in(walled, Point { x, y })
   }
 }
 
-proof fn filling_adds_the_inside(plan: Plan, value: fn(Int, Int) -> Int) {
-  spec shape = plan.shape
-  spec filled = plan.shape.filled(plan.connectivity)
+proof fn filling_adds_the_inside(walled: WalledShape, value: fn(Int, Int) -> Int) {
+  spec shape = walled.shape
+  spec filled = walled.shape.filled(walled.connectivity)
 
-  claim filled.total(value) == shape.total(value) + inside_of(plan).total(value)
+  claim filled.total(value) == shape.total(value) + inside_of(walled).total(value)
 
   prove filled.width == shape.width and filled.height == shape.height
-  prove inside_of(plan).width == shape.width and inside_of(plan).height == shape.height
+  prove inside_of(walled).width == shape.width and inside_of(walled).height == shape.height
   prove every y in 0..shape.height {
-    filled.row_total(y, value) == shape.row_total(y, value) + inside_of(plan).row_total(y, value)
+    filled.row_total(y, value) == shape.row_total(y, value) + inside_of(walled).row_total(y, value)
   } by {
     prove every x in 0..shape.width {
-      Int(filled.has(x, y)) == Int(shape.has(x, y)) + Int(inside_of(plan).has(x, y))
+      Int(filled.has(x, y)) == Int(shape.has(x, y)) + Int(inside_of(walled).has(x, y))
     } by {
-      has_what_passes(shape, (i, j) => shape.shuts_in(plan.connectivity, i, j), x, y)
+      has_what_passes(shape, (i, j) => shape.shuts_in(walled.connectivity, i, j), x, y)
       has_what_passes(
         shape,
-        (i, j) => shape.has(i, j) or shape.shuts_in(plan.connectivity, i, j),
+        (i, j) => shape.has(i, j) or shape.shuts_in(walled.connectivity, i, j),
         x,
         y,
       )
@@ -124,37 +124,37 @@ proof fn filling_adds_the_inside(plan: Plan, value: fn(Int, Int) -> Int) {
   }
 }
 
-proof fn filled_mass_is_right(search: Search, all_holes: Mass, filled: Mass) {
-  spec plan = search.choice.plan
-  spec marks = marks_by_area(plan.interior.spaces, plan.interior.hole_areas)
+proof fn filled_mass_is_right(part_holes: PartHoles, all_holes: Mass, filled: Mass) {
+  spec walled = part_holes.chosen.walled
+  spec marks = marks_by_area(walled.interior.spaces, walled.interior.hole_areas)
 
-  require search.is_sound(), is_mass_of_runs(all_holes, plan.interior.spans, marks, 1)
+  require part_holes.is_sound(), is_mass_of_runs(all_holes, walled.interior.spans, marks, 1)
 
-  spec own = search.survey.tallies[search.part - 1].mass()
+  spec own = part_holes.survey.tallies[part_holes.part - 1].mass()
 
   require filled.area == own.area + all_holes.area
   require filled.sum_x == own.sum_x + all_holes.sum_x, filled.sum_y == own.sum_y + all_holes.sum_y
 
-  claim filled.is_of(plan.shape.filled(plan.connectivity))
+  claim filled.is_of(walled.shape.filled(walled.connectivity))
 
-  foreground = search.survey.foreground()
-  shape_is_shown(foreground, search.part)
+  foreground = part_holes.survey.foreground()
+  shape_is_shown(foreground, part_holes.part)
   mass_is_right(
     own,
-    plan.shape,
+    walled.shape,
     foreground.runs,
     owners_of(foreground.regions, foreground.labeling),
   )
-  inside_is_made_of_spans(plan)
-  mass_is_right(all_holes, inside_of(plan), plan.interior.spans, marks)
-  filling_adds_the_inside(plan, (_, _) => 1)
-  filling_adds_the_inside(plan, (x, _) => x)
-  filling_adds_the_inside(plan, (_, y) => y)
+  inside_is_made_of_spans(walled)
+  mass_is_right(all_holes, inside_of(walled), walled.interior.spans, marks)
+  filling_adds_the_inside(walled, (_, _) => 1)
+  filling_adds_the_inside(walled, (x, _) => x)
+  filling_adds_the_inside(walled, (_, y) => y)
 }
 
-spec fn Search.cover_of(self, before: [u32], label: Int) -> Int {
-  interior = @choice.plan.interior
-  owners = owners_of(interior.spaces, @choice.hole_labeling)
+spec fn PartHoles.cover_of(self, before: [u32], label: Int) -> Int {
+  interior = @chosen.walled.interior
+  owners = owners_of(interior.spaces, @chosen.hole_labeling)
   over_runs(
     owners,
     label,
@@ -187,19 +187,19 @@ proof fn foreground_is_in_runs(survey: Survey, shape: Shape) {
   )
 }
 
-proof fn cover_is_right(search: Search, before: [u32], label: Int) {
-  spec hole = search.choice.plan.hole_at(search.name(label).first)
+proof fn cover_is_right(part_holes: PartHoles, before: [u32], label: Int) {
+  spec hole = part_holes.chosen.walled.hole_at(part_holes.name(label).first)
 
-  require search.is_sound(), are_running_totals(before, search.survey.runs)
-  require 1 <= label <= search.choice.hole_labeling.count
+  require part_holes.is_sound(), are_running_totals(before, part_holes.survey.runs)
+  require 1 <= label <= part_holes.chosen.hole_labeling.count
 
-  claim search.cover_of(before, label) == search.survey.labeled_image().foreground_in(hole)
+  claim part_holes.cover_of(before, label) == part_holes.survey.labeled_image().foreground_in(hole)
 
-  Search { survey, own_runs, choice, .. } = search
+  PartHoles { survey, own_runs, chosen, .. } = part_holes
   (foreground, runs, left_walls) =
-    (choice.foreground(), survey.runs, choice.plan.interior.left_walls)
+    (chosen.foreground(), survey.runs, chosen.walled.interior.left_walls)
   shape = shape_in(foreground, label)
-  foreground_is_sound(choice)
+  foreground_is_sound(chosen)
   shape_is_shown(foreground, label)
   shape_is_made_of_runs(foreground, shape)
   prove every at, span in foreground.runs {
@@ -221,32 +221,32 @@ proof fn cover_is_right(search: Search, before: [u32], label: Int) {
     (x, y) => Int(run_over(runs, x, y) >= 0),
     span => cover_of(before, own_runs, left_walls, span),
   )
-  each_label_is_a_hole(choice, label)
+  each_label_is_a_hole(chosen, label)
   totals_are_alike(shape, hole, (x, y) => Int(run_over(runs, x, y) >= 0))
   foreground_is_in_runs(survey, hole)
 }
 
-spec fn are_tallied(choice: Choice, tallies: [Tally]) -> Bool {
-  foreground = choice.foreground()
-  tallies.size == choice.hole_labeling.count
+spec fn are_tallied(chosen: ChosenHoles, tallies: [Tally]) -> Bool {
+  foreground = chosen.foreground()
+  tallies.size == chosen.hole_labeling.count
     and are_tallies_of(
       tallies, foreground.width, foreground.height, foreground.runs, foreground.regions,
       foreground.labeling, foreground.runs.size,
     )
 }
 
-proof fn tally_is_of_its_hole(choice: Choice, tallies: [Tally], at: Int) {
-  spec hole = choice.plan.hole_at(choice.foreground().first_pixel(at + 1))
+proof fn tally_is_of_its_hole(chosen: ChosenHoles, tallies: [Tally], at: Int) {
+  spec hole = chosen.walled.hole_at(chosen.foreground().first_pixel(at + 1))
 
-  require choice.is_sound(), are_tallied(choice, tallies), 0 <= at < tallies.size
-  require choice.plan.shape.width * choice.plan.shape.height <= max_pixels
+  require chosen.is_sound(), are_tallied(chosen, tallies), 0 <= at < tallies.size
+  require chosen.walled.shape.width * chosen.walled.shape.height <= max_pixels
 
   spec spread = tallies[at].spread()
   claim tallies[at].mass().is_of(hole) and tallies[at].perimeter == hole.perimeter()
   claim hole.has_spread(spread) and identical(spread.tilt(), hole.tilt())
   claim spread.elongation().is_finite() and spread.elongation() >= 1.0
 
-  foreground = choice.foreground()
+  foreground = chosen.foreground()
   (shape, owners) =
     (shape_in(foreground, at + 1), owners_of(foreground.regions, foreground.labeling))
   shape_is_shown(foreground, at + 1)
@@ -255,7 +255,7 @@ proof fn tally_is_of_its_hole(choice: Choice, tallies: [Tally], at: Int) {
   sides_add_up(foreground, shape)
   shape_has_a_start(foreground, shape)
   elongation_is_sound(shape, foreground.first_pixel(at + 1), spread)
-  each_label_is_a_hole(choice, at + 1)
+  each_label_is_a_hole(chosen, at + 1)
   measurements_are_alike(shape, hole, spread)
 }
 
@@ -266,28 +266,29 @@ proof fn offsets_are_right(mass: Mass, shape: Shape, other_mass: Mass, other: Sh
 }
 
 proof fn hole_entry_is_right(
-  search: Search,
+  part_holes: PartHoles,
   before: [u32],
   tallies: [Tally],
   at: Int,
   filled: Mass,
   covered: Int,
 ) {
-  spec plan = search.choice.plan
+  spec walled = part_holes.chosen.walled
 
-  require search.is_sound(), are_running_totals(before, search.survey.runs)
-  require are_tallied(search.choice, tallies), 0 <= at < tallies.size
-  require filled.is_of(plan.shape.filled(plan.connectivity))
-  require covered == search.cover_of(before, at + 1), 0 <= covered < 1 << 63
+  require part_holes.is_sound(), are_running_totals(before, part_holes.survey.runs)
+  require are_tallied(part_holes.chosen, tallies), 0 <= at < tallies.size
+  require filled.is_of(walled.shape.filled(walled.connectivity))
+  require covered == part_holes.cover_of(before, at + 1), 0 <= covered < 1 << 63
 
-  spec entry = describe_hole(search.part, tallies[at], filled, covered)
-  claim search.survey.labeled_image().is_entry(entry, search.name(at + 1))
+  spec entry = describe_hole(part_holes.part, tallies[at], filled, covered)
+  claim part_holes.survey.labeled_image().is_entry(entry, part_holes.name(at + 1))
 
-  part_is_its_shape(search.survey, search.part)
-  shape_is_shown(search.survey.foreground(), search.part)
-  tally_is_of_its_hole(search.choice, tallies, at)
-  (hole, solid) = (plan.hole_at(search.name(at + 1).first), plan.shape.filled(plan.connectivity))
+  part_is_its_shape(part_holes.survey, part_holes.part)
+  shape_is_shown(part_holes.survey.foreground(), part_holes.part)
+  tally_is_of_its_hole(part_holes.chosen, tallies, at)
+  (hole, solid) =
+    (walled.hole_at(part_holes.name(at + 1).first), walled.shape.filled(walled.connectivity))
   offsets_are_right(tallies[at].mass(), hole, filled, solid)
-  prove entry.measures(plan.shape, plan.connectivity, search.name(at + 1).first)
-  cover_is_right(search, before, at + 1)
+  prove entry.measures(walled.shape, walled.connectivity, part_holes.name(at + 1).first)
+  cover_is_right(part_holes, before, at + 1)
 }

@@ -7,10 +7,10 @@ import ../regions { Contact }
 import ../runs { Run }
 import ../shapes { Point, Shape }
 import ./contacts { begins_contact, is_contact_of }
+import ./foreground { Foreground, owners_of, shape_has_a_start, shape_is_made_of_runs, starts_at }
 import ./outline { is_a_run_of, run_is_of_its_shape }
 import ./pairs { totals_add }
 import ./peaks { a_later_peak_parts_groups, is_peak, the_first_peak_parts_nothing }
-import ./foreground { Foreground, owners_of, shape_has_a_start, shape_is_made_of_runs, starts_at }
 import ./sweep { Sweep, holes_are_groups, links_are_joined, name_is_in_group, name_is_later }
 import ./totals { along, over_runs, total_before, total_from_runs, total_wraps }
 import ./walks { is_in_image }

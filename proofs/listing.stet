@@ -112,43 +112,45 @@ proof fn solid_part_adds_nothing(survey: Survey, part: Int, min_hole_area: Int, 
   one_more_part(survey, part, min_hole_area, holes, [], [])
 }
 
-proof fn part_is_listed(search: Search, earlier: [Hole], holes: [Hole]) {
-  spec labeled = search.survey.labeled_image()
-  spec choice = search.choice
+proof fn part_is_listed(part_holes: PartHoles, earlier: [Hole], holes: [Hole]) {
+  spec labeled = part_holes.survey.labeled_image()
+  spec chosen = part_holes.chosen
 
-  require search.is_sound(),
-    has_listed(search.survey, search.part - 1, choice.min_hole_area, earlier)
-  require holes.size == earlier.size + choice.hole_labeling.count,
+  require part_holes.is_sound(),
+    has_listed(part_holes.survey, part_holes.part - 1, chosen.min_hole_area, earlier)
+  require holes.size == earlier.size + chosen.hole_labeling.count,
     identical(holes[..earlier.size], earlier)
-  require every index in 0..choice.hole_labeling.count {
-    labeled.is_entry(holes[earlier.size + index], search.name(index + 1))
+  require every index in 0..chosen.hole_labeling.count {
+    labeled.is_entry(holes[earlier.size + index], part_holes.name(index + 1))
   }
 
-  claim has_listed(search.survey, search.part, choice.min_hole_area, holes)
+  claim has_listed(part_holes.survey, part_holes.part, chosen.min_hole_area, holes)
 
-  names = range_list(0, choice.hole_labeling.count).map(index => search.name(index + 1))
-  prove every at, name in names { labeled.has_hole(name, choice.min_hole_area) } by {
-    each_label_is_a_hole(choice, at + 1)
+  names = range_list(0, chosen.hole_labeling.count).map(index => part_holes.name(index + 1))
+  prove every at, name in names { labeled.has_hole(name, chosen.min_hole_area) } by {
+    each_label_is_a_hole(chosen, at + 1)
   }
 
   prove every name: HoleName {
-    if name.part == search.part and labeled.has_hole(name, choice.min_hole_area) { names.has(name) }
+    if name.part == part_holes.part and labeled.has_hole(name, chosen.min_hole_area) {
+      names.has(name)
+    }
   } by {
-    each_hole_has_a_label(choice, name.first)
-    prove names[choice.foreground().label_at(name.first.x, name.first.y) - 1] == name
+    each_hole_has_a_label(chosen, name.first)
+    prove names[chosen.foreground().label_at(name.first.x, name.first.y) - 1] == name
   }
 
   prove every later in 0..names.size {
     every sooner in 0..later { names[sooner].is_before(names[later]) }
   } by {
-    labels_are_in_reading_order(choice.foreground(), sooner + 1, later + 1)
+    labels_are_in_reading_order(chosen.foreground(), sooner + 1, later + 1)
   }
 
-  if choice.min_hole_area <= 1 { labels_count_the_holes(choice) }
+  if chosen.min_hole_area <= 1 { labels_count_the_holes(chosen) }
   one_more_part(
-    search.survey,
-    search.part,
-    choice.min_hole_area,
+    part_holes.survey,
+    part_holes.part,
+    chosen.min_hole_area,
     earlier,
     holes[earlier.size..],
     names,

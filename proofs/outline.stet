@@ -4,9 +4,9 @@ import ../regions { Contact }
 import ../runs { Run }
 import ../shapes { Shape }
 import ./contacts { is_contact_of }
+import ./foreground { Foreground, owners_of, shape_is_made_of_runs }
 import ./pairs { totals_add }
 import ./points { run_over }
-import ./foreground { Foreground, owners_of, shape_is_made_of_runs }
 import ./totals { along, over_runs, total_from_runs }
 
 // Whether a shape has all of a run and nothing beside it, and all that it touches above.

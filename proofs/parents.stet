@@ -4,9 +4,9 @@
 import ../background { gap_after, gap_before }
 import ../labeling { painting }
 import ../shapes { Point, Shape }
+import ./foreground { Foreground, painted_shape_is_shown, shape_has_a_start }
 import ./holes { what_is_shut_in_is_in_a_hole }
 import ./points { a_region_keeps, is_step, run_over }
-import ./foreground { Foreground, painted_shape_is_shown, shape_has_a_start }
 import ./spaces { Layers, space_or_region, wall_shuts_in_space }
 import ./sweep { Sweep }
 import ./walks { a_step_changes_nothing, standing_still, the_outside_is_open }

@@ -3,8 +3,8 @@
 
 import ../shapes { Point }
 import ./crossing { groups_never_cross }
-import ./points { a_region_keeps, is_step }
 import ./foreground { Foreground, shape_is_a_region, starts_at }
+import ./points { a_region_keeps, is_step }
 import ./sweep { Sweep, links_are_joined, name_is_later }
 
 // Whether a pixel touches none of the shape to its left, above it, or between those.

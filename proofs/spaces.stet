@@ -6,9 +6,9 @@
 
 import ../background { Background }
 import ../shapes { Point, Shape }
+import ./foreground { Foreground }
 import ./gaps { gaps_are_the_background }
 import ./points { is_step, region_over }
-import ./foreground { Foreground }
 import ./walks { a_walk_keeps }
 
 // Both layers of an image: the foreground with its regions, and the background with its spaces.
