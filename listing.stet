@@ -76,6 +76,8 @@ pub fn list_holes(survey: Survey, min_hole_area: Int) -> List<Hole> {
   )
   before = foreground_before(survey.runs)
   var holes = List<Hole>()
+
+  // An empty list is complete for no parts, which is where the loop starts.
   proof nothing_is_listed_at_first(survey, min_hole_area)
   for at, own_runs in runs_around_holes(survey) {
     // The list is complete for the parts so far.
@@ -150,7 +152,10 @@ fn add_holes(
 
   spec earlier = holes
   for at, tally in tallies {
+    // The earlier parts' entries are left alone.
     invariant holes.size == earlier.size + at and identical(holes[..earlier.size], earlier)
+
+    // Each new entry is right for its hole.
     invariant every index in 0..at {
       survey.labeled_image().is_entry(holes[earlier.size + index], part_holes.name(index + 1))
     }

@@ -25,8 +25,6 @@ pub proof fn totals_agree(shape: Shape, one: fn(Int, Int) -> Int, other: fn(Int,
 pub proof fn totals_are_alike(one: Shape, other: Shape, value: fn(Int, Int) -> Int) {
   require are_alike(one, other)
   claim one.total(value) == other.total(value)
-
-  prove every y in 0..one.height { one.row_total(y, value) == other.row_total(y, value) }
 }
 
 pub proof fn measurements_are_alike(one: Shape, other: Shape, spread: Spread) {

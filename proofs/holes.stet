@@ -7,7 +7,7 @@ import ../regions { Contact }
 import ../runs { Run }
 import ../shapes { Point, Shape }
 import ./contacts { begins_contact, is_contact_of }
-import ./foreground { Foreground, owners_of, shape_has_a_start, shape_is_made_of_runs, starts_at }
+import ./foreground { Foreground, owners_of, shape_has_a_start, starts_at }
 import ./outline { is_a_run_of, run_is_of_its_shape }
 import ./pairs { totals_add }
 import ./peaks { a_later_peak_parts_groups, is_peak, the_first_peak_parts_nothing }
@@ -278,7 +278,6 @@ pub proof fn contacts_count_holes(foreground: Foreground, shape: Shape) {
 
   (runs, contacts) = (foreground.runs, foreground.regions.contacts)
   sweep = Sweep { shape, connectivity: foreground.connectivity }
-  shape_is_made_of_runs(foreground, shape)
   prove every at, run in runs {
     if owners[at] == shape.label {
       one_less_contacts(contacts, at) == along(run, (x, y) => peak_less_dip(sweep, x, y))

@@ -20,8 +20,10 @@ pub proof fn elongation_is_sound(shape: Shape, pixel: Point, spread: Spread) {
   prove spread.x <= across * square and spread.y <= down * square
   prove across <= 1 << 62 and down <= 1 << 62 and (across <= 1 << 31 or down <= 1 << 31)
 
-  // Without these, the proof takes a long search.
+  // Without this step and the next, the proof takes a long search.
   prove across * square <= square << 62 and down * square <= square << 62
+
+  // No image is both very wide and very high.
   prove across * square <= square << 31 or down * square <= square << 31
 
   no_variance_is_negative(shape, spread, 1, 0)
@@ -29,6 +31,8 @@ pub proof fn elongation_is_sound(shape: Shape, pixel: Point, spread: Spread) {
 
   // This is the Cauchy-Schwarz inequality. More lean would make one of these two negative.
   no_variance_is_negative(shape, spread, spread.y, -spread.lean)
+
+  // The second is for a shape with no spread in y, for which the first says nothing.
   no_variance_is_negative(shape, spread, -spread.lean, spread.x + 1)
   lean_is_limited(spread.x, spread.y, spread.lean)
 

@@ -185,9 +185,6 @@ pub proof fn listing_is_right(
   } else {
     whole.runs_are_the_foreground(image, survey.bitmap, survey.runs)
     prove labeled.foreground == survey.labeled_image().foreground
-    prove every label in 1..parts + 1 {
-      shape_in(survey.foreground(), label) == shape_of(image, survey.labels(), label)
-    }
   }
 }
 

@@ -4,7 +4,7 @@ import ../regions { Contact }
 import ../runs { Run }
 import ../shapes { Shape }
 import ./contacts { is_contact_of }
-import ./foreground { Foreground, owners_of, shape_is_made_of_runs }
+import ./foreground { Foreground, owners_of }
 import ./pairs { totals_add }
 import ./points { run_over }
 import ./totals { along, over_runs, total_from_runs }
@@ -80,7 +80,6 @@ pub proof fn sides_add_up(foreground: Foreground, shape: Shape) {
 
   (runs, contacts, reach) =
     (foreground.runs, foreground.regions.contacts, foreground.connectivity.reach())
-  shape_is_made_of_runs(foreground, shape)
   prove every at, run in runs {
     if owners[at] == shape.label {
       sides_of(runs, contacts, at) == along(run, (x, y) => upper_sides(shape, x, y))

@@ -234,6 +234,7 @@ pub proof fn region_is_in_its_space(layers: Layers, at: Int, label: Int) {
     shape_is_shown(foreground, other)
     all_of_a_region(foreground, other, first, point)
     if shape.has(first.x, first.y) {
+      // This is the region's first run, so none of the region is to its left.
       prove every x in 0..run.start { not shape.has(x, run.y) } by {
         prove run_over(foreground.runs, x, run.y) < at
       }

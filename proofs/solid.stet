@@ -103,7 +103,6 @@ pub proof fn no_holes_nothing_to_fill(shape: Shape, connectivity: Connectivity) 
 
   filled = shape.filled(connectivity)
   prove every point: Point { filled.has(point.x, point.y) == shape.has(point.x, point.y) } by {
-    what_is_filled(shape, connectivity, point.x, point.y)
     what_is_shut_in_is_in_a_hole(Sweep { shape, connectivity }, point)
   }
 

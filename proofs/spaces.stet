@@ -119,6 +119,7 @@ proof fn sides_make_loops(enclosure: Enclosure, x: Int, y: Int) {
         or enclosure.is_side(a, b) == enclosure.is_side(a, c))
   }
 
+  // Any two of the square's corners are neighbors.
   neighbors_agree(enclosure, a, b)
   neighbors_agree(enclosure, a, c)
   neighbors_agree(enclosure, a, d)

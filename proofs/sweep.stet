@@ -123,7 +123,6 @@ pub proof fn name_is_in_group(sweep: Sweep, x: Int, y: Int, point: Point) {
       name_is_in_group(sweep, x + 1, y, b)
       name_is_in_group(sweep, x + 1, y, c)
       name_is_later(sweep, x + 1, y, point)
-      name_is_later(sweep, x + 1, y, c)
     }
   }
 }
@@ -149,7 +148,6 @@ pub proof fn links_are_joined(sweep: Sweep, x: Int, y: Int, one: Point, other: P
         (square, Point { x: x + 1, y }, Point { x, y: y + 1 }, Point { x: x + 1, y: y + 1 })
       if sweep.are_linked(b, d) { links_are_joined(sweep, x + 1, y, b, d) }
       if sweep.are_linked(c, d) { links_are_joined(sweep, x + 1, y, c, d) }
-      name_is_later(sweep, x + 1, y, a)
       name_is_later(sweep, x + 1, y, b)
       name_is_later(sweep, x + 1, y, c)
     }

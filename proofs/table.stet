@@ -33,7 +33,6 @@ proof fn blob_entry_is_right(
 
   (shape, owners) =
     (shape_in(foreground, at + 1), owners_of(foreground.regions, foreground.labeling))
-  prove shape == shape_of(image, labels, at + 1)
   shape_is_shown(foreground, at + 1)
   center_is_right(tallies[at], shape, foreground.runs, owners)
   spread_is_right(tallies[at], shape, foreground.runs, owners)

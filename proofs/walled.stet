@@ -159,7 +159,6 @@ proof fn out_through_a_leak(walled: WalledShape, at: Int, y: Int, point: Point) 
     (Point { x: span.start, y: span.y }, Point { x: span.start - reach, y })
   }
 
-  prove run_over(walled.interior.spans, inside.x, inside.y) == at
   beyond_the_walls_is_open(walled, outside)
   a_step_changes_nothing(walled.shape, walled.connectivity, inside, outside, Point { x: -1, y: -1 })
   a_space_is_joined(walled, point, inside, Point { x: -1, y: -1 })
@@ -224,7 +223,6 @@ pub proof fn walks_fill_a_hole(walled: WalledShape, from: Point, to: Point) {
 
   claim walled.shape.can_walk(walled.connectivity, from, to) == (walled.space_at(to) == space)
 
-  holes_do_not_leak(walled, from)
   if walled.space_at(to) == space {
     standing_still(walled.shape, walled.connectivity, to)
     a_space_is_joined(walled, from, to, to)
